@@ -1,0 +1,21 @@
+# Notes
+
+## Open questions about the spec
+- **What is a "timing change"?** It's taken to be how much longer a player's next interval is than
+  the group's tempo would make it. So delay is blamed for what players add to each beat by waiting
+  for each other. If they also adopt that slower beat as their own, the tempo keeps falling. That
+  drift is printed, but isn't blamed on delay, since a deliberate ritardando looks the same.
+- **How is a rest told from a long note?** The spec gives no note lengths, so it can't be. Any gap
+  of more than a beat in a part is treated as holding a rest, and `--longest-note` changes that.
+- **Are restarts marked?** The spec only calls pauses marked, so restarts are found from the notes.
+- **How wide is "its uncertainty"?** A 99% margin. A quartet has six pairs, so at 95% about one
+  passage in four would name a leader among equals.
+
+## Rules that must always hold
+1. I'm only compared with another player on a beat where we both have a note, in the same take.
+2. A rest, mine or anyone's, is never counted as lateness.
+3. No interval spans a restart or a marked pause.
+4. Nobody is named as a leader unless the difference in following exceeds its uncertainty.
+5. I'm judged by what I heard: the other's note, plus the delay from them to me. A delay that
+   wasn't given is never guessed.
+6. Delay is only blamed for slowing that it causes. With no delay, it's blamed for none.
