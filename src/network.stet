@@ -1,0 +1,58 @@
+// The players, and the one-way delay on each connection between them.
+import csv
+import unicode
+import ./sheet { BadInput }
+import ./units { Delay, Player, Seconds }
+
+pub type Network { pub readonly players: List<Text>, delays: Map<(Player, Player), Delay> }
+
+data DelayRow { from: Text, to: Text, delay_ms: F64 }
+
+DelayRow is csv.Csv
+
+// Players are numbered in the order that the file first names them. Every connection has to be
+// listed in both directions, since the two often differ.
+pub fn read(text: Str) -> Network {
+  var network = Network { players: [], delays: Map() }
+  for row in sheet.rows<DelayRow>(text) {
+    DelayRow { from, to, delay_ms } = row.cells
+    if from.is_empty() or to.is_empty() { fail row.problem("a player's name is blank") }
+    connection = (network.enroll(from), network.enroll(to))
+    if connection.0 == connection.1 { fail row.problem("{from} is at both ends of the connection") }
+    if network.delays.has(connection) {
+      fail row.problem("the delay from {from} to {to} was already given")
+    }
+
+    network.delays[connection] =
+      delay_from_ms(delay_ms) else fail row.problem("the delay is negative or too large")
+  }
+
+  if network.players.is_empty() { fail BadInput { message: "it lists no delays" } }
+  for from, sender in network.players {
+    for to, listener in network.players {
+      if from != to and not network.delays.has((from, to)) {
+        fail BadInput { message: "the delay from {sender} to {listener} is missing" }
+      }
+    }
+  }
+
+  network
+}
+
+fn delay_from_ms(ms: F64) -> Delay? { Delay.of(try sheet.rounded<Seconds>(ms / 1000.0)) }
+
+fn Network.enroll(edit self, name: Str) -> Player {
+  if @find(name) is some(player) { return player }
+  @players.push(name)
+  @players.size - 1
+}
+
+pub fn Network.find(self, name: Str) -> Player? {
+  key = unicode.name_key(name)
+  @players.find_where(player => unicode.name_key(player) == key)
+}
+
+// How long after `from` plays a note `to` hears it.
+pub fn Network.delay(self, from: Player, to: Player) -> Delay {
+  @delays.get((from, to)) else panic("two different players always have a connection")
+}

@@ -1,0 +1,31 @@
+// Reads the rows of a CSV file, and says on which line anything is wrong.
+import csv
+
+pub data BadInput { message: Text }
+
+pub data Row<T> { line: Int, cells: T }
+
+pub fn Row.problem(self, message: Str) -> BadInput {
+  BadInput { message: "{message}, on line {@line}" }
+}
+
+// Columns are found by name, in any order and case. Those in `optional` may be left out.
+pub fn rows<T: csv.Csv + Owned>(text: Str, optional: [Str] = []) -> List<Row<T>> {
+  options = csv.RecordOptions { allow_missing: optional, trim_cells: true }
+  var found = List<Row<T>>()
+  {
+    var reader = csv.named_reader(text, ',')
+    reader.rename_columns(name => name.trim().lower_ascii())
+    while reader.next() {
+      if reader.row.all(cell => cell.is_blank()) { continue }
+      found.push(Row { line: reader.line, cells: reader.decode<T>(options) })
+    }
+  } catch e {
+    fail BadInput { message: "{e}" }
+  }
+
+  found
+}
+
+// Rounds a number from a file to the places that its type keeps. Returns none if it's too large.
+pub fn rounded<D: Decimal>(number: F64) -> D? { D.from_float(number, :half_even) }
