@@ -5,6 +5,7 @@ import system
 import ./network
 import ./notes
 import ./sheet { BadInput }
+import ./takes
 
 // Estimates who follows whom in a remote ensemble, and how much connection delay slows it down.
 data Options {
@@ -26,8 +27,10 @@ fn load<T: Owned>(file: cli.File, parse: fn(Str) -> T fails BadInput) -> T {
 fn run(options: Options) {
   connections = load(options.delays, text => network.read(text))
   recordings = load(options.notes, text => notes.read(text, connections))
-  note_count = recordings.sum(recording => recording.notes.size)
-  io.write_stdout("{connections.players.size} players, {note_count} notes\n") catch e {
+  take_count = recordings.sum(recording => takes.split(recording.notes).size)
+  io.write_stdout(
+    "{connections.players.size} players, {take_count.with_noun("take", "takes")}\n"
+  ) catch e {
     fail Failure { exit_code: 3, message: "the output is incomplete: {e}" }
   }
 }

@@ -15,7 +15,7 @@ fn refused(exit_code: u8, message: Str) -> CommandResult {
 
 test "it counts what it has read" with scenarios {
   with_duo(() => {
-    expect run_command("notes.csv delays.csv") == CommandResult { stdout: "2 players, 2 notes\n" }
+    expect run_command("notes.csv delays.csv") == CommandResult { stdout: "2 players, 1 take\n" }
   })
 }
 

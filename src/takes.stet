@@ -1,0 +1,91 @@
+// Splits a recording into takes, which are played straight through with no restart or stop.
+import sorted
+import ./notes { Note }
+
+// The local tempo is judged from this many notes on each side.
+const tempo_window = 16
+
+// The notes are in the order that they were played.
+pub type Take { pub readonly notes: List<Note> }
+  claim not @notes.is_empty()
+
+  // Nobody goes back in the score, or plays the same beat twice.
+  claim every later in 0..@notes.size {
+    every earlier in 0..later {
+      if @notes[earlier].player == @notes[later].player {
+        @notes[earlier].beat < @notes[later].beat and @notes[earlier].time < @notes[later].time
+      }
+    }
+  }
+
+// Returns false, and leaves the note out, unless it moves its player forward.
+fn Take.add(edit self, note: Note) -> Bool {
+  if @latest_note_like(note) is some(previous) and not advances(previous, note) { return false }
+  @notes.push(note)
+  true
+}
+
+fn Take.latest_note_like(self, note: Note) -> Note? {
+  @notes.last_where(earlier => earlier.player == note.player)
+}
+
+fn advances(from: Note, to: Note) -> Bool { from.beat < to.beat and from.time < to.time }
+
+// The notes may be in any order. Only the first note of a chord is kept.
+pub fn split(notes: [Note]) -> List<Take> {
+  played = notes.sorted_by(note => (note.time, note.beat, note.player))
+  paces = own_paces(played)
+  var takes = List<Take>()
+  for at, note in played {
+    beat_length = local_beat_length(paces, at)
+    if edit takes.last() is some(current) and not is_break(played[at - 1], note, beat_length) {
+      if current.latest_note_like(note) is some(previous)
+          and is_chord(previous, note, beat_length) {
+        continue
+      }
+
+      if current.add(note) { continue }
+    }
+
+    takes.push(Take { notes: [note] })
+  }
+
+  takes
+}
+
+// The group stopped or jumped if the clock and the score disagree by more than a beat.
+fn is_break(before: Note, after: Note, beat_length: F64?) -> Bool {
+  some(beat) = beat_length else return false
+  (F64(after.time - before.time) - F64(after.beat - before.beat) * beat).abs() > beat
+}
+
+// A chord may be spread over as much as half a beat.
+fn is_chord(first: Note, second: Note, beat_length: F64?) -> Bool {
+  first.beat == second.beat
+    and beat_length is some(beat)
+    and F64(second.time - first.time) <= beat / 2.0
+}
+
+// For each note, the seconds per beat since its player's previous note, if that was earlier in the
+// score.
+fn own_paces(played: [Note]) -> List<F64?> {
+  var latest = Map<Int, Note>(), paces = List<F64?>()
+  for note in played {
+    if latest.get(note.player) is some(previous) and advances(previous, note) {
+      paces.push(F64(note.time - previous.time) / F64(note.beat - previous.beat))
+    } else {
+      paces.push(none)
+    }
+
+    latest[note.player] = note
+  }
+
+  paces
+}
+
+// A median, so that the stops that we're looking for don't sway it. It's local because one
+// recording may hold both an adagio and a presto.
+fn local_beat_length(paces: [F64?], at: Size) -> F64? {
+  nearby = paces[max(at - tempo_window, 0)..min(at + tempo_window + 1, paces.size)]
+  (try sorted.quantiles(nearby.filter_map(pace => pace), [0.5]))[0]
+}
