@@ -19,3 +19,8 @@
 5. I'm judged by what I heard: the other's note, plus the delay from them to me. A delay that
    wasn't given is never guessed.
 6. Delay is only blamed for slowing that it causes. With no delay, it's blamed for none.
+
+## Other rules
+- The interval that leads into a marked pause is left out, as well as the one that leaves it, since
+  the mark may mean a fermata on that beat or a breath before it.
+- An interval belongs to the passage in which it starts.
