@@ -4,7 +4,10 @@ import unicode
 import ./sheet { BadInput }
 import ./units { Delay, Player, Seconds }
 
-pub type Network { pub readonly players: List<Text>, delays: Map<(Player, Player), Delay> }
+pub type Network {
+  pub readonly players: List<Text>,
+  pub readonly delays: Map<(Player, Player), Delay>,
+}
 
 data DelayRow { from: Text, to: Text, delay_ms: F64 }
 

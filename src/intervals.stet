@@ -1,0 +1,87 @@
+// Reconstructs what each player heard at each note, and how long they then took to play the next.
+import ./network { Network }
+import ./notes { Note }
+import ./score { Score }
+import ./takes { Take }
+import ./units { Beats, Player, Seconds }
+
+// Another player's note on the same beat. `lateness` is negative if it was heard early.
+pub data Cue { player: Player, lateness: Seconds }
+
+// From one note to the same player's next, with what they heard at the first.
+pub data Interval { from: Note, to: Note, cues: List<Cue> }
+
+pub fn Interval.beats(self) -> F64 { F64(@to.beat - @from.beat) }
+
+pub fn Interval.seconds(self) -> F64 { F64(@to.time - @from.time) }
+
+// Returns the take's intervals in the score's order. A gap that's longer than `longest_note` may
+// hold a rest, so it isn't an interval.
+pub fn measure(
+  played: Take,
+  score: Score,
+  network: Network,
+  longest_note: Beats,
+) -> List<Interval> {
+  // Both ends are one player's notes in this take, so no interval spans a restart.
+  claim every interval in result {
+    played.notes.has(interval.from)
+      and played.notes.has(interval.to)
+      and interval.from.player == interval.to.player
+      and interval.from.time < interval.to.time
+  }
+
+  // No interval is longer than a note can be, or spans a marked pause.
+  claim every interval in result { 0 < interval.to.beat - interval.from.beat <= longest_note }
+  claim every interval in result {
+    every pause in score.pauses { pause < interval.from.beat or pause > interval.to.beat }
+  }
+
+  // Every cue is a note that someone else really played on that beat, as it reached the listener.
+  claim every interval in result { has_real_cues(interval, played.notes, network) }
+
+  by_beat = played.notes.group_by(note => note.beat)
+  var intervals = List<Interval>()
+  for at, from in played.notes {
+    invariant every interval in intervals { has_real_cues(interval, played.notes, network) }
+
+    to = played.notes[at + 1..].first_where(note => note.player == from.player) else continue
+    if to.beat - from.beat > longest_note or score.pauses_between(from.beat, to.beat) { continue }
+    together = by_beat.get(from.beat) else panic("a note is among those on its own beat")
+    intervals.push(Interval { from, to, cues: cues_for(from, together, network) })
+  }
+
+  intervals.sort_by(interval => (interval.from.beat, interval.from.player))
+  intervals
+}
+
+spec fn has_real_cues(interval: Interval, notes: [Note], network: Network) -> Bool {
+  every cue in interval.cues {
+    any other in notes { is_heard_as(cue, other, interval.from, network) }
+  }
+}
+
+spec fn is_heard_as(cue: Cue, other: Note, own: Note, network: Network) -> Bool {
+  cue.player == other.player
+    and other.player != own.player
+    and other.beat == own.beat
+    and network.delays.get((other.player, own.player)) is some(delay)
+    and own.time + cue.lateness == other.time + delay
+}
+
+fn cues_for(own: Note, together: [Note], network: Network) -> List<Cue> {
+  require every other in together { other.beat == own.beat }
+
+  claim every cue in result {
+    any other in together { is_heard_as(cue, other, own, network) }
+  }
+
+  var cues = List<Cue>()
+  for other in together {
+    if other.player == own.player { continue }
+    arrival = other.time + network.delay(from: other.player, to: own.player)
+    cues.push(Cue { player: other.player, lateness: arrival - own.time })
+  }
+
+  cues
+}
