@@ -4,10 +4,10 @@ import ./notes
 import ./sheet
 import ./units { Position }
 
-pub data Passage { name: Text, start: Position }
+data PassageMark { name: Text, start: Position }
 
 // The passages are in the score's order. Each lasts until the next begins.
-pub type Score { passages: List<Passage>, pub readonly pauses: List<Position> }
+pub type Score { passages: List<PassageMark>, pub readonly pauses: List<Position> }
 
 type Mark = passage | pause
 
@@ -30,7 +30,7 @@ pub fn read(text: Str) -> Score {
           fail row.problem("another passage begins on the same beat")
         }
 
-        score.passages.push(Passage { name, start })
+        score.passages.push(PassageMark { name, start })
       }
     }
   }

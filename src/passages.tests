@@ -1,0 +1,25 @@
+import ./helpers { duet, note }
+import ./network
+import ./score
+import ./takes
+
+fn gathered(notes: [Note], marks: Str) -> List<Passage> {
+  connections = network.read("from,to,delay_ms\nann,bo,20\nbo,ann,30\n")
+  gather(takes.split(notes), score.read("beat,mark,name\n{marks}"), connections, 1)
+}
+
+test "a passage has a stretch for each take, and for each side of a pause" {
+  notes = duet(9, 20, start_ms: 0) + duet(1, 12, start_ms: 20_000)
+  passages = gathered(notes, "1,passage,A\n9,passage,B\n15.5,pause,\n99,passage,Unplayed")
+  expect passages.map(passage => passage.name) == ["A", "B"]
+  expect (passages[0].first_beat, passages[0].last_beat, passages[0].take_count) == (1, 8, 1)
+  expect (passages[1].first_beat, passages[1].last_beat, passages[1].take_count) == (9, 20, 2)
+  expect passages[0].stretches.map(stretch => stretch.size) == [16]
+  expect passages[1].stretches.map(stretch => stretch.size) == [12, 8, 6]
+}
+
+test "a passage lists only those who play in it, even if it has no intervals" {
+  passages = gathered(duet(1, 4, start_ms: 0) + [note(1, 5, 2000)], "5,passage,Solo")
+  expect passages.map(passage => passage.players) == [[0, 1], [1]]
+  expect passages[1].stretches.is_empty()
+}

@@ -1,0 +1,35 @@
+import ./helpers { note }
+
+// One player's intervals, with a note on each beat.
+fn stretch_of(lengths_ms: [Int]) -> Stretch {
+  var played = List<Interval>(), ms = 0
+  for beat, length in lengths_ms {
+    played.push(Interval { from: note(0, beat, ms), to: note(0, beat + 1, ms + length), cues: [] })
+    ms += length
+  }
+
+  played
+}
+
+test "a steady ritardando is no timing change" {
+  stretch = stretch_of([500, 510, 520, 530, 540])
+  line = trend(stretch)
+  expect stretch.all(interval => line.expected_seconds(interval).is_near(interval.seconds(), 1e-9))
+}
+
+test "a long note is expected to last in proportion" {
+  minim = Interval { from: note(1, 0, 0), to: note(1, 2, 1000), cues: [] }
+  expect trend(stretch_of([500, 500, 500])).expected_seconds(minim).is_near(1.0, 1e-9)
+}
+
+test "a single interval sets its own tempo" {
+  stretch = stretch_of([480])
+  expect trend(stretch).expected_seconds(stretch[0]) == 0.48
+}
+
+test "drift is measured within each stretch, and not from one to the next" {
+  summary = summarize([stretch_of([500, 510, 520]), stretch_of([400, 410, 420])])
+  expect summary.overall.is_near(0.46, 1e-9)
+  expect summary.early.is_near(0.45, 1e-9)
+  expect summary.late.is_near(0.47, 1e-9)
+}
