@@ -15,6 +15,11 @@ pub fn Interval.beats(self) -> F64 { F64(@to.beat - @from.beat) }
 
 pub fn Interval.seconds(self) -> F64 { F64(@to.time - @from.time) }
 
+// In seconds, or none if the other player has no note where the interval starts.
+pub fn Interval.lateness_of(self, other: Player) -> F64? {
+  F64((try @cues.first_where(cue => cue.player == other)).lateness)
+}
+
 // Returns the take's intervals in the score's order. A gap that's longer than `longest_note` may
 // hold a rest, so it isn't an interval.
 pub fn measure(

@@ -6,29 +6,58 @@ import ./intervals { Interval }
 // one passage, with no pause among them.
 pub type Stretch = List<Interval> where not it.is_empty()
 
-// The length of a beat in seconds, as a straight line through a stretch.
-pub type Trend { center: F64, beat_length: F64, slope: F64 }
+// In a stretch with fewer score positions than this, drift can't be told from players settling in
+// behind each other.
+const min_positions_for_own_drift = 16
 
-// A least-squares fit to everyone's intervals, each weighted by its length in the score. It allows
-// for drift, which would otherwise pass for noise or for following.
-pub fn trend(stretch: Stretch) -> Trend {
-  center =
-    math.sum_of(stretch, interval => interval.beats() * midpoint(interval)) / total_beats(stretch)
-  mean = beat_length(stretch)
-  var spread = 0.0, rise = 0.0
-  for interval in stretch {
-    offset = midpoint(interval) - center
-    spread += interval.beats() * offset * offset
-    rise += (interval.seconds() - mean * interval.beats()) * offset
+// The length of a beat in seconds, as a straight line through a stretch.
+pub type Trend { center: F64, beat_length: F64, drift: Drift }
+
+// The two sums whose ratio is a line's slope.
+type Drift { rise: F64 = 0.0, spread: F64 = 0.0 }
+
+fn Drift.slope(self) -> F64 {
+  if @spread > 0.0 { @rise / @spread } else { 0.0 }
+}
+
+// Fits a line to everyone's `seconds` in each stretch. It allows for drift, which would otherwise
+// pass for noise or for following. Short stretches each have their own tempo, but share a drift.
+pub fn trends(stretches: [Stretch], seconds: fn(Interval) -> F64) -> List<Trend> {
+  var lines = stretches.map(stretch => fit_line(stretch, seconds)), shared = Drift {}
+  short = List
+    .filled_by(lines.size, at => at)
+    .filter(at => by_position(stretches[at]).size < min_positions_for_own_drift)
+  for at in short {
+    shared.rise += lines[at].drift.rise
+    shared.spread += lines[at].drift.spread
   }
 
-  has_spread = stretch.any(interval => midpoint(interval) != midpoint(stretch[0]))
-  Trend { center, beat_length: mean, slope: if has_spread { rise / spread } else { 0.0 } }
+  for at in short { lines[at].drift = shared }
+  lines
+}
+
+// Least squares, with each interval weighted by its length in the score.
+fn fit_line(stretch: Stretch, seconds: fn(Interval) -> F64) -> Trend {
+  beats = total_beats(stretch)
+  mean = math.sum_of(stretch, seconds) / beats
+
+  // Summing from the first midpoint makes the spread exactly zero if they're all the same.
+  first = midpoint(stretch[0])
+  center = first
+    + math.sum_of(stretch, interval => interval.beats() * (midpoint(interval) - first)) / beats
+  var drift = Drift {}
+  for interval in stretch {
+    offset = midpoint(interval) - center
+    drift.rise += (seconds(interval) - mean * interval.beats()) * offset
+    drift.spread += interval.beats() * offset * offset
+  }
+
+  Trend { center, beat_length: mean, drift }
 }
 
 // How long the interval would take at the group's tempo.
 pub fn Trend.expected_seconds(self, interval: Interval) -> F64 {
-  (@beat_length + @slope * (midpoint(interval) - @center)) * interval.beats()
+  (@beat_length + @drift.slope() * (midpoint(interval) - @center)) * interval.beats()
 }
 
 // Seconds per beat: overall, and in the first and the last third of each stretch.
@@ -46,6 +75,11 @@ pub fn summarize(stretches: [Stretch]) -> Tempo {
   }
 
   Tempo { overall: beat_length(all), early: beat_length(early), late: beat_length(late) }
+}
+
+// The intervals that start together, for each position in the score.
+pub fn by_position(stretch: [Interval]) -> List<[Interval]> {
+  stretch.chunks_by(interval => interval.from.beat)
 }
 
 pub fn total_beats(intervals: [Interval]) -> F64 {

@@ -48,7 +48,7 @@ fn Resampled.combine(self, other: Resampled, sign: F64) -> Resampled {
 // agree with the numbers beside them.
 pub data Estimate { value: Figure, margin: Margin }
 
-type Hundredths = Decimal(2)
+pub type Hundredths = Decimal(2)
 pub type Figure = Hundredths where -1_000_000_000 <= it <= 1_000_000_000
 pub type Margin = Figure where it >= 0
 

@@ -1,0 +1,140 @@
+// How strongly each player follows each other one in a passage: the fraction of the lateness that
+// they hear by which they put off their next note.
+import ./intervals { Interval }
+import ./passages { Passage }
+import ./regression { Observation }
+import ./tempo { Trend, by_position }
+import ./uncertainty { Block, Resampled }
+import ./units { Player }
+
+// With fewer than this, the margin itself can't be trusted.
+pub const min_shared_notes = 20
+
+// By then, the strengths in simulated rehearsals have stopped moving.
+const rounds = 6
+
+pub type Strength =
+  | measured(Resampled)
+  | too_few_notes
+  | inseparable  // the timings don't vary enough to tell whom the listener responds to
+
+// What a listener heard of one other player, and did about it.
+pub data Link { listener: Player, other: Player, shared_notes: Size, strength: Strength }
+
+// There's a link for each direction between every two players in the passage.
+pub data Following { links: List<Link> }
+
+pub fn Following.link(self, listener: Player, other: Player) -> read Link {
+  @links.first_where(link => link.listener == listener and link.other == other)
+    else panic("two different players in a passage always have a link")
+}
+
+// The tempo that the players intended is what's left when their corrections are taken out, and the
+// corrections are measured against that tempo. So the two are fitted in turn.
+pub fn estimate(passage: Passage) -> Following {
+  var found = Following { links: [] }
+  for _ in 0..rounds {
+    trends =
+      tempo.trends(passage.stretches, interval => interval.seconds() - found.correction(interval))
+    found = fit_links(passage, trends)
+  }
+
+  found
+}
+
+// How many seconds the player added to this interval because of what they heard.
+fn Following.correction(self, interval: Interval) -> F64 {
+  var total = 0.0
+  for link in @links {
+    if link.listener == interval.from.player
+        and link.strength is :measured(strength)
+        and interval.lateness_of(link.other) is some(lateness) {
+      total += strength.whole * lateness
+    }
+  }
+
+  total
+}
+
+fn fit_links(passage: Passage, trends: [Trend]) -> Following {
+  steps = steps_of(passage, trends)
+  Following {
+    links: passage.players.flat_map(listener => {
+      own_steps = steps.filter(step => step.interval.from.player == listener)
+      links_of(listener, passage.players.filter(other => other != listener), own_steps)
+    }),
+  }
+}
+
+// `change` is how many seconds longer the interval was than the group's tempo would make it.
+type Step { interval: Interval, change: F64, block: Block }
+
+fn steps_of(passage: Passage, trends: [Trend]) -> List<Step> {
+  position_count = passage.stretches.sum(stretch => by_position(stretch).size)
+  var steps = List<Step>(), position = 0
+  for at, stretch in passage.stretches {
+    for together in by_position(stretch) {
+      block = uncertainty.block_of(position, position_count)
+      position += 1
+      for interval in together {
+        steps.push(Step {
+          interval,
+          change: interval.seconds() - trends[at].expected_seconds(interval),
+          block,
+        })
+      }
+    }
+  }
+
+  steps
+}
+
+// The others are fitted together, so that following one isn't credited to another who's in step
+// with them.
+fn links_of(listener: Player, others: [Player], steps: [Step]) -> List<Link> {
+  partners = others.filter(other => blocks_hearing(other, steps).size >= min_shared_notes)
+  fits = if partners.is_empty() {
+    none
+  } else {
+    regression.fit(observations(steps, partners), controls: 1 + partners.size)
+  }
+
+  others.map(other => {
+    blocks = blocks_hearing(other, steps)
+    strength: Strength = match (partners.find(other), fits) {
+      (none, _) => :too_few_notes
+      (some(_), none) => :inseparable
+      (some(column), some(found)) => :measured(Resampled {
+        whole: found.whole[column],
+        without: found.without.map(coefficients => coefficients[column]),
+        blocks_used: Set.of(blocks).size,
+      })
+    }
+
+    Link { listener, other, shared_notes: blocks.size, strength }
+  })
+}
+
+// The block of each step that begins with a note by `other`.
+fn blocks_hearing(other: Player, steps: [Step]) -> List<Block> {
+  steps.filter(step => step.interval.lateness_of(other) is not none).map(step => step.block)
+}
+
+// The controls are the interval's length, for a player whose own pace differs from the group's, and
+// whether each partner has a note. Those absorb the zero that stands for a resting partner's
+// lateness, so it has no effect on a strength.
+fn observations(steps: [Step], partners: [Player]) -> List<Observation> {
+  List.filled_by(steps.size, at => {
+    Step { interval, change, block } = steps[at]
+    heard = partners.map(partner => interval.lateness_of(partner))
+    var values: List<F64> = [interval.beats()]
+    for lateness in heard {
+      values.push(if lateness is none { 0.0 } else { 1.0 })
+    }
+
+    for lateness in heard { values.push(lateness else 0.0) }
+    values.push(change)
+    is_linked = at > 0 and steps[at - 1].interval.to == interval.from
+    Observation { values, beats: interval.beats(), is_linked, block }
+  })
+}

@@ -1,0 +1,79 @@
+import ./helpers { duet }
+import ./simulation { Ensemble, equals, led_by_first }
+import ./uncertainty { Estimate }
+
+fn Link.estimate(self) -> Estimate {
+  :measured(strength) = @strength else panic("the simulation has enough notes")
+  strength.estimate() else panic("the simulation is stable")
+}
+
+fn Link.error(self, ensemble: Ensemble) -> F64 {
+  (F64(@estimate().value) - ensemble.follows[@listener][@other]).abs()
+}
+
+type Habit = plain | resting | slowing | restarting | short_takes | triplets | one_unsteady
+
+fn with_habit(habit: Habit) -> Ensemble {
+  ensemble = Ensemble { follows: led_by_first(), beats: 1500 }
+  match habit {
+    :plain => ensemble
+    :resting => Ensemble { ..ensemble, rest_chance: 0.15 }
+    :slowing => Ensemble { ..ensemble, drift: 0.15 }
+    :restarting => Ensemble { ..ensemble, beats: 50, take_count: 30 }
+    :short_takes => Ensemble { ..ensemble, beats: 12, take_count: 130, drift: 0.02 }
+    :triplets => Ensemble { ..ensemble, beats: 500, notes_per_beat: 3 }
+    :one_unsteady => Ensemble { ..ensemble, jitter: [0.015, 0.0, 0.0, 0.0] }
+  }
+}
+
+test "a quartet's twelve strengths are recovered" {
+  ensemble = with_habit(each(Habit.all))
+  links = estimate(ensemble.passage(seed: 1)).links
+  expect links.size == 12
+  expect links.all(link => link.error(ensemble) < 0.1 and link.estimate().margin <= 0.12)
+}
+
+// Of 480 margins at 99%, about 5 should miss. At 95% it would be 24.
+test "the true strength is within the margin, even when everyone bends the tempo together" {
+  set_time_limit(120s)
+  ensemble = Ensemble { follows: equals(0.2), beats: 80, rubato: each(0.0, 0.02) }
+  links =
+    List.filled_by(40, seed => estimate(ensemble.passage(seed))).flat_map(found => found.links)
+  expect links.count(link => link.error(ensemble) > F64(link.estimate().margin)) <= 14
+}
+
+test "the wrong delay doesn't change a strength, so a rest can't be counting as a lateness of zero" {
+  ensemble = Ensemble { follows: led_by_first(), rest_chance: 0.2 }
+  played = ensemble.play(seed: 1)
+  right = estimate(ensemble.passage_of(played))
+  wrong = estimate(Ensemble { ..ensemble, delay_ms: 0 }.passage_of(played))
+  for link in right.links {
+    expect (link.estimate().value - wrong.link(link.listener, link.other).estimate().value).abs()
+      <= 0.01
+  }
+}
+
+test "a player with too few notes isn't measured, and the rest still are" {
+  ensemble = Ensemble { follows: equals(0.2), beats: 100 }
+  last_beat = each(20, 21)
+  played =
+    ensemble.play(seed: 1).filter(note => note.player != 3 or note.beat.to_int(:down) <= last_beat)
+  found = estimate(ensemble.passage_of(played))
+  expect found.link(listener: 3, other: 0).shared_notes == last_beat - 1
+  expect (found.link(listener: 3, other: 0).strength is :too_few_notes) == (last_beat == 20)
+  expect found.link(listener: 1, other: 0).strength is :measured(_)
+}
+
+test "two who never play on the same beat aren't compared" {
+  ensemble = Ensemble { follows: equals(0.2, size: 2), beats: 100, notes_per_beat: 2 }
+  played = ensemble.play(seed: 1).filter(note => (note.beat % 1 == 0) == (note.player == 0))
+  links = estimate(ensemble.passage_of(played)).links
+  expect links.all(link => link.shared_notes == 0 and link.strength is :too_few_notes)
+}
+
+test "machine-perfect timing says nothing about following" {
+  passage = Ensemble { follows: equals(0.0, size: 2), delay_ms: each(0, 30) }.passage_of(
+    duet(1, 50, start_ms: 0)
+  )
+  expect estimate(passage).links.all(link => link.strength is :inseparable)
+}
