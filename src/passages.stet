@@ -1,5 +1,5 @@
 // Gathers all that was played of each passage, from every take.
-import ./intervals
+import ./intervals { Interval }
 import ./network { Network }
 import ./notes { Note }
 import ./score { Score }
@@ -34,11 +34,23 @@ pub fn gather(
     for stretch in measured.chunks_by(interval => score.section_at(interval.from.beat)) {
       edit passage = by_number.get(score.passage_at(stretch[0].from.beat))
         else panic("an interval starts on a note")
-      passage.stretches.push(copy stretch)
+      passage.stretches.push(without_late_cues(copy stretch))
     }
   }
 
   by_number.values().sorted_by(passage => passage.first_beat)
+}
+
+// Nobody can respond to a sound that arrives after their next note is due. This goes by when it was
+// due and not when it was played, since keeping the cues of long intervals would fake following.
+fn without_late_cues(take stretch: List<Interval>) -> List<Interval> {
+  beat_length = tempo.beat_length(stretch)
+  for edit interval in stretch {
+    due = beat_length * interval.beats()
+    interval.cues.retain(cue => F64(cue.lateness) < due)
+  }
+
+  stretch
 }
 
 fn unplayed(name: Str, note: Note) -> Passage {

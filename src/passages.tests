@@ -23,3 +23,9 @@ test "a passage lists only those who play in it, even if it has no intervals" {
   expect passages.map(passage => passage.players) == [[0, 1], [1]]
   expect passages[1].stretches.is_empty()
 }
+
+test "a note that arrives after the listener's next one is due isn't a cue" {
+  // Ann is heard after 20 ms, and Bo after 30.
+  stretch = gathered(duet(1, 5, start_ms: 0, beat_ms: 25), "")[0].stretches[0]
+  expect stretch.map(interval => interval.cues.size) == [0, 1, 0, 1, 0, 1, 0, 1]
+}

@@ -86,7 +86,7 @@ pub fn total_beats(intervals: [Interval]) -> F64 {
   math.sum_of(intervals, interval => interval.beats())
 }
 
-fn beat_length(intervals: [Interval]) -> F64 {
+pub fn beat_length(intervals: [Interval]) -> F64 {
   math.sum_of(intervals, interval => interval.seconds()) / total_beats(intervals)
 }
 
