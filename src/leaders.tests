@@ -1,0 +1,68 @@
+import ./simulation { Ensemble, Strengths, equals, led_by_first }
+import ./uncertainty { Figure, Margin }
+
+fn leader_of(value: Figure, margin: Margin) -> Player? {
+  Pair { first: 0, second: 1, difference: Estimate { value, margin } }.leader()
+}
+
+test leader_of {
+  0.21, 0.2  => 0
+  -0.21, 0.2 => 1
+  0.2, 0.2   => none
+  -0.2, 0.2  => none
+  0, 0       => none
+}
+
+const quartet: List<Player> = [0, 1, 2, 3]
+
+fn played(follows: Strengths) -> Following {
+  following.estimate(Ensemble { follows, beats: 1000 }.passage(seed: 1))
+}
+
+test "a player whom the rest follow leads each of them, and the group" {
+  found = played(led_by_first())
+  expect pairs(quartet, found).map(pair => pair.leader()) == [0, 0, 0, none, none, none]
+  expect group_verdict(quartet, found) is :led(Contest { player: 0, .. })
+}
+
+test "the leader needn't be listed first" {
+  found = played(led_by_first().reversed().map(row => row.reversed()))
+  expect pairs(quartet, found).map(pair => pair.leader()) == [none, none, 3, none, 3, 3]
+  expect group_verdict(quartet, found) is :led(Contest { player: 3, .. })
+}
+
+test "neither of two equal leaders leads the group" {
+  found =
+    played([[0.0, 0.2, 0.0, 0.0], [0.2, 0.0, 0.0, 0.0], [0.3, 0.3, 0.0, 0.0], [0.3, 0.3, 0.0, 0.0]])
+  expect pairs(quartet, found).map(pair => pair.leader()) == [none, 0, 0, 1, 1, none]
+  expect group_verdict(quartet, found) == :unclear
+}
+
+test "someone who is most followed doesn't lead the group if they follow another" {
+  found =
+    played([[0.0, 0.3, 0.0, 0.0], [0.0, 0.0, 0.0, 0.0], [0.7, 0.0, 0.0, 0.0], [0.7, 0.0, 0.0, 0.0]])
+  expect group_verdict(quartet, found) == :unclear
+}
+
+test "the group has no verdict if a pair is unmeasured, or there's only one player" {
+  ensemble = Ensemble { follows: led_by_first() }
+  notes = ensemble.play(seed: 1).filter(note => note.player != 3 or note.beat < 10)
+  found = following.estimate(ensemble.passage_of(notes))
+  expect pairs(quartet, found).map(pair => pair.leader()) == [0, 0, none, none, none, none]
+  expect group_verdict(quartet, found) == :unmeasured
+  expect group_verdict([0], found) == :unmeasured
+}
+
+// Of 300 pairs at 99%, about 3 should get a leader by chance. At 95% it would be 15.
+test "equals are seldom given a leader, though one is heard later or plays less steadily" {
+  set_time_limit(120s)
+  even = Ensemble { follows: equals(0.2), beats: 150 }
+  ensemble = each(
+    Ensemble { ..even, extra_ms_from_first: 50 },
+    Ensemble { ..even, jitter: [0.015, 0.0, 0.0, 0.0] },
+  )
+  rehearsals = List.filled_by(50, seed => following.estimate(ensemble.passage(seed)))
+  expect rehearsals.sum(found => pairs(quartet, found).count(pair => pair.leader() is not none))
+    <= 8
+  expect rehearsals.count(found => group_verdict(quartet, found) is :led(_)) <= 1
+}
