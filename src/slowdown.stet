@@ -1,0 +1,97 @@
+// How much of each beat is due to delay.
+//
+// Corrections are linear, so the effect of delay can be replayed by itself: each player's notes are
+// shifted by what they add for the delay, and for the shifts of those whom they follow. Averaging
+// strength times delay would be wrong, since a player who follows nobody holds the others in tempo.
+import math
+import ./following { Following }
+import ./network { Network }
+import ./passages { Passage }
+import ./tempo
+import ./uncertainty { Estimate, Resampled, block_count }
+import ./units { Player, Position }
+
+// In milliseconds per beat. It counts only the pairs that were measured in both directions, and is
+// none if there aren't any, or if the replay runs away.
+pub fn estimate(passage: Passage, found: Following, network: Network) -> Estimate? {
+  strengths = mutual_strengths(found)
+  blocks_used = try strengths.map((_, strength) => strength.blocks_used).min()
+  Resampled {
+    whole: ms_per_beat(passage, network, strengths, strength => strength.whole),
+    without: List.filled_by(block_count, block => {
+      ms_per_beat(passage, network, strengths, strength => strength.without[block])
+    }),
+    blocks_used,
+  }.estimate()
+}
+
+// By listener, and then by the player whom they hear.
+type Strengths = Map<(Player, Player), Resampled>
+
+// Half of a pair is left out too, or its unmeasured player would count as a metronome.
+fn mutual_strengths(found: Following) -> Strengths {
+  var strengths = Strengths()
+  for link in found.links {
+    back = found.link(listener: link.other, other: link.listener)
+    if link.strength is :measured(strength) and back.strength is :measured(_) {
+      strengths[(link.listener, link.other)] = strength
+    }
+  }
+
+  strengths
+}
+
+fn ms_per_beat(
+  passage: Passage,
+  network: Network,
+  strengths: Strengths,
+  pick: fn(Resampled) -> F64,
+) -> F64 {
+  counted = Set.of(strengths.map(((listener, _), _) => listener))
+  var added = 0.0, beats = 0.0
+  for stretch in passage.stretches {
+    var parts = List.filled(network.players.size, Part {})
+    for together in tempo.by_position(stretch) {
+      var changes = List<Change>()
+      for interval in together {
+        listener = interval.from.player
+        if not counted.has(listener) { continue }
+        seconds = math.sum_of(interval.cues, cue => {
+          strength = strengths.get((listener, cue.player)) else return 0.0
+          delay = F64(network.delay(from: cue.player, to: listener))
+          pick(strength) * (parts[cue.player].shift + delay - parts[listener].shift)
+        })
+
+        changes.push(Change { player: listener, seconds, next_note: interval.to.beat })
+        added += seconds
+        beats += interval.beats()
+      }
+
+      advance(edit parts, changes, now: together[0].from.beat)
+    }
+  }
+
+  1000.0 * added / beats
+}
+
+// `shift` is how many seconds later the player's next note is than it would be with no delay.
+type Part { shift: F64 = 0.0, next_note: Position? = none }
+
+fn Part.is_playing(self, now: Position) -> Bool { @next_note is some(beat) and beat > now }
+
+type Change { player: Player, seconds: F64, next_note: Position }
+
+// A player who's resting keeps their place among those who are playing.
+fn advance(edit parts: List<Part>, changes: [Change], now: Position) {
+  if changes.is_empty() { return }
+  for change in changes {
+    parts[change.player].shift += change.seconds
+    parts[change.player].next_note = change.next_note
+  }
+
+  playing = parts.count(part => part.is_playing(now))
+  group_change = math.sum_of(changes, change => change.seconds) / F64(playing)
+  for edit part in parts {
+    if not part.is_playing(now) { part.shift += group_change }
+  }
+}
