@@ -4,16 +4,29 @@ import io
 import system
 import ./network
 import ./notes
+import ./passages
+import ./report
+import ./score
 import ./sheet { BadInput }
 import ./takes
+import ./units { Beats }
 
 // Estimates who follows whom in a remote ensemble, and how much connection delay slows it down.
 data Options {
-  notes: cli.File,   // CSV with the columns player, beat and seconds, and optionally recording
+  notes: cli.File,  // CSV with the columns player, beat and seconds, and optionally recording
   delays: cli.File,  // CSV with the columns from, to and delay_ms, one row for each direction
+  marks: cli.File?,  // CSV with the columns beat, mark (passage or pause) and name
+  longest_note: NoteLength = 1,  // a gap of more beats than this is taken to hold a rest
 }
 
-Options is cli.Cli { notes as "NOTES", delays as "DELAYS" }
+type NoteLength = Beats where it > 0, "must be more than 0"
+
+Options is cli.Cli {
+  notes as "NOTES",
+  delays as "DELAYS",
+  marks as "--marks MARKS",
+  longest_note as "--longest-note BEATS"
+}
 
 type Failure { exit_code: u8, message: Text }
 
@@ -27,10 +40,17 @@ fn load<T: Owned>(file: cli.File, parse: fn(Str) -> T fails BadInput) -> T {
 fn run(options: Options) {
   connections = load(options.delays, text => network.read(text))
   recordings = load(options.notes, text => notes.read(text, connections))
-  take_count = recordings.sum(recording => takes.split(recording.notes).size)
-  io.write_stdout(
-    "{connections.players.size} players, {take_count.with_noun("take", "takes")}\n"
-  ) catch e {
+  marked = if options.marks is some(file) {
+    load(file, text => score.read(text))
+  } else {
+    score.unmarked()
+  }
+
+  all_takes = recordings.flat_map(recording => takes.split(recording.notes))
+  var sections = passages.gather(all_takes, marked, connections, options.longest_note)
+    .map(passage => report.passage_section(passage, connections))
+  sections.push(report.legend)
+  io.write_stdout(sections.join("\n")) catch e {
     fail Failure { exit_code: 3, message: "the output is incomplete: {e}" }
   }
 }

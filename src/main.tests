@@ -1,11 +1,25 @@
 // These tests run the real main on a simulated machine.
-import server/scenarios { CommandResult, run_command }
+import server/scenarios { CommandResult, run_command, write_file }
 
 const duo_delays = "from,to,delay_ms\nann,bo,20\nbo,ann,30\n"
-const two_notes = "player,beat,seconds\nann,1,0\nbo,1,0.01\n"
+const half_notes = """
+  player,beat,seconds
+  ann,1,0
+  bo,1,0.01
+  ann,3,1
+  bo,3,1.02
+  ann,5,2.01
+  bo,5,2
+  ann,7,3
+  bo,7,3
+  ann,9,4.02
+  bo,9,4.01
+  ann,11,5
+  bo,11,5
+  """
 
 fn with_duo(scene: fn()) {
-  files: [(Str, [u8])] = [("delays.csv", duo_delays), ("notes.csv", two_notes)]
+  files: [(Str, [u8])] = [("delays.csv", duo_delays), ("notes.csv", half_notes)]
   scenarios.run(main, autostart: false, files: files, scene)
 }
 
@@ -13,9 +27,28 @@ fn refused(exit_code: u8, message: Str) -> CommandResult {
   CommandResult { exit_code, stderr: "who-follows-whom: {message}\n" }
 }
 
-test "it counts what it has read" with scenarios {
+test "the marks divide the report into passages" with scenarios {
   with_duo(() => {
-    expect run_command("notes.csv delays.csv") == CommandResult { stdout: "2 players, 1 take\n" }
+    write_file("marks.csv", "beat,mark,name\n1,passage,Theme\n11,passage,Coda\n")
+    lines = run_command("notes.csv delays.csv --marks marks.csv").stdout
+      .lines()
+      .map(line => line.words().list().join(" "))
+    expect lines.filter(line => line.ends_with("1 take"))
+      == ["Theme: beats 1 to 9, 1 take", "Coda: beats 11 to 11, 1 take"]
+    expect lines.count(line => line.starts_with("Nothing to measure")) == 2
+  })
+}
+
+test "--longest-note lets long notes be measured, but not across a pause" with scenarios {
+  with_duo(() => {
+    write_file("marks.csv", "beat,mark\n4,pause\n")
+    expect run_command("notes.csv delays.csv --longest-note 1.5").stdout
+      .contains("Nothing to measure")
+    expect run_command("notes.csv delays.csv --longest-note 2").stdout
+      .contains("ann  bo             5")
+    expect run_command("notes.csv delays.csv --longest-note 2 --marks marks.csv").stdout
+      .contains("ann  bo             4")
+    expect run_command("notes.csv delays.csv --longest-note 0").exit_code == 2
   })
 }
 

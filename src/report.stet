@@ -1,0 +1,162 @@
+// Puts the findings into words and tables.
+import math
+import printf
+import unicode { Align }
+import ./following { Following, Link }
+import ./leaders { GroupVerdict, Pair }
+import ./network { Network }
+import ./passages { Passage }
+import ./slowdown
+import ./tempo { Tempo }
+import ./uncertainty { Estimate }
+import ./units { Player, Position }
+
+pub const legend = """
+  "Follows" is the share of another's lateness that a player adds to their next note:
+  0 ignores them, and 1 waits for them fully. Each ± is a 99% margin.
+  Drift within a take isn't counted as the delay's doing.
+
+  """
+
+pub fn passage_section(passage: Passage, network: Network) -> Text {
+  names = network.players
+  span = beat_span(passage.first_beat, passage.last_beat)
+  heading = line("{passage.name}: beats {span}, {passage.take_count.with_noun("take", "takes")}")
+  if passage.stretches.is_empty() {
+    return heading
+      + line("Nothing to measure: every note is followed by a gap. See --longest-note.")
+  }
+
+  speed = tempo.summarize(passage.stretches)
+  if passage.players is [soloist] {
+    return heading + line("Only {names[soloist]} plays.") + tempo_line(speed)
+  }
+
+  found = following.estimate(passage)
+  pairs = leaders.pairs(passage.players, found)
+  summary = leader_line(leaders.group_verdict(passage.players, found), names)
+    + tempo_line(speed)
+    + delay_lines(slowdown.estimate(passage, found, network), speed, pairs)
+  [heading, following_table(passage, found, names), pair_table(pairs, found, names), summary].join(
+    "\n"
+  )
+}
+
+// Names come from the input, so they mustn't reach the terminal as control codes.
+fn line(text: Str) -> Text { "{printf.replace_control_chars(text)}\n" }
+
+fn beat_span(first: Position, last: Position) -> Text {
+  "{first.text().without_trailing_zeros()} to {last.text().without_trailing_zeros()}"
+}
+
+fn following_table(passage: Passage, found: Following, names: [Text]) -> Text {
+  var header: List<Text> = ["Player"]
+  for other in passage.players { header.push("Follows {names[other]}") }
+  header.push("Hears the others")
+
+  var rows: List<List<Text>> = [header]
+  for listener in passage.players {
+    var row: List<Text> = [names[listener]]
+    for other in passage.players {
+      row.push(if other == listener { "-" } else { strength_cell(found.link(listener, other)) })
+    }
+
+    row.push(heard_cell(passage, listener))
+    rows.push(row)
+  }
+
+  unicode.format_table(rows, List.filled_by(header.size, at => if at == 0 {
+    Align.left
+  } else {
+    :right
+  }))
+}
+
+fn strength_cell(link: Link) -> Text {
+  match link.strength {
+    :measured(strength) => strength.estimate()?.text() else "can't tell"
+    :too_few_notes => "too few notes"
+    :inseparable => "can't tell"
+  }
+}
+
+fn heard_cell(passage: Passage, listener: Player) -> Text {
+  var lateness = List<F64>()
+  for stretch in passage.stretches {
+    for interval in stretch {
+      if interval.from.player == listener {
+        lateness.append(interval.cues.map(cue => F64(cue.lateness)))
+      }
+    }
+  }
+
+  if lateness.is_empty() { return "-" }
+  ms = (1000.0 * math.sum(lateness) / F64(lateness.size)).round()
+  if ms == 0.0 {
+    "on time"
+  } else {
+    "{ms.abs().to_fixed(0)} ms {if ms > 0.0 { "late" } else { "early" }}"
+  }
+}
+
+fn pair_table(pairs: [Pair], found: Following, names: [Text]) -> Text {
+  var rows: List<List<Text>> = [["A", "B", "Shared notes", "B follows A more by", "Leader"]]
+  for pair in pairs {
+    shared = min(
+      found.link(pair.first, pair.second).shared_notes,
+      found.link(pair.second, pair.first).shared_notes,
+    )
+    difference = pair.difference?.text() else "-"
+    rows.push([
+      names[pair.first],
+      names[pair.second],
+      "{shared}",
+      difference,
+      leader_cell(pair, names),
+    ])
+  }
+
+  unicode.format_table(rows, [:left, :left, :right, :right, :left])
+}
+
+fn leader_cell(pair: Pair, names: [Text]) -> Text {
+  if pair.leader() is some(leader) { return names[leader] }
+  if pair.difference is none { "not measured" } else { "too close to call" }
+}
+
+fn leader_line(verdict: GroupVerdict, names: [Text]) -> Text {
+  line(match verdict {
+    :led(closest) => "Leader: {names[closest.player]}, ahead of {names[closest.rival]} in net following by {closest.lead}."
+    :unclear => "Leader: nobody clearly leads the whole group."
+    :unmeasured => "Leader: unknown, since not every pair could be measured."
+  })
+}
+
+fn tempo_line(speed: Tempo) -> Text {
+  drift = "{per_minute(speed.early)} early in a take, {per_minute(speed.late)} late"
+  line("Tempo:  {per_minute(speed.overall)} beats a minute ({drift}).")
+}
+
+fn per_minute(beat_seconds: F64) -> Text { (60.0 / beat_seconds).to_fixed(1) }
+
+fn delay_lines(added_ms: Estimate?, speed: Tempo, pairs: [Pair]) -> Text {
+  // A figure that could be as large as the beat itself says nothing.
+  some(ms) = added_ms else return line("Delay:  its effect can't be estimated.")
+  if F64(ms.value.abs() + ms.margin) >= 1000.0 * speed.overall {
+    return line("Delay:  its effect can't be estimated.")
+  }
+
+  meaning = if ms.is_surely_positive() {
+    undelayed = speed.overall - F64(ms.value) / 1000.0
+    "Without it, the tempo would be about {per_minute(undelayed)}."
+  } else {
+    "That's no clear slowdown."
+  }
+
+  var text = line("Delay:  adds {ms} ms to each beat. {meaning}")
+  if pairs.any(pair => pair.difference is none) {
+    text.add(line("        This leaves out the pairs that weren't measured."))
+  }
+
+  text
+}

@@ -1,0 +1,71 @@
+import ./helpers { duet, note }
+import ./notes { Note }
+import ./simulation { Ensemble, equals }
+import ./uncertainty { Figure, Margin }
+
+fn duo_section(played: [Note], name: Str = "Theme") -> Text {
+  duo = Ensemble { follows: equals(0.0, size: 2) }
+  passage_section(Passage { ..duo.passage_of(played), name }, duo.network())
+}
+
+test "a passage that's too short says so, and names nobody" {
+  expect duo_section(duet(1, 9, start_ms: 0)) == """
+    Theme: beats 1 to 9, 1 take
+
+    Player     Follows p0     Follows p1  Hears the others
+    p0                  -  too few notes        30 ms late
+    p1      too few notes              -        30 ms late
+
+    A   B   Shared notes  B follows A more by  Leader
+    p0  p1             8                    -  not measured
+
+    Leader: unknown, since not every pair could be measured.
+    Tempo:  120.0 beats a minute (120.0 early in a take, 120.0 late).
+    Delay:  its effect can't be estimated.
+
+    """
+}
+
+test "a solo has only a tempo" {
+  expect duo_section([note(1, 1, 0), note(1, 2, 500), note(1, 3, 1100)]) == """
+    Theme: beats 1 to 3, 1 take
+    Only p1 plays.
+    Tempo:  109.1 beats a minute (120.0 early in a take, 100.0 late).
+
+    """
+}
+
+test "a passage of long notes points to the option for them, and its name can't move the cursor" {
+  expect duo_section([note(0, 1, 0), note(0, 3, 1000)], name: "A\u{1b}[2J\nB") == """
+    A\u{fffd}[2J\u{fffd}B: beats 1 to 3, 1 take
+    Nothing to measure: every note is followed by a gap. See --longest-note.
+
+    """
+}
+
+test "the row is the follower, and the leader is named in the pair's row" {
+  duo = Ensemble { follows: [[0.0, 0.6], [0.0, 0.0]], beats: 2000 }
+  rows = passage_section(duo.passage(seed: 1), duo.network()).lines().map(row => row.words().list())
+  expect rows[3] is ["p0", "-", strength, "±", ..]
+    and (strength.to_float() else 0.0).is_near(0.6, 0.1)
+  expect rows[7] is ["p0", "p1", "1999", _, "±", _, "p1"]
+  expect rows[9] is ["Leader:", "p1,", ..]
+}
+
+fn delay_verdict(value: Figure, margin: Margin) -> Text {
+  delay_lines(Estimate { value, margin }, Tempo { overall: 0.52, early: 0.52, late: 0.52 }, [])
+}
+
+test delay_verdict {
+  20, 5  => "Delay:  adds 20.00 ± 5.00 ms to each beat. Without it, the tempo would be about 120.0.\n"
+  5, 5   => "Delay:  adds 5.00 ± 5.00 ms to each beat. That's no clear slowdown.\n"
+  -9, 5  => "Delay:  adds -9.00 ± 5.00 ms to each beat. That's no clear slowdown.\n"
+  515, 5 => "Delay:  its effect can't be estimated.\n"
+}
+
+test "a slowdown from only some of the pairs says so" {
+  quartet = Ensemble { follows: equals(0.2) }
+  played = quartet.play(seed: 1).filter(found => found.player != 3 or found.beat < 10)
+  expect passage_section(quartet.passage_of(played), quartet.network())
+    .ends_with("This leaves out the pairs that weren't measured.\n")
+}
