@@ -46,9 +46,17 @@ fn run(options: Options) {
     score.unmarked()
   }
 
-  all_takes = recordings.flat_map(recording => takes.split(recording.notes))
-  var sections = passages.gather(all_takes, marked, connections, options.longest_note)
-    .map(passage => report.passage_section(passage, connections))
+  var sections = List<Text>(), all_takes = List<takes.Take>()
+  for recording in recordings {
+    found = takes.split(recording.notes)
+    sections.push(report.takes_section(recording.name, found))
+    all_takes.append(found)
+  }
+
+  for passage in passages.gather(all_takes, marked, connections, options.longest_note) {
+    sections.push(report.passage_section(passage, connections))
+  }
+
   sections.push(report.legend)
   io.write_stdout(sections.join("\n")) catch e {
     fail Failure { exit_code: 3, message: "the output is incomplete: {e}" }

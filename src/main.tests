@@ -52,6 +52,37 @@ test "--longest-note lets long notes be measured, but not across a pause" with s
   })
 }
 
+test "each recording has its own clock, and its takes are listed" with scenarios {
+  with_duo(() => {
+    write_file(
+      "days.csv",
+      """
+        recording,player,beat,seconds
+        Monday,ann,1,0
+        Monday,ann,2,0.5
+        Monday,ann,1,7.2
+        Monday,ann,1.5,7.45
+        Friday,bo,1,0
+        Friday,bo,2,0.5
+        """,
+    )
+    printed = run_command("days.csv delays.csv").stdout
+    expect printed.starts_with("""
+      Recording Monday
+      Take  Starts at  Beats
+         1      0.0 s  1 to 2
+         2      7.2 s  1 to 1.5
+
+      Recording Friday
+      Take  Starts at  Beats
+         1      0.0 s  1 to 2
+
+      Whole piece: beats 1 to 2, 3 takes
+      """)
+    expect printed.contains("ann  bo             0")
+  })
+}
+
 test "a mistake is reported with its file, and nothing else is printed" with scenarios {
   with_duo(() => {
     expect run_command("absent.csv delays.csv") == refused(2, "absent.csv: no such file or folder")

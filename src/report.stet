@@ -7,6 +7,7 @@ import ./leaders { GroupVerdict, Pair }
 import ./network { Network }
 import ./passages { Passage }
 import ./slowdown
+import ./takes { Take }
 import ./tempo { Tempo }
 import ./uncertainty { Estimate }
 import ./units { Player, Position }
@@ -17,6 +18,18 @@ pub const legend = """
   Drift within a take isn't counted as the delay's doing.
 
   """
+
+// Shows where restarts and stops were found, so that the reader can check them.
+pub fn takes_section(recording_name: Str, found: [Take]) -> Text {
+  var rows: List<List<Text>> = [["Take", "Starts at", "Beats"]]
+  for at, played in found {
+    (first, last) = played.span()
+    rows.push(["{at + 1}", "{F64(played.notes[0].time).to_fixed(1)} s", beat_span(first, last)])
+  }
+
+  heading = if recording_name.is_empty() { "" } else { line("Recording {recording_name}") }
+  heading + unicode.format_table(rows, [:right, :right, :left])
+}
 
 pub fn passage_section(passage: Passage, network: Network) -> Text {
   names = network.players

@@ -1,6 +1,7 @@
 // Splits a recording into takes, which are played straight through with no restart or stop.
 import sorted
 import ./notes { Note }
+import ./units { Position }
 
 // The local tempo is judged from this many notes on each side.
 const tempo_window = 16
@@ -17,6 +18,17 @@ pub type Take { pub readonly notes: List<Note> }
       }
     }
   }
+
+// The first and last positions that anyone reached.
+pub fn Take.span(self) -> (Position, Position) {
+  var first = @notes[0].beat, last = first
+  for note in @notes {
+    first = min(first, note.beat)
+    last = max(last, note.beat)
+  }
+
+  (first, last)
+}
 
 // Returns false, and leaves the note out, unless it moves its player forward.
 fn Take.add(edit self, note: Note) -> Bool {
