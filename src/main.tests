@@ -93,3 +93,22 @@ test "a mistake is reported with its file, and nothing else is printed" with sce
     expect run_command("notes.csv").exit_code == 2
   })
 }
+
+const example_notes: [u8] = embed "../example/notes.csv"
+const example_delays: [u8] = embed "../example/delays.csv"
+const example_marks: [u8] = embed "../example/marks.csv"
+const example_report: [u8] = embed "../example/report.txt"
+
+// The example was simulated at 120 beats a minute. In the Theme, the others follow violin1 by 0.5
+// and each other by 0.05, and violin1 follows nobody. In the Chorale, every strength is 0.2.
+test "the example gives its report" with scenarios {
+  files: [(Str, [u8])] = [
+    ("notes", example_notes),
+    ("delays", example_delays),
+    ("marks", example_marks),
+  ]
+  scenarios.run(main, autostart: false, files: files, () => {
+    expect run_command("notes delays --marks marks")
+      == CommandResult { stdout: example_report.utf8_lossy() }
+  })
+}

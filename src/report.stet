@@ -15,6 +15,7 @@ import ./units { Player, Position }
 pub const legend = """
   "Follows" is the share of another's lateness that a player adds to their next note:
   0 ignores them, and 1 waits for them fully. Each ± is a 99% margin.
+  Net following is how much the others follow a player, less how much that player follows them.
   Drift within a take isn't counted as the delay's doing.
 
   """

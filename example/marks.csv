@@ -1,0 +1,4 @@
+beat,mark,name
+1,passage,Theme
+96,pause,
+97,passage,Chorale
