@@ -1,7 +1,11 @@
 import ./helpers { duet, note }
 import ./notes { Note }
+import ./passages
+import ./score
 import ./simulation { Ensemble, equals }
+import ./takes
 import ./uncertainty { Figure, Margin }
+import ./units { Beats, Time }
 
 fn duo_section(played: [Note], name: Str = "Theme") -> Text {
   duo = Ensemble { follows: equals(0.0, size: 2) }
@@ -68,4 +72,38 @@ test "a slowdown from only some of the pairs says so" {
   played = quartet.play(seed: 1).filter(found => found.player != 3 or found.beat < 10)
   expect passage_section(quartet.passage_of(played), quartet.network())
     .ends_with("This leaves out the pairs that weren't measured.\n")
+}
+
+type Slip =
+  | missed(u8)
+  | wrong_beat(u8, Position)
+  | wrong_time(u8, Time)
+  | late(u8, u8)
+  | doubled(u8)
+
+test "a rehearsal with any mistakes in it still gets a report" (
+  slips: List<Slip>,
+  longest_note: Beats,
+) {
+  trio = Ensemble { follows: equals(0.2, size: 3), beats: 40 }
+  var played = trio.play(seed: 1)
+  for slip in slips.first_items(100) {
+    match slip {
+      :missed(at) => { _ = played.remove(Int(at) % played.size) }
+      :wrong_beat(at, beat) => played[Int(at) % played.size].beat = beat
+      :wrong_time(at, time) => played[Int(at) % played.size].time = time
+      :late(at, hundredths) => {
+        edit slipped = played[Int(at) % played.size]
+        slipped.time =
+          Time.of(slipped.time + units.Seconds.units(Int(hundredths) * 10_000)) else continue
+      }
+      :doubled(at) => played.push(played[Int(at) % played.size])
+    }
+  }
+
+  connections = trio.network()
+  [passage] = passages.gather(takes.split(played), score.unmarked(), connections, longest_note)
+    else panic("an unmarked score is one passage")
+  section = passage_section(passage, connections)
+  expect not section.contains("NaN") and not section.contains("inf")
 }
