@@ -12,11 +12,13 @@ import ./tempo { Tempo }
 import ./uncertainty { Estimate }
 import ./units { Player, Position }
 
+// Listeners begin to notice a change of tempo at about 2%.
+const noticeable_drift = 1.02
+
 pub const legend = """
   "Follows" is the share of another's lateness that a player adds to their next note:
   0 ignores them, and 1 waits for them fully. Each ± is a 99% margin.
   Net following is how much the others follow a player, less how much that player follows them.
-  Drift within a take isn't counted as the delay's doing.
 
   """
 
@@ -162,12 +164,21 @@ fn delay_lines(added_ms: Estimate?, speed: Tempo, pairs: [Pair]) -> Text {
 
   meaning = if ms.is_surely_positive() {
     undelayed = speed.overall - F64(ms.value) / 1000.0
-    "Without it, the tempo would be about {per_minute(undelayed)}."
+    "That costs about {(60.0 / undelayed - 60.0 / speed.overall).to_fixed(1)} beats a minute."
   } else {
     "That's no clear slowdown."
   }
 
   var text = line("Delay:  adds {ms} ms to each beat. {meaning}")
+  if ms.is_surely_positive() and speed.late > speed.early * noticeable_drift {
+    text.add(
+      line(
+        "        The tempo also keeps falling. That isn't counted here, but it too may come from"
+      )
+    )
+    text.add(line("        the delay, if the players adopt each slower beat as their own."))
+  }
+
   if pairs.any(pair => pair.difference is none) {
     text.add(line("        This leaves out the pairs that weren't measured."))
   }

@@ -61,10 +61,17 @@ fn delay_verdict(value: Figure, margin: Margin) -> Text {
 }
 
 test delay_verdict {
-  20, 5  => "Delay:  adds 20.00 ± 5.00 ms to each beat. Without it, the tempo would be about 120.0.\n"
+  20, 5  => "Delay:  adds 20.00 ± 5.00 ms to each beat. That costs about 4.6 beats a minute.\n"
   5, 5   => "Delay:  adds 5.00 ± 5.00 ms to each beat. That's no clear slowdown.\n"
   -9, 5  => "Delay:  adds -9.00 ± 5.00 ms to each beat. That's no clear slowdown.\n"
   515, 5 => "Delay:  its effect can't be estimated.\n"
+}
+
+test "a falling tempo is pointed out, since the delay's figure leaves it out" {
+  drift = each(0.0, 0.05)
+  quartet = Ensemble { follows: equals(0.2), drift }
+  section = passage_section(quartet.passage(seed: 1), quartet.network())
+  expect section.contains("The tempo also keeps falling") == (drift > 0.0)
 }
 
 test "a slowdown from only some of the pairs says so" {
