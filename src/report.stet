@@ -132,7 +132,16 @@ fn pair_table(pairs: [Pair], found: Following, names: [Text]) -> Text {
     ])
   }
 
-  unicode.format_table(rows, [:left, :left, :right, :right, :left])
+  var text = unicode.format_table(rows, [:left, :left, :right, :right, :left])
+  if found.links.any(link => link.strength is :too_few_notes) {
+    text.add(
+      line(
+        "A pair needs {following.min_shared_notes} shared notes. Those before a gap don't count: see --longest-note."
+      )
+    )
+  }
+
+  text
 }
 
 fn leader_cell(pair: Pair, names: [Text]) -> Text {

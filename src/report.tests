@@ -22,6 +22,7 @@ test "a passage that's too short says so, and names nobody" {
 
     A   B   Shared notes  B follows A more by  Leader
     p0  p1             8                    -  not measured
+    A pair needs 20 shared notes. Those before a gap don't count: see --longest-note.
 
     Leader: unknown, since not every pair could be measured.
     Tempo:  120.0 beats a minute (120.0 early in a take, 120.0 late).
