@@ -34,7 +34,7 @@ pub fn gather(
     for stretch in measured.chunks_by(interval => score.section_at(interval.from.beat)) {
       edit passage = by_number.get(score.passage_at(stretch[0].from.beat))
         else panic("an interval starts on a note")
-      passage.stretches.push(without_late_cues(copy stretch))
+      passage.stretches.push(without_late_cues(stretch))
     }
   }
 
@@ -43,14 +43,12 @@ pub fn gather(
 
 // Nobody can respond to a sound that arrives after their next note is due. This goes by when it was
 // due and not when it was played, since keeping the cues of long intervals would fake following.
-fn without_late_cues(take stretch: List<Interval>) -> List<Interval> {
+fn without_late_cues(stretch: [Interval]) -> List<Interval> {
   beat_length = tempo.beat_length(stretch)
-  for edit interval in stretch {
+  stretch.map(interval => {
     due = beat_length * interval.beats()
-    interval.cues.retain(cue => F64(cue.lateness) < due)
-  }
-
-  stretch
+    Interval { ..interval, cues: interval.cues.filter(cue => F64(cue.lateness) < due) }
+  })
 }
 
 fn unplayed(name: Str, note: Note) -> Passage {
