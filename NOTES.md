@@ -26,3 +26,13 @@
 - An interval belongs to the passage in which it starts.
 - A note that arrives after the listener's next one is due isn't compared, since it came too late
   to affect it.
+- A strength needs 20 shared notes in the passage, over all its takes.
+- A chord counts as its first note, if it's spread over no more than half a beat.
+- Beats are matched to a thousandth, so 2.333 and 2.3333 are the same beat, but 2.33 isn't.
+- Names are matched whatever their case, and players are listed in the order of the delays file.
+- A margin is rounded up, and verdicts go by the numbers as they're printed.
+- The group has no leader unless every pair that plays in the passage was measured.
+- The slowdown counts only the pairs that were measured in both directions. It takes a resting
+  player to keep their place among the others.
+- The report points out a falling tempo if delay slows the group, and the last third of the takes is
+  more than 2% slower than the first.
