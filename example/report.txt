@@ -36,7 +36,7 @@ violin1  violin2           190         -0.16 ± 0.29  too close to call
 violin1  viola             190         -0.02 ± 0.23  too close to call
 violin1  cello             190          0.05 ± 0.33  too close to call
 violin2  viola             190          0.14 ± 0.27  too close to call
-violin2  cello             190         -0.03 ± 0.36  too close to call
+violin2  cello             190         -0.03 ± 0.37  too close to call
 viola    cello             190         -0.11 ± 0.27  too close to call
 
 Leader: nobody clearly leads the whole group.

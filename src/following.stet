@@ -10,8 +10,10 @@ import ./units { Player }
 // With fewer than this, the margin itself can't be trusted.
 pub const min_shared_notes = 20
 
-// By then, the strengths in simulated rehearsals have stopped moving.
-const rounds = 6
+// Fitting ends when no strength moves by more than this, which is far less than is printed. Long
+// takes get there in three or four rounds, and very short ones in about 20.
+const settled = 0.0005
+const max_rounds = 30
 
 pub type Strength =
   | measured(Resampled)
@@ -33,13 +35,21 @@ pub fn Following.link(self, listener: Player, other: Player) -> read Link {
 // corrections are measured against that tempo. So the two are fitted in turn.
 pub fn estimate(passage: Passage) -> Following {
   var found = Following { links: [] }
-  for _ in 0..rounds {
+  for _ in 0..max_rounds {
     trends =
       tempo.trends(passage.stretches, interval => interval.seconds() - found.correction(interval))
-    found = fit_links(passage, trends)
+    previous = replace(edit found, fit_links(passage, trends))
+    if not previous.links.is_empty() and found.is_near(previous) { break }
   }
 
   found
+}
+
+fn Following.is_near(self, previous: Following) -> Bool {
+  @links.all(link => match (link.strength, previous.link(link.listener, link.other).strength) {
+    (:measured(now), :measured(before)) => now.whole.is_near(before.whole, settled)
+    else => true
+  })
 }
 
 // How many seconds the player added to this interval because of what they heard.

@@ -77,3 +77,15 @@ test "machine-perfect timing says nothing about following" {
   )
   expect estimate(passage).links.all(link => link.strength is :inseparable)
 }
+
+test "fitting goes on until the strengths have settled, even for very short takes" {
+  passage = Ensemble { follows: led_by_first(), beats: 8, take_count: 40 }.passage(seed: 1)
+  found = estimate(passage)
+  trends =
+    tempo.trends(passage.stretches, interval => interval.seconds() - found.correction(interval))
+  for link in fit_links(passage, trends).links {
+    expect link.strength is :measured(again)
+      and found.link(link.listener, link.other).strength is :measured(first)
+      and again.whole.is_near(first.whole, 0.001)
+  }
+}
