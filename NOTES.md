@@ -7,6 +7,9 @@
   drift is printed, but isn't blamed on delay, since a deliberate ritardando looks the same.
 - **How is a rest told from a long note?** The spec gives no note lengths, so it can't be. Any gap
   of more than a beat in a part is treated as holding a rest, and `--longest-note` changes that.
+- **What does a player do during a gap?** The slowdown depends on it, and it isn't measured. They're
+  taken to keep their own beat through a gap of up to 16 beats, which blames delay for less, and to
+  keep their place among the others through a longer one.
 - **Are restarts marked?** The spec only calls pauses marked, so restarts are found from the notes.
 - **How wide is "its uncertainty"?** A 99% margin. A quartet has six pairs, so at 95% about one
   passage in four would name a leader among equals.
@@ -32,7 +35,7 @@
 - Names are matched whatever their case, and players are listed in the order of the delays file.
 - A margin is rounded up, and verdicts go by the numbers as they're printed.
 - The group has no leader unless every pair that plays in the passage was measured.
-- The slowdown counts only the pairs that were measured in both directions. It takes a resting
-  player to keep their place among the others.
+- The slowdown counts only the pairs that were measured in both directions. It's an average over all
+  the passage's beats, including solos and gaps, while the tempo is that of the measured intervals.
 - The report points out a falling tempo if delay slows the group, and the last third of the takes is
   more than 2% slower than the first.

@@ -21,7 +21,7 @@ viola    cello             101         -0.02 ± 0.18  too close to call
 
 Leader: violin1, ahead of violin2 in net following by 1.78 ± 0.99.
 Tempo:  120.2 beats a minute (120.1 early in a take, 119.9 late).
-Delay:  adds 3.46 ± 18.07 ms to each beat. That's no clear slowdown.
+Delay:  adds 3.43 ± 17.69 ms to each beat. That's no clear slowdown.
 
 Chorale: beats 97 to 192, 2 takes
 

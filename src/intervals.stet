@@ -20,14 +20,8 @@ pub fn Interval.lateness_of(self, other: Player) -> F64? {
   F64((try @cues.first_where(cue => cue.player == other)).lateness)
 }
 
-// Returns the take's intervals in the score's order. A gap that's longer than `longest_note` may
-// hold a rest, so it isn't an interval.
-pub fn measure(
-  played: Take,
-  score: Score,
-  network: Network,
-  longest_note: Beats,
-) -> List<Interval> {
+// Returns the take's intervals in the score's order. A gap of more than `longest_gap` isn't one.
+pub fn measure(played: Take, score: Score, network: Network, longest_gap: Beats) -> List<Interval> {
   // Both ends are one player's notes in this take, so no interval spans a restart.
   claim every interval in result {
     played.notes.has(interval.from)
@@ -36,8 +30,8 @@ pub fn measure(
       and interval.from.time < interval.to.time
   }
 
-  // No interval is longer than a note can be, or spans a marked pause.
-  claim every interval in result { 0 < interval.to.beat - interval.from.beat <= longest_note }
+  // No interval is longer than the limit, or spans a marked pause.
+  claim every interval in result { 0 < interval.to.beat - interval.from.beat <= longest_gap }
   claim every interval in result {
     every pause in score.pauses { pause < interval.from.beat or pause > interval.to.beat }
   }
@@ -51,7 +45,7 @@ pub fn measure(
     invariant every interval in intervals { has_real_cues(interval, played.notes, network) }
 
     to = played.notes[at + 1..].first_where(note => note.player == from.player) else continue
-    if to.beat - from.beat > longest_note or score.pauses_between(from.beat, to.beat) { continue }
+    if to.beat - from.beat > longest_gap or score.pauses_between(from.beat, to.beat) { continue }
     together = by_beat.get(from.beat) else panic("a note is among those on its own beat")
     intervals.push(Interval { from, to, cues: cues_for(from, together, network) })
   }

@@ -24,6 +24,20 @@ test "a passage lists only those who play in it, even if it has no intervals" {
   expect passages[1].stretches.is_empty()
 }
 
+test "an outline has the gaps of up to 16 beats, which a stretch leaves out" {
+  notes = duet(1, 2, start_ms: 0) + duet(18, 18, start_ms: 8500) + duet(35, 36, start_ms: 17_000)
+  passage = gathered(notes.filter(played => played != note(1, 2, 500)), "")[0]
+  expect passage.stretches[0].map(interval => interval.from.beat) == [1, 35, 35]
+  expect passage.outlines == [
+    [
+      Stride { player: 0, from: 1, to: 2, heard: [1] },
+      Stride { player: 0, from: 2, to: 18, heard: [] },
+      Stride { player: 0, from: 35, to: 36, heard: [1] },
+      Stride { player: 1, from: 35, to: 36, heard: [0] },
+    ],
+  ]
+}
+
 test "a note that arrives after the listener's next one is due isn't a cue" {
   // Ann is heard after 20 ms, and Bo after 30.
   stretch = gathered(duet(1, 5, start_ms: 0, beat_ms: 25), "")[0].stretches[0]

@@ -20,29 +20,48 @@ pub fn led_by_first() -> Strengths {
   [[0.0, 0.0, 0.0, 0.0], [0.4, 0.0, 0.1, 0.1], [0.4, 0.1, 0.0, 0.1], [0.4, 0.1, 0.1, 0.0]]
 }
 
+// What one part has in a bar of four beats.
+pub table Bar | notes: Int {
+  eighths     | 8
+  quarters    | 4
+  halves      | 2
+  silent      | 0
+}
+
 // Times are in seconds, and the players intend a beat to last half of one.
 pub data Ensemble {
   follows: Strengths,
   delay_ms: Int = 30,
   extra_ms_from_first: Int = 0,  // added to the delay from player 0, but not to player 0
+  spread_ms: Int = 0,  // connections are up to this much quicker or slower than `delay_ms`
   beats: Int = 400,
   take_count: Int = 1,
   notes_per_beat: Int = 1,
   jitter: List<F64> = [0.004, 0.004, 0.004, 0.004],
+  bars: List<Bar> = [],  // if there are any, each part draws one of them for each phrase
+  phrase_bars: Int = 1,
   rest_chance: F64 = 0.0,
+  // a resting player moves with the others, and not by their own beat
+  listens_in_rests: Bool = false,
   drift: F64 = 0.0,   // how much longer the intended beat is by the end of a take
   rubato: F64 = 0.0,  // how far everyone bends the beat, over a phrase of 16
 }
 
-fn Ensemble.ms_from(self, from: Int) -> Int {
-  @delay_ms + if from == 0 { @extra_ms_from_first } else { 0 }
+// Each part has its own rhythm, and every strength is 0.2.
+pub fn in_bars(bars: List<Bar>) -> Ensemble {
+  Ensemble { follows: equals(0.2), notes_per_beat: 2, bars }
+}
+
+fn Ensemble.ms_between(self, from: Int, to: Int) -> Int {
+  extra = if from == 0 { @extra_ms_from_first } else { 0 }
+  @delay_ms + extra + @spread_ms * ((from + 2 * to) % 3 - 1)
 }
 
 pub fn Ensemble.delays_csv(self) -> Text {
   var text = "from,to,delay_ms\n"
   for from in 0..@follows.size {
     for to in 0..@follows.size {
-      if from != to { text.add("p{from},p{to},{@ms_from(from)}\n") }
+      if from != to { text.add("p{from},p{to},{@ms_between(from, to)}\n") }
     }
   }
 
@@ -66,18 +85,37 @@ fn Ensemble.play_take(self, edit rng: random.Rng, start: F64) -> List<Note> {
   size = @follows.size
   length = 1.0 / F64(@notes_per_beat)
   var played = List<Note>(), inner = List.filled_by(size, _ => start + 0.01 * rng.normal())
+  bar_steps = 4 * @notes_per_beat
+  var notes_in_bar = List.filled(size, bar_steps)
   for step in 0..@beats * @notes_per_beat {
+    if step % (@phrase_bars * bar_steps) == 0 and not @bars.is_empty() {
+      notes_in_bar = List.filled_by(size, _ => @bars[rng.below(@bars.size)].notes)
+    }
+
     beat = F64(step) * length
     onsets = List.filled_by(size, i => inner[i] + @jitter[i] * rng.normal())
-    sounds = List.filled_by(size, _ => not rng.chance(@rest_chance))
+    rests = notes_in_bar.map(count => rng.chance(@rest_chance) or count == 0)
+    sounds = List.filled_by(size, i => not rests[i] and step * notes_in_bar[i] % bar_steps == 0)
+    var waited = 0.0
     intended = 0.5 + @drift * beat / F64(@beats) + @rubato * (beat * 0.3927).sin()
     for i in 0..size {
       inner[i] += intended * length + 0.01 * length.sqrt() * rng.normal()
       if not sounds[i] { continue }
       played.push(note_at(i, 1.0 + beat, onsets[i]))
       for j in 0..size {
-        heard = onsets[j] + F64(@ms_from(j)) / 1000.0
-        if j != i and sounds[j] { inner[i] += @follows[i][j] * (heard - onsets[i]) }
+        if j == i or not sounds[j] { continue }
+        heard = onsets[j] + F64(@ms_between(from: j, to: i)) / 1000.0
+        wait = @follows[i][j] * (heard - onsets[i])
+        inner[i] += wait
+        waited += wait
+      }
+    }
+
+    if @listens_in_rests and rests.has(false) {
+      for i in 0..size {
+        if rests[i] {
+          inner[i] += waited / F64(rests.count(is_resting => not is_resting))
+        }
       }
     }
   }
@@ -98,3 +136,22 @@ pub fn Ensemble.passage_of(self, played: [Note]) -> Passage {
 }
 
 pub fn Ensemble.passage(self, seed: Int) -> Passage { @passage_of(@play(seed)) }
+
+// What the delay really adds to each beat, in ms. The same players make the same slips, once with
+// the delay and once without, and are timed from their first note in each take to their last.
+pub fn Ensemble.true_slowdown(self, seed: Int) -> F64 {
+  in_one_room = Ensemble { ..self, delay_ms: 0, extra_ms_from_first: 0, spread_ms: 0 }
+  1000.0 * (@seconds_per_beat(seed) - in_one_room.seconds_per_beat(seed))
+}
+
+fn Ensemble.seconds_per_beat(self, seed: Int) -> F64 {
+  var rng = random.new(seed), seconds = 0.0, beats = 0.0
+  for _ in 0..@take_count {
+    for _, part in @play_take(edit rng, start: 0.0).group_by(note => note.player) {
+      seconds += F64(part[part.size - 1].time - part[0].time)
+      beats += F64(part[part.size - 1].beat - part[0].beat)
+    }
+  }
+
+  seconds / beats
+}

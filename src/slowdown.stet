@@ -3,11 +3,11 @@
 // Corrections are linear, so the effect of delay can be replayed by itself: each player's notes are
 // shifted by what they add for the delay, and for the shifts of those whom they follow. Averaging
 // strength times delay would be wrong, since a player who follows nobody holds the others in tempo.
+// The replay covers the gaps that can't be measured too, since nobody waits for anyone during one.
 import math
 import ./following { Following }
 import ./network { Network }
 import ./passages { Passage }
-import ./tempo
 import ./uncertainty { Estimate, Resampled, block_count }
 import ./units { Player, Position }
 
@@ -49,26 +49,29 @@ fn ms_per_beat(
 ) -> F64 {
   counted = Set.of(strengths.map(((listener, _), _) => listener))
   var added = 0.0, beats = 0.0
-  for stretch in passage.stretches {
+  for outline in passage.outlines {
     var parts = List.filled(network.players.size, Part {})
-    for together in tempo.by_position(stretch) {
+    for together in outline.chunks_by(stride => stride.from) {
       var changes = List<Change>()
-      for interval in together {
-        listener = interval.from.player
+      for stride in together {
+        listener = stride.player
         if not counted.has(listener) { continue }
-        seconds = math.sum_of(interval.cues, cue => {
-          strength = strengths.get((listener, cue.player)) else return 0.0
-          delay = F64(network.delay(from: cue.player, to: listener))
-          pick(strength) * (parts[cue.player].shift + delay - parts[listener].shift)
+        seconds = math.sum_of(stride.heard, other => {
+          strength = strengths.get((listener, other)) else return 0.0
+          delay = F64(network.delay(from: other, to: listener))
+          pick(strength) * (parts[other].shift + delay - parts[listener].shift)
         })
 
-        changes.push(Change { player: listener, seconds, next_note: interval.to.beat })
-        added += seconds
-        beats += interval.beats()
+        changes.push(Change { player: listener, seconds, next_note: stride.to })
       }
 
-      advance(edit parts, changes, now: together[0].from.beat)
+      advance(edit parts, changes, now: together[0].from)
     }
+
+    // Each beat of the score counts once, however many play on it.
+    added += math.sum_of(counted.keys(), player => parts[player].shift) / F64(counted.size)
+    end = outline.map(stride => stride.to).max() else panic("an outline isn't empty")
+    beats += F64(end - outline[0].from)
   }
 
   1000.0 * added / beats
@@ -81,7 +84,7 @@ fn Part.is_playing(self, now: Position) -> Bool { @next_note is some(beat) and b
 
 type Change { player: Player, seconds: F64, next_note: Position }
 
-// A player who's resting keeps their place among those who are playing.
+// A player who's in a long rest keeps their place among those who are playing.
 fn advance(edit parts: List<Part>, changes: [Change], now: Position) {
   if changes.is_empty() { return }
   for change in changes {

@@ -1,4 +1,5 @@
-import ./simulation { Ensemble, equals, led_by_first }
+import ./helpers { note }
+import ./simulation { Ensemble, equals, in_bars, led_by_first }
 
 fn slowdown_in(passage: Passage, ensemble: Ensemble) -> Estimate? {
   estimate(passage, following.estimate(passage), ensemble.network())
@@ -6,14 +7,6 @@ fn slowdown_in(passage: Passage, ensemble: Ensemble) -> Estimate? {
 
 fn estimated(ensemble: Ensemble, seed: Int = 1) -> Estimate {
   slowdown_in(ensemble.passage(seed), ensemble) else panic("the simulation has enough notes")
-}
-
-// The same players make the same slips, once with the delay and once without.
-fn true_ms(ensemble: Ensemble) -> F64 {
-  in_one_room = Ensemble { ..ensemble, delay_ms: 0, extra_ms_from_first: 0 }
-  beat_lengths =
-    [ensemble, in_one_room].map(group => tempo.summarize(group.passage(seed: 1).stretches).overall)
-  1000.0 * (beat_lengths[0] - beat_lengths[1])
 }
 
 test "it matches what happens when the delay is really taken away" {
@@ -29,8 +22,62 @@ test "it matches what happens when the delay is really taken away" {
   )
   found = estimated(ensemble)
   expect found.is_surely_positive()
-  expect (F64(found.value) - true_ms(ensemble)).abs() <= F64(found.margin)
-  expect F64(found.margin) < 0.4 * true_ms(ensemble)
+  expect (F64(found.value) - ensemble.true_slowdown(seed: 1)).abs() <= F64(found.margin)
+  expect F64(found.margin) < 0.4 * ensemble.true_slowdown(seed: 1)
+}
+
+type Texture = rests | mixed_rhythms | silent_bars | long_rests_spent_listening
+
+fn with_texture(texture: Texture) -> Ensemble {
+  with_silence = in_bars([:quarters, :quarters, :quarters, :silent])
+  ensemble = match texture {
+    :rests => Ensemble { follows: equals(0.2), rest_chance: 0.2 }
+    :mixed_rhythms => in_bars([:eighths, :quarters, :halves])
+    :silent_bars => with_silence
+    :long_rests_spent_listening => Ensemble {
+      ..with_silence,
+      phrase_bars: 8,
+      listens_in_rests: true,
+    }
+  }
+
+  Ensemble { ..ensemble, beats: 256, spread_ms: 15 }
+}
+
+// How far the figure is above the truth, in ms.
+type Trial { error: F64, margin: F64 }
+
+fn trials(ensemble: Ensemble) -> List<Trial> {
+  List.filled_by(25, seed => {
+    found = estimated(ensemble, seed)
+    Trial { error: F64(found.value) - ensemble.true_slowdown(seed), margin: F64(found.margin) }
+  })
+}
+
+fn mean_error(all: [Trial]) -> F64 { math.sum_of(all, trial => trial.error) / F64(all.size) }
+
+// A replay of only the measured intervals is about 3 ms too high, and misses half the time.
+test "it's right on average and within its margin, when the parts have gaps" {
+  set_time_limit(120s)
+  all = trials(with_texture(each(Texture.all)))
+  expect mean_error(all).abs() < 1.0
+  expect all.count(trial => trial.error.abs() > trial.margin) <= 1
+}
+
+// README.md gives this limit.
+test "it errs low if players keep their place through short rests too" {
+  set_time_limit(120s)
+  all = trials(Ensemble { ..with_texture(:rests), listens_in_rests: true })
+  expect -3.0 < mean_error(all) < -1.0
+  expect all.all(trial => trial.error < trial.margin)
+}
+
+test "with no delay, nothing is blamed on it, whatever the parts play" (
+  texture: Texture,
+  seed: u16,
+) {
+  ensemble = Ensemble { ..with_texture(texture), delay_ms: 0, spread_ms: 0 }
+  expect estimated(ensemble, seed) == Estimate { value: 0, margin: 0 }
 }
 
 test "with no delay, none of a ritardando is blamed on it" (seed: u16) {
@@ -57,6 +104,14 @@ test "a player who can't be measured doesn't count as a metronome" {
   long_notes = ensemble.play(seed: 1).filter(note => note.player != 3 or note.beat % 2 == 1)
   found = slowdown_in(ensemble.passage_of(long_notes), ensemble) else panic("three are measured")
   expect found.value > 10
+}
+
+test "a solo isn't slowed, so it lowers the passage's figure by its share of the beats" {
+  quartet = Ensemble { follows: equals(0.2) }
+  together = quartet.play(seed: 1)
+  solo = List.filled_by(399, at => note(0, beat: 401 + at, ms: 207_200 + 500 * at))
+  found = slowdown_in(quartet.passage_of(together + solo), quartet) else panic("all are measured")
+  expect F64(found.value).is_near(F64(estimated(quartet).value) / 2.0, 0.5)
 }
 
 test "there's no estimate if nobody was measured" {
