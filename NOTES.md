@@ -29,6 +29,9 @@
 - An interval belongs to the passage in which it starts.
 - A note that arrives after the listener's next one is due isn't compared, since it came too late
   to affect it.
+- An interval is out of line if it's off the local tempo by about five of its player's standard
+  deviations in the passage, by over 50 ms, and by over 5%. Neither of its notes is then measured or
+  compared, even if they really were played like that. They still count in the slowdown's replay.
 - A strength needs 20 shared notes in the passage, over all its takes.
 - A chord counts as its first note, if it's spread over no more than half a beat.
 - Beats are matched to a thousandth, so 2.333 and 2.3333 are the same beat, but 2.33 isn't.

@@ -1,5 +1,6 @@
+import math
 import ./helpers { duet }
-import ./simulation { Ensemble, equals, led_by_first }
+import ./simulation { Ensemble, equals, in_bars, led_by_first }
 import ./uncertainty { Estimate }
 
 fn Link.estimate(self) -> Estimate {
@@ -33,13 +34,53 @@ test "a quartet's twelve strengths are recovered" {
   expect links.all(link => link.error(ensemble) < 0.1 and link.estimate().margin <= 0.12)
 }
 
+fn links_of_40(ensemble: Ensemble) -> List<Link> {
+  List.filled_by(40, seed => estimate(ensemble.passage(seed))).flat_map(found => found.links)
+}
+
+fn misses(links: [Link], ensemble: Ensemble) -> Int {
+  links.count(link => link.error(ensemble) > F64(link.estimate().margin))
+}
+
 // Of 480 margins at 99%, about 5 should miss. At 95% it would be 24.
 test "the true strength is within the margin, even when everyone bends the tempo together" {
   set_time_limit(120s)
   ensemble = Ensemble { follows: equals(0.2), beats: 80, rubato: each(0.0, 0.02) }
-  links =
-    List.filled_by(40, seed => estimate(ensemble.passage(seed))).flat_map(found => found.links)
-  expect links.count(link => link.error(ensemble) > F64(link.estimate().margin)) <= 14
+  expect misses(links_of_40(ensemble), ensemble) <= 14
+}
+
+// If those notes were measured, about 100 of the first quartet's 480 margins would miss.
+test "the true strength is within the margin, when 2% of the times are out by 80 to 200 ms" {
+  set_time_limit(120s)
+  quartet = each(Ensemble { follows: equals(0.2) }, Ensemble { follows: led_by_first() }, in_bars([
+    :eighths,
+    :quarters,
+    :halves,
+  ]))
+  ensemble = Ensemble { ..quartet, beats: 256, wrong_time_chance: 0.02 }
+  links = links_of_40(ensemble)
+  expect misses(links, ensemble) <= 14
+  expect links.count(link => link.estimate().margin > 0.3) <= 14
+}
+
+// README.md gives this limit.
+test "errors of up to 20 ms in every time can't be found, and lower the strengths by a third" {
+  set_time_limit(120s)
+  ensemble = Ensemble {
+    follows: equals(0.2),
+    beats: 256,
+    wrong_time_chance: 1.0,
+    wrong_time_range: (0.0, 0.02),
+  }
+
+  links = links_of_40(ensemble)
+  expect (math.sum_of(links, link => F64(link.estimate().value)) / 480.0).is_near(0.135, 0.02)
+  expect misses(links, ensemble) <= 48
+}
+
+test "ordinary playing loses hardly any notes as doubtful" {
+  passage = with_habit(each(Habit.all)).passage(seed: 1)
+  expect passage.doubtful_count <= 6
 }
 
 test "the wrong delay doesn't change a strength, so a rest can't be counting as a lateness of zero" {

@@ -2,6 +2,7 @@
 import ./intervals { Interval }
 import ./network { Network }
 import ./notes { Note }
+import ./outliers { Doubtful }
 import ./score { Score }
 import ./takes { Take }
 import ./tempo { Stretch }
@@ -23,6 +24,7 @@ pub data Passage {
   take_count: Size,
   stretches: List<Stretch>,      // what can be measured
   outlines: List<List<Stride>>,  // what was played in each stretch, with its short gaps
+  doubtful_count: Int,           // how many notes aren't measured, since their times may be wrong
 }
 
 // Returns the passages that have any notes, in the score's order.
@@ -32,7 +34,7 @@ pub fn gather(
   network: Network,
   longest_note: Beats,
 ) -> List<Passage> {
-  var by_number = Map<Size, Passage>()
+  var by_number = Map<Size, Passage>(), sections = Map<Size, List<Stretch>>()
   for played in all_takes {
     for number, notes in played.notes.group_by(note => score.passage_at(note.beat)) {
       edit passage = by_number.get_or_insert(number, unplayed(score.passage_name(number), notes[0]))
@@ -41,27 +43,51 @@ pub fn gather(
 
     found = intervals.measure(played, score, network, max(longest_note, longest_own_count))
     for section in found.chunks_by(interval => score.section_at(interval.from.beat)) {
-      edit passage = by_number.get(score.passage_at(section[0].from.beat))
-        else panic("an interval starts on a note")
-      passage.add_section(section, longest_note)
+      number = score.passage_at(section[0].from.beat)
+      sections.get_or_insert(number, []).push(without_late_cues(section))
     }
+  }
+
+  for number, own in take sections {
+    edit passage = by_number.get(number) else panic("an interval starts on a note")
+    passage.add_sections(own, longest_note)
   }
 
   by_number.values().sorted_by(passage => passage.first_beat)
 }
 
-fn Passage.add_section(edit self, section: [Interval], longest_note: Beats) {
-  var stretch = without_late_cues(section)
-  @outlines.push(stretch.map(interval => Stride {
+// The sections have the gaps that only the replay can use.
+fn Passage.add_sections(edit self, take sections: List<Stretch>, longest_note: Beats) {
+  doubtful = outliers.doubtful_notes(sections)
+  for at, section in take sections {
+    @outlines.push(section.map(interval => stride_of(interval)))
+    @doubtful_count += doubtful[at].size
+    stretch = measurable(section, doubtful[at], longest_note)
+    if not stretch.is_empty() { @stretches.push(stretch) }
+  }
+}
+
+fn stride_of(interval: Interval) -> Stride {
+  Stride {
     player: interval.from.player,
     from: interval.from.beat,
     to: interval.to.beat,
     heard: interval.cues.map(cue => cue.player),
-  }))
+  }
+}
 
-  // A longer gap may hold a rest.
-  stretch.retain(interval => interval.to.beat - interval.from.beat <= longest_note)
-  if not stretch.is_empty() { @stretches.push(stretch) }
+// Leaves out the gaps that may hold a rest, and treats a doubtful note as if it weren't there.
+fn measurable(section: [Interval], doubtful: Doubtful, longest_note: Beats) -> List<Interval> {
+  section.filter_map(interval => {
+    Interval { from, to, cues } = interval
+    if to.beat - from.beat > longest_note
+        or doubtful.has((from.player, from.beat))
+        or doubtful.has((to.player, to.beat)) {
+      return none
+    }
+
+    Interval { from, to, cues: cues.filter(cue => not doubtful.has((cue.player, from.beat))) }
+  })
 }
 
 // Nobody can respond to a sound that arrives after their next note is due. This goes by when it was
@@ -83,6 +109,7 @@ fn unplayed(name: Str, note: Note) -> Passage {
     take_count: 0,
     stretches: [],
     outlines: [],
+    doubtful_count: 0,
   }
 }
 

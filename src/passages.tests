@@ -38,6 +38,15 @@ test "an outline has the gaps of up to 16 beats, which a stretch leaves out" {
   ]
 }
 
+test "a doubtful note is replayed, but is neither measured nor a cue" {
+  notes = duet(1, 9, start_ms: 0).filter(played => played != note(1, 5, 2000)) + [note(1, 5, 2100)]
+  passage = gathered(notes, "")[0]
+  parts = passage.stretches[0].group_by(interval => interval.from.player)
+  expect parts[0].map(interval => interval.cues.size) == [1, 1, 1, 0, 0, 0, 1, 1]
+  expect parts[1].map(interval => interval.from.beat) == [1, 2, 7, 8]
+  expect passage.outlines == gathered(duet(1, 9, start_ms: 0), "")[0].outlines
+}
+
 test "a note that arrives after the listener's next one is due isn't a cue" {
   // Ann is heard after 20 ms, and Bo after 30.
   stretch = gathered(duet(1, 5, start_ms: 0, beat_ms: 25), "")[0].stretches[0]

@@ -38,6 +38,7 @@ pub fn passage_section(passage: Passage, network: Network) -> Text {
   names = network.players
   span = beat_span(passage.first_beat, passage.last_beat)
   heading = line("{passage.name}: beats {span}, {passage.take_count.with_noun("take", "takes")}")
+    + doubtful_line(passage.doubtful_count)
   if passage.stretches.is_empty() {
     return heading
       + line("Nothing to measure: every note is followed by a gap. See --longest-note.")
@@ -63,6 +64,13 @@ fn line(text: Str) -> Text { "{printf.replace_control_chars(text)}\n" }
 
 fn beat_span(first: Position, last: Position) -> Text {
   "{first.text().without_trailing_zeros()} to {last.text().without_trailing_zeros()}"
+}
+
+fn doubtful_line(count: Int) -> Text {
+  if count == 0 { return "" }
+  line(
+    "Left out {count.with_commas()} notes around times that are far out of line, and may be wrong."
+  )
 }
 
 fn following_table(passage: Passage, found: Following, names: [Text]) -> Text {

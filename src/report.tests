@@ -48,6 +48,12 @@ test "a passage of long notes points to the option for them, and its name can't 
     """
 }
 
+test "the notes that were left out are counted" {
+  played = duet(1, 9, start_ms: 0).filter(found => found != note(1, 5, 2000)) + [note(1, 5, 2100)]
+  expect duo_section(played).lines()[1]
+    == "Left out 3 notes around times that are far out of line, and may be wrong."
+}
+
 test "the row is the follower, and the leader is named in the pair's row" {
   duo = Ensemble { follows: [[0.0, 0.6], [0.0, 0.0]], beats: 2000 }
   rows = passage_section(duo.passage(seed: 1), duo.network()).lines().map(row => row.words().list())

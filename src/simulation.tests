@@ -43,6 +43,8 @@ pub data Ensemble {
   rest_chance: F64 = 0.0,
   // a resting player moves with the others, and not by their own beat
   listens_in_rests: Bool = false,
+  wrong_time_chance: F64 = 0.0,  // that a note is logged early or late, which nobody hears
+  wrong_time_range: (F64, F64) = (0.08, 0.2),
   drift: F64 = 0.0,   // how much longer the intended beat is by the end of a take
   rubato: F64 = 0.0,  // how far everyone bends the beat, over a phrase of 16
 }
@@ -76,6 +78,13 @@ pub fn Ensemble.play(self, seed: Int) -> List<Note> {
   var rng = random.new(seed), played = List<Note>()
   for number in 0..@take_count {
     played.append(@play_take(edit rng, start: F64(number * (@beats + 20))))
+  }
+
+  for edit note in played {
+    if not rng.chance(@wrong_time_chance) { continue }
+    (least, most) = @wrong_time_range
+    error = (least + (most - least) * rng.float()) * if rng.chance(0.5) { 1.0 } else { -1.0 }
+    note = note_at(note.player, F64(note.beat), F64(note.time) + error)
   }
 
   played

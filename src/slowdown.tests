@@ -72,6 +72,14 @@ test "it errs low if players keep their place through short rests too" {
   expect all.all(trial => trial.error < trial.margin)
 }
 
+// If those notes were measured, the leader would seem to follow, and a third of these would be
+// blamed.
+test "wrongly logged times don't get delay blamed for slowing a group that it doesn't slow" {
+  set_time_limit(120s)
+  all = trials(Ensemble { follows: led_by_first(), beats: 256, wrong_time_chance: 0.02 })
+  expect all.count(trial => trial.error > trial.margin) <= 1
+}
+
 test "with no delay, nothing is blamed on it, whatever the parts play" (
   texture: Texture,
   seed: u16,

@@ -1,0 +1,74 @@
+// Finds the notes whose times may have been logged wrongly.
+//
+// Nobody heard such a time, so it hides following by the others. It also fakes following by its own
+// player, who seems to be early and then to wait. A few are enough to sway every strength.
+import sorted
+import ./intervals { Interval }
+import ./tempo { Stretch }
+import ./units { Player, Position }
+
+// The local tempo is judged from this many intervals on each side.
+const tempo_window = 8
+
+// An interval is out of line if it's off the local tempo by this many times its player's median.
+// That's five standard deviations, so ordinary playing is left alone.
+const tolerated_medians = 7.4
+
+// However steady the player, it may be off by this share of its length, or of a second if that's
+// more.
+const tolerated_share = 0.05
+
+// Within a stretch, a player and a beat name one note.
+pub type Doubtful = Set<(Player, Position)>
+
+// For each of a passage's stretches, both ends of every interval that's out of line, since either
+// may be at fault.
+pub fn doubtful_notes(stretches: [Stretch]) -> List<Doubtful> {
+  errors = stretches.map(stretch => timing_errors(stretch))
+  usual = median_errors(stretches, errors)
+  List.filled_by(stretches.size, number => {
+    var doubtful = Doubtful()
+    for at, interval in stretches[number] {
+      player = interval.from.player
+      median_error = usual.get(player) else panic("this interval is among its player's")
+      if errors[number][at] > tolerance(interval, median_error) {
+        doubtful.extend([(player, interval.from.beat), (player, interval.to.beat)])
+      }
+    }
+
+    doubtful
+  })
+}
+
+// How many seconds each interval is off the local tempo.
+fn timing_errors(stretch: Stretch) -> List<F64> {
+  paces = stretch.map(interval => interval.seconds() / interval.beats())
+  List.filled_by(stretch.size, at => {
+    nearby = paces[max(at - tempo_window, 0)..min(at + tempo_window + 1, paces.size)]
+    (paces[at] - median(nearby)).abs() * stretch[at].beats()
+  })
+}
+
+// Each player's, for an interval of one beat. Errors grow as the square root of the length.
+fn median_errors(stretches: [Stretch], errors: [List<F64>]) -> Map<Player, F64> {
+  var by_player = Map<Player, List<F64>>()
+  for number, stretch in stretches {
+    for at, interval in stretch {
+      error = errors[number][at] / interval.beats().sqrt()
+      by_player.get_or_insert(interval.from.player, []).push(error)
+    }
+  }
+
+  Map.of_pairs(by_player.map((player, own) => (player, median(own))))
+}
+
+fn tolerance(interval: Interval, median_error: F64) -> F64 {
+  max(
+    tolerated_medians * median_error * interval.beats().sqrt(),
+    tolerated_share * max(interval.seconds(), 1.0),
+  )
+}
+
+fn median(numbers: [F64]) -> F64 {
+  (sorted.quantiles(numbers, [0.5]) else panic("there's a number, and none is NaN"))[0]
+}

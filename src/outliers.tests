@@ -1,0 +1,49 @@
+import ./helpers { note }
+
+// One player's intervals, with a note on each beat from 0.
+fn stretch_of(player: Player, lengths_ms: [Int]) -> Stretch {
+  var played = List<Interval>(), ms = 0
+  for beat, length in lengths_ms {
+    from = note(player, beat, ms)
+    ms += length
+    played.push(Interval { from, to: note(player, beat + 1, ms), cues: [] })
+  }
+
+  played
+}
+
+// Twenty beats, of which two in three are `wobble` ms too long or too short, and then `ending`.
+fn wobbling(wobble: Int, ending: [Int] = []) -> List<Int> {
+  List.filled_by(20, at => 500 + wobble * (at % 3 - 1)) + ending
+}
+
+fn doubtful_beats(lengths_ms: [Int]) -> List<Position> {
+  doubtful_notes([stretch_of(0, lengths_ms)])[0].map(((_, beat)) => beat)
+}
+
+test "a wrong time is left out, with the notes on either side" {
+  error = each(-100, 100)
+  expect doubtful_beats(wobbling(10, [500 + error, 500 - error, 500])) == [20, 21, 22]
+}
+
+test "however steady the rest, 50 ms is tolerated" {
+  expect doubtful_beats(wobbling(0, [549, 500])).is_empty()
+  expect doubtful_beats(wobbling(0, [551, 500])) == [20, 21]
+}
+
+test "a ritardando or a sudden new tempo isn't a wrong time" {
+  expect doubtful_beats(List.filled_by(60, at => 500 + 10 * at)).is_empty()
+  expect doubtful_beats(List.filled(20, 500) + List.filled(20, 300)).is_empty()
+}
+
+test "each player is judged by their own steadiness, over all of their stretches" {
+  slip = [500, 500, 600, 500, 500]
+  stretches = [
+    stretch_of(0, wobbling(10)),
+    stretch_of(1, wobbling(20)),
+    stretch_of(0, slip),
+    stretch_of(1, slip),
+  ]
+  expect doubtful_notes(stretches).map(doubtful => doubtful.keys())
+    == [[], [], [(0, 2), (0, 3)], []]
+}
