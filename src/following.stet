@@ -127,7 +127,7 @@ fn links_of(listener: Player, others: [Player], steps: [Step]) -> List<Link> {
 
 // The block of each step that begins with a note by `other`.
 fn blocks_hearing(other: Player, steps: [Step]) -> List<Block> {
-  steps.filter(step => step.interval.lateness_of(other) is not none).map(step => step.block)
+  steps.filter_map(step => step.interval.lateness_of(other).map(_ => step.block))
 }
 
 // The controls are the interval's length, for a player whose own pace differs from the group's, and
