@@ -20,24 +20,22 @@ pub fn Interval.lateness_of(self, other: Player) -> F64? {
   F64((try @cues.first_where(cue => cue.player == other)).lateness)
 }
 
+// Both ends are one player's notes in this take, so the interval spans no restart. It touches no
+// marked pause, and its cues are real.
+pub spec fn is_faithful(interval: Interval, played: Take, score: Score, network: Network) -> Bool {
+  played.notes.has(interval.from)
+    and played.notes.has(interval.to)
+    and interval.from.player == interval.to.player
+    and interval.from.time < interval.to.time
+    and interval.from.beat < interval.to.beat
+    and (every pause in score.pauses { pause < interval.from.beat or pause > interval.to.beat })
+    and has_real_cues(interval, played.notes, network)
+}
+
 // Returns the take's intervals in the score's order. A gap of more than `longest_gap` isn't one.
 pub fn measure(played: Take, score: Score, network: Network, longest_gap: Beats) -> List<Interval> {
-  // Both ends are one player's notes in this take, so no interval spans a restart.
-  claim every interval in result {
-    played.notes.has(interval.from)
-      and played.notes.has(interval.to)
-      and interval.from.player == interval.to.player
-      and interval.from.time < interval.to.time
-  }
-
-  // No interval is longer than the limit, or spans a marked pause.
-  claim every interval in result { 0 < interval.to.beat - interval.from.beat <= longest_gap }
-  claim every interval in result {
-    every pause in score.pauses { pause < interval.from.beat or pause > interval.to.beat }
-  }
-
-  // Every cue is a note that someone else really played on that beat, as it reached the listener.
-  claim every interval in result { has_real_cues(interval, played.notes, network) }
+  claim every interval in result { is_faithful(interval, played, score, network) }
+  claim every interval in result { interval.to.beat - interval.from.beat <= longest_gap }
 
   by_beat = played.notes.group_by(note => note.beat)
   var intervals = List<Interval>()
@@ -54,6 +52,7 @@ pub fn measure(played: Take, score: Score, network: Network, longest_gap: Beats)
   intervals
 }
 
+// Every cue is a note that someone else really played on that beat, as it reached the listener.
 spec fn has_real_cues(interval: Interval, notes: [Note], network: Network) -> Bool {
   every cue in interval.cues {
     any other in notes { is_heard_as(cue, other, interval.from, network) }

@@ -1,5 +1,5 @@
 // Gathers all that was played of each passage, from every take.
-import ./intervals { Interval }
+import ./intervals { Interval, is_faithful }
 import ./network { Network }
 import ./notes { Note }
 import ./outliers { Doubtful }
@@ -27,6 +27,33 @@ pub data Passage {
   doubtful_count: Int,           // how many notes aren't measured, since their times may be wrong
 }
 
+// The intervals are all from the same take, and each is faithful to it.
+spec fn is_from_a_take(
+  stretch: [Interval],
+  all_takes: [Take],
+  score: Score,
+  network: Network,
+) -> Bool {
+  any played in all_takes {
+    every interval in stretch { is_faithful(interval, played, score, network) }
+  }
+}
+
+spec fn has_no_gap(stretch: [Interval], longest_note: Beats) -> Bool {
+  every interval in stretch { interval.to.beat - interval.from.beat <= longest_note }
+}
+
+// Each interval of `part` is one of `whole`'s, though it may have lost some cues.
+spec fn is_part_of(part: [Interval], whole: [Interval]) -> Bool {
+  every kept in part {
+    any given in whole {
+      kept.from == given.from
+        and kept.to == given.to
+        and every cue in kept.cues { given.cues.has(cue) }
+    }
+  }
+}
+
 // Returns the passages that have any notes, in the score's order.
 pub fn gather(
   all_takes: [Take],
@@ -34,30 +61,93 @@ pub fn gather(
   network: Network,
   longest_note: Beats,
 ) -> List<Passage> {
-  var by_number = Map<Size, Passage>(), sections = Map<Size, List<Stretch>>()
-  for played in all_takes {
-    for number, notes in played.notes.group_by(note => score.passage_at(note.beat)) {
-      edit passage = by_number.get_or_insert(number, unplayed(score.passage_name(number), notes[0]))
-      passage.add_take(notes)
-    }
-
-    found = intervals.measure(played, score, network, max(longest_note, longest_own_count))
-    for section in found.chunks_by(interval => score.section_at(interval.from.beat)) {
-      number = score.passage_at(section[0].from.beat)
-      sections.get_or_insert(number, []).push(without_late_cues(section))
+  claim every passage in result {
+    every stretch in passage.stretches {
+      is_from_a_take(stretch, all_takes, score, network) and has_no_gap(stretch, longest_note)
     }
   }
 
-  for number, own in take sections {
+  var by_number = unmeasured_passages(all_takes, score)
+  longest_gap = max(longest_note, longest_own_count)
+  for number, sections in take sections_by_passage(all_takes, score, network, longest_gap) {
+    invariant every _, passage in by_number {
+      every stretch in passage.stretches {
+        is_from_a_take(stretch, all_takes, score, network) and has_no_gap(stretch, longest_note)
+      }
+    }
+
     edit passage = by_number.get(number) else panic("an interval starts on a note")
-    passage.add_sections(own, longest_note)
+    spec given = sections
+    prove every section in given { is_from_a_take(section, all_takes, score, network) }
+    passage.add_sections(sections, longest_note)
+    prove every stretch in passage.stretches {
+      every section in given {
+        if is_part_of(stretch, section) { is_from_a_take(stretch, all_takes, score, network) }
+      }
+    } by {
+      part_is_from_a_take(stretch, section, all_takes, score, network)
+    }
   }
 
   by_number.values().sorted_by(passage => passage.first_beat)
 }
 
-// The sections have the gaps that only the replay can use.
+// Who played what in each passage, by its number.
+fn unmeasured_passages(all_takes: [Take], score: Score) -> Map<Size, Passage> {
+  claim every _, passage in result { passage.stretches.is_empty() }
+
+  var by_number = Map<Size, Passage>()
+  for played in all_takes {
+    for number, notes in played.notes.group_by(note => score.passage_at(note.beat)) {
+      edit passage = by_number.get_or_insert(number, unplayed(score.passage_name(number), notes[0]))
+      passage.add_take(notes)
+    }
+  }
+
+  by_number
+}
+
+// A section is a stretch that still has its doubtful notes, and the gaps that only the replay uses.
+fn sections_by_passage(
+  all_takes: [Take],
+  score: Score,
+  network: Network,
+  longest_gap: Beats,
+) -> Map<Size, List<Stretch>> {
+  claim every _, sections in result {
+    every section in sections { is_from_a_take(section, all_takes, score, network) }
+  }
+
+  var by_number = Map<Size, List<Stretch>>()
+  for played in all_takes {
+    invariant every _, sections in by_number {
+      every section in sections { is_from_a_take(section, all_takes, score, network) }
+    }
+
+    found = intervals.measure(played, score, network, longest_gap)
+    for run in found.chunks_by(interval => score.section_at(interval.from.beat)) {
+      invariant every _, sections in by_number {
+        every section in sections { is_from_a_take(section, all_takes, score, network) }
+      }
+
+      prove every interval in run { is_faithful(interval, played, score, network) }
+      prove is_from_a_take(run, all_takes, score, network)
+      section = without_late_cues(run)
+      proof part_is_from_a_take(section, run, all_takes, score, network)
+      by_number.get_or_insert(score.passage_at(run[0].from.beat), []).push(section)
+    }
+  }
+
+  by_number
+}
+
 fn Passage.add_sections(edit self, take sections: List<Stretch>, longest_note: Beats) {
+  claim every stretch in @stretches {
+    (old @stretches).has(stretch)
+      or (has_no_gap(stretch, longest_note)
+        and any section in old sections { is_part_of(stretch, section) })
+  }
+
   doubtful = outliers.doubtful_notes(sections)
   for at, section in take sections {
     @outlines.push(section.map(interval => stride_of(interval)))
@@ -78,6 +168,8 @@ fn stride_of(interval: Interval) -> Stride {
 
 // Leaves out the gaps that may hold a rest, and treats a doubtful note as if it weren't there.
 fn measurable(section: [Interval], doubtful: Doubtful, longest_note: Beats) -> List<Interval> {
+  claim is_part_of(result, section) and has_no_gap(result, longest_note)
+
   section.filter_map(interval => {
     Interval { from, to, cues } = interval
     if to.beat - from.beat > longest_note
@@ -93,6 +185,8 @@ fn measurable(section: [Interval], doubtful: Doubtful, longest_note: Beats) -> L
 // Nobody can respond to a sound that arrives after their next note is due. This goes by when it was
 // due and not when it was played, since keeping the cues of long intervals would fake following.
 fn without_late_cues(stretch: [Interval]) -> List<Interval> {
+  claim is_part_of(result, stretch)
+
   beat_length = tempo.beat_length(stretch)
   stretch.map(interval => {
     due = beat_length * interval.beats()
@@ -122,4 +216,15 @@ fn Passage.add_take(edit self, notes: [Note]) {
   }
 
   @players.sort()
+}
+
+proof fn part_is_from_a_take(
+  part: [Interval],
+  whole: [Interval],
+  all_takes: [Take],
+  score: Score,
+  network: Network,
+) {
+  require is_part_of(part, whole), is_from_a_take(whole, all_takes, score, network)
+  claim is_from_a_take(part, all_takes, score, network)
 }
