@@ -34,6 +34,12 @@ pub fn Following.link(self, listener: Player, other: Player) -> read Link {
 // The tempo that the players intended is what's left when their corrections are taken out, and the
 // corrections are measured against that tempo. So the two are fitted in turn.
 pub fn estimate(passage: Passage) -> Following {
+  // The regression is only given rows for the passage's own intervals.
+  claim before observations(steps, _) { are_steps_in(steps, passage) }
+  claim before regression.fit(rows, _) {
+    any observations(_, _) returned made { identical(rows, made) }
+  }
+
   var found = Following { links: [] }
   for _ in 0..max_rounds {
     trends =
@@ -79,7 +85,15 @@ fn fit_links(passage: Passage, trends: [Trend]) -> Following {
 // `change` is how many seconds longer the interval was than the group's tempo would make it.
 type Step { interval: Interval, change: F64, block: Block }
 
+spec fn are_steps_in(steps: [Step], passage: Passage) -> Bool {
+  every step in steps {
+    any stretch in passage.stretches { stretch.has(step.interval) }
+  }
+}
+
 fn steps_of(passage: Passage, trends: [Trend]) -> List<Step> {
+  claim are_steps_in(result, passage)
+
   position_count = passage.stretches.sum(stretch => by_position(stretch).size)
   var steps = List<Step>(), position = 0
   for at, stretch in passage.stretches {
@@ -134,17 +148,49 @@ fn blocks_hearing(other: Player, steps: [Step]) -> List<Block> {
 // whether each partner has a note. Those absorb the zero that stands for a resting partner's
 // lateness, so it has no effect on a strength.
 fn observations(steps: [Step], partners: [Player]) -> List<Observation> {
-  List.filled_by(steps.size, at => {
-    Step { interval, change, block } = steps[at]
-    heard = partners.map(partner => interval.lateness_of(partner))
-    var values: List<F64> = [interval.beats()]
-    for lateness in heard {
-      values.push(if lateness is none { 0.0 } else { 1.0 })
-    }
+  claim result.size == steps.size
+  claim every at, row in result { shows_cues(row.values, steps[at].interval, partners) }
 
-    for lateness in heard { values.push(lateness else 0.0) }
-    values.push(change)
+  // Jitter is only carried over from one row to the next through a note that they share.
+  claim every at, row in result {
+    row.is_linked == (at > 0 and steps[at - 1].interval.to == steps[at].interval.from)
+  }
+
+  List.filled_by(steps.size, at => {
+    Step { interval, block, .. } = steps[at]
     is_linked = at > 0 and steps[at - 1].interval.to == interval.from
-    Observation { values, beats: interval.beats(), is_linked, block }
+    Observation {
+      values: values_of(steps[at], partners),
+      beats: interval.beats(),
+      is_linked,
+      block,
+    }
   })
+}
+
+fn values_of(step: Step, partners: [Player]) -> List<F64> {
+  claim shows_cues(result, step.interval, partners)
+
+  var values = List.filled(2 * partners.size + 2, 0.0)
+  values[0] = step.interval.beats()
+  for column, partner in partners {
+    lateness = step.interval.lateness_of(partner) else continue
+    values[1 + column] = 1.0
+    values[1 + partners.size + column] = lateness
+  }
+
+  values[values.size - 1] = step.change
+  values
+}
+
+// A partner with a cue is marked as playing, with that cue's lateness. One with none is marked as
+// resting, and has no lateness.
+spec fn shows_cues(values: [F64], interval: Interval, partners: [Player]) -> Bool {
+  values.size == 2 * partners.size + 2 and every column, partner in partners {
+    shown = (values[1 + column], values[1 + partners.size + column])
+    match interval.cues.first_where(cue => cue.player == partner) {
+      some(cue) => identical(shown, (1.0, F64(cue.lateness)))
+      none => identical(shown, (0.0, 0.0))
+    }
+  }
 }

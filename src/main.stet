@@ -2,6 +2,7 @@
 import cli
 import io
 import system
+import ./following
 import ./network
 import ./notes
 import ./passages
@@ -38,6 +39,13 @@ fn load<T: Owned>(file: cli.File, parse: fn(Str) -> T fails BadInput) -> T {
 }
 
 fn run(options: Options) {
+  // What's proved of the gathered passages holds of all that's analyzed.
+  claim before following.estimate(passage) {
+    any passages.gather(_, _, _, longest_note) returned gathered {
+      gathered.has(passage) and longest_note == options.longest_note
+    }
+  }
+
   connections = load(options.delays, text => network.read(text))
   recordings = load(options.notes, text => notes.read(text, connections))
   marked = if options.marks is some(file) {
