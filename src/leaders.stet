@@ -8,14 +8,45 @@ import ./units { Player }
 pub data Pair { first: Player, second: Player, difference: Estimate? }
 
 pub fn pairs(players: [Player], found: Following) -> List<Pair> {
+  claim has_pairs_before(result, players, players.size)
+  claim every pair in result { is_true_to(pair, found) }
+
   var all = List<Pair>()
   for at, first in players {
-    for second in players[at + 1..] {
-      all.push(Pair { first, second, difference: difference(found, first, second)?.estimate() })
+    invariant has_pairs_before(all, players, at)
+    invariant every pair in all { is_true_to(pair, found) }
+
+    row = players[at + 1..].map(second => pair_of(first, second, found))
+    spec before = all
+    all.append(row)
+    prove every later in at + 1..players.size {
+      all[before.size + later - at - 1].first == first
+        and all[before.size + later - at - 1].second == players[later]
     }
   }
 
   all
+}
+
+// Each of the first `count` players has a pair with everyone after them.
+spec fn has_pairs_before(all: [Pair], players: [Player], count: Int) -> Bool {
+  every earlier in 0..min(count, players.size) {
+    every later in earlier + 1..players.size {
+      any pair in all {
+        pair.first == players[earlier] and pair.second == players[later]
+      }
+    }
+  }
+}
+
+pub spec fn is_true_to(pair: Pair, found: Following) -> Bool {
+  pair.difference == difference(found, pair.first, pair.second)?.estimate()
+}
+
+fn pair_of(first: Player, second: Player, found: Following) -> Pair {
+  claim result.first == first and result.second == second and is_true_to(result, found)
+
+  Pair { first, second, difference: difference(found, first, second)?.estimate() }
 }
 
 fn difference(found: Following, first: Player, second: Player) -> Resampled? {
@@ -50,24 +81,91 @@ pub type GroupVerdict =
   | unclear
   | unmeasured  // some pair couldn't be compared
 
+// How far the player's net following is above the rival's.
+spec fn lead_over(player: Player, rival: Player, players: [Player], found: Following) -> Estimate? {
+  (try net_following(player, players, found)).minus(try net_following(rival, players, found))
+    .estimate()
+}
+
+// Ahead of every other player in net following, by more than the margin.
+pub spec fn is_ahead_of_all(player: Player, players: [Player], found: Following) -> Bool {
+  players.has(player) and every rival in players {
+    rival == player
+      or (lead_over(player, rival, players, found) is some(lead) and lead.value > lead.margin)
+  }
+}
+
+// The table of pairs has the player leading someone, and led by nobody.
+pub spec fn tops_pairs(player: Player, all_pairs: [Pair]) -> Bool {
+  (any pair in all_pairs { pair.leader() == player }) and every pair in all_pairs {
+    if pair.has(player) and pair.leader() is some(leader) { leader == player }
+  }
+}
+
 pub fn group_verdict(players: [Player], found: Following) -> GroupVerdict {
+  claim if result is :led(closest) {
+    is_ahead_of_all(closest.player, players, found)
+      and tops_pairs(closest.player, pairs(players, found))
+      and closest.lead == lead_over(closest.player, closest.rival, players, found)
+  }
+
+  // A leader is never overlooked.
+  claim if result is :unclear {
+    every player in players {
+      not (is_ahead_of_all(player, players, found) and tops_pairs(player, pairs(players, found)))
+    }
+  }
+
   all_contests = contests(players, found) else return :unmeasured
   closest = clear_leader(players, pairs(players, found), all_contests) else return :unclear
   :led(closest)
 }
 
 fn contests(players: [Player], found: Following) -> List<Contest>? {
+  // Each player meets every rival.
+  claim if result is some(all) {
+    every player in players {
+      every rival in players {
+        rival == player
+          or any contest in all { contest.player == player and contest.rival == rival }
+      }
+    }
+  }
+
+  claim if result is some(all) { are_real(all, players, found) }
+
   var nets = List<Resampled>(), all = List<Contest>()
-  for player in players { nets.push(try net_following(player, players, found)) }
+  for at, player in players {
+    invariant nets.size == at
+    invariant every i in 0..at {
+      net_following(players[i], players, found) is some(net) and identical(net, nets[i])
+    }
+
+    nets.push(try net_following(player, players, found))
+  }
+
   for i, player in players {
+    invariant are_real(all, players, found)
+
     for j, rival in players {
-      if i != j {
+      invariant are_real(all, players, found)
+
+      if player != rival {
         all.push(Contest { player, rival, lead: try nets[i].minus(nets[j]).estimate() })
       }
     }
   }
 
   all
+}
+
+spec fn are_real(all: [Contest], players: [Player], found: Following) -> Bool {
+  every contest in all {
+    players.has(contest.player)
+      and players.has(contest.rival)
+      and contest.player != contest.rival
+      and contest.lead == lead_over(contest.player, contest.rival, players, found)
+  }
 }
 
 fn net_following(player: Player, players: [Player], found: Following) -> Resampled? {
@@ -90,13 +188,13 @@ fn clear_leader(players: [Player], all_pairs: [Pair], all_contests: [Contest]) -
   }
 
   // The table of pairs never contradicts this: the leader leads someone, and is led by nobody.
-  claim if result is some(closest) {
-    any pair in all_pairs { pair.leader() == closest.player }
-  }
+  claim if result is some(closest) { tops_pairs(closest.player, all_pairs) }
 
-  claim if result is some(closest) {
-    every pair in all_pairs {
-      if pair.has(closest.player) and pair.leader() is some(leader) { leader == closest.player }
+  claim if result is none {
+    every player in players {
+      not tops_pairs(player, all_pairs) or any contest in all_contests {
+        contest.player == player and contest.lead.value <= contest.lead.margin
+      }
     }
   }
 
@@ -107,7 +205,8 @@ fn clear_leader(players: [Player], all_pairs: [Pair], all_contests: [Contest]) -
     is_led =
       all_pairs.any(pair => pair.has(player) and pair.leader() is some(leader) and leader != player)
     if is_ahead and leads_someone and not is_led {
-      return own.min_by(contest => contest.lead.value - contest.lead.margin)
+      closest = own.min_by(contest => contest.lead.value - contest.lead.margin)
+      return closest else panic("whoever leads a pair has a rival")
     }
   }
 
