@@ -35,6 +35,20 @@ pub fn takes_section(recording_name: Str, found: [Take]) -> Text {
 }
 
 pub fn passage_section(passage: Passage, network: Network) -> Text {
+  // The leaders that are printed are the ones that were worked out for this passage's players.
+  claim before following.estimate(analyzed) { analyzed == passage }
+  claim before leader_line(verdict, shown) {
+    shown == network.players and any following.estimate(_) returned fitted {
+      verdict == leaders.group_verdict(passage.players, fitted)
+    }
+  }
+
+  claim before pair_table(listed, _, shown) {
+    shown == network.players and any following.estimate(_) returned fitted {
+      listed == leaders.pairs(passage.players, fitted)
+    }
+  }
+
   names = network.players
   span = beat_span(passage.first_beat, passage.last_beat)
   heading = line("{passage.name}: beats {span}, {passage.take_count.with_noun("take", "takes")}")
@@ -124,22 +138,13 @@ fn heard_cell(passage: Passage, listener: Player) -> Text {
 }
 
 fn pair_table(pairs: [Pair], found: Following, names: [Text]) -> Text {
-  var rows: List<List<Text>> = [["A", "B", "Shared notes", "B follows A more by", "Leader"]]
-  for pair in pairs {
-    shared = min(
-      found.link(pair.first, pair.second).shared_notes,
-      found.link(pair.second, pair.first).shared_notes,
-    )
-    difference = pair.difference?.text() else "-"
-    rows.push([
-      names[pair.first],
-      names[pair.second],
-      "{shared}",
-      difference,
-      leader_cell(pair, names),
-    ])
+  claim before unicode.format_table(rows, _) {
+    rows.size == 1 + pairs.size
+      and every at, pair in pairs { shows_pair(rows[1 + at], pair, names) }
   }
 
+  var rows: List<List<Text>> = [["A", "B", "Shared notes", "B follows A more by", "Leader"]]
+  rows.append(pairs.map(pair => pair_row(pair, found, names)))
   var text = unicode.format_table(rows, [:left, :left, :right, :right, :left])
   if found.links.any(link => link.strength is :too_few_notes) {
     text.add(
@@ -152,17 +157,55 @@ fn pair_table(pairs: [Pair], found: Following, names: [Text]) -> Text {
   text
 }
 
+// The row names the pair, and its last cell names their leader, or else nobody.
+spec fn shows_pair(row: [Text], pair: Pair, names: [Text]) -> Bool {
+  row.size == 5
+    and row[0] == names.get(pair.first)
+    and row[1] == names.get(pair.second)
+    and match pair.leader() {
+      some(leader) => row[4] == names.get(leader)
+      none => row[4] == "not measured" or row[4] == "too close to call"
+    }
+}
+
+fn pair_row(pair: Pair, found: Following, names: [Text]) -> List<Text> {
+  claim shows_pair(result, pair, names)
+
+  shared = min(
+    found.link(pair.first, pair.second).shared_notes,
+    found.link(pair.second, pair.first).shared_notes,
+  )
+  difference = pair.difference?.text() else "-"
+  [names[pair.first], names[pair.second], "{shared}", difference, leader_cell(pair, names)]
+}
+
 fn leader_cell(pair: Pair, names: [Text]) -> Text {
   if pair.leader() is some(leader) { return names[leader] }
   if pair.difference is none { "not measured" } else { "too close to call" }
 }
 
+const no_leader_line = "Leader: nobody clearly leads the whole group.\n"
+const unknown_leader_line = "Leader: unknown, since not every pair could be measured.\n"
+
+// The line names the verdict's leader, or else nobody.
+spec fn announces(text: Str, verdict: GroupVerdict, names: [Text]) -> Bool {
+  match verdict {
+    :led(closest) => names.get(closest.player) is some(name)
+      and text.starts_with("Leader: {printf.replace_control_chars(name)}, ahead of ")
+    :unclear => text == no_leader_line
+    :unmeasured => text == unknown_leader_line
+  }
+}
+
 fn leader_line(verdict: GroupVerdict, names: [Text]) -> Text {
-  line(match verdict {
-    :led(closest) => "Leader: {names[closest.player]}, ahead of {names[closest.rival]} in net following by {closest.lead}."
-    :unclear => "Leader: nobody clearly leads the whole group."
-    :unmeasured => "Leader: unknown, since not every pair could be measured."
-  })
+  claim announces(result, verdict, names)
+
+  match verdict {
+    :led(closest) => "Leader: {printf.replace_control_chars(names[closest.player])}, ahead of "
+      + line("{names[closest.rival]} in net following by {closest.lead}.")
+    :unclear => no_leader_line
+    :unmeasured => unknown_leader_line
+  }
 }
 
 fn tempo_line(speed: Tempo) -> Text {

@@ -1,4 +1,5 @@
 import ./helpers { duet, note }
+import ./network
 import ./notes { Note }
 import ./passages
 import ./score
@@ -120,4 +121,30 @@ test "a rehearsal with any mistakes in it still gets a report" (
     else panic("an unmarked score is one passage")
   section = passage_section(passage, connections)
   expect not section.contains("NaN") and not section.contains("inf")
+}
+
+test "the leader's own name is printed, when someone listed before them sits the passage out" {
+  quartet = Ensemble {
+    follows: [
+      [0.0, 0.0, 0.0, 0.0],
+      [0.0, 0.0, 0.6, 0.0],
+      [0.0, 0.0, 0.0, 0.0],
+      [0.0, 0.3, 0.4, 0.0],
+    ],
+    beats: 1000,
+  }
+
+  played = quartet.play(seed: 1).filter(found => found.player != 0)
+  lines = passage_section(quartet.passage_of(played), quartet.network()).lines()
+  expect lines[8..11].map(row => [row.first_bytes(6), row.last_bytes(2)].join(" "))
+    == ["p1  p2 p2", "p1  p3 p1", "p2  p3 p2"]
+  expect lines[12].starts_with("Leader: p2, ahead of p1 in net following by ")
+}
+
+test "a player's name can't move the cursor from any line" {
+  duo = Ensemble { follows: [[0.0, 0.6], [0.0, 0.0]], beats: 1000 }
+  connections = network.read("from,to,delay_ms\na\u{1b},b\u{1b},30\nb\u{1b},a\u{1b},30\n")
+  section = passage_section(duo.passage(seed: 1), connections)
+  expect section.contains("Leader: b\u{fffd}, ahead of a\u{fffd} in")
+  expect not section.has('\u{1b}')
 }
