@@ -1,3 +1,4 @@
+import ./following { Link }
 import ./simulation { Ensemble, Strengths, equals, led_by_first }
 import ./uncertainty { Figure, Margin }
 
@@ -54,15 +55,61 @@ test "the group has no verdict if a pair is unmeasured, or there's only one play
 }
 
 // Of 300 pairs at 99%, about 3 should get a leader by chance. At 95% it would be 15.
-test "equals are seldom given a leader, though one is heard later or plays less steadily" {
+test "equals are seldom given a leader, despite a longer delay, unsteadiness or wrong times" {
   set_time_limit(120s)
   even = Ensemble { follows: equals(0.2), beats: 150 }
   ensemble = each(
     Ensemble { ..even, extra_ms_from_first: 50 },
     Ensemble { ..even, jitter: [0.015, 0.0, 0.0, 0.0] },
+    Ensemble { ..even, wrong_time_chance: 0.02 },
   )
   rehearsals = List.filled_by(50, seed => following.estimate(ensemble.passage(seed)))
   expect rehearsals.sum(found => pairs(quartet, found).count(pair => pair.leader() is not none))
     <= 8
   expect rehearsals.count(found => group_verdict(quartet, found) is :led(_)) <= 1
+}
+
+// Exact strengths. Leaving a block out moves the one from player 3 to player 0 by `wobble` either
+// way, which gives it a margin of 12.47 times that, and moves no other.
+fn exactly(follows: Strengths, wobble: F64 = 0.0) -> Following {
+  var links = List<Link>()
+  for listener, row in follows {
+    for other, whole in row {
+      if other == listener { continue }
+      shift = if (listener, other) == (3, 0) { wobble } else { 0.0 }
+      without = List.filled_by(20, block => whole + if block % 2 == 0 { shift } else { -shift })
+      strength = Resampled { whole, without, blocks_used: 20 }
+      links.push(Link { listener, other, shared_notes: 100, strength: :measured(strength) })
+    }
+  }
+
+  Following { links }
+}
+
+// The net following is 0.875, -0.25, -0.625 and 0.
+const uneven: Strengths = [
+  [0.0, 0.125, 0.0, 0.0],
+  [0.5, 0.0, 0.0, 0.0],
+  [0.25, 0.125, 0.0, 0.25],
+  [0.25, 0.0, 0.0, 0.0],
+]
+
+test "a pair's difference is how much more the second follows the first" {
+  expect pairs(quartet, exactly(uneven)).map(pair => pair.difference?.value)
+    == [0.38, 0.25, 0.25, 0.12, 0, -0.25]
+}
+
+fn verdict_with(wobble: F64) -> Text {
+  match group_verdict(quartet, exactly(uneven, wobble)) {
+    :led(closest) => "{closest.player} over {closest.rival} by {closest.lead}"
+    :unclear => "unclear"
+    :unmeasured => "unmeasured"
+  }
+}
+
+// The wobble counts twice in the contest with player 3, and only that one is ever in doubt.
+test verdict_with {
+  0.01   => "0 over 3 by 0.88 ± 0.25"
+  0.0345 => "0 over 3 by 0.88 ± 0.87"
+  0.035  => "unclear"
 }
