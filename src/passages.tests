@@ -52,3 +52,106 @@ test "a note that arrives after the listener's next one is due isn't a cue" {
   stretch = gathered(duet(1, 5, start_ms: 0, beat_ms: 25), "")[0].stretches[0]
   expect stretch.map(interval => interval.cues.size) == [0, 1, 0, 1, 0, 1, 0, 1]
 }
+
+type Marking = unmarked | pause_on_it | pause_after_it | passage
+type Plays = [Bool; 3]
+
+// What's marked on a beat, and who plays on it in each of two takes.
+data Beat { marking: Marking, takes: [Plays; 2] }
+type Piece = List<Beat> where it.size <= 24
+
+// Each direction differs, and each player is a few ms off the beat.
+fn delay_ms(from: Int, to: Int) -> Int { 10 + 20 * from + 5 * to }
+
+fn start_ms(player: Int, beat: Int) -> Int { 500 * beat + (player + 2 * beat) % 5 }
+
+fn marks_of(piece: Piece) -> Score {
+  var rows = "beat,mark,name\n-1,passage,from -1\n"
+  for at, beat in piece {
+    rows.add(match beat.marking {
+      :unmarked => ""
+      :pause_on_it => "{at},pause,\n"
+      :pause_after_it => "{at}.5,pause,\n"
+      :passage => "{at},passage,from {at}\n"
+    })
+  }
+
+  score.read(rows)
+}
+
+// The take, the passage, the player, the beats, and how many ms late each other player was heard.
+type Row = (Int, Text, Int, Int, Int, List<(Int, Int)>)
+
+// This goes by the rules in NOTES.md, and shares no code with the program.
+fn plain_rows(piece: Piece, number: Int, longest_note: Int) -> List<Row> {
+  var rows = List<Row>()
+  for from, beat in piece {
+    passage = piece[..from + 1].find_last_where(earlier => earlier.marking == :passage) else -1
+    for player in 0..3 {
+      if not beat.takes[number][player] { continue }
+      to = from
+        + 1
+        + (piece[from + 1..].find_where(later => later.takes[number][player]) else continue)
+      has_pause = piece[from..to + 1].any(each_one => each_one.marking == :pause_on_it)
+        or piece[from..to].any(each_one => each_one.marking == :pause_after_it)
+      if has_pause or to - from > longest_note { continue }
+      var heard = List<(Int, Int)>()
+      for other in 0..3 {
+        if other == player or not beat.takes[number][other] { continue }
+        heard.push(
+          (other, start_ms(other, from) + delay_ms(other, player) - start_ms(player, from))
+        )
+      }
+
+      rows.push((number, "from {passage}", player, from, to, heard))
+    }
+  }
+
+  rows
+}
+
+fn row_of(interval: Interval, passage: Passage) -> Row {
+  (
+    interval.from.time.to_int(:down) / 100,
+    passage.name,
+    interval.from.player,
+    interval.from.beat.to_int(:down),
+    interval.to.beat.to_int(:down),
+    interval.cues.map(cue => (Int(cue.player), cue.lateness.units / 1000)).sorted(),
+  )
+}
+
+test "every interval and cue that the rules allow is gathered once, into its own passage" (
+  piece: Piece,
+) {
+  longest_note = each(1, 2, 20)
+  var delays = "from,to,delay_ms\n", all_takes = List<Take>()
+  for from in 0..3 {
+    for to in 0..3 {
+      if from != to { delays.add("p{from},p{to},{delay_ms(from, to)}\n") }
+    }
+  }
+
+  for number in 0..2 {
+    var notes = List<Note>()
+    for at, beat in piece {
+      for player, plays in beat.takes[number] {
+        if plays {
+          notes.push(note(player, at, 100_000 * number + start_ms(player, at)))
+        }
+      }
+    }
+
+    all_takes.append(takes.split(notes))
+  }
+
+  var rows = List<Row>()
+  for passage in gather(all_takes, marks_of(piece), network.read(delays), Beats(longest_note)) {
+    for stretch in passage.stretches {
+      rows.append(stretch.map(interval => row_of(interval, passage)))
+    }
+  }
+
+  expect rows.sorted()
+    == (plain_rows(piece, 0, longest_note) + plain_rows(piece, 1, longest_note)).sorted()
+}

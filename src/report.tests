@@ -148,3 +148,27 @@ test "a player's name can't move the cursor from any line" {
   expect section.contains("Leader: b\u{fffd}, ahead of a\u{fffd} in")
   expect not section.has('\u{1b}')
 }
+
+// A quartet's report, when all that they play from beat 51 on is put off by `ms`.
+fn section_with_wait(ms: Int, marks: Str) -> Text {
+  quartet = Ensemble { follows: equals(0.2), beats: 100, rest_chance: 0.1 }
+  var played = quartet.play(seed: 1)
+  for edit found in played {
+    if found.beat >= 51 { found.time += units.Seconds.units(ms * 1000) }
+  }
+
+  marked = score.read("beat,mark\n{marks}")
+  [passage] = passages.gather(takes.split(played), marked, quartet.network(), longest_note: 4)
+    else panic("there's one passage")
+  passage_section(passage, quartet.network())
+}
+
+test "how long a marked pause lasts makes no difference to the report" {
+  marks = each("50,pause", "50.5,pause", "51,pause")
+  expect section_with_wait(each(30, 300), marks) == section_with_wait(0, marks)
+  expect section_with_wait(30, marks: "") != section_with_wait(0, marks: "")
+}
+
+test "how long the group stops before it restarts makes no difference to the report" {
+  expect section_with_wait(each(700, 1500), marks: "") == section_with_wait(60_000, marks: "")
+}
