@@ -16,6 +16,12 @@ DelayRow is csv.Csv
 // Players are numbered in the order that the file first names them. Every connection has to be
 // listed in both directions, since the two often differ.
 pub fn read(text: Str) -> Network {
+  claim if succeeds {
+    every from in 0..result.players.size {
+      every to in 0..result.players.size { from == to or result.delays.has((from, to)) }
+    }
+  }
+
   var network = Network { players: [], delays: Map() }
   for row in sheet.rows<DelayRow>(text) {
     DelayRow { from, to, delay_ms } = row.cells

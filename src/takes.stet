@@ -45,6 +45,11 @@ fn advances(from: Note, to: Note) -> Bool { from.beat < to.beat and from.time < 
 
 // The notes may be in any order. Only the first note of a chord is kept.
 pub fn split(notes: [Note]) -> List<Take> {
+  // No note is made up or moved.
+  claim every found in result {
+    every note in found.notes { notes.has(note) }
+  }
+
   played = notes.sorted_by(note => (note.time, note.beat, note.player))
   paces = own_paces(played)
   var takes = List<Take>()
