@@ -1,5 +1,6 @@
 import math
-import ./helpers { duet }
+import ./helpers { duet, note }
+import ./intervals
 import ./simulation { Ensemble, equals, in_bars, led_by_first }
 import ./uncertainty { Estimate }
 
@@ -103,6 +104,27 @@ test "a player with too few notes isn't measured, and the rest still are" {
   expect found.link(listener: 3, other: 0).shared_notes == last_beat - 1
   expect (found.link(listener: 3, other: 0).strength is :too_few_notes) == (last_beat == 20)
   expect found.link(listener: 1, other: 0).strength is :measured(_)
+}
+
+test "a strength counts only the blocks in which both play" {
+  ensemble = Ensemble { follows: equals(0.2), beats: 161 }
+  played = ensemble.play(seed: 1).filter(note => note.player != 3 or note.beat <= 24)
+  found = estimate(ensemble.passage_of(played))
+  expect found.link(listener: 0, other: 3).strength is :measured(Resampled { blocks_used: 3, .. })
+  expect found.link(listener: 0, other: 1).strength is :measured(Resampled { blocks_used: 20, .. })
+}
+
+test "a row has the interval's length, who was heard, how late, and the timing change" {
+  cues: List<intervals.Cue> = [intervals.Cue { player: 2, lateness: -0.25 }]
+  interval = Interval { from: note(0, 1, 0), to: note(0, 3, 1000), cues }
+  expect observations([Step { interval, change: 0.125, block: 7 }], partners: [1, 2]) == [
+    Observation {
+      values: [2.0, 0.0, 1.0, 0.0, -0.25, 0.125],
+      beats: 2.0,
+      is_linked: false,
+      block: 7,
+    },
+  ]
 }
 
 test "two who never play on the same beat aren't compared" {

@@ -1,5 +1,7 @@
-// Notes for the tests of several modules.
+// Notes and strengths for the tests of several modules.
+import ./following { Following, Link }
 import ./notes { Note }
+import ./uncertainty { Resampled }
 import ./units { Beats, Player, Position, Seconds, Time }
 
 pub fn note(player: Player, beat: Int, ms: Int) -> Note {
@@ -15,4 +17,21 @@ pub fn duet(first: Int, last: Int, start_ms: Int, beat_ms: Int = 500) -> List<No
   }
 
   played
+}
+
+// Exact strengths, by listener. Leaving a block out moves the one from player 3 to player 0 by
+// `wobble` either way, which gives it a margin of 12.47 times that, and moves no other.
+pub fn exactly(follows: [List<F64>], wobble: F64 = 0.0) -> Following {
+  var links = List<Link>()
+  for listener, row in follows {
+    for other, whole in row {
+      if other == listener { continue }
+      shift = if (listener, other) == (3, 0) { wobble } else { 0.0 }
+      without = List.filled_by(20, block => whole + if block % 2 == 0 { shift } else { -shift })
+      strength = Resampled { whole, without, blocks_used: 20 }
+      links.push(Link { listener, other, shared_notes: 100, strength: :measured(strength) })
+    }
+  }
+
+  Following { links }
 }

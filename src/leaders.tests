@@ -1,4 +1,4 @@
-import ./following { Link }
+import ./helpers { exactly }
 import ./simulation { Ensemble, Strengths, equals, led_by_first }
 import ./uncertainty { Figure, Margin }
 
@@ -67,23 +67,6 @@ test "equals are seldom given a leader, despite a longer delay, unsteadiness or 
   expect rehearsals.sum(found => pairs(quartet, found).count(pair => pair.leader() is not none))
     <= 8
   expect rehearsals.count(found => group_verdict(quartet, found) is :led(_)) <= 1
-}
-
-// Exact strengths. Leaving a block out moves the one from player 3 to player 0 by `wobble` either
-// way, which gives it a margin of 12.47 times that, and moves no other.
-fn exactly(follows: Strengths, wobble: F64 = 0.0) -> Following {
-  var links = List<Link>()
-  for listener, row in follows {
-    for other, whole in row {
-      if other == listener { continue }
-      shift = if (listener, other) == (3, 0) { wobble } else { 0.0 }
-      without = List.filled_by(20, block => whole + if block % 2 == 0 { shift } else { -shift })
-      strength = Resampled { whole, without, blocks_used: 20 }
-      links.push(Link { listener, other, shared_notes: 100, strength: :measured(strength) })
-    }
-  }
-
-  Following { links }
 }
 
 // The net following is 0.875, -0.25, -0.625 and 0.

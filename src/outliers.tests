@@ -1,12 +1,12 @@
 import ./helpers { note }
 
-// One player's intervals, with a note on each beat from 0.
-fn stretch_of(player: Player, lengths_ms: [Int]) -> Stretch {
+// One player's intervals, from beat 0.
+fn stretch_of(player: Player, lengths_ms: [Int], beats_each: Int = 1) -> Stretch {
   var played = List<Interval>(), ms = 0
-  for beat, length in lengths_ms {
-    from = note(player, beat, ms)
+  for at, length in lengths_ms {
+    from = note(player, at * beats_each, ms)
     ms += length
-    played.push(Interval { from, to: note(player, beat + 1, ms), cues: [] })
+    played.push(Interval { from, to: note(player, (at + 1) * beats_each, ms), cues: [] })
   }
 
   played
@@ -29,6 +29,20 @@ test "a wrong time is left out, with the notes on either side" {
 test "however steady the rest, 50 ms is tolerated" {
   expect doubtful_beats(wobbling(0, [549, 500])).is_empty()
   expect doubtful_beats(wobbling(0, [551, 500])) == [20, 21]
+}
+
+// Whether the middle one of five four-beat intervals is out of line, when it's `error` ms too long.
+fn is_long_note_doubtful(wobble: Int, error: Int) -> Bool {
+  long = stretch_of(0, [2000, 2000, 2000 + error, 2000, 2000], beats_each: 4)
+  usual = stretch_of(0, wobbling(wobble).map(length => length + 1500), beats_each: 4)
+  not doubtful_notes([long, usual])[0].is_empty()
+}
+
+test is_long_note_doubtful {
+  0, 100  => false
+  0, 110  => true
+  20, 145 => false
+  20, 150 => true
 }
 
 test "a ritardando or a sudden new tempo isn't a wrong time" {

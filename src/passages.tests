@@ -3,9 +3,9 @@ import ./network
 import ./score
 import ./takes
 
-fn gathered(notes: [Note], marks: Str) -> List<Passage> {
+fn gathered(notes: [Note], marks: Str, longest_note: Beats = 1) -> List<Passage> {
   connections = network.read("from,to,delay_ms\nann,bo,20\nbo,ann,30\n")
-  gather(takes.split(notes), score.read("beat,mark,name\n{marks}"), connections, 1)
+  gather(takes.split(notes), score.read("beat,mark,name\n{marks}"), connections, longest_note)
 }
 
 test "a passage has a stretch for each take, and for each side of a pause" {
@@ -51,6 +51,12 @@ test "a note that arrives after the listener's next one is due isn't a cue" {
   // Ann is heard after 20 ms, and Bo after 30.
   stretch = gathered(duet(1, 5, start_ms: 0, beat_ms: 25), "")[0].stretches[0]
   expect stretch.map(interval => interval.cues.size) == [0, 1, 0, 1, 0, 1, 0, 1]
+}
+
+test "a note that arrives during a long one is still a cue" {
+  notes = duet(1, 9, start_ms: 0, beat_ms: 25).filter(played => played.beat % 2 == 1)
+  stretch = gathered(notes, "", longest_note: 2)[0].stretches[0]
+  expect stretch.map(interval => interval.cues.size) == List.filled(8, 1)
 }
 
 type Marking = unmarked | pause_on_it | pause_after_it | passage

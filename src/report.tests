@@ -32,6 +32,14 @@ test "a passage that's too short says so, and names nobody" {
     """
 }
 
+test "a player may hear the others early, and a pair shares the notes that count for both" {
+  played = List.filled_by(9, beat => note(0, beat, 500 * beat))
+    + List.filled_by(5, beat => note(1, beat, 500 * beat + 40))
+  lines = duo_section(played).lines()
+  expect lines[3].ends_with(" 70 ms late") and lines[4].ends_with(" 10 ms early")
+  expect lines[7].starts_with("p0  p1             4 ")
+}
+
 test "a solo has only a tempo" {
   expect duo_section([note(1, 1, 0), note(1, 2, 500), note(1, 3, 1100)]) == """
     Theme: beats 1 to 3, 1 take
@@ -80,6 +88,12 @@ test "a falling tempo is pointed out, since the delay's figure leaves it out" {
   quartet = Ensemble { follows: equals(0.2), drift }
   section = passage_section(quartet.passage(seed: 1), quartet.network())
   expect section.contains("The tempo also keeps falling") == (drift > 0.0)
+}
+
+test "a falling tempo isn't put down to a delay that causes no clear slowdown" {
+  falling = Tempo { overall: 0.52, early: 0.5, late: 0.54 }
+  expect delay_lines(Estimate { value: 5, margin: 5 }, falling, [])
+    == "Delay:  adds 5.00 ± 5.00 ms to each beat. That's no clear slowdown.\n"
 }
 
 test "a slowdown from only some of the pairs says so" {

@@ -1,4 +1,4 @@
-import ./helpers { note }
+import ./helpers { exactly, note }
 import ./simulation { Ensemble, equals, in_bars, led_by_first }
 
 fn slowdown_in(passage: Passage, ensemble: Ensemble) -> Estimate? {
@@ -24,6 +24,51 @@ test "it matches what happens when the delay is really taken away" {
   expect found.is_surely_positive()
   expect (F64(found.value) - ensemble.true_slowdown(seed: 1)).abs() <= F64(found.margin)
   expect F64(found.margin) < 0.4 * ensemble.true_slowdown(seed: 1)
+}
+
+// Each mostly follows the next in a ring, so it matters which way round a delay is taken.
+const ring: List<List<F64>> = [[0.0, 0.5, 0.0], [0.1, 0.0, 0.3], [0.4, 0.0, 0.0]]
+
+fn replay_error(ensemble: Ensemble) -> F64 {
+  found = estimate(ensemble.passage(seed: 1), exactly(ensemble.follows), ensemble.network())
+  F64((found else panic("every pair is measured")).value) - ensemble.true_slowdown(seed: 1)
+}
+
+test "given the true strengths, the replay is exact" {
+  ensemble = Ensemble { follows: ring, spread_ms: 15, beats: each(5, 100), take_count: each(1, 3) }
+  expect replay_error(ensemble).abs() <= 0.01
+}
+
+test "given the true strengths, the replay is close when the parts have gaps" {
+  trio = Ensemble { follows: ring, spread_ms: 15, beats: 1000, notes_per_beat: 2 }
+  ensemble = each(
+    Ensemble { ..trio, rest_chance: 0.3 },
+    Ensemble { ..trio, bars: [:eighths, :quarters, :halves] },
+    Ensemble {
+      ..trio,
+      follows: equals(0.2),
+      bars: [:eighths, :quarters, :halves, :silent],
+      phrase_bars: 8,
+      listens_in_rests: true,
+    },
+  )
+  expect replay_error(ensemble).abs() <= 0.15
+}
+
+test "the margin is as wide as the strength that rests on the fewest blocks calls for" {
+  quartet = Ensemble { follows: equals(0.2), beats: 50 }
+  var found = exactly(quartet.follows, wobble: 0.05)
+  usual = estimate(quartet.passage(seed: 1), found, quartet.network()) else panic("it's measured")
+  if edit found.links[0].strength is :measured(strength) { strength.blocks_used = 3 }
+  wider = estimate(quartet.passage(seed: 1), found, quartet.network()) else panic("it's measured")
+  expect (F64(wider.margin) / F64(usual.margin)).is_near(9.925 / 2.861, 0.05)
+}
+
+test "a held note stays put, and a player in a long rest moves by the mean of those who play" {
+  // Player 0 plays on beat 2 and player 1 holds a note over it, as player 2's long rest begins.
+  var parts: List<Part> = [Part { next_note: 2 }, Part { next_note: 3 }, Part { next_note: 2 }]
+  advance(edit parts, [Change { player: 0, seconds: 0.5, next_note: 3 }], now: 2)
+  expect parts.map(part => part.shift) == [0.5, 0.0, 0.25]
 }
 
 type Texture = rests | mixed_rhythms | silent_bars | long_rests_spent_listening

@@ -19,6 +19,12 @@ test "going back, skipping ahead and stopping each begin a new take" {
   expect spans(opening + duet(21, 40, start_ms: 10_600)) == "1-20 21-40"
 }
 
+test "a stop has to be longer than a beat" {
+  opening = duet(1, 20, start_ms: 0)
+  expect spans(opening + duet(21, 40, start_ms: 10_490)) == "1-40"
+  expect spans(opening + duet(21, 40, start_ms: 10_510)) == "1-20 21-40"
+}
+
 test "a player who was resting at the stop comes back in the new take" {
   first = duet(1, 20, start_ms: 0) + [note(2, 1, 0), note(2, 2, 500)]
   second = [note(2, 3, 13_990)] + duet(3, 20, start_ms: 14_000)

@@ -21,6 +21,11 @@ test "a figure that rests on few blocks has a wider margin" {
   expect shown(mean_of(one_to_twenty(), blocks_used: 3)) == "10.50 ± 13.13"
 }
 
+test "a difference rests on as few blocks as either of its figures" {
+  (few, many) = (mean_of(one_to_twenty(), blocks_used: 3), mean_of(one_to_twenty()))
+  expect few.minus(many).blocks_used == 3 and many.minus(few).blocks_used == 3
+}
+
 test "errors that two figures share cancel in their difference, and add in their sum" {
   figure = mean_of(one_to_twenty())
   expect shown(figure.minus(figure)) == "0.00 ± 0.00"
