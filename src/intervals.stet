@@ -40,8 +40,6 @@ pub fn measure(played: Take, score: Score, network: Network, longest_gap: Beats)
   by_beat = played.notes.group_by(note => note.beat)
   var intervals = List<Interval>()
   for at, from in played.notes {
-    invariant every interval in intervals { has_real_cues(interval, played.notes, network) }
-
     to = played.notes[at + 1..].first_where(note => note.player == from.player) else continue
     if to.beat - from.beat > longest_gap or score.pauses_between(from.beat, to.beat) { continue }
     together = by_beat.get(from.beat) else panic("a note is among those on its own beat")

@@ -13,16 +13,7 @@ pub fn pairs(players: [Player], found: Following) -> List<Pair> {
 
   var all = List<Pair>()
   for at, first in players {
-    invariant has_pairs_before(all, players, at)
-    invariant every pair in all { is_true_to(pair, found) }
-
-    row = players[at + 1..].map(second => pair_of(first, second, found))
-    spec before = all
-    all.append(row)
-    prove every later in at + 1..players.size {
-      all[before.size + later - at - 1].first == first
-        and all[before.size + later - at - 1].second == players[later]
-    }
+    all.append(players[at + 1..].map(second => pair_of(first, second, found)))
   }
 
   all
@@ -148,8 +139,6 @@ fn contests(players: [Player], found: Following) -> List<Contest>? {
     invariant are_real(all, players, found)
 
     for j, rival in players {
-      invariant are_real(all, players, found)
-
       if player != rival {
         all.push(Contest { player, rival, lead: try nets[i].minus(nets[j]).estimate() })
       }

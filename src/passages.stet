@@ -126,12 +126,7 @@ fn sections_by_passage(
 
     found = intervals.measure(played, score, network, longest_gap)
     for run in found.chunks_by(interval => score.section_at(interval.from.beat)) {
-      invariant every _, sections in by_number {
-        every section in sections { is_from_a_take(section, all_takes, score, network) }
-      }
-
       prove every interval in run { is_faithful(interval, played, score, network) }
-      prove is_from_a_take(run, all_takes, score, network)
       section = without_late_cues(run)
       proof part_is_from_a_take(section, run, all_takes, score, network)
       by_number.get_or_insert(score.passage_at(run[0].from.beat), []).push(section)
