@@ -9,7 +9,9 @@
   of more than a beat in a part is treated as holding a rest, and `--longest-note` changes that.
 - **What does a player do during a gap?** The slowdown depends on it, and it isn't measured. They're
   taken to keep their own beat through a gap of up to 16 beats, which blames delay for less, and to
-  keep their place among the others through a longer one.
+  keep their place among the others through a longer one. Rule 6 rests on that.
+- **How exact are the note times?** Times that are far out of line are left out. The rest are taken
+  to be what the others heard, so rule 6 and the margins need them to be right to about 5 ms.
 - **Are restarts marked?** The spec only calls pauses marked, so restarts are found from the notes.
 - **How wide is "its uncertainty"?** A 99% margin. A quartet has six pairs, so at 95% about one
   passage in four would name a leader among equals.

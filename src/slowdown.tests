@@ -117,6 +117,13 @@ test "it errs low if players keep their place through short rests too" {
   expect all.all(trial => trial.error < trial.margin)
 }
 
+// README.md gives this limit too.
+test "it errs high if players keep their own beat through long rests" {
+  set_time_limit(120s)
+  ensemble = Ensemble { ..with_texture(:silent_bars), phrase_bars: 4 }
+  expect 0.5 < mean_error(trials(ensemble)) < 2.5
+}
+
 // If those notes were measured, the leader would seem to follow, and a third of these would be
 // blamed.
 test "wrongly logged times don't get delay blamed for slowing a group that it doesn't slow" {
