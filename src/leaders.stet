@@ -8,7 +8,7 @@ import ./units { Player }
 pub data Pair { first: Player, second: Player, difference: Estimate? }
 
 pub fn pairs(players: [Player], found: Following) -> List<Pair> {
-  claim has_pairs_before(result, players, players.size)
+  claim has_every_pair(result, players)
   claim every pair in result { is_true_to(pair, found) }
 
   var all = List<Pair>()
@@ -19,9 +19,8 @@ pub fn pairs(players: [Player], found: Following) -> List<Pair> {
   all
 }
 
-// Each of the first `count` players has a pair with everyone after them.
-spec fn has_pairs_before(all: [Pair], players: [Player], count: Int) -> Bool {
-  every earlier in 0..min(count, players.size) {
+spec fn has_every_pair(all: [Pair], players: [Player]) -> Bool {
+  every earlier in 0..players.size {
     every later in earlier + 1..players.size {
       any pair in all {
         pair.first == players[earlier] and pair.second == players[later]
@@ -30,6 +29,7 @@ spec fn has_pairs_before(all: [Pair], players: [Player], count: Int) -> Bool {
   }
 }
 
+// The difference is that of the pair's own two players.
 pub spec fn is_true_to(pair: Pair, found: Following) -> Bool {
   pair.difference == difference(found, pair.first, pair.second)?.estimate()
 }
