@@ -96,3 +96,8 @@ test verdict_with {
   0.0345 => "0 over 3 by 0.88 ± 0.87"
   0.035  => "unclear"
 }
+
+test "rubato doesn't make a leader of the steadier of two equals" {
+  duo = Ensemble { follows: equals(0.3, size: 2), jitter: [0.015, 0.004], rubato: 0.02 }
+  expect pairs([0, 1], following.estimate(duo.passage(seed: 1)))[0].leader() is none
+}
