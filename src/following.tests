@@ -1,7 +1,7 @@
 import math
 import ./helpers { duet, note }
 import ./intervals
-import ./simulation { Ensemble, equals, in_bars, led_by_first }
+import ./simulation { Ensemble, Expression, equals, in_bars, led_by_first }
 import ./uncertainty { Estimate }
 
 fn Link.estimate(self) -> Estimate {
@@ -48,6 +48,15 @@ test "the true strength is within the margin, even when everyone bends the tempo
   set_time_limit(120s)
   ensemble = Ensemble { follows: equals(0.2), beats: 80, rubato: each(0.0, 0.02) }
   expect misses(links_of_40(ensemble), ensemble) <= 14
+}
+
+test "no shared expression is taken for following, however steady the players are" {
+  set_time_limit(120s)
+  jitter = List.filled(4, each(0.004, 0.01))
+  ensemble = Ensemble { follows: equals(0.2), jitter }.with_expression(each(Expression.all))
+  links = links_of_40(ensemble)
+  expect misses(links, ensemble) <= 14
+  expect links.count(link => link.estimate().margin > 0.4) <= 48
 }
 
 // If those notes were measured, about 100 of the first quartet's 480 margins would miss.

@@ -1,5 +1,5 @@
 import ./helpers { exactly }
-import ./simulation { Ensemble, Strengths, equals, led_by_first }
+import ./simulation { Ensemble, Expression, Strengths, equals, led_by_first }
 import ./uncertainty { Figure, Margin }
 
 fn leader_of(value: Figure, margin: Margin) -> Player? {
@@ -100,4 +100,11 @@ test verdict_with {
 test "rubato doesn't make a leader of the steadier of two equals" {
   duo = Ensemble { follows: equals(0.3, size: 2), jitter: [0.015, 0.004], rubato: 0.02 }
   expect pairs([0, 1], following.estimate(duo.passage(seed: 1)))[0].leader() is none
+}
+
+test "a real leader is still found, whatever expression the players share" {
+  ensemble = Ensemble { follows: led_by_first(), beats: 3000 }.with_expression(each(Expression.all))
+  found = following.estimate(ensemble.passage(seed: 1))
+  expect pairs(quartet, found).map(pair => pair.leader()) == [0, 0, 0, none, none, none]
+  expect group_verdict(quartet, found) is :led(Contest { player: 0, .. })
 }

@@ -45,13 +45,26 @@ pub data Ensemble {
   listens_in_rests: Bool = false,
   wrong_time_chance: F64 = 0.0,  // that a note is logged early or late, which nobody hears
   wrong_time_range: (F64, F64) = (0.08, 0.2),
-  drift: F64 = 0.0,   // how much longer the intended beat is by the end of a take
-  rubato: F64 = 0.0,  // how far everyone bends the beat, over a phrase of 16
+  drift: F64 = 0.0,        // how much longer the intended beat is by the end of a take
+  rubato: F64 = 0.0,       // how far everyone bends the beat, over a phrase of 16
+  lilt: F64 = 0.0,         // how far everyone shortens one beat in three, and lengthens another
+  gear_change: F64 = 0.0,  // how much longer the intended beat suddenly gets, halfway through
 }
 
 // Each part has its own rhythm, and every strength is 0.2.
 pub fn in_bars(bars: List<Bar>) -> Ensemble {
   Ensemble { follows: equals(0.2), notes_per_beat: 2, bars }
+}
+
+// Ways of bending the tempo that all the players share, so none of them is following.
+pub type Expression = rubato | lilt | gear_change
+
+pub fn Ensemble.with_expression(self, expression: Expression) -> Ensemble {
+  match expression {
+    :rubato => Ensemble { ..self, rubato: 0.02 }
+    :lilt => Ensemble { ..self, lilt: 0.03 }
+    :gear_change => Ensemble { ..self, gear_change: 0.05 }
+  }
 }
 
 fn Ensemble.ms_between(self, from: Int, to: Int) -> Int {
@@ -106,7 +119,11 @@ fn Ensemble.play_take(self, edit rng: random.Rng, start: F64) -> List<Note> {
     rests = notes_in_bar.map(count => rng.chance(@rest_chance) or count == 0)
     sounds = List.filled_by(size, i => not rests[i] and step * notes_in_bar[i] % bar_steps == 0)
     var waited = 0.0
-    intended = 0.5 + @drift * beat / F64(@beats) + @rubato * (beat * 0.3927).sin()
+    intended = 0.5
+      + @drift * beat / F64(@beats)
+      + @rubato * (beat * 0.3927).sin()
+      + @lilt * F64(step / @notes_per_beat % 3 - 1)
+      + (if 2.0 * beat >= F64(@beats) { @gear_change } else { 0.0 })
     for i in 0..size {
       inner[i] += intended * length + 0.01 * length.sqrt() * rng.normal()
       if not sounds[i] { continue }

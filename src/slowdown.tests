@@ -1,5 +1,5 @@
 import ./helpers { exactly, note }
-import ./simulation { Ensemble, equals, in_bars, led_by_first }
+import ./simulation { Ensemble, Expression, equals, in_bars, led_by_first }
 
 fn slowdown_in(passage: Passage, ensemble: Ensemble) -> Estimate? {
   estimate(passage, following.estimate(passage), ensemble.network())
@@ -130,6 +130,13 @@ test "wrongly logged times don't get delay blamed for slowing a group that it do
   set_time_limit(120s)
   all = trials(Ensemble { follows: led_by_first(), beats: 256, wrong_time_chance: 0.02 })
   expect all.count(trial => trial.error > trial.margin) <= 1
+}
+
+test "it's within its margin, whatever expression the players share" {
+  set_time_limit(120s)
+  quartet = Ensemble { follows: each(equals(0.2), led_by_first()), jitter: List.filled(4, 0.01) }
+  all = trials(quartet.with_expression(each(Expression.all)))
+  expect all.count(trial => trial.error.abs() > trial.margin) <= 1
 }
 
 test "with no delay, nothing is blamed on it, whatever the parts play" (
