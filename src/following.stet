@@ -1,8 +1,9 @@
 // How strongly each player follows each other one in a passage: the fraction of the lateness that
 // they hear by which they put off their next note.
+import math
 import ./intervals { Interval }
 import ./passages { Passage }
-import ./regression { Observation }
+import ./regression { Jitter, Observation }
 import ./tempo { Trend, by_position }
 import ./uncertainty { Block, Resampled }
 import ./units { Player }
@@ -24,16 +25,26 @@ pub type Strength =
 pub data Link { listener: Player, other: Player, shared_notes: Size, strength: Strength }
 
 // There's a link for each direction between every two players in the passage.
-pub data Following { links: List<Link> }
+pub data Following { links: List<Link>, jitter: Jitter = :inferred }
 
 pub fn Following.link(self, listener: Player, other: Player) -> read Link {
   @links.first_where(link => link.listener == listener and link.other == other)
     else panic("two different players in a passage always have a link")
 }
 
+// A player's jitter is inferred from how their errors alternate. Rubato hides that and a lilt
+// mimics it, so if the group has either, the margins have to allow for any jitter.
+pub fn estimate(passage: Passage) -> Following {
+  claim before settle(fitted, _) { fitted == passage }
+
+  found = settle(passage, :inferred)
+  is_bent = tempo.is_bent_together(passage.stretches, interval => found.uncorrected(interval))
+  if is_bent { settle(passage, :unknown) } else { found }
+}
+
 // The tempo that the players intended is what's left when their corrections are taken out, and the
 // corrections are measured against that tempo. So the two are fitted in turn.
-pub fn estimate(passage: Passage) -> Following {
+fn settle(passage: Passage, jitter: Jitter) -> Following {
   // The regression is only given rows for the passage's own intervals.
   claim before observations(steps, _) { are_steps_in(steps, passage) }
   claim before regression.fit(rows, _) {
@@ -42,9 +53,8 @@ pub fn estimate(passage: Passage) -> Following {
 
   var found = Following { links: [] }
   for _ in 0..max_rounds {
-    trends =
-      tempo.trends(passage.stretches, interval => interval.seconds() - found.correction(interval))
-    previous = replace(edit found, fit_links(passage, trends))
+    trends = tempo.trends(passage.stretches, interval => found.uncorrected(interval))
+    previous = replace(edit found, fit_links(passage, trends, jitter))
     if not previous.links.is_empty() and found.is_near(previous) { break }
   }
 
@@ -56,6 +66,10 @@ fn Following.is_near(self, previous: Following) -> Bool {
     (:measured(now), :measured(before)) => now.whole.is_near(before.whole, settled)
     else => true
   })
+}
+
+fn Following.uncorrected(self, interval: Interval) -> F64 {
+  interval.seconds() - @correction(interval)
 }
 
 // How many seconds the player added to this interval because of what they heard.
@@ -72,13 +86,14 @@ fn Following.correction(self, interval: Interval) -> F64 {
   total
 }
 
-fn fit_links(passage: Passage, trends: [Trend]) -> Following {
+fn fit_links(passage: Passage, trends: [Trend], jitter: Jitter) -> Following {
   steps = steps_of(passage, trends)
   Following {
     links: passage.players.flat_map(listener => {
       own_steps = steps.filter(step => step.interval.from.player == listener)
-      links_of(listener, passage.players.filter(other => other != listener), own_steps)
+      links_of(listener, passage.players.filter(other => other != listener), own_steps, jitter)
     }),
+    jitter,
   }
 }
 
@@ -115,12 +130,12 @@ fn steps_of(passage: Passage, trends: [Trend]) -> List<Step> {
 
 // The others are fitted together, so that following one isn't credited to another who's in step
 // with them.
-fn links_of(listener: Player, others: [Player], steps: [Step]) -> List<Link> {
+fn links_of(listener: Player, others: [Player], steps: [Step], jitter: Jitter) -> List<Link> {
   partners = others.filter(other => blocks_hearing(other, steps).size >= min_shared_notes)
   fits = if partners.is_empty() {
     none
   } else {
-    regression.fit(observations(steps, partners), controls: 1 + partners.size)
+    regression.fit(observations(steps, partners), controls: 1 + partners.size, jitter: jitter)
   }
 
   others.map(other => {
@@ -132,6 +147,7 @@ fn links_of(listener: Player, others: [Player], steps: [Step]) -> List<Link> {
         whole: found.whole[column],
         without: found.without.map(coefficients => coefficients[column]),
         blocks_used: Set.of(blocks).size,
+        slack: found.slack[column],
       })
     }
 

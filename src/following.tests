@@ -155,7 +155,7 @@ test "fitting goes on until the strengths have settled, even for very short take
   found = estimate(passage)
   trends =
     tempo.trends(passage.stretches, interval => interval.seconds() - found.correction(interval))
-  for link in fit_links(passage, trends).links {
+  for link in fit_links(passage, trends, found.jitter).links {
     expect link.strength is :measured(again)
       and found.link(link.listener, link.other).strength is :measured(first)
       and again.whole.is_near(first.whole, 0.001)

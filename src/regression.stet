@@ -7,9 +7,13 @@ import math
 import ./least_squares { Products }
 import ./uncertainty { Block, block_count }
 
-// The jitter's variance, as a multiple of what the inner beat gains in one beat. It's unknown, so
-// the fits for these are averaged by their likelihood.
+// The jitter's variance, as a multiple of what the inner beat gains in one beat. It isn't given, so
+// the fits for these are averaged.
 const jitter_ratios = [0.0, 0.1, 0.25, 0.5, 1.0, 2.0, 4.0]
+
+pub type Jitter =
+  | inferred  // the errors are the player's own, so each ratio counts by its likelihood
+  | unknown   // they hold something else too, so any of the ratios may be the true one
 
 // Times are kept to the microsecond, so no fit is really closer than this, in seconds squared.
 const least_error = 1e-13
@@ -21,20 +25,29 @@ pub data Observation {
   block: Block,
 }
 
-// The predictors' coefficients, from all the observations and without each block.
-pub data Fits { whole: List<F64>, without: List<List<F64>> }
+// The predictors' coefficients, from all the observations and without each block. `slack` is how
+// far each may be out because the jitter is unknown.
+pub data Fits { whole: List<F64>, without: List<List<F64>>, slack: List<F64> }
 
 // Returns none if the predictors' effects can't be told apart.
-pub fn fit(observations: [Observation], controls: Size) -> Fits? {
+pub fn fit(observations: [Observation], controls: Size, jitter: Jitter = :inferred) -> Fits? {
   require not observations.is_empty()
 
   by_ratio = jitter_ratios.map(ratio => block_sums(observations, ratio))
   var without = List<List<F64>>()
   for block in 0..block_count {
-    without.push(try average_fit(by_ratio, controls, left_out: block))
+    without.push(average(try candidates(by_ratio, controls, left_out: block), jitter))
   }
 
-  Fits { whole: try average_fit(by_ratio, controls, left_out: none), without }
+  all = try candidates(by_ratio, controls, left_out: none)
+  whole = average(all, jitter)
+  slack = List.filled_by(whole.size, at => match jitter {
+    :inferred => 0.0
+    :unknown => all.map(found => (found.coefficients[at] - whole[at]).abs()).max()
+      else panic("there are several ratios")
+  })
+
+  Fits { whole, without, slack }
 }
 
 type Sums { products: Products, count: Int = 0, log_variance: F64 = 0.0 }
@@ -62,13 +75,21 @@ fn block_sums(observations: [Observation], ratio: F64) -> List<Sums> {
 
 type Candidate { coefficients: List<F64>, log_likelihood: F64 }
 
-fn average_fit(by_ratio: [List<Sums>], controls: Size, left_out: Block?) -> List<F64>? {
-  var candidates = List<Candidate>()
-  for sums in by_ratio { candidates.push(try candidate(sums, controls, left_out)) }
-  best = candidates.max_by(found => found.log_likelihood) else panic("there are several ratios")
-  weights = candidates.map(found => (found.log_likelihood - best.log_likelihood).exp())
+fn candidates(by_ratio: [List<Sums>], controls: Size, left_out: Block?) -> List<Candidate>? {
+  var all = List<Candidate>()
+  for sums in by_ratio { all.push(try candidate(sums, controls, left_out)) }
+  all
+}
+
+fn average(all: [Candidate], jitter: Jitter) -> List<F64> {
+  best = all.max_by(found => found.log_likelihood) else panic("there are several ratios")
+  weights = all.map(found => match jitter {
+    :inferred => (found.log_likelihood - best.log_likelihood).exp()
+    :unknown => 1.0
+  })
+
   List.filled_by(best.coefficients.size, at => {
-    math.dot(weights, candidates.map(found => found.coefficients[at])) / math.sum(weights)
+    math.dot(weights, all.map(found => found.coefficients[at])) / math.sum(weights)
   })
 }
 

@@ -68,6 +68,7 @@ pub fn passage_section(passage: Passage, network: Network) -> Text {
   summary = leader_line(leaders.group_verdict(passage.players, found), names)
     + tempo_line(speed)
     + delay_lines(slowdown.estimate(passage, found, network), speed, pairs)
+    + bent_tempo_line(found)
   [heading, following_table(passage, found, names), pair_table(pairs, found, names), summary].join(
     "\n"
   )
@@ -211,6 +212,11 @@ fn leader_line(verdict: GroupVerdict, names: [Text]) -> Text {
 fn tempo_line(speed: Tempo) -> Text {
   drift = "{per_minute(speed.early)} early in a take, {per_minute(speed.late)} late"
   line("Tempo:  {per_minute(speed.overall)} beats a minute ({drift}).")
+}
+
+fn bent_tempo_line(found: Following) -> Text {
+  if found.jitter == :inferred { return "" }
+  line("The margins are wider because the players bend the tempo together.")
 }
 
 fn per_minute(beat_seconds: F64) -> Text { (60.0 / beat_seconds).to_fixed(1) }

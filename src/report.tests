@@ -96,6 +96,13 @@ test "a falling tempo isn't put down to a delay that causes no clear slowdown" {
     == "Delay:  adds 5.00 ± 5.00 ms to each beat. That's no clear slowdown.\n"
 }
 
+test "wider margins are explained when the tempo bends, but not when it only drifts" {
+  rubato = each(0.0, 0.02)
+  quartet = Ensemble { follows: equals(0.2), drift: 0.05, rubato }
+  section = passage_section(quartet.passage(seed: 1), quartet.network())
+  expect section.contains("bend the tempo together") == (rubato > 0.0)
+}
+
 test "a slowdown from only some of the pairs says so" {
   quartet = Ensemble { follows: equals(0.2) }
   played = quartet.play(seed: 1).filter(found => found.player != 3 or found.beat < 10)

@@ -16,12 +16,16 @@ import ./units { Player, Position }
 pub fn estimate(passage: Passage, found: Following, network: Network) -> Estimate? {
   strengths = mutual_strengths(found)
   blocks_used = try strengths.map((_, strength) => strength.blocks_used).min()
+  whole = ms_per_beat(passage, network, strengths, strength => strength.whole)
+  weakest = ms_per_beat(passage, network, strengths, strength => strength.whole - strength.slack)
+  strongest = ms_per_beat(passage, network, strengths, strength => strength.whole + strength.slack)
   Resampled {
-    whole: ms_per_beat(passage, network, strengths, strength => strength.whole),
+    whole,
     without: List.filled_by(block_count, block => {
       ms_per_beat(passage, network, strengths, strength => strength.without[block])
     }),
     blocks_used,
+    slack: max((weakest - whole).abs(), (strongest - whole).abs()),
   }.estimate()
 }
 

@@ -30,6 +30,7 @@ pub data Resampled {
   whole: F64,
   without: List<F64>,
   blocks_used: Int,  // how many blocks have any of the notes that it rests on
+  slack: F64 = 0.0,  // how far it may be out for a reason that all the blocks share
 } where without.size == block_count and 2 <= blocks_used <= block_count
 
 pub fn Resampled.plus(self, other: Resampled) -> Resampled { @combine(other, sign: 1.0) }
@@ -41,6 +42,7 @@ fn Resampled.combine(self, other: Resampled, sign: F64) -> Resampled {
     whole: @whole + sign * other.whole,
     without: List.filled_by(block_count, block => @without[block] + sign * other.without[block]),
     blocks_used: min(@blocks_used, other.blocks_used),
+    slack: @slack + other.slack,
   }
 }
 
@@ -58,7 +60,7 @@ pub fn Resampled.estimate(self) -> Estimate? {
   count = F64(block_count)
   mean = math.sum(@without) / count
   variance = math.sum_of(@without, figure => (figure - mean).powi(2)) * (count - 1.0) / count
-  margin = t_99[@blocks_used - 2] * variance.sqrt()
+  margin = (t_99[@blocks_used - 2] * variance.sqrt()).hypot(@slack)
   Estimate {
     value: try Figure.of(try Hundredths.from_float(@whole, :half_even)),
     margin: try Margin.of(try Hundredths.from_float(margin, :ceiling)),

@@ -32,6 +32,12 @@ test "errors that two figures share cancel in their difference, and add in their
   expect shown(figure.plus(figure)) == "21.00 ± 7.57"
 }
 
+test "slack widens a margin, and doesn't cancel in a difference" {
+  figure = Resampled { ..mean_of(one_to_twenty()), slack: 2.0 }
+  expect shown(figure) == "10.50 ± 4.29"
+  expect shown(figure.minus(figure)) == "0.00 ± 4.00"
+}
+
 test "a figure that has run away has no estimate" {
   var samples = one_to_twenty()
   samples[3] = each(F64.infinity(), F64.nan(), 1e300, 1e12)
