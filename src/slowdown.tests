@@ -173,6 +173,13 @@ test "a player who can't be measured doesn't count as a metronome" {
   expect found.value > 10
 }
 
+test "delay isn't blamed when a leader who follows nobody plays notes too long to measure" {
+  ensemble = Ensemble { follows: led_by_first(), beats: 2000 }
+  long_notes = ensemble.play(seed: 1).filter(note => note.player != 0 or note.beat % 2 == 1)
+  found = slowdown_in(ensemble.passage_of(long_notes), ensemble) else panic("three are measured")
+  expect not found.is_surely_positive()
+}
+
 test "a solo isn't slowed, so it lowers the passage's figure by its share of the beats" {
   quartet = Ensemble { follows: equals(0.2) }
   together = quartet.play(seed: 1)
