@@ -180,6 +180,30 @@ test "delay isn't blamed when a leader who follows nobody plays notes too long t
   expect not found.is_surely_positive()
 }
 
+type Tenths = Int where 0 <= it <= 4
+
+test "whoever goes unmeasured, delay is never surely blamed for more than it adds" (
+  tenths: [[Tenths; 3]; 3],
+) {
+  unmeasured = each(0..3)
+  follows = List.filled_by(3, listener => {
+    List.filled_by(3, other => if other == listener {
+      0.0
+    } else {
+      F64(tenths[listener][other]) / 10.0
+    })
+  })
+
+  trio = Ensemble { follows, beats: 60, spread_ms: 15 }
+  var known = exactly(follows)
+  for edit link in known.links {
+    if link.listener == unmeasured { link.strength = :too_few_notes }
+  }
+
+  found = estimate(trio.passage(seed: 1), known, trio.network()) else panic("a pair is measured")
+  expect F64(found.value - found.margin) <= trio.true_slowdown(seed: 1) + 0.01
+}
+
 test "a solo isn't slowed, so it lowers the passage's figure by its share of the beats" {
   quartet = Ensemble { follows: equals(0.2) }
   together = quartet.play(seed: 1)
