@@ -247,6 +247,9 @@ fn delay_lines(added_ms: Estimate?, speed: Tempo, pairs: [Pair]) -> Text {
 
   if pairs.any(pair => pair.difference is none) {
     text.add(line("        This leaves out the pairs that weren't measured."))
+    text.add(
+      line("        The margin allows for one of those players holding the others in tempo.")
+    )
   }
 
   text

@@ -106,8 +106,11 @@ test "wider margins are explained when the tempo bends, but not when it only dri
 test "a slowdown from only some of the pairs says so" {
   quartet = Ensemble { follows: equals(0.2) }
   played = quartet.play(seed: 1).filter(found => found.player != 3 or found.beat < 10)
-  expect passage_section(quartet.passage_of(played), quartet.network())
-    .ends_with("This leaves out the pairs that weren't measured.\n")
+  expect passage_section(quartet.passage_of(played), quartet.network()).ends_with("""
+    This leaves out the pairs that weren't measured.
+            The margin allows for one of those players holding the others in tempo.
+
+    """)
 }
 
 type Slip =

@@ -11,15 +11,18 @@ import ./passages { Passage }
 import ./uncertainty { Estimate, Resampled, block_count }
 import ./units { Player, Position }
 
-// In milliseconds per beat. It counts only the pairs that were measured in both directions, and is
-// none if there aren't any, or if the replay runs away.
+// In milliseconds per beat. The figure counts only the pairs that were measured in both directions,
+// and is none if there aren't any, or if the replay runs away.
 pub fn estimate(passage: Passage, found: Following, network: Network) -> Estimate? {
   strengths = mutual_strengths(found)
   blocks_used = try strengths.map((_, strength) => strength.blocks_used).min()
   whole = ms_per_beat(passage, network, strengths, strength => strength.whole)
   weakest = ms_per_beat(passage, network, strengths, strength => strength.whole - strength.slack)
   strongest = ms_per_beat(passage, network, strengths, strength => strength.whole + strength.slack)
-  Resampled {
+
+  // The others may follow an unmeasured player who follows nobody, and so holds them in tempo.
+  if_held = ms_per_beat(passage, network, known_following(found), strength => strength.whole)
+  figure = try Resampled {
     whole,
     without: List.filled_by(block_count, block => {
       ms_per_beat(passage, network, strengths, strength => strength.without[block])
@@ -27,6 +30,8 @@ pub fn estimate(passage: Passage, found: Following, network: Network) -> Estimat
     blocks_used,
     slack: max((weakest - whole).abs(), (strongest - whole).abs()),
   }.estimate()
+
+  figure.widened(max(whole - if_held, 0.0))
 }
 
 // By listener, and then by the player whom they hear.
@@ -45,13 +50,27 @@ fn mutual_strengths(found: Following) -> Strengths {
   strengths
 }
 
+// Adds any following of a player whose own response wasn't measured.
+fn known_following(found: Following) -> Strengths {
+  var strengths = mutual_strengths(found)
+  for link in found.links {
+    if link.strength is :measured(strength) and strength.whole >= 0.0 {
+      strengths[(link.listener, link.other)] = strength
+    }
+  }
+
+  strengths
+}
+
 fn ms_per_beat(
   passage: Passage,
   network: Network,
   strengths: Strengths,
   pick: fn(Resampled) -> F64,
 ) -> F64 {
-  counted = Set.of(strengths.map(((listener, _), _) => listener))
+  var counted = Set<Player>()
+  for (listener, other), _ in strengths { counted.extend([listener, other]) }
+
   var added = 0.0, beats = 0.0
   for outline in passage.outlines {
     var parts = List.filled(network.players.size, Part {})

@@ -67,6 +67,12 @@ pub fn Resampled.estimate(self) -> Estimate? {
   }
 }
 
+// Returns none if the margin gets too large.
+pub fn Estimate.widened(self, extra: F64) -> Estimate? {
+  margin = try @margin.checked_add(try Hundredths.from_float(extra, :ceiling))
+  Estimate { value: @value, margin: try Margin.of(margin) }
+}
+
 pub fn Estimate.is_surely_positive(self) -> Bool { @value > @margin }
 
 pub fn Estimate.is_surely_negative(self) -> Bool { -@value > @margin }
