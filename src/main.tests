@@ -52,6 +52,23 @@ test "--longest-note lets long notes be measured, but not across a pause" with s
   })
 }
 
+test "a fermata doesn't hide a tempo that falls through the take" with scenarios {
+  with_duo(() => {
+    var rows = "player,beat,seconds\n"
+    for beat, seconds in [0.0, 0.5, 1.0, 1.5, 5.0, 5.6, 6.2, 6.8] {
+      rows.add("ann,{beat},{seconds}\n")
+    }
+
+    write_file("slowing.csv", rows)
+    write_file("marks.csv", "beat,mark\n3.5,pause\n")
+    expect run_command("slowing.csv delays.csv --marks marks.csv").stdout.contains("""
+      Whole piece: beats 0 to 7, 1 take
+      Only ann plays.
+      Tempo:  109.1 beats a minute (120.0 early in a take, 100.0 late).
+      """)
+  })
+}
+
 test "each recording has its own clock, and its takes are listed" with scenarios {
   with_duo(() => {
     write_file(
