@@ -69,6 +69,36 @@ test "a fermata doesn't hide a tempo that falls through the take" with scenarios
   })
 }
 
+type MiddleBeat = Int where 26 <= it <= 34
+data Fermata { after: MiddleBeat, ms: u16 }
+
+// Two takes of 60 beats. Each slows from 120 beats a minute to 100 in its middle third.
+fn slowing_takes(fermatas: [Fermata]) -> Text {
+  var rows = "player,beat,seconds\n", ms = 0
+  for _ in 0..2 {
+    for beat in 0..=60 {
+      for player in ["ann", "bo"] { rows.add("{player},{beat},{F64(ms) / 1000.0}\n") }
+      ms += if beat < 30 { 500 } else { 600 }
+      ms += fermatas.sum(fermata => if fermata.after == beat { Int(fermata.ms) } else { 0 })
+    }
+  }
+
+  rows
+}
+
+test "marked pauses change neither the takes nor the tempo early and late in them" (
+  fermatas: List<Fermata>,
+) with scenarios {
+  with_duo(() => {
+    write_file("slowing.csv", slowing_takes(fermatas))
+    marks = fermatas.map(fermata => "{fermata.after}.5,pause\n").join("")
+    write_file("marks.csv", "beat,mark\n{marks}")
+    printed = run_command("slowing.csv delays.csv --marks marks.csv").stdout
+    expect printed.contains("(120.0 early in a take, 100.0 late)")
+    expect printed.contains("Whole piece: beats 0 to 60, 2 takes")
+  })
+}
+
 test "each recording has its own clock, and its takes are listed" with scenarios {
   with_duo(() => {
     write_file(
