@@ -28,6 +28,8 @@
 ## Other rules
 - The interval that leads into a marked pause is left out, as well as the one that leaves it, since
   the mark may mean a fermata on that beat or a breath before it.
+- A take goes on through a marked pause of any length, if the notes on either side are at most 8
+  beats apart in the score.
 - An interval belongs to the passage in which it starts.
 - A note that arrives after the listener's next one is due isn't compared, since it came too late
   to affect it.

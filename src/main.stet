@@ -56,7 +56,7 @@ fn run(options: Options) {
 
   var sections = List<Text>(), all_takes = List<takes.Take>()
   for recording in recordings {
-    found = takes.split(recording.notes)
+    found = takes.split(recording.notes, marked)
     sections.push(report.takes_section(recording.name, found))
     all_takes.append(found)
   }

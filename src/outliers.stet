@@ -4,7 +4,6 @@
 // player, who seems to be early and then to wait. A few are enough to sway every strength.
 import sorted
 import ./intervals { Interval }
-import ./tempo { Stretch }
 import ./units { Player, Position }
 
 // The local tempo is judged from this many intervals on each side.
@@ -23,7 +22,7 @@ pub type Doubtful = Set<(Player, Position)>
 
 // For each of a passage's stretches, both ends of every interval that's out of line, since either
 // may be at fault.
-pub fn doubtful_notes(stretches: [Stretch]) -> List<Doubtful> {
+pub fn doubtful_notes(stretches: [[Interval]]) -> List<Doubtful> {
   errors = stretches.map(stretch => timing_errors(stretch))
   usual = median_errors(stretches, errors)
   List.filled_by(stretches.size, number => {
@@ -41,7 +40,7 @@ pub fn doubtful_notes(stretches: [Stretch]) -> List<Doubtful> {
 }
 
 // How many seconds each interval is off the local tempo.
-fn timing_errors(stretch: Stretch) -> List<F64> {
+fn timing_errors(stretch: [Interval]) -> List<F64> {
   paces = stretch.map(interval => interval.seconds() / interval.beats())
   List.filled_by(stretch.size, at => {
     nearby = paces[max(at - tempo_window, 0)..min(at + tempo_window + 1, paces.size)]
@@ -50,7 +49,7 @@ fn timing_errors(stretch: Stretch) -> List<F64> {
 }
 
 // Each player's, for an interval of one beat. Errors grow as the square root of the length.
-fn median_errors(stretches: [Stretch], errors: [List<F64>]) -> Map<Player, F64> {
+fn median_errors(stretches: [[Interval]], errors: [List<F64>]) -> Map<Player, F64> {
   var by_player = Map<Player, List<F64>>()
   for number, stretch in stretches {
     for at, interval in stretch {

@@ -1,4 +1,5 @@
 import ./helpers { note }
+import ./tempo { Stretch }
 
 // One player's intervals, from beat 0.
 fn stretch_of(player: Player, lengths_ms: [Int], beats_each: Int = 1) -> Stretch {
@@ -58,6 +59,6 @@ test "each player is judged by their own steadiness, over all of their stretches
     stretch_of(0, slip),
     stretch_of(1, slip),
   ]
-  expect doubtful_notes(stretches).map(doubtful => doubtful.keys())
+  expect doubtful_notes(stretches.map(stretch => stretch[..])).map(doubtful => doubtful.keys())
     == [[], [], [(0, 2), (0, 3)], []]
 }

@@ -23,6 +23,7 @@ pub data Passage {
   players: List<Player>,  // those who have a note in it, in order
   take_count: Size,
   stretches: List<Stretch>,      // what can be measured
+  take_numbers: List<Size>,      // which take each stretch is from
   outlines: List<List<Stride>>,  // what was played in each stretch, with its short gaps
   doubtful_count: Int,           // how many notes aren't measured, since their times may be wrong
 }
@@ -78,14 +79,16 @@ pub fn gather(
 
     edit passage = by_number.get(number) else panic("an interval starts on a note")
     spec given = sections
-    prove every section in given { is_from_a_take(section, all_takes, score, network) }
+    prove every section in given { is_from_a_take(section.intervals, all_takes, score, network) }
     passage.add_sections(sections, longest_note)
     prove every stretch in passage.stretches {
       every section in given {
-        if is_part_of(stretch, section) { is_from_a_take(stretch, all_takes, score, network) }
+        if is_part_of(stretch, section.intervals) {
+          is_from_a_take(stretch, all_takes, score, network)
+        }
       }
     } by {
-      part_is_from_a_take(stretch, section, all_takes, score, network)
+      part_is_from_a_take(stretch, section.intervals, all_takes, score, network)
     }
   }
 
@@ -107,28 +110,30 @@ fn unmeasured_passages(all_takes: [Take], score: Score) -> Map<Size, Passage> {
   by_number
 }
 
-// A section is a stretch that still has its doubtful notes, and the gaps that only the replay uses.
+// A stretch that still has its doubtful notes, and the gaps that only the replay uses.
+type Section { take_number: Size, intervals: Stretch }
+
 fn sections_by_passage(
   all_takes: [Take],
   score: Score,
   network: Network,
   longest_gap: Beats,
-) -> Map<Size, List<Stretch>> {
+) -> Map<Size, List<Section>> {
   claim every _, sections in result {
-    every section in sections { is_from_a_take(section, all_takes, score, network) }
+    every section in sections { is_from_a_take(section.intervals, all_takes, score, network) }
   }
 
-  var by_number = Map<Size, List<Stretch>>()
-  for played in all_takes {
+  var by_number = Map<Size, List<Section>>()
+  for take_number, played in all_takes {
     invariant every _, sections in by_number {
-      every section in sections { is_from_a_take(section, all_takes, score, network) }
+      every section in sections { is_from_a_take(section.intervals, all_takes, score, network) }
     }
 
     found = intervals.measure(played, score, network, longest_gap)
     for run in found.chunks_by(interval => score.section_at(interval.from.beat)) {
       prove every interval in run { is_faithful(interval, played, score, network) }
-      section = without_late_cues(run)
-      proof part_is_from_a_take(section, run, all_takes, score, network)
+      section = Section { take_number, intervals: without_late_cues(run) }
+      proof part_is_from_a_take(section.intervals, run, all_takes, score, network)
       by_number.get_or_insert(score.passage_at(run[0].from.beat), []).push(section)
     }
   }
@@ -136,19 +141,21 @@ fn sections_by_passage(
   by_number
 }
 
-fn Passage.add_sections(edit self, take sections: List<Stretch>, longest_note: Beats) {
+fn Passage.add_sections(edit self, take sections: List<Section>, longest_note: Beats) {
   claim every stretch in @stretches {
     (old @stretches).has(stretch)
       or (has_no_gap(stretch, longest_note)
-        and any section in old sections { is_part_of(stretch, section) })
+        and any section in old sections { is_part_of(stretch, section.intervals) })
   }
 
-  doubtful = outliers.doubtful_notes(sections)
+  doubtful = outliers.doubtful_notes(sections.map(section => section.intervals[..]))
   for at, section in take sections {
-    @outlines.push(section.map(interval => stride_of(interval)))
+    @outlines.push(section.intervals.map(interval => stride_of(interval)))
     @doubtful_count += doubtful[at].size
-    stretch = measurable(section, doubtful[at], longest_note)
-    if not stretch.is_empty() { @stretches.push(stretch) }
+    stretch = measurable(section.intervals, doubtful[at], longest_note)
+    if stretch.is_empty() { continue }
+    @stretches.push(stretch)
+    @take_numbers.push(section.take_number)
   }
 }
 
@@ -197,6 +204,7 @@ fn unplayed(name: Str, note: Note) -> Passage {
     players: [],
     take_count: 0,
     stretches: [],
+    take_numbers: [],
     outlines: [],
     doubtful_count: 0,
   }

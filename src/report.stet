@@ -58,7 +58,7 @@ pub fn passage_section(passage: Passage, network: Network) -> Text {
       + line("Nothing to measure: every note is followed by a gap. See --longest-note.")
   }
 
-  speed = tempo.summarize(passage.stretches)
+  speed = tempo.summarize(passage.stretches, passage.take_numbers)
   if passage.players is [soloist] {
     return heading + line("Only {names[soloist]} plays.") + tempo_line(speed)
   }

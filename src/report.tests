@@ -182,14 +182,18 @@ fn section_with_wait(ms: Int, marks: Str) -> Text {
   }
 
   marked = score.read("beat,mark\n{marks}")
-  [passage] = passages.gather(takes.split(played), marked, quartet.network(), longest_note: 4)
-    else panic("there's one passage")
+  [passage] = passages.gather(
+    takes.split(played, marked),
+    marked,
+    quartet.network(),
+    longest_note: 4,
+  ) else panic("there's one passage")
   passage_section(passage, quartet.network())
 }
 
 test "how long a marked pause lasts makes no difference to the report" {
   marks = each("50,pause", "50.5,pause", "51,pause")
-  expect section_with_wait(each(30, 300), marks) == section_with_wait(0, marks)
+  expect section_with_wait(each(30, 300, 3000), marks) == section_with_wait(0, marks)
   expect section_with_wait(30, marks: "") != section_with_wait(0, marks: "")
 }
 

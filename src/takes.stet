@@ -1,10 +1,14 @@
 // Splits a recording into takes, which are played straight through with no restart or stop.
 import sorted
 import ./notes { Note }
-import ./units { Position }
+import ./score { Score }
+import ./units { Beats, Position }
 
 // The local tempo is judged from this many notes on each side.
 const tempo_window = 16
+
+// A marked pause may be in a held note or a silence of up to two bars. More than that was skipped.
+const longest_hold: Beats = 8
 
 // The notes are in the order that they were played.
 pub type Take { pub readonly notes: List<Note> }
@@ -44,7 +48,7 @@ fn Take.latest_note_like(self, note: Note) -> Note? {
 fn advances(from: Note, to: Note) -> Bool { from.beat < to.beat and from.time < to.time }
 
 // The notes may be in any order. Only the first note of a chord is kept.
-pub fn split(notes: [Note]) -> List<Take> {
+pub fn split(notes: [Note], marked: Score = score.unmarked()) -> List<Take> {
   // No note is made up or moved.
   claim every found in result {
     every note in found.notes { notes.has(note) }
@@ -55,7 +59,8 @@ pub fn split(notes: [Note]) -> List<Take> {
   var takes = List<Take>()
   for at, note in played {
     beat_length = local_beat_length(paces, at)
-    if edit takes.last() is some(current) and not is_break(played[at - 1], note, beat_length) {
+    if edit takes.last() is some(current)
+        and not is_break(played[at - 1], note, beat_length, marked) {
       if current.latest_note_like(note) is some(previous)
           and is_chord(previous, note, beat_length) {
         continue
@@ -70,10 +75,16 @@ pub fn split(notes: [Note]) -> List<Take> {
   takes
 }
 
-// The group stopped or jumped if the clock and the score disagree by more than a beat.
-fn is_break(before: Note, after: Note, beat_length: F64?) -> Bool {
+// The group stopped or jumped if the clock and the score disagree by more than a beat, unless it
+// waited at a marked pause.
+fn is_break(before: Note, after: Note, beat_length: F64?, marked: Score) -> Bool {
   some(beat) = beat_length else return false
-  (F64(after.time - before.time) - F64(after.beat - before.beat) * beat).abs() > beat
+  wait = F64(after.time - before.time) - F64(after.beat - before.beat) * beat
+  wait < -beat or (wait > beat and not is_hold(before.beat, after.beat, marked))
+}
+
+fn is_hold(from: Position, to: Position, marked: Score) -> Bool {
+  from < to and to - from <= longest_hold and marked.pauses_between(from, to)
 }
 
 // A chord may be spread over as much as half a beat.

@@ -1,8 +1,8 @@
 import ./helpers { duet, note }
 
 // The first and last beat of each take.
-fn spans(notes: [Note]) -> Text {
-  split(notes)
+fn spans(notes: [Note], marks: Str = "") -> Text {
+  split(notes, score.read("beat,mark\n{marks}"))
     .map(each_take => {
       last = each_take.notes[each_take.notes.size - 1]
       "{each_take.notes[0].beat.to_int(:down)}-{last.beat.to_int(:down)}"
@@ -23,6 +23,17 @@ test "a stop has to be longer than a beat" {
   opening = duet(1, 20, start_ms: 0)
   expect spans(opening + duet(21, 40, start_ms: 10_490)) == "1-40"
   expect spans(opening + duet(21, 40, start_ms: 10_510)) == "1-20 21-40"
+}
+
+test "a wait at a marked pause isn't a restart, but going back to it or skipping over it is" {
+  opening = duet(1, 20, start_ms: 0)
+  expect spans(opening + duet(21, 40, start_ms: 30_000), "20,pause") == "1-40"
+  expect spans(opening + duet(28, 40, start_ms: 30_000), "20,pause") == "1-40"
+  expect spans(opening + duet(29, 40, start_ms: 30_000), "20,pause") == "1-20 29-40"
+  expect spans(opening + duet(25, 40, start_ms: 10_000), "20,pause") == "1-20 25-40"
+  expect spans(opening + duet(20, 40, start_ms: 30_000), "20,pause") == "1-20 20-40"
+  expect spans(opening + [note(2, 20, 30_000)], "20,pause") == "1-20 20-20"
+  expect spans(opening + duet(21, 40, start_ms: 30_000), "19,pause") == "1-20 21-40"
 }
 
 test "a player who was resting at the stop comes back in the new take" {

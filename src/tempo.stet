@@ -87,21 +87,35 @@ fn sum_of_pair_products(numbers: [F64]) -> F64 {
   total
 }
 
-// Seconds per beat: overall, and in the first and the last third of each stretch.
+// Seconds per beat: overall, and in the first and the last third of each take.
 pub data Tempo { overall: F64, early: F64, late: F64 }
 
-pub fn summarize(stretches: [Stretch]) -> Tempo {
-  require not stretches.is_empty()
+// `take_numbers` says which take each stretch is from.
+pub fn summarize(stretches: [Stretch], take_numbers: [Size]) -> Tempo {
+  require not stretches.is_empty(), take_numbers.size == stretches.size
 
-  var all = List<Interval>(), early = List<Interval>(), late = List<Interval>()
-  for stretch in stretches {
-    third = stretch.size.ceil_div(3)
-    all.extend(stretch)
-    early.extend(stretch.first_items(third))
-    late.extend(stretch.last_items(third))
+  var by_take = Map<Size, List<Length>>()
+  for at, stretch in stretches {
+    lengths =
+      stretch.map(interval => Length { seconds: interval.seconds(), beats: interval.beats() })
+    by_take.get_or_insert(take_numbers[at], []).append(lengths)
   }
 
-  Tempo { overall: beat_length(all), early: beat_length(early), late: beat_length(late) }
+  var all = List<Length>(), early = List<Length>(), late = List<Length>()
+  for _, lengths in by_take {
+    third = lengths.size.ceil_div(3)
+    all.extend(lengths)
+    early.extend(lengths.first_items(third))
+    late.extend(lengths.last_items(third))
+  }
+
+  Tempo { overall: pace(all), early: pace(early), late: pace(late) }
+}
+
+type Length { seconds: F64, beats: F64 }
+
+fn pace(lengths: [Length]) -> F64 {
+  math.sum_of(lengths, length => length.seconds) / math.sum_of(lengths, length => length.beats)
 }
 
 // The intervals that start together, for each position in the score.

@@ -37,8 +37,9 @@ test "short stretches share a drift, and a long one keeps its own" {
   expect lines.map(line => line.beat_length.round_to(9)) == [0.51, 0.5075, 0.93]
 }
 
-test "drift is measured within each stretch, and not from one to the next" {
-  summary = summarize([stretch_of([500, 510, 520]), stretch_of([400, 410, 420])])
+test "drift is measured within each take, and not from one to the next" {
+  summary =
+    summarize([stretch_of([500, 510, 520]), stretch_of([400, 410, 420])], take_numbers: [0, 1])
   expect summary.overall.is_near(0.46, 1e-9)
   expect summary.early.is_near(0.45, 1e-9)
   expect summary.late.is_near(0.47, 1e-9)
