@@ -1,5 +1,7 @@
 import ./helpers { exactly, note }
+import ./score
 import ./simulation { Ensemble, Expression, equals, in_bars, led_by_first }
+import ./takes
 
 fn slowdown_in(passage: Passage, ensemble: Ensemble) -> Estimate? {
   estimate(passage, following.estimate(passage), ensemble.network())
@@ -53,6 +55,20 @@ test "given the true strengths, the replay is close when the parts have gaps" {
     },
   )
   expect replay_error(ensemble).abs() <= 0.15
+}
+
+// The figure for each passage, given the true strengths.
+fn replayed_passages(ensemble: Ensemble, marks: Str) -> List<F64> {
+  marked = score.read("beat,mark,name\n{marks}")
+  played = takes.split(ensemble.play(seed: 1), marked)
+  passages.gather(played, marked, ensemble.network(), longest_note: 1).filter_map(passage => {
+    F64((try estimate(passage, exactly(ensemble.follows), ensemble.network())).value)
+  })
+}
+
+test "followers who have settled in behind their leader don't lose time again at a new passage" {
+  quartet = Ensemble { follows: led_by_first(), beats: 41 }
+  expect replayed_passages(quartet, "33,passage,Coda")[1] == 0.0
 }
 
 test "the margin is as wide as the strength that rests on the fewest blocks calls for" {
