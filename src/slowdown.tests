@@ -71,6 +71,19 @@ test "followers who have settled in behind their leader don't lose time again at
   expect replayed_passages(quartet, "33,passage,Coda")[1] == 0.0
 }
 
+type LateBeat = Int where 30 <= it <= 50
+
+test "no mark changes what delay adds once the players have settled in" (
+  start: LateBeat,
+  pauses: List<LateBeat>,
+) {
+  ensemble = Ensemble { follows: each(ring, led_by_first()), spread_ms: 15, beats: 61 }
+  opening = Ensemble { ..ensemble, beats: 31 }
+  settled = 2.0 * ensemble.true_slowdown(seed: 1) - opening.true_slowdown(seed: 1)
+  marks = "{start},passage,Coda\n" + pauses.map(beat => "{beat}.5,pause,\n").join("")
+  expect replayed_passages(ensemble, marks)[1].is_near(settled, 0.01)
+}
+
 test "the margin is as wide as the strength that rests on the fewest blocks calls for" {
   quartet = Ensemble { follows: equals(0.2), beats: 50 }
   var found = exactly(quartet.follows, wobble: 0.05)
