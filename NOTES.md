@@ -45,5 +45,7 @@
 - The slowdown counts only the pairs that were measured in both directions. It's an average over all
   the passage's beats, including solos and gaps, while the tempo is that of the measured intervals.
 - Its margin reaches down to what delay would add if the unmeasured players followed nobody.
+- The slowdown counts the players' settling in behind each other only at the start of a take. They're
+  taken to stay settled through a pause, and into a new passage.
 - The report points out a falling tempo if delay slows the group, and the last third of the takes is
   more than 2% slower than the first.

@@ -41,7 +41,7 @@ viola    cello             190         -0.11 ± 0.27  too close to call
 
 Leader: nobody clearly leads the whole group.
 Tempo:  115.7 beats a minute (115.7 early in a take, 115.7 late).
-Delay:  adds 16.70 ± 8.16 ms to each beat. That costs about 3.8 beats a minute.
+Delay:  adds 16.69 ± 8.20 ms to each beat. That costs about 3.8 beats a minute.
 
 "Follows" is the share of another's lateness that a player adds to their next note:
 0 ignores them, and 1 waits for them fully. Each ± is a 99% margin.

@@ -16,16 +16,19 @@ const longest_own_count: Beats = 16
 // a rest without counting that as lateness.
 pub data Stride { player: Player, from: Position, to: Position, heard: List<Player> }
 
+// A stretch that doesn't open its take follows on from a pause or from the previous passage.
+pub data Outline { opens_take: Bool, strides: List<Stride> }
+
 pub data Passage {
   name: Text,
   first_beat: Position,
   last_beat: Position,
   players: List<Player>,  // those who have a note in it, in order
   take_count: Size,
-  stretches: List<Stretch>,      // what can be measured
-  take_numbers: List<Size>,      // which take each stretch is from
-  outlines: List<List<Stride>>,  // what was played in each stretch, with its short gaps
-  doubtful_count: Int,           // how many notes aren't measured, since their times may be wrong
+  stretches: List<Stretch>,  // what can be measured
+  take_numbers: List<Size>,  // which take each stretch is from
+  outlines: List<Outline>,   // what was played in each stretch, with its short gaps
+  doubtful_count: Int,       // how many notes aren't measured, since their times may be wrong
 }
 
 // The intervals are all from the same take, and each is faithful to it.
@@ -111,7 +114,7 @@ fn unmeasured_passages(all_takes: [Take], score: Score) -> Map<Size, Passage> {
 }
 
 // A stretch that still has its doubtful notes, and the gaps that only the replay uses.
-type Section { take_number: Size, intervals: Stretch }
+type Section { take_number: Size, opens_take: Bool, intervals: Stretch }
 
 fn sections_by_passage(
   all_takes: [Take],
@@ -130,9 +133,9 @@ fn sections_by_passage(
     }
 
     found = intervals.measure(played, score, network, longest_gap)
-    for run in found.chunks_by(interval => score.section_at(interval.from.beat)) {
+    for at, run in found.chunks_by(interval => score.section_at(interval.from.beat)) {
       prove every interval in run { is_faithful(interval, played, score, network) }
-      section = Section { take_number, intervals: without_late_cues(run) }
+      section = Section { take_number, opens_take: at == 0, intervals: without_late_cues(run) }
       proof part_is_from_a_take(section.intervals, run, all_takes, score, network)
       by_number.get_or_insert(score.passage_at(run[0].from.beat), []).push(section)
     }
@@ -150,7 +153,8 @@ fn Passage.add_sections(edit self, take sections: List<Section>, longest_note: B
 
   doubtful = outliers.doubtful_notes(sections.map(section => section.intervals[..]))
   for at, section in take sections {
-    @outlines.push(section.intervals.map(interval => stride_of(interval)))
+    strides = section.intervals.map(interval => stride_of(interval))
+    @outlines.push(Outline { opens_take: section.opens_take, strides })
     @doubtful_count += doubtful[at].size
     stretch = measurable(section.intervals, doubtful[at], longest_note)
     if stretch.is_empty() { continue }

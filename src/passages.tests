@@ -16,6 +16,8 @@ test "a passage has a stretch for each take, and for each side of a pause" {
   expect (passages[1].first_beat, passages[1].last_beat, passages[1].take_count) == (9, 20, 2)
   expect passages[0].stretches.map(stretch => stretch.size) == [16]
   expect passages[1].stretches.map(stretch => stretch.size) == [12, 8, 6]
+  expect passages[1].take_numbers == [0, 0, 1]
+  expect passages[1].outlines.map(outline => outline.opens_take) == [true, false, false]
 }
 
 test "a passage lists only those who play in it, even if it has no intervals" {
@@ -28,7 +30,7 @@ test "an outline has the gaps of up to 16 beats, which a stretch leaves out" {
   notes = duet(1, 2, start_ms: 0) + duet(18, 18, start_ms: 8500) + duet(35, 36, start_ms: 17_000)
   passage = gathered(notes.filter(played => played != note(1, 2, 500)), "")[0]
   expect passage.stretches[0].map(interval => interval.from.beat) == [1, 35, 35]
-  expect passage.outlines == [
+  expect passage.outlines.map(outline => outline.strides) == [
     [
       Stride { player: 0, from: 1, to: 2, heard: [1] },
       Stride { player: 0, from: 2, to: 18, heard: [] },

@@ -7,9 +7,12 @@
 import math
 import ./following { Following }
 import ./network { Network }
-import ./passages { Passage }
+import ./passages { Passage, Stride }
 import ./uncertainty { Estimate, Resampled, block_count }
 import ./units { Player, Position }
+
+// A take's players start level, and have settled in behind each other within this many notes.
+const settling_positions = 32
 
 // In milliseconds per beat. The figure counts only the pairs that were measured in both directions,
 // and is none if there aren't any, or if the replay runs away.
@@ -73,31 +76,56 @@ fn ms_per_beat(
 
   var added = 0.0, beats = 0.0
   for outline in passage.outlines {
+    positions = outline.strides.chunks_by(stride => stride.from)
     var parts = List.filled(network.players.size, Part {})
-    for together in outline.chunks_by(stride => stride.from) {
-      var changes = List<Change>()
-      for stride in together {
-        listener = stride.player
-        if not counted.has(listener) { continue }
-        seconds = math.sum_of(stride.heard, other => {
-          strength = strengths.get((listener, other)) else return 0.0
-          delay = F64(network.delay(from: other, to: listener))
-          pick(strength) * (parts[other].shift + delay - parts[listener].shift)
-        })
 
-        changes.push(Change { player: listener, seconds, next_note: stride.to })
-      }
-
-      advance(edit parts, changes, now: together[0].from)
+    // Partway through a take they have settled in already, so replay that without counting it.
+    warm_ups = if outline.opens_take { 0 } else { settling_positions.ceil_div(positions.size) }
+    for _ in 0..warm_ups {
+      replay(edit parts, positions, counted, network, strengths, pick)
     }
 
+    before = mean_shift(parts, counted)
+    replay(edit parts, positions, counted, network, strengths, pick)
+    added += mean_shift(parts, counted) - before
+
     // Each beat of the score counts once, however many play on it.
-    added += math.sum_of(counted.keys(), player => parts[player].shift) / F64(counted.size)
-    end = outline.map(stride => stride.to).max() else panic("an outline isn't empty")
-    beats += F64(end - outline[0].from)
+    end = outline.strides.map(stride => stride.to).max() else panic("an outline isn't empty")
+    beats += F64(end - outline.strides[0].from)
   }
 
   1000.0 * added / beats
+}
+
+fn replay(
+  edit parts: List<Part>,
+  positions: [[Stride]],
+  counted: Set<Player>,
+  network: Network,
+  strengths: Strengths,
+  pick: fn(Resampled) -> F64,
+) {
+  for edit part in parts { part.next_note = none }
+  for together in positions {
+    var changes = List<Change>()
+    for stride in together {
+      listener = stride.player
+      if not counted.has(listener) { continue }
+      seconds = math.sum_of(stride.heard, other => {
+        strength = strengths.get((listener, other)) else return 0.0
+        delay = F64(network.delay(from: other, to: listener))
+        pick(strength) * (parts[other].shift + delay - parts[listener].shift)
+      })
+
+      changes.push(Change { player: listener, seconds, next_note: stride.to })
+    }
+
+    advance(edit parts, changes, now: together[0].from)
+  }
+}
+
+fn mean_shift(parts: [Part], players: Set<Player>) -> F64 {
+  math.sum_of(players.keys(), player => parts[player].shift) / F64(players.size)
 }
 
 // `shift` is how many seconds later the player's next note is than it would be with no delay.
