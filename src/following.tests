@@ -123,6 +123,21 @@ test "a strength counts only the blocks in which both play" {
   expect found.link(listener: 0, other: 1).strength is :measured(Resampled { blocks_used: 20, .. })
 }
 
+// How many strengths are measured among players 0 to 2, when player 3 only joins for a few notes.
+fn measured_around_cameo(beats: Int, first: Int, length: Int) -> Int {
+  ensemble = Ensemble { follows: equals(0.2), beats, take_count: 4 }
+  played = ensemble.play(seed: 1).filter(note => {
+    note.player != 3 or first <= note.beat.to_int(:down) < first + length
+  })
+
+  estimate(ensemble.passage_of(played)).links
+    .count(link => link.listener != 3 and link.other != 3 and link.strength is :measured(_))
+}
+
+test "a player who joins for two bars in forty doesn't stop the rest being measured" {
+  expect measured_around_cameo(beats: 161, first: 1, length: 8) == 6
+}
+
 test "a row has the interval's length, who was heard, how late, and the timing change" {
   cues: List<intervals.Cue> = [intervals.Cue { player: 2, lateness: -0.25 }]
   interval = Interval { from: note(0, 1, 0), to: note(0, 3, 1000), cues }
