@@ -138,6 +138,13 @@ test "a player who joins for two bars in forty doesn't stop the rest being measu
   expect measured_around_cameo(beats: 161, first: 1, length: 8) == 6
 }
 
+type Few = Int where 1 <= it <= 12
+
+// In takes of these lengths, a beat falls in the same block each time, or in one of two.
+test "no short entry stops the rest being measured" (first: Few, length: Few) {
+  expect measured_around_cameo(each(81, 161), first, length) == 6
+}
+
 test "a row has the interval's length, who was heard, how late, and the timing change" {
   cues: List<intervals.Cue> = [intervals.Cue { player: 2, lateness: -0.25 }]
   interval = Interval { from: note(0, 1, 0), to: note(0, 3, 1000), cues }
