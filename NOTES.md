@@ -36,7 +36,8 @@
 - An interval is out of line if it's off the local tempo by about five of its player's standard
   deviations in the passage, by over 50 ms, and by over 5%. Neither of its notes is then measured or
   compared, even if they really were played like that. They still count in the slowdown's replay.
-- A strength needs 20 shared notes in the passage, over all its takes.
+- A strength needs 20 shared notes in the passage, over all its takes. If nearly all of them fall in
+  one of the jackknife's blocks, it has no margin, and reads "can't tell".
 - A chord counts as its first note, if it's spread over no more than half a beat.
 - Beats are matched to a thousandth, so 2.333 and 2.3333 are the same beat, but 2.33 isn't.
 - Names are matched whatever their case, and players are listed in the order of the delays file.

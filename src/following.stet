@@ -131,7 +131,7 @@ fn steps_of(passage: Passage, trends: [Trend]) -> List<Step> {
 // The others are fitted together, so that following one isn't credited to another who's in step
 // with them.
 fn links_of(listener: Player, others: [Player], steps: [Step], jitter: Jitter) -> List<Link> {
-  partners = others.filter(other => blocks_hearing(other, steps).size >= min_shared_notes)
+  partners = others.filter(other => can_fit(blocks_hearing(other, steps), unknowns: others.size))
   fits = if partners.is_empty() {
     none
   } else {
@@ -141,18 +141,24 @@ fn links_of(listener: Player, others: [Player], steps: [Step], jitter: Jitter) -
   others.map(other => {
     blocks = blocks_hearing(other, steps)
     strength: Strength = match (partners.find(other), fits) {
-      (none, _) => :too_few_notes
-      (some(_), none) => :inseparable
       (some(column), some(found)) => :measured(Resampled {
         whole: found.whole[column],
         without: found.without.map(coefficients => coefficients[column]),
         blocks_used: Set.of(blocks).size,
         slack: found.slack[column],
       })
+      else => if blocks.size < min_shared_notes { :too_few_notes } else { :inseparable }
     }
 
     Link { listener, other, shared_notes: blocks.size, strength }
   })
+}
+
+// Whichever block is left out, enough notes have to remain, or the fit would fail for every
+// partner.
+fn can_fit(blocks: [Block], unknowns: Size) -> Bool {
+  blocks.size >= min_shared_notes
+    and Set.of(blocks).all(left_out => blocks.count(block => block != left_out) > unknowns)
 }
 
 // The block of each step that begins with a note by `other`.
