@@ -37,6 +37,10 @@ test "each passage and each pause begins a section" {
   expect beats.map(beat => score.section_at(beat)) == [0, 1, 1, 2, 2, 3]
 }
 
+test "a lone mark isn't taken for the header" {
+  expect read("16.5,pause\n") fails sheet.BadInput { .. }
+}
+
 test refusal {
   ""                         => "accepted"
   "1,passage,"               => "the passage has no name, on line 2"
