@@ -41,6 +41,17 @@ test "a lone mark isn't taken for the header" {
   expect read("16.5,pause\n") fails sheet.BadInput { .. }
 }
 
+type Word = beat | mark | name | pause
+
+test "a file with no rows is accepted just if its header has the columns" (words: List<Word>) {
+  header = Set.of(words).map(word => word.name).join(",")
+  if words.is_empty() or (words.has(:beat) and words.has(:mark)) {
+    expect read(header) == unmarked()
+  } else {
+    expect read(header) fails sheet.BadInput { .. }
+  }
+}
+
 test refusal {
   ""                         => "accepted"
   "1,passage,"               => "the passage has no name, on line 2"
