@@ -13,15 +13,24 @@ pub fn Row.problem(self, message: Str) -> BadInput {
 pub fn rows<T: csv.Csv + Owned>(text: Str, optional: [Str] = []) -> List<Row<T>> {
   options = csv.RecordOptions { allow_missing: optional, trim_cells: true }
   var found = List<Row<T>>()
-  {
+  header = {
     var reader = csv.named_reader(text, ',')
     reader.rename_columns(name => name.trim().lower_ascii())
     while reader.next() {
       if reader.row.all(cell => cell.is_blank()) { continue }
       found.push(Row { line: reader.line, cells: reader.decode<T>(options) })
     }
+
+    copy reader.names
   } catch e {
     fail BadInput { message: "{e}" }
+  }
+
+  // Reading a row checks the header, but a lone line may be a row that was taken for one.
+  for column in csv.column_names<T>() {
+    if not header.is_empty() and not header.has(column) and not optional.has(column) {
+      fail BadInput { message: "{column}: there's no column with this name in the header" }
+    }
   }
 
   found
