@@ -46,6 +46,12 @@ fn run(options: Options) {
     }
   }
 
+  // They're gathered with the delays and the marks that were read.
+  claim before passages.gather(_, used_marks, used_delays, _) {
+    (any network.read(_) returned given { used_delays == given })
+      and (options.marks is none or any score.read(_) returned given { used_marks == given })
+  }
+
   connections = load(options.delays, text => network.read(text))
   recordings = load(options.notes, text => notes.read(text, connections))
   marked = if options.marks is some(file) {
