@@ -1,6 +1,5 @@
 // How strongly each player follows each other one in a passage: the fraction of the lateness that
 // they hear by which they put off their next note.
-import math
 import ./intervals { Interval }
 import ./passages { Passage }
 import ./regression { Jitter, Observation }

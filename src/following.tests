@@ -138,6 +138,12 @@ test "a player who joins for two bars in forty doesn't stop the rest being measu
   expect measured_around_cameo(beats: 161, first: 1, length: 8) == 6
 }
 
+test "a partner needs more notes outside each block than there are strengths to fit" {
+  in_one = List.filled(20, Block(0))
+  expect not can_fit(in_one + List.filled(3, Block(1)), unknowns: 3)
+  expect can_fit(in_one + List.filled(4, Block(1)), unknowns: 3)
+}
+
 type Few = Int where 1 <= it <= 12
 
 // In takes of these lengths, a beat falls in the same block each time, or in one of two.

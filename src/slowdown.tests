@@ -209,6 +209,19 @@ test "delay isn't blamed when a leader who follows nobody plays notes too long t
   expect not found.is_surely_positive()
 }
 
+test "the margin reaches down to what an unmeasured metronome would leave, and no further" {
+  trio = Ensemble { follows: [[0.0, 0.0, 0.0], [0.4, 0.0, 0.2], [0.0, 0.2, 0.0]], beats: 60 }
+  var known = exactly(trio.follows)
+  for edit link in known.links {
+    if link.listener == 0 { link.strength = :too_few_notes }
+  }
+
+  // A strength that comes out below zero by chance is taken as none.
+  if edit known.links[4].strength is :measured(strength) { strength.whole = each(0.0, -0.1) }
+  found = estimate(trio.passage(seed: 1), known, trio.network()) else panic("a pair is measured")
+  expect F64(found.value - found.margin).is_near(trio.true_slowdown(seed: 1), 0.03)
+}
+
 type Tenths = Int where 0 <= it <= 4
 
 test "whoever goes unmeasured, delay is never surely blamed for more than it adds" (
