@@ -4,7 +4,15 @@
 - **What is a "timing change"?** It's taken to be how much longer a player's next interval is than
   the group's tempo would make it. So delay is blamed for what players add to each beat by waiting
   for each other. If they also adopt that slower beat as their own, the tempo keeps falling. That
-  drift is printed, but isn't blamed on delay, since a deliberate ritardando looks the same.
+  drift is printed, but isn't blamed on delay, since a deliberate ritardando looks the same. If
+  they keep 5% of each wait, the report says 17 ms where delay costs 46 over 64 beats. The
+  alternative is to fit that too.
+- **Should rubato always be assumed?** Margins are only widened for it where it's found, and slight
+  rubato can be missed, which breaks rules 4 and 6 for unsteady players (README.md's Limits). Always
+  widening them would be safer, but would name fewer leaders and give vaguer slowdowns.
+- **Should notes that plainly don't share a clock be refused?** Two recordings in one file with no
+  `recording` column are reported as hundreds of takes, and can be given a false leader. They aren't
+  refused, since the spec sets no least length for a take.
 - **How is a rest told from a long note?** The spec gives no note lengths, so it can't be. Any gap
   of more than a beat in a part is treated as holding a rest, and `--longest-note` changes that.
 - **What does a player do during a gap?** The slowdown depends on it, and it isn't measured. They're
@@ -40,7 +48,8 @@
   one of the jackknife's blocks, it has no margin, and reads "can't tell".
 - A chord counts as its first note, if it's spread over no more than half a beat.
 - Beats are matched to a thousandth, so 2.333 and 2.3333 are the same beat, but 2.33 isn't.
-- Names are matched whatever their case, and players are listed in the order of the delays file.
+- Players' names are matched whatever their case, but recordings' names aren't. Players are listed
+  in the order of the delays file.
 - A margin is rounded up, and verdicts go by the numbers as they're printed.
 - The group has no leader unless every pair that plays in the passage was measured.
 - The slowdown counts only the pairs that were measured in both directions. It's an average over all
