@@ -108,3 +108,19 @@ test "a real leader is still found, whatever expression the players share" {
   expect pairs(quartet, found).map(pair => pair.leader()) == [0, 0, 0, none, none, none]
   expect group_verdict(quartet, found) is :led(Contest { player: 0, .. })
 }
+
+// Against the first take's tempo, the second's timing changes would swamp the following.
+test "the leader is named when the takes are at 80 and at 120 beats a minute" {
+  ensemble = Ensemble {
+    follows: led_by_first(),
+    spread_ms: 15,
+    beats: 128,
+    take_count: 2,
+    beat_lengths: [0.75, 0.5],
+  }
+
+  for seed in 0..40 {
+    found = following.estimate(ensemble.passage(seed))
+    expect group_verdict(quartet, found) is :led(Contest { player: 0, .. })
+  }
+}

@@ -28,7 +28,7 @@ pub table Bar | notes: Int {
   silent      | 0
 }
 
-// Times are in seconds, and the players intend a beat to last half of one.
+// Times are in seconds.
 pub data Ensemble {
   follows: Strengths,
   delay_ms: Int = 30,
@@ -36,6 +36,7 @@ pub data Ensemble {
   spread_ms: Int = 0,  // connections are up to this much quicker or slower than `delay_ms`
   beats: Int = 400,
   take_count: Int = 1,
+  beat_lengths: List<F64> = [0.5],  // what the players intend, for each take in turn
   notes_per_beat: Int = 1,
   jitter: List<F64> = [0.004, 0.004, 0.004, 0.004],
   bars: List<Bar> = [],  // if there are any, each part draws one of them for each phrase
@@ -89,9 +90,7 @@ pub fn Ensemble.network(self) -> Network {
 
 pub fn Ensemble.play(self, seed: Int) -> List<Note> {
   var rng = random.new(seed), played = List<Note>()
-  for number in 0..@take_count {
-    played.append(@play_take(edit rng, start: F64(number * (@beats + 20))))
-  }
+  for number in 0..@take_count { played.append(@play_take(edit rng, number)) }
 
   for edit note in played {
     if not rng.chance(@wrong_time_chance) { continue }
@@ -103,7 +102,8 @@ pub fn Ensemble.play(self, seed: Int) -> List<Note> {
   played
 }
 
-fn Ensemble.play_take(self, edit rng: random.Rng, start: F64) -> List<Note> {
+fn Ensemble.play_take(self, edit rng: random.Rng, number: Size) -> List<Note> {
+  start = F64(number * (@beats + 20))
   size = @follows.size
   length = 1.0 / F64(@notes_per_beat)
   var played = List<Note>(), inner = List.filled_by(size, _ => start + 0.01 * rng.normal())
@@ -119,7 +119,7 @@ fn Ensemble.play_take(self, edit rng: random.Rng, start: F64) -> List<Note> {
     rests = notes_in_bar.map(count => rng.chance(@rest_chance) or count == 0)
     sounds = List.filled_by(size, i => not rests[i] and step * notes_in_bar[i] % bar_steps == 0)
     var waited = 0.0
-    intended = 0.5
+    intended = @beat_lengths[number % @beat_lengths.size]
       + @drift * beat / F64(@beats)
       + @rubato * (beat * 0.3927).sin()
       + @lilt * F64(step / @notes_per_beat % 3 - 1)
@@ -172,8 +172,8 @@ pub fn Ensemble.true_slowdown(self, seed: Int) -> F64 {
 
 fn Ensemble.seconds_per_beat(self, seed: Int) -> F64 {
   var rng = random.new(seed), seconds = 0.0, beats = 0.0
-  for _ in 0..@take_count {
-    for _, part in @play_take(edit rng, start: 0.0).group_by(note => note.player) {
+  for number in 0..@take_count {
+    for _, part in @play_take(edit rng, number).group_by(note => note.player) {
       seconds += F64(part[part.size - 1].time - part[0].time)
       beats += F64(part[part.size - 1].beat - part[0].beat)
     }
