@@ -130,6 +130,37 @@ test "each recording has its own clock, and its takes are listed" with scenarios
   })
 }
 
+// Rows for a part at 120 beats a minute, from beat 1.
+fn part(player: Str, beats: Int, start_ms: Int, recording: Str = "") -> Text {
+  List
+    .filled_by(beats, at => {
+      "{recording},{player},{at + 1},{F64(start_ms + 500 * at) / 1000.0}\n"
+    })
+    .join("")
+}
+
+fn both(beats: Int, start_ms: Int, recording: Str = "") -> Text {
+  part("ann", beats, start_ms, recording) + part("bo", beats, start_ms, recording)
+}
+
+fn run_on(rows: Str) -> CommandResult {
+  write_file("rows.csv", "recording,player,beat,seconds\n{rows}")
+  run_command("rows.csv delays.csv")
+}
+
+fn refused_for_clocks(subject: Str = "the notes") -> CommandResult {
+  advice = "Give each clock its own name in the `recording` column"
+  refused(1, "rows.csv: {subject} don't seem to share a clock. {advice}")
+}
+
+test "two recordings that overlap are refused, unless they're named" with scenarios {
+  with_duo(() => {
+    expect run_on(both(32, start_ms: 1000) + both(32, start_ms: 4200)) == refused_for_clocks()
+    printed = run_on(both(10, 1000, "monday") + both(10, 4200, "tuesday")).stdout
+    expect printed.contains("Whole piece: beats 1 to 10, 2 takes")
+  })
+}
+
 test "a mistake is reported with its file, and nothing else is printed" with scenarios {
   with_duo(() => {
     expect run_command("absent.csv delays.csv") == refused(2, "absent.csv: no such file or folder")
