@@ -161,6 +161,57 @@ test "two recordings that overlap are refused, unless they're named" with scenar
   })
 }
 
+type ClockError = Int where 1100 <= it <= 10_000
+
+test "however far a clock is out, its recording is refused by name" (ms: ClockError)
+    with scenarios {
+  with_duo(() => {
+    stray = each(part("bo", 60, ms, "tuesday"), both(60, ms, "tuesday"))
+    expect run_on(both(200, 0, "monday") + part("ann", 60, 0, "tuesday") + stray)
+      == refused_for_clocks("the notes of the recording \"tuesday\"")
+  })
+}
+
+// Takes of these lengths, far apart, for Ann alone.
+fn solo_takes(lengths: [Int]) -> Text {
+  List.filled_by(lengths.size, at => part("ann", lengths[at], start_ms: 100_000 * at)).join("")
+}
+
+test "it takes 20 scraps of up to four notes, holding over half of the notes" with scenarios {
+  with_duo(() => {
+    expect run_on(solo_takes(List.filled(19, 4))).exit_code == 0
+    expect run_on(solo_takes(List.filled(20, 4))) == refused_for_clocks()
+    expect run_on(solo_takes(List.filled(20, 5))).exit_code == 0
+    expect run_on(solo_takes(List.filled(20, 2) + [40])).exit_code == 0
+    expect run_on(solo_takes(List.filled(20, 2) + [39])) == refused_for_clocks()
+  })
+}
+
+type FewNotes = Int where 1 <= it <= 6
+type LongTake = Int where 5 <= it <= 150
+data Attempt { ann: FewNotes, bo: FewNotes }
+
+test "a recording is refused just when most of its notes are in many scraps" (
+  attempts: [Attempt; 8],
+  long: LongTake,
+) with scenarios {
+  with_duo(() => {
+    var rows = part("ann", long, start_ms: 0), scraps = 0, in_scraps = 0, in_longer = Int(long)
+    for at, attempt in List.filled(16, Attempt { ann: 1, bo: 1 }) + attempts {
+      start_ms = 100_000 * (at + 1)
+      rows.add(part("ann", attempt.ann, start_ms) + part("bo", attempt.bo, start_ms))
+      if attempt.ann <= 4 and attempt.bo <= 4 {
+        scraps += 1
+        in_scraps += attempt.ann + attempt.bo
+      } else {
+        in_longer += attempt.ann + attempt.bo
+      }
+    }
+
+    expect run_on(rows).exit_code == if scraps >= 20 and in_scraps > in_longer { 1 } else { 0 }
+  })
+}
+
 test "a mistake is reported with its file, and nothing else is printed" with scenarios {
   with_duo(() => {
     expect run_command("absent.csv delays.csv") == refused(2, "absent.csv: no such file or folder")
