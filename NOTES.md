@@ -10,9 +10,6 @@
 - **Should rubato always be assumed?** Margins are only widened for it where it's found, and slight
   rubato can be missed, which breaks rules 4 and 6 for unsteady players (README.md's Limits). Always
   widening them would be safer, but would name fewer leaders and give vaguer slowdowns.
-- **Should notes that plainly don't share a clock be refused?** Two recordings in one file with no
-  `recording` column are reported as hundreds of takes, and can be given a false leader. They aren't
-  refused, since the spec sets no least length for a take.
 - **How is a rest told from a long note?** The spec gives no note lengths, so it can't be. Any gap
   of more than a beat in a part is treated as holding a rest, and `--longest-note` changes that.
 - **What does a player do during a gap?** The slowdown depends on it, and it isn't measured. They're
@@ -32,6 +29,7 @@
 5. I'm judged by what I heard: the other's note, plus the delay from them to me. A delay that
    wasn't given is never guessed.
 6. Delay is only blamed for slowing that it causes. With no delay, it's blamed for none.
+7. A recording is never refused for its scraps if most of its notes are in longer takes.
 
 ## Other rules
 - The interval that leads into a marked pause is left out, as well as the one that leaves it, since

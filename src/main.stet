@@ -38,6 +38,15 @@ fn load<T: Owned>(file: cli.File, parse: fn(Str) -> T fails BadInput) -> T {
   }
 }
 
+fn mixed_clocks(file: cli.File, recording_name: Str) -> Failure {
+  whose = if recording_name.is_empty() { "" } else { " of the recording \"{recording_name}\"" }
+  advice = "Give each clock its own name in the `recording` column"
+  Failure {
+    exit_code: 1,
+    message: "{file.text()}: the notes{whose} don't seem to share a clock. {advice}",
+  }
+}
+
 fn run(options: Options) {
   // What's proved of the gathered passages holds of all that's analyzed.
   claim before following.estimate(passage) {
@@ -63,6 +72,7 @@ fn run(options: Options) {
   var sections = List<Text>(), all_takes = List<takes.Take>()
   for recording in recordings {
     found = takes.split(recording.notes, marked)
+    if takes.seem_to_mix_clocks(found) { fail mixed_clocks(options.notes, recording.name) }
     sections.push(report.takes_section(recording.name, found))
     all_takes.append(found)
   }

@@ -10,6 +10,12 @@ const tempo_window = 16
 // A marked pause may be in a held note or a silence of up to two bars. More than that was skipped.
 const longest_hold: Beats = 8
 
+// A take is a scrap if no player has more notes in it than this.
+const longest_scrap = 4
+
+// Fewer scraps than this may just be false starts.
+const many_scraps = 20
+
 // The notes are in the order that they were played.
 pub type Take { pub readonly notes: List<Note> }
   claim not @notes.is_empty()
@@ -74,6 +80,18 @@ pub fn split(notes: [Note], marked: Score = score.unmarked()) -> List<Take> {
 
   takes
 }
+
+// Notes on different clocks interrupt each other, which breaks a recording up into scraps.
+pub fn seem_to_mix_clocks(found: [Take]) -> Bool {
+  scraps = found.filter(played => played.is_scrap())
+  scraps.size >= many_scraps and 2 * note_count(scraps) > note_count(found)
+}
+
+fn Take.is_scrap(self) -> Bool {
+  @notes.group_by(note => note.player).all((_, part) => part.size <= longest_scrap)
+}
+
+fn note_count(found: [Take]) -> Int { found.sum(played => played.notes.size) }
 
 // The group stopped or jumped if the clock and the score disagree by more than a beat, unless it
 // waited at a marked pause.
