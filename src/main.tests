@@ -228,16 +228,30 @@ const example_delays: [u8] = embed "../example/delays.csv"
 const example_marks: [u8] = embed "../example/marks.csv"
 const example_report: [u8] = embed "../example/report.txt"
 
-// The example was simulated at 120 beats a minute. In the Theme, the others follow violin1 by 0.5
-// and each other by 0.05, and violin1 follows nobody. In the Chorale, every strength is 0.2.
-test "the example gives its report" with scenarios {
+fn with_example(scene: fn()) {
   files: [(Str, [u8])] = [
     ("notes", example_notes),
     ("delays", example_delays),
     ("marks", example_marks),
   ]
-  scenarios.run(main, autostart: false, files: files, () => {
+  scenarios.run(main, autostart: false, files: files, scene)
+}
+
+// The example was simulated at 120 beats a minute. In the Theme, the others follow violin1 by 0.5
+// and each other by 0.05, and violin1 follows nobody. In the Chorale, every strength is 0.2.
+test "the example gives its report" with scenarios {
+  with_example(() => {
     expect run_command("notes delays --marks marks")
       == CommandResult { stdout: example_report.utf8_lossy() }
+  })
+}
+
+test "without its marks, the example's change of lead gets no figure for delay" with scenarios {
+  with_example(() => {
+    expect run_command("notes delays").stdout.contains("""
+      Delay:  its effect can't be estimated.
+              If the lead or the tempo changes in this passage, mark a new passage there.
+
+      """)
   })
 }
