@@ -3,7 +3,7 @@ import ./network
 import ./notes { Note }
 import ./passages
 import ./score
-import ./simulation { Ensemble, equals }
+import ./simulation { Ensemble, equals, led_by_first }
 import ./takes
 import ./uncertainty { Figure, Margin }
 import ./units { Beats, Time }
@@ -81,6 +81,26 @@ test delay_verdict {
   5, 5   => "Delay:  adds 5.00 ± 5.00 ms to each beat. That's no clear slowdown.\n"
   -9, 5  => "Delay:  adds -9.00 ± 5.00 ms to each beat. That's no clear slowdown.\n"
   515, 5 => "Delay:  its effect can't be estimated.\n"
+}
+
+const no_estimate = "Delay:  its effect can't be estimated.\n"
+const hint = "        If the lead or the tempo changes in this passage, mark a new passage there.\n"
+
+type DelayMs = Int where 15 <= it <= 60
+
+test "whoever takes the lead, there's a believable figure for delay, or advice on getting one" (
+  delay_ms: DelayMs,
+  seed: u16,
+) {
+  led_by_last = led_by_first().reversed().map(row => row.reversed())
+  later_follows = each(equals(0.2), led_by_last)
+  quartet = Ensemble { follows: led_by_first(), later_follows, beats: 192, delay_ms, spread_ms: 15 }
+  section = passage_section(quartet.passage(seed), quartet.network())
+  if section.contains(no_estimate + hint) { return }
+  expect section.cut_text("Delay:").1?.words().list() is some(["adds", value, "±", margin, ..])
+    and value.to_float() is some(figure)
+    and margin.to_float() is some(within)
+    and figure - within >= -2.0 * F64(delay_ms + 15) - 1e-9
 }
 
 test "a falling tempo is pointed out, since the delay's figure leaves it out" {

@@ -31,6 +31,7 @@ pub table Bar | notes: Int {
 // Times are in seconds.
 pub data Ensemble {
   follows: Strengths,
+  later_follows: Strengths? = none,  // what they change to, halfway through
   delay_ms: Int = 30,
   extra_ms_from_first: Int = 0,  // added to the delay from player 0, but not to player 0
   spread_ms: Int = 0,  // connections are up to this much quicker or slower than `delay_ms`
@@ -118,12 +119,14 @@ fn Ensemble.play_take(self, edit rng: random.Rng, number: Size) -> List<Note> {
     onsets = List.filled_by(size, i => inner[i] + @jitter[i] * rng.normal())
     rests = notes_in_bar.map(count => rng.chance(@rest_chance) or count == 0)
     sounds = List.filled_by(size, i => not rests[i] and step * notes_in_bar[i] % bar_steps == 0)
+    is_later = 2.0 * beat >= F64(@beats)
+    follows = if is_later and @later_follows is some(later) { later } else { @follows }
     var waited = 0.0
     intended = @beat_lengths[number % @beat_lengths.size]
       + @drift * beat / F64(@beats)
       + @rubato * (beat * 0.3927).sin()
       + @lilt * F64(step / @notes_per_beat % 3 - 1)
-      + (if 2.0 * beat >= F64(@beats) { @gear_change } else { 0.0 })
+      + (if is_later { @gear_change } else { 0.0 })
     for i in 0..size {
       inner[i] += intended * length + 0.01 * length.sqrt() * rng.normal()
       if not sounds[i] { continue }
@@ -131,7 +134,7 @@ fn Ensemble.play_take(self, edit rng: random.Rng, number: Size) -> List<Note> {
       for j in 0..size {
         if j == i or not sounds[j] { continue }
         heard = onsets[j] + F64(@ms_between(from: j, to: i)) / 1000.0
-        wait = @follows[i][j] * (heard - onsets[i])
+        wait = follows[i][j] * (heard - onsets[i])
         inner[i] += wait
         waited += wait
       }
