@@ -55,5 +55,8 @@
 - Its margin reaches down to what delay would add if the unmeasured players followed nobody.
 - The slowdown counts the players' settling in behind each other only at the start of a take. They're
   taken to stay settled through a pause, and into a new passage.
+- Delay's effect "can't be estimated" if no pair was measured, if the figure could be as large as the
+  beat, or if it could be below zero by more than twice the longest delay in the delays file. If
+  every pair was measured, the report then suggests marking a new passage.
 - The report points out a falling tempo if delay slows the group, and the last third of the takes is
   more than 2% slower than the first.

@@ -65,3 +65,7 @@ pub fn Network.find(self, name: Str) -> Player? {
 pub fn Network.delay(self, from: Player, to: Player) -> Delay {
   @delays.get((from, to)) else panic("two different players always have a connection")
 }
+
+pub fn Network.longest_delay(self) -> Delay {
+  @delays.values().max() else panic("a network has a connection")
+}

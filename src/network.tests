@@ -30,3 +30,7 @@ test refusal {
   "a,b,slow"                     => "delay_ms: must be a number, on line 2"
   "a,b"                          => "a row has a different number of cells than the header, on line 2"
 }
+
+test "the longest delay is that of any connection, in either direction" {
+  expect read("from,to,delay_ms\nann,bo,20\nbo,ann,30\n").longest_delay() == 0.03
+}

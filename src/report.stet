@@ -10,7 +10,7 @@ import ./slowdown
 import ./takes { Take }
 import ./tempo { Tempo }
 import ./uncertainty { Estimate }
-import ./units { Player, Position }
+import ./units { Delay, Player, Position }
 
 // Listeners begin to notice a change of tempo at about 2%.
 const noticeable_drift = 1.02
@@ -67,7 +67,7 @@ pub fn passage_section(passage: Passage, network: Network) -> Text {
   pairs = leaders.pairs(passage.players, found)
   summary = leader_line(leaders.group_verdict(passage.players, found), names)
     + tempo_line(speed)
-    + delay_lines(slowdown.estimate(passage, found, network), speed, pairs)
+    + delay_lines(slowdown.estimate(passage, found, network), speed, pairs, network.longest_delay())
     + bent_tempo_line(found)
   [heading, following_table(passage, found, names), pair_table(pairs, found, names), summary].join(
     "\n"
@@ -221,12 +221,25 @@ fn bent_tempo_line(found: Following) -> Text {
 
 fn per_minute(beat_seconds: F64) -> Text { (60.0 / beat_seconds).to_fixed(1) }
 
-fn delay_lines(added_ms: Estimate?, speed: Tempo, pairs: [Pair]) -> Text {
-  // A figure that could be as large as the beat itself says nothing.
-  some(ms) = added_ms else return line("Delay:  its effect can't be estimated.")
-  if F64(ms.value.abs() + ms.margin) >= 1000.0 * speed.overall {
-    return line("Delay:  its effect can't be estimated.")
-  }
+// A figure says nothing if it could be as large as the beat itself, or if it could mean that delay
+// speeds the group up by more than twice the longest delay.
+fn is_believable(ms: Estimate, speed: Tempo, longest_delay: Delay) -> Bool {
+  longest_microseconds = longest_delay.units
+  lowest_microseconds = 10 * (ms.value - ms.margin).units
+  F64(ms.value.abs() + ms.margin) < 1000.0 * speed.overall
+    and lowest_microseconds >= -2 * longest_microseconds
+}
+
+fn no_estimate_lines(pairs: [Pair]) -> Text {
+  verdict = line("Delay:  its effect can't be estimated.")
+  if pairs.any(pair => pair.difference is none) { return verdict }
+  verdict
+    + line("        If the lead or the tempo changes in this passage, mark a new passage there.")
+}
+
+fn delay_lines(added_ms: Estimate?, speed: Tempo, pairs: [Pair], longest_delay: Delay) -> Text {
+  some(ms) = added_ms else return no_estimate_lines(pairs)
+  if not is_believable(ms, speed, longest_delay) { return no_estimate_lines(pairs) }
 
   meaning = if ms.is_surely_positive() {
     undelayed = speed.overall - F64(ms.value) / 1000.0

@@ -72,19 +72,35 @@ test "the row is the follower, and the leader is named in the pair's row" {
   expect rows[9] is ["Leader:", "p1,", ..]
 }
 
+const no_estimate = "Delay:  its effect can't be estimated.\n"
+
+const with_hint = no_estimate
+  + "        If the lead or the tempo changes in this passage, mark a new passage there.\n"
+
+const steady = Tempo { overall: 0.52, early: 0.52, late: 0.52 }
+const measured = Pair { first: 0, second: 1, difference: Estimate { value: 0, margin: 1 } }
+
 fn delay_verdict(value: Figure, margin: Margin) -> Text {
-  delay_lines(Estimate { value, margin }, Tempo { overall: 0.52, early: 0.52, late: 0.52 }, [])
+  delay_lines(Estimate { value, margin }, steady, [measured], longest_delay: 0.046)
 }
 
 test delay_verdict {
-  20, 5  => "Delay:  adds 20.00 ± 5.00 ms to each beat. That costs about 4.6 beats a minute.\n"
-  5, 5   => "Delay:  adds 5.00 ± 5.00 ms to each beat. That's no clear slowdown.\n"
-  -9, 5  => "Delay:  adds -9.00 ± 5.00 ms to each beat. That's no clear slowdown.\n"
-  515, 5 => "Delay:  its effect can't be estimated.\n"
+  20, 5      => "Delay:  adds 20.00 ± 5.00 ms to each beat. That costs about 4.6 beats a minute.\n"
+  5, 5       => "Delay:  adds 5.00 ± 5.00 ms to each beat. That's no clear slowdown.\n"
+  -9, 5      => "Delay:  adds -9.00 ± 5.00 ms to each beat. That's no clear slowdown.\n"
+  -50, 42    => "Delay:  adds -50.00 ± 42.00 ms to each beat. That's no clear slowdown.\n"
+  -50, 42.01 => with_hint
+  10, 102.01 => with_hint
+  515, 5     => with_hint
 }
 
-const no_estimate = "Delay:  its effect can't be estimated.\n"
-const hint = "        If the lead or the tempo changes in this passage, mark a new passage there.\n"
+test "whyever there's no figure, a new passage is suggested only if every pair was measured" {
+  added_ms: Estimate? =
+    each(none, Estimate { value: 515, margin: 5 }, Estimate { value: -99, margin: 5 })
+  unmeasured = Pair { first: 0, second: 2, difference: none }
+  expect delay_lines(added_ms, steady, [measured], longest_delay: 0.046) == with_hint
+  expect delay_lines(added_ms, steady, [measured, unmeasured], longest_delay: 0.046) == no_estimate
+}
 
 type DelayMs = Int where 15 <= it <= 60
 
@@ -96,7 +112,7 @@ test "whoever takes the lead, there's a believable figure for delay, or advice o
   later_follows = each(equals(0.2), led_by_last)
   quartet = Ensemble { follows: led_by_first(), later_follows, beats: 192, delay_ms, spread_ms: 15 }
   section = passage_section(quartet.passage(seed), quartet.network())
-  if section.contains(no_estimate + hint) { return }
+  if section.contains(with_hint) { return }
   expect section.cut_text("Delay:").1?.words().list() is some(["adds", value, "±", margin, ..])
     and value.to_float() is some(figure)
     and margin.to_float() is some(within)
@@ -112,7 +128,7 @@ test "a falling tempo is pointed out, since the delay's figure leaves it out" {
 
 test "a falling tempo isn't put down to a delay that causes no clear slowdown" {
   falling = Tempo { overall: 0.52, early: 0.5, late: 0.54 }
-  expect delay_lines(Estimate { value: 5, margin: 5 }, falling, [])
+  expect delay_lines(Estimate { value: 5, margin: 5 }, falling, [], longest_delay: 0.046)
     == "Delay:  adds 5.00 ± 5.00 ms to each beat. That's no clear slowdown.\n"
 }
 
