@@ -58,6 +58,11 @@ pub fn in_bars(bars: List<Bar>) -> Ensemble {
   Ensemble { follows: equals(0.2), notes_per_beat: 2, bars }
 }
 
+// Delay barely slows them.
+pub fn unsteady_led_quartet() -> Ensemble {
+  Ensemble { follows: led_by_first(), jitter: List.filled(4, 0.01), beats: 256, spread_ms: 15 }
+}
+
 // Ways of bending the tempo that all the players share, so none of them is following.
 pub type Expression = rubato | lilt | gear_change
 

@@ -1,6 +1,6 @@
 import ./helpers { exactly, note }
 import ./score
-import ./simulation { Ensemble, Expression, equals, in_bars, led_by_first }
+import ./simulation { Ensemble, Expression, equals, in_bars, led_by_first, unsteady_led_quartet }
 import ./takes
 
 fn slowdown_in(passage: Passage, ensemble: Ensemble) -> Estimate? {
@@ -121,8 +121,8 @@ fn with_texture(texture: Texture) -> Ensemble {
 // How far the figure is above the truth, in ms.
 type Trial { error: F64, margin: F64 }
 
-fn trials(ensemble: Ensemble) -> List<Trial> {
-  List.filled_by(25, seed => {
+fn trials(ensemble: Ensemble, count: Size = 25) -> List<Trial> {
+  List.filled_by(count, seed => {
     found = estimated(ensemble, seed)
     Trial { error: F64(found.value) - ensemble.true_slowdown(seed), margin: F64(found.margin) }
   })
@@ -159,6 +159,12 @@ test "wrongly logged times don't get delay blamed for slowing a group that it do
   set_time_limit(120s)
   all = trials(Ensemble { follows: led_by_first(), beats: 256, wrong_time_chance: 0.02 })
   expect all.count(trial => trial.error > trial.margin) <= 1
+}
+
+test "rests don't get delay blamed for slowing unsteady players" {
+  set_time_limit(120s)
+  quartet = Ensemble { ..unsteady_led_quartet(), beats: 1000, rest_chance: 0.3 }
+  expect trials(quartet, count: 100).count(trial => trial.error > trial.margin) <= 5
 }
 
 test "it's within its margin, whatever expression the players share" {
