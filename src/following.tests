@@ -104,6 +104,31 @@ test "the wrong delay doesn't change a strength, so a rest can't be counting as 
   }
 }
 
+type Gaps = few_rests | many_rests | rests_spent_listening | long_notes | short_takes
+
+fn Ensemble.with_gaps(self, gaps: Gaps) -> Ensemble {
+  match gaps {
+    :few_rests => Ensemble { ..self, rest_chance: 0.15 }
+    :many_rests => Ensemble { ..self, rest_chance: 0.5 }
+    :rests_spent_listening => Ensemble { ..self, rest_chance: 0.3, listens_in_rests: true }
+    :long_notes => Ensemble { ..self, bars: [:quarters, :halves, :silent] }
+    :short_takes => Ensemble { ..self, beats: 24, take_count: @beats / 24 }
+  }
+}
+
+// The passages are long, so that a bias can't hide in a wide margin.
+test "no gap in a part makes an unsteady player seem to follow more than they do" {
+  set_time_limit(120s)
+  follows = each(equals(0.25, size: 2), led_by_first())
+  ensemble = Ensemble { follows, jitter: [0.015, 0.004, 0.004, 0.004], beats: 6000 }.with_gaps(
+    each(Gaps.all)
+  )
+  found = List.filled_by(5, seed => estimate(ensemble.passage(seed)))
+  links = found.flat_map(following => following.links.filter(link => link.listener == 0))
+  excess = math.sum_of(links, link => F64(link.estimate().value) - follows[0][link.other])
+  expect excess / F64(found.size) < 0.03
+}
+
 test "a player with too few notes isn't measured, and the rest still are" {
   ensemble = Ensemble { follows: equals(0.2), beats: 100 }
   last_beat = each(20, 21)
