@@ -30,6 +30,7 @@
    wasn't given is never guessed.
 6. Delay is only blamed for slowing that it causes. With no delay, it's blamed for none.
 7. A recording is never refused for its scraps if most of its notes are in longer takes.
+8. Nobody is named as leader, and delay isn't blamed, just because we have rests.
 
 ## Other rules
 - The interval that leads into a marked pause is left out, as well as the one that leaves it, since

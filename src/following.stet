@@ -182,6 +182,7 @@ fn observations(steps: [Step], partners: [Player]) -> List<Observation> {
     is_linked = at > 0 and steps[at - 1].interval.to == interval.from
     Observation {
       values: values_of(steps[at], partners),
+      is_heard: partners.map(partner => interval.lateness_of(partner) is not none),
       beats: interval.beats(),
       is_linked,
       block,

@@ -24,6 +24,16 @@ pub fn Products.add(edit self, other: Products) {
   }
 }
 
+// Takes these amounts off the products of the response with the columns just before it.
+pub fn Products.discount(edit self, amounts: [F64]) {
+  response = @cells.size - 1
+  for at, amount in amounts {
+    column = response - amounts.size + at
+    @cells[column][response] -= amount
+    @cells[response][column] -= amount
+  }
+}
+
 pub data Solution { coefficients: List<F64>, squared_error: F64 }
 
 // The first `controls` columns are only allowed for: they get no coefficient in the result, and may

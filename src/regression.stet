@@ -3,6 +3,9 @@
 // A note that sounds early by accident makes the others seem late, and also lengthens the next
 // interval. Plain least squares would take that for following. So the errors are modeled as a
 // wandering inner beat plus jitter on each note, as in Wing and Kristofferson (1973).
+//
+// A filter takes out the jitter that earlier intervals give away. It can't for the first note after
+// a gap, so the following that this jitter is expected to fake is taken off.
 import math
 import ./least_squares { Products }
 import ./uncertainty { Block, block_count }
@@ -18,8 +21,15 @@ pub type Jitter =
 // Times are kept to the microsecond, so no fit is really closer than this, in seconds squared.
 const least_error = 1e-13
 
+// About this share of a player's slip is still in what they hear one note later.
+const lingering = 0.5
+
+// An entry's jitter is tracked until no more than this share of it is left.
+const negligible = 1e-4
+
 pub data Observation {
-  values: List<F64>,  // the controls, then the predictors, and last the response
+  values: List<F64>,     // the controls, then the predictors, and last the response
+  is_heard: List<Bool>,  // for each predictor, whether it's a lateness and not a stand-in
   beats: F64,
   is_linked: Bool,  // whether it starts on the note that ended the previous one
   block: Block,
@@ -50,21 +60,47 @@ pub fn fit(observations: [Observation], controls: Size, jitter: Jitter = :inferr
   Fits { whole, without, slack }
 }
 
-type Sums { products: Products, count: Int = 0, log_variance: F64 = 0.0 }
+// `leaks` is what entries are expected to add to each predictor's product with the response, as a
+// multiple of the inner beat's variance.
+type Sums { products: Products, leaks: List<F64>, count: Int = 0, log_variance: F64 = 0.0 }
+
+fn Sums.new(width: Size, predictors: Size) -> Sums {
+  Sums { products: Products.new(width), leaks: List.filled(predictors, 0.0) }
+}
+
+// How much of the jitter on the first note after a gap is left: in the filtered error, in the
+// player's timing, and in each filtered predictor.
+type Entry { in_error: F64 = 1.0, in_timing: F64 = 1.0, in_predictors: List<F64> }
 
 // A Kalman filter takes from each observation the jitter that the earlier ones give away, which
 // leaves errors that are independent.
 fn block_sums(observations: [Observation], ratio: F64) -> List<Sums> {
   width = observations[0].values.size
-  var sums = List.filled(block_count, Sums { products: Products.new(width) })
+  predictors = observations[0].is_heard.size
+  var sums = List.filled(block_count, Sums.new(width, predictors))
   var row = List.filled(width, 0.0), gain = 0.0
+  var entry = Entry { in_predictors: List.filled(predictors, 0.0) }
   for observation in observations {
-    if not observation.is_linked { gain = 0.0 }
+    if not observation.is_linked {
+      gain = 0.0
+      entry.in_error = 1.0
+      entry.in_timing = 1.0
+    }
+
     for at, edit value in row { value = observation.values[at] + gain * value }
     variance = observation.beats + ratio * (2.0 - gain)
-    gain = ratio / variance
-
     edit block = sums[observation.block]
+    if entry.in_error > negligible {
+      for at, edit share in entry.in_predictors {
+        share = (if observation.is_heard[at] { entry.in_timing } else { 0.0 }) + gain * share
+        block.leaks[at] += ratio * share * entry.in_error / variance
+      }
+
+      entry.in_error *= ratio / variance
+      entry.in_timing *= lingering
+    }
+
+    gain = ratio / variance
     block.products.add_row(row, weight: 1.0 / variance)
     block.count += 1
     block.log_variance += variance.ln()
@@ -73,12 +109,30 @@ fn block_sums(observations: [Observation], ratio: F64) -> List<Sums> {
   sums
 }
 
-type Candidate { coefficients: List<F64>, log_likelihood: F64 }
+type Candidate { coefficients: List<F64>, leaks: List<F64>, log_likelihood: F64 }
 
 fn candidates(by_ratio: [List<Sums>], controls: Size, left_out: Block?) -> List<Candidate>? {
   var all = List<Candidate>()
-  for sums in by_ratio { all.push(try candidate(sums, controls, left_out)) }
+  var leaked = 0.0
+  for sums in by_ratio {
+    var found = try candidate(sums, controls, left_out)
+    if all.last() is some(previous) { leaked += leak_gain(from: previous, to: found) }
+    found.log_likelihood -= leaked
+    all.push(found)
+  }
+
   all
+}
+
+// Leaks make stronger coefficients seem to fit better, which would favor too little jitter. This is
+// the log-likelihood that they add between two neighboring ratios.
+fn leak_gain(from: Candidate, to: Candidate) -> F64 {
+  var total = 0.0
+  for at, coefficient in to.coefficients {
+    total += (coefficient - from.coefficients[at]) * (from.leaks[at] + to.leaks[at]) / 2.0
+  }
+
+  total
 }
 
 fn average(all: [Candidate], jitter: Jitter) -> List<F64> {
@@ -94,18 +148,26 @@ fn average(all: [Candidate], jitter: Jitter) -> List<F64> {
 }
 
 fn candidate(sums: [Sums], controls: Size, left_out: Block?) -> Candidate? {
-  var total = Sums { products: Products.new(sums[0].products.width()) }
+  var total = Sums.new(sums[0].products.width(), sums[0].leaks.size)
   for block, part in sums {
     if block == left_out { continue }
     total.products.add(part.products)
+    for at, edit leak in total.leaks { leak += part.leaks[at] }
     total.count += part.count
     total.log_variance += part.log_variance
   }
 
+  wander = (try total.products.solve(controls)).squared_error / F64(total.count)
+  faked = total.leaks.map(leak => leak * wander)
+  total.products.discount(faked)
   solution = try total.products.solve(controls)
-  log_error = max(solution.squared_error, least_error).ln()
+
+  // This is the error against the real responses, and not the discounted ones.
+  squared_error = solution.squared_error - 2.0 * math.dot(faked, solution.coefficients)
+  log_error = max(squared_error, least_error).ln()
   Candidate {
     coefficients: solution.coefficients,
+    leaks: total.leaks,
     log_likelihood: -(F64(total.count) * log_error + total.log_variance) / 2.0,
   }
 }

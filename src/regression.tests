@@ -14,6 +14,7 @@ fn against_metronome(strength: F64, jitter: F64, seed: Int = 1) -> List<Observat
     onset = next
     Observation {
       values: [1.0, lateness, change],
+      is_heard: [true],
       beats: 1.0,
       is_linked: at > 0,
       block: uncertainty.block_of(at, count),
@@ -33,10 +34,11 @@ test "the strength is recovered on average, with or without jitter" {
   expect (math.sum(fitted) / 12.0).is_near(strength, 0.05)
 }
 
-test "with no links between notes it's plain least squares, which jitter misleads" {
+test "with no links between notes, jitter would mislead it if its leak weren't taken off" {
   unlinked =
     against_metronome(0.1, jitter: 0.01).map(linked => Observation { ..linked, is_linked: false })
-  expect fitted_strength(unlinked) > 0.18
+  expect fitted_strength(unlinked).is_near(0.1, 0.05)
+  expect fitted_strength(unlinked.map(row => Observation { ..row, is_heard: [false] })) > 0.18
 }
 
 test "a perfect fit is found, though it leaves no error" {
@@ -44,6 +46,7 @@ test "a perfect fit is found, though it leaves no error" {
     lateness = F64(at % 7) / 100.0
     Observation {
       values: [1.0, lateness, lateness / 4.0],
+      is_heard: [true],
       beats: 1.0,
       is_linked: true,
       block: at % 20,
@@ -57,6 +60,7 @@ test "a predictor that varies in only one block has no fit" {
   observations = List.filled_by(40, at => {
     Observation {
       values: [1.0, if at == 5 { 0.1 } else { 0.02 }, 0.0],
+      is_heard: [true],
       beats: 1.0,
       is_linked: true,
       block: at % 20,
