@@ -3,7 +3,7 @@ import ./network
 import ./notes { Note }
 import ./passages
 import ./score
-import ./simulation { Ensemble, equals, led_by_first }
+import ./simulation { Ensemble, equals, led_by_first, uneven_equals, unsteady_led_quartet }
 import ./takes
 import ./uncertainty { Figure, Margin }
 import ./units { Beats, Time }
@@ -137,6 +137,24 @@ test "wider margins are explained when the tempo bends, but not when it only dri
   quartet = Ensemble { follows: equals(0.2), drift: 0.05, rubato }
   section = passage_section(quartet.passage(seed: 1), quartet.network())
   expect section.contains("bend the tempo together") == (rubato > 0.0)
+}
+
+// In how many of 100 rehearsals the report has these words.
+fn times_said(words: Str, ensemble: Ensemble) -> Int {
+  List
+    .filled_by(100, seed => passage_section(ensemble.passage(seed), ensemble.network()))
+    .count(section => section.contains(words))
+}
+
+const has_leader = "in net following by"
+const is_slowed = "That costs about"
+
+test "2% rubato doesn't make a leader of one of two equals" {
+  expect times_said(has_leader, Ensemble { ..uneven_equals(), rubato: 0.01 }) <= 5
+}
+
+test "1% rubato doesn't get delay blamed for slowing a led quartet" {
+  expect times_said(is_slowed, Ensemble { ..unsteady_led_quartet(), rubato: 0.005 }) <= 5
 }
 
 test "a slowdown from only some of the pairs says so" {

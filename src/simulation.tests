@@ -63,6 +63,11 @@ pub fn unsteady_led_quartet() -> Ensemble {
   Ensemble { follows: led_by_first(), jitter: List.filled(4, 0.01), beats: 256, spread_ms: 15 }
 }
 
+// Neither of them leads, but the first is less steady.
+pub fn uneven_equals() -> Ensemble {
+  Ensemble { follows: equals(0.25, size: 2), jitter: [0.015, 0.004], beats: 256, spread_ms: 15 }
+}
+
 // Ways of bending the tempo that all the players share, so none of them is following.
 pub type Expression = rubato | lilt | gear_change
 
