@@ -157,6 +157,43 @@ test "1% rubato doesn't get delay blamed for slowing a led quartet" {
   expect times_said(is_slowed, Ensemble { ..unsteady_led_quartet(), rubato: 0.005 }) <= 5
 }
 
+type Manner = plain | with_rests | in_four_takes | with_no_regular_phrase
+
+fn bending(ensemble: Ensemble, percent: F64, manner: Manner) -> Ensemble {
+  bent = Ensemble { ..ensemble, rubato: 0.005 * percent }
+  match manner {
+    :plain => bent
+    :with_rests => Ensemble { ..bent, rest_chance: 0.3 }
+    :in_four_takes => Ensemble { ..bent, beats: 64, take_count: 4 }
+    :with_no_regular_phrase => Ensemble { ..ensemble, free_rubato: bent.rubato / 2.0.sqrt() }
+  }
+}
+
+test "no rubato up to 4% makes a leader of one of two equals" {
+  set_time_limit(120s)
+  duo = bending(uneven_equals(), each(0.0, 1.0, 1.5, 2.0, 3.0, 4.0), each(Manner.all))
+  expect times_said(has_leader, duo) <= 5
+}
+
+test "no rubato up to 4% gets delay blamed for slowing a led quartet" {
+  set_time_limit(120s)
+  quartet = bending(unsteady_led_quartet(), each(0.0, 1.0, 1.5, 2.0, 4.0), each(Manner.all))
+  expect times_said(is_slowed, quartet) <= 5
+}
+
+test "a steady inner beat, beside which the jitter is large, brings no false finding" {
+  set_time_limit(120s)
+  expect times_said(has_leader, Ensemble { ..uneven_equals(), wander: 0.005 }) <= 5
+  expect times_said(is_slowed, Ensemble { ..unsteady_led_quartet(), wander: 0.005 }) <= 5
+}
+
+test "a plain leader and a plain slowdown are found" {
+  set_time_limit(120s)
+  led = Ensemble { follows: led_by_first(), beats: 256, spread_ms: 15 }
+  expect times_said("Leader: p0,", led) >= 90
+  expect times_said(is_slowed, Ensemble { ..led, follows: equals(0.2) }) >= 90
+}
+
 test "a slowdown from only some of the pairs says so" {
   quartet = Ensemble { follows: equals(0.2) }
   played = quartet.play(seed: 1).filter(found => found.player != 3 or found.beat < 10)

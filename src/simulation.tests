@@ -40,6 +40,7 @@ pub data Ensemble {
   beat_lengths: List<F64> = [0.5],  // what the players intend, for each take in turn
   notes_per_beat: Int = 1,
   jitter: List<F64> = [0.004, 0.004, 0.004, 0.004],
+  wander: F64 = 0.01,    // how far each player's inner beat strays in one beat
   bars: List<Bar> = [],  // if there are any, each part draws one of them for each phrase
   phrase_bars: Int = 1,
   rest_chance: F64 = 0.0,
@@ -49,6 +50,7 @@ pub data Ensemble {
   wrong_time_range: (F64, F64) = (0.08, 0.2),
   drift: F64 = 0.0,        // how much longer the intended beat is by the end of a take
   rubato: F64 = 0.0,       // how far everyone bends the beat, over a phrase of 16
+  free_rubato: F64 = 0.0,  // how far everyone typically bends it, with no regular phrase
   lilt: F64 = 0.0,         // how far everyone shortens one beat in three, and lengthens another
   gear_change: F64 = 0.0,  // how much longer the intended beat suddenly gets, halfway through
 }
@@ -119,7 +121,7 @@ fn Ensemble.play_take(self, edit rng: random.Rng, number: Size) -> List<Note> {
   length = 1.0 / F64(@notes_per_beat)
   var played = List<Note>(), inner = List.filled_by(size, _ => start + 0.01 * rng.normal())
   bar_steps = 4 * @notes_per_beat
-  var notes_in_bar = List.filled(size, bar_steps)
+  var notes_in_bar = List.filled(size, bar_steps), whim = 0.0
   for step in 0..@beats * @notes_per_beat {
     if step % (@phrase_bars * bar_steps) == 0 and not @bars.is_empty() {
       notes_in_bar = List.filled_by(size, _ => @bars[rng.below(@bars.size)].notes)
@@ -131,14 +133,16 @@ fn Ensemble.play_take(self, edit rng: random.Rng, number: Size) -> List<Note> {
     sounds = List.filled_by(size, i => not rests[i] and step * notes_in_bar[i] % bar_steps == 0)
     is_later = 2.0 * beat >= F64(@beats)
     follows = if is_later and @later_follows is some(later) { later } else { @follows }
+    if @free_rubato > 0.0 { whim = 0.85 * whim + 0.527 * @free_rubato * rng.normal() }
     var waited = 0.0
     intended = @beat_lengths[number % @beat_lengths.size]
       + @drift * beat / F64(@beats)
       + @rubato * (beat * 0.3927).sin()
+      + whim
       + @lilt * F64(step / @notes_per_beat % 3 - 1)
       + (if is_later { @gear_change } else { 0.0 })
     for i in 0..size {
-      inner[i] += intended * length + 0.01 * length.sqrt() * rng.normal()
+      inner[i] += intended * length + @wander * length.sqrt() * rng.normal()
       if not sounds[i] { continue }
       played.push(note_at(i, 1.0 + beat, onsets[i]))
       for j in 0..size {
