@@ -8,7 +8,7 @@
 // a gap, so the following that this jitter is expected to fake is taken off.
 import math
 import ./least_squares { Products }
-import ./uncertainty { Block, block_count }
+import ./uncertainty { Block, Slack, block_count }
 
 // The jitter's variance, as a multiple of what the inner beat gains in one beat. It isn't given, so
 // the fits for these are averaged.
@@ -37,7 +37,7 @@ pub data Observation {
 
 // The predictors' coefficients, from all the observations and without each block. `slack` is how
 // far each may be out because the jitter is unknown.
-pub data Fits { whole: List<F64>, without: List<List<F64>>, slack: List<F64> }
+pub data Fits { whole: List<F64>, without: List<List<F64>>, slack: List<Slack> }
 
 // Returns none if the predictors' effects can't be told apart.
 pub fn fit(observations: [Observation], controls: Size, jitter: Jitter = :inferred) -> Fits? {
@@ -52,9 +52,8 @@ pub fn fit(observations: [Observation], controls: Size, jitter: Jitter = :inferr
   all = try candidates(by_ratio, controls, left_out: none)
   whole = average(all, jitter)
   slack = List.filled_by(whole.size, at => match jitter {
-    :inferred => 0.0
-    :unknown => all.map(found => (found.coefficients[at] - whole[at]).abs()).max()
-      else panic("there are several ratios")
+    :inferred => Slack {}
+    :unknown => Slack.reaching(all.map(found => found.coefficients[at]), from: whole[at])
   })
 
   Fits { whole, without, slack }

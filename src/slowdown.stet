@@ -8,7 +8,7 @@ import math
 import ./following { Following }
 import ./network { Network }
 import ./passages { Passage, Stride }
-import ./uncertainty { Estimate, Resampled, block_count }
+import ./uncertainty { Estimate, Resampled, Slack, block_count }
 import ./units { Player, Position }
 
 // A take's players start level, and have settled in behind each other within this many notes.
@@ -20,8 +20,10 @@ pub fn estimate(passage: Passage, found: Following, network: Network) -> Estimat
   strengths = mutual_strengths(found)
   blocks_used = try strengths.map((_, strength) => strength.blocks_used).min()
   whole = ms_per_beat(passage, network, strengths, strength => strength.whole)
-  weakest = ms_per_beat(passage, network, strengths, strength => strength.whole - strength.slack)
-  strongest = ms_per_beat(passage, network, strengths, strength => strength.whole + strength.slack)
+  weakest =
+    ms_per_beat(passage, network, strengths, strength => { strength.whole - strength.slack.below })
+  strongest =
+    ms_per_beat(passage, network, strengths, strength => { strength.whole + strength.slack.above })
 
   // The others may follow an unmeasured player who follows nobody, and so holds them in tempo.
   if_held = ms_per_beat(passage, network, known_following(found), strength => strength.whole)
@@ -31,7 +33,7 @@ pub fn estimate(passage: Passage, found: Following, network: Network) -> Estimat
       ms_per_beat(passage, network, strengths, strength => strength.without[block])
     }),
     blocks_used,
-    slack: max((weakest - whole).abs(), (strongest - whole).abs()),
+    slack: Slack.reaching([weakest, strongest], from: whole),
   }.estimate()
 
   figure.widened(max(whole - if_held, 0.0))

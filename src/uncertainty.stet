@@ -25,12 +25,26 @@ pub fn block_of(index: Size, count: Size) -> Block {
   index % lap * block_count / lap
 }
 
+// How far the truth may be from a figure, for a reason that all the blocks share. The sides are
+// kept apart, since two figures that may both be too high don't both inflate their difference.
+pub data Slack { below: F64 = 0.0, above: F64 = 0.0 }
+
+pub fn Slack.reaching(possible: [F64], from: F64) -> Slack {
+  var slack = Slack {}
+  for figure in possible {
+    slack.below = max(slack.below, from - figure)
+    slack.above = max(slack.above, figure - from)
+  }
+
+  slack
+}
+
 // A figure from the whole passage, and from the passage without each block.
 pub data Resampled {
   whole: F64,
   without: List<F64>,
   blocks_used: Int,  // how many blocks have any of the notes that it rests on
-  slack: F64 = 0.0,  // how far it may be out for a reason that all the blocks share
+  slack: Slack = Slack {},
 } where without.size == block_count and 2 <= blocks_used <= block_count
 
 pub fn Resampled.plus(self, other: Resampled) -> Resampled { @combine(other, sign: 1.0) }
@@ -38,11 +52,12 @@ pub fn Resampled.plus(self, other: Resampled) -> Resampled { @combine(other, sig
 pub fn Resampled.minus(self, other: Resampled) -> Resampled { @combine(other, sign: -1.0) }
 
 fn Resampled.combine(self, other: Resampled, sign: F64) -> Resampled {
+  added = Slack.reaching([-sign * other.slack.below, sign * other.slack.above], from: 0.0)
   Resampled {
     whole: @whole + sign * other.whole,
     without: List.filled_by(block_count, block => @without[block] + sign * other.without[block]),
     blocks_used: min(@blocks_used, other.blocks_used),
-    slack: @slack + other.slack,
+    slack: Slack { below: @slack.below + added.below, above: @slack.above + added.above },
   }
 }
 
@@ -60,7 +75,7 @@ pub fn Resampled.estimate(self) -> Estimate? {
   count = F64(block_count)
   mean = math.sum(@without) / count
   variance = math.sum_of(@without, figure => (figure - mean).powi(2)) * (count - 1.0) / count
-  margin = (t_99[@blocks_used - 2] * variance.sqrt()).hypot(@slack)
+  margin = (t_99[@blocks_used - 2] * variance.sqrt()).hypot(max(@slack.below, @slack.above))
   Estimate {
     value: try Figure.of(try Hundredths.from_float(@whole, :half_even)),
     margin: try Margin.of(try Hundredths.from_float(margin, :ceiling)),

@@ -33,9 +33,17 @@ test "errors that two figures share cancel in their difference, and add in their
 }
 
 test "slack widens a margin, and doesn't cancel in a difference" {
-  figure = Resampled { ..mean_of(one_to_twenty()), slack: 2.0 }
+  figure = Resampled { ..mean_of(one_to_twenty()), slack: Slack { below: 2.0, above: 2.0 } }
   expect shown(figure) == "10.50 ± 4.29"
   expect shown(figure.minus(figure)) == "0.00 ± 4.00"
+}
+
+test "slack on one side adds up in a sum, and falls on both sides of a difference" {
+  slack = Slack.reaching(each([8.5, 10.0], [11.0, 12.5]), from: 10.5)
+  figure = Resampled { ..mean_of(List.filled(20, 10.5)), slack }
+  expect shown(figure) == "10.50 ± 2.00"
+  expect shown(figure.plus(figure)) == "21.00 ± 4.00"
+  expect figure.minus(figure).slack == Slack { below: 2.0, above: 2.0 }
 }
 
 test "a figure that has run away has no estimate" {
