@@ -7,9 +7,6 @@
   drift is printed, but isn't blamed on delay, since a deliberate ritardando looks the same. If
   they keep 5% of each wait, the report says 17 ms where delay costs 46 over 64 beats. The
   alternative is to fit that too.
-- **Should rubato always be assumed?** Margins are only widened for it where it's found, and slight
-  rubato can be missed, which breaks rules 4 and 6 for unsteady players (README.md's Limits). Always
-  widening them would be safer, but would name fewer leaders and give vaguer slowdowns.
 - **How is a rest told from a long note?** The spec gives no note lengths, so it can't be. Any gap
   of more than a beat in a part is treated as holding a rest, and `--longest-note` changes that.
 - **What does a player do during a gap?** The slowdown depends on it, and it isn't measured. They're
@@ -30,7 +27,8 @@
    wasn't given is never guessed.
 6. Delay is only blamed for slowing that it causes. With no delay, it's blamed for none.
 7. A recording is never refused for its scraps if most of its notes are in longer takes.
-8. Nobody is named as leader, and delay isn't blamed, just because we have rests.
+8. Nobody is named as leader, and delay isn't blamed, just because we bend the tempo together or
+   have rests.
 
 ## Other rules
 - The interval that leads into a marked pause is left out, as well as the one that leaves it, since

@@ -3,6 +3,7 @@
 import ./intervals { Interval }
 import ./passages { Passage }
 import ./regression { Jitter, Observation }
+import ./rubato { Slips }
 import ./tempo { Trend, by_position }
 import ./uncertainty { Block, Resampled }
 import ./units { Player }
@@ -31,13 +32,14 @@ pub fn Following.link(self, listener: Player, other: Player) -> read Link {
     else panic("two different players in a passage always have a link")
 }
 
-// A player's jitter is inferred from how their errors alternate. Rubato hides that and a lilt
-// mimics it, so if the group has either, the margins have to allow for any jitter.
+// A player's jitter is inferred from how their errors alternate. Rubato hides that, so the margins
+// always allow for as much as may have gone unnoticed. A lilt mimics it, so if any bending is
+// found, they have to allow for any jitter.
 pub fn estimate(passage: Passage) -> Following {
   claim before settle(fitted, _) { fitted == passage }
 
   found = settle(passage, :inferred)
-  is_bent = tempo.is_bent_together(passage.stretches, interval => found.uncorrected(interval))
+  is_bent = rubato.is_found(found.slips(passage, found.trends(passage)))
   if is_bent { settle(passage, :unknown) } else { found }
 }
 
@@ -52,8 +54,7 @@ fn settle(passage: Passage, jitter: Jitter) -> Following {
 
   var found = Following { links: [] }
   for _ in 0..max_rounds {
-    trends = tempo.trends(passage.stretches, interval => found.uncorrected(interval))
-    previous = replace(edit found, fit_links(passage, trends, jitter))
+    previous = replace(edit found, found.refitted(passage, jitter))
     if not previous.links.is_empty() and found.is_near(previous) { break }
   }
 
@@ -65,6 +66,14 @@ fn Following.is_near(self, previous: Following) -> Bool {
     (:measured(now), :measured(before)) => now.whole.is_near(before.whole, settled)
     else => true
   })
+}
+
+fn Following.trends(self, passage: Passage) -> List<Trend> {
+  tempo.trends(passage.stretches, interval => @uncorrected(interval))
+}
+
+fn Following.slips(self, passage: Passage, trends: [Trend]) -> Slips {
+  rubato.slips(passage.stretches, trends, interval => @uncorrected(interval))
 }
 
 fn Following.uncorrected(self, interval: Interval) -> F64 {
@@ -85,12 +94,15 @@ fn Following.correction(self, interval: Interval) -> F64 {
   total
 }
 
-fn fit_links(passage: Passage, trends: [Trend], jitter: Jitter) -> Following {
+fn Following.refitted(self, passage: Passage, jitter: Jitter) -> Following {
+  trends = @trends(passage)
+  most_rubato = rubato.most(@slips(passage, trends))
   steps = steps_of(passage, trends)
   Following {
     links: passage.players.flat_map(listener => {
       own_steps = steps.filter(step => step.interval.from.player == listener)
-      links_of(listener, passage.players.filter(other => other != listener), own_steps, jitter)
+      others = passage.players.filter(other => other != listener)
+      links_of(listener, others, own_steps, jitter, most_rubato)
     }),
     jitter,
   }
@@ -129,12 +141,23 @@ fn steps_of(passage: Passage, trends: [Trend]) -> List<Step> {
 
 // The others are fitted together, so that following one isn't credited to another who's in step
 // with them.
-fn links_of(listener: Player, others: [Player], steps: [Step], jitter: Jitter) -> List<Link> {
+fn links_of(
+  listener: Player,
+  others: [Player],
+  steps: [Step],
+  jitter: Jitter,
+  most_rubato: F64,
+) -> List<Link> {
   partners = others.filter(other => can_fit(blocks_hearing(other, steps), unknowns: others.size))
   fits = if partners.is_empty() {
     none
   } else {
-    regression.fit(observations(steps, partners), controls: 1 + partners.size, jitter: jitter)
+    regression.fit(
+      observations(steps, partners),
+      controls: 1 + partners.size,
+      jitter: jitter,
+      most_rubato: most_rubato,
+    )
   }
 
   others.map(other => {

@@ -70,7 +70,7 @@ test "the true strength is within the margin, when 2% of the times are out by 80
   ensemble = Ensemble { ..quartet, beats: 256, wrong_time_chance: 0.02 }
   links = links_of_40(ensemble)
   expect misses(links, ensemble) <= 14
-  expect links.count(link => link.estimate().margin > 0.3) <= 14
+  expect links.count(link => link.estimate().margin > 0.32) <= 14
 }
 
 // README.md gives this limit.
@@ -207,9 +207,7 @@ test "machine-perfect timing says nothing about following" {
 test "fitting goes on until the strengths have settled, even for very short takes" {
   passage = Ensemble { follows: led_by_first(), beats: 8, take_count: 40 }.passage(seed: 1)
   found = estimate(passage)
-  trends =
-    tempo.trends(passage.stretches, interval => interval.seconds() - found.correction(interval))
-  for link in fit_links(passage, trends, found.jitter).links {
+  for link in found.refitted(passage, found.jitter).links {
     expect link.strength is :measured(again)
       and found.link(link.listener, link.other).strength is :measured(first)
       and again.whole.is_near(first.whole, 0.001)

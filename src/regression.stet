@@ -6,6 +6,9 @@
 //
 // A filter takes out the jitter that earlier intervals give away. It can't for the first note after
 // a gap, so the following that this jitter is expected to fake is taken off.
+//
+// Jitter makes a player's errors alternate, and rubato makes them persist. So rubato hides jitter,
+// and the strengths come out too high. Their slack reaches to the fit that allows for it.
 import math
 import ./least_squares { Products }
 import ./uncertainty { Block, Slack, block_count }
@@ -15,11 +18,14 @@ import ./uncertainty { Block, Slack, block_count }
 const jitter_ratios = [0.0, 0.1, 0.25, 0.5, 1.0, 2.0, 4.0]
 
 pub type Jitter =
-  | inferred  // the errors are the player's own, so each ratio counts by its likelihood
+  | inferred  // the errors are mostly the player's own, so each ratio counts by its likelihood
   | unknown   // they hold something else too, so any of the ratios may be the true one
 
 // Times are kept to the microsecond, so no fit is really closer than this, in seconds squared.
 const least_error = 1e-13
+
+// Rubato changes by about this share in a beat, as in a phrase of four bars.
+const rubato_turnover = 0.15
 
 // About this share of a player's slip is still in what they hear one note later.
 const lingering = 0.5
@@ -36,11 +42,17 @@ pub data Observation {
 }
 
 // The predictors' coefficients, from all the observations and without each block. `slack` is how
-// far each may be out because the jitter is unknown.
+// far each may be out because the jitter is unknown or hidden.
 pub data Fits { whole: List<F64>, without: List<List<F64>>, slack: List<Slack> }
 
-// Returns none if the predictors' effects can't be told apart.
-pub fn fit(observations: [Observation], controls: Size, jitter: Jitter = :inferred) -> Fits? {
+// The responses may hold rubato with a variance of up to `most_rubato` a beat. Returns none if the
+// predictors' effects can't be told apart.
+pub fn fit(
+  observations: [Observation],
+  controls: Size,
+  jitter: Jitter = :inferred,
+  most_rubato: F64 = 0.0,
+) -> Fits? {
   require not observations.is_empty()
 
   by_ratio = jitter_ratios.map(ratio => block_sums(observations, ratio))
@@ -51,17 +63,28 @@ pub fn fit(observations: [Observation], controls: Size, jitter: Jitter = :inferr
 
   all = try candidates(by_ratio, controls, left_out: none)
   whole = average(all, jitter)
-  slack = List.filled_by(whole.size, at => match jitter {
-    :inferred => Slack {}
-    :unknown => Slack.reaching(all.map(found => found.coefficients[at]), from: whole[at])
+  possible: List<List<F64>> = match jitter {
+    :inferred => [average(all.map(found => found.with_rubato(most_rubato)), jitter)]
+    :unknown => all.map(found => found.coefficients)
+  }
+
+  slack = List.filled_by(whole.size, at => {
+    Slack.reaching(possible.map(coefficients => coefficients[at]), from: whole[at])
   })
 
   Fits { whole, without, slack }
 }
 
 // `leaks` is what entries are expected to add to each predictor's product with the response, as a
-// multiple of the inner beat's variance.
-type Sums { products: Products, leaks: List<F64>, count: Int = 0, log_variance: F64 = 0.0 }
+// multiple of the inner beat's variance. `swing` is what rubato adds to the squared error, as a
+// multiple of its own variance.
+type Sums {
+  products: Products,
+  leaks: List<F64>,
+  swing: F64 = 0.0,
+  count: Int = 0,
+  log_variance: F64 = 0.0,
+}
 
 fn Sums.new(width: Size, predictors: Size) -> Sums {
   Sums { products: Products.new(width), leaks: List.filled(predictors, 0.0) }
@@ -77,7 +100,7 @@ fn block_sums(observations: [Observation], ratio: F64) -> List<Sums> {
   width = observations[0].values.size
   predictors = observations[0].is_heard.size
   var sums = List.filled(block_count, Sums.new(width, predictors))
-  var row = List.filled(width, 0.0), gain = 0.0
+  var row = List.filled(width, 0.0), gain = 0.0, bend = 0.0
   var entry = Entry { in_predictors: List.filled(predictors, 0.0) }
   for observation in observations {
     if not observation.is_linked {
@@ -87,6 +110,7 @@ fn block_sums(observations: [Observation], ratio: F64) -> List<Sums> {
     }
 
     for at, edit value in row { value = observation.values[at] + gain * value }
+    bend = observation.beats + gain * bend / (1.0 + rubato_turnover * observation.beats)
     variance = observation.beats + ratio * (2.0 - gain)
     edit block = sums[observation.block]
     if entry.in_error > negligible {
@@ -101,6 +125,7 @@ fn block_sums(observations: [Observation], ratio: F64) -> List<Sums> {
 
     gain = ratio / variance
     block.products.add_row(row, weight: 1.0 / variance)
+    block.swing += bend * bend / variance
     block.count += 1
     block.log_variance += variance.ln()
   }
@@ -108,7 +133,16 @@ fn block_sums(observations: [Observation], ratio: F64) -> List<Sums> {
   sums
 }
 
-type Candidate { coefficients: List<F64>, leaks: List<F64>, log_likelihood: F64 }
+type Candidate {
+  coefficients: List<F64>,
+  leaks: List<F64>,
+  log_likelihood: F64,
+  rubato_slope: F64,  // how fast the log-likelihood rises with the variance of a rubato
+}
+
+fn Candidate.with_rubato(self, variance: F64) -> Candidate {
+  Candidate { ..self, log_likelihood: @log_likelihood + variance * @rubato_slope }
+}
 
 fn candidates(by_ratio: [List<Sums>], controls: Size, left_out: Block?) -> List<Candidate>? {
   var all = List<Candidate>()
@@ -152,6 +186,7 @@ fn candidate(sums: [Sums], controls: Size, left_out: Block?) -> Candidate? {
     if block == left_out { continue }
     total.products.add(part.products)
     for at, edit leak in total.leaks { leak += part.leaks[at] }
+    total.swing += part.swing
     total.count += part.count
     total.log_variance += part.log_variance
   }
@@ -162,11 +197,12 @@ fn candidate(sums: [Sums], controls: Size, left_out: Block?) -> Candidate? {
   solution = try total.products.solve(controls)
 
   // This is the error against the real responses, and not the discounted ones.
-  squared_error = solution.squared_error - 2.0 * math.dot(faked, solution.coefficients)
-  log_error = max(squared_error, least_error).ln()
+  squared_error =
+    max(solution.squared_error - 2.0 * math.dot(faked, solution.coefficients), least_error)
   Candidate {
     coefficients: solution.coefficients,
     leaks: total.leaks,
-    log_likelihood: -(F64(total.count) * log_error + total.log_variance) / 2.0,
+    log_likelihood: -(F64(total.count) * squared_error.ln() + total.log_variance) / 2.0,
+    rubato_slope: F64(total.count) * total.swing / squared_error / 2.0,
   }
 }

@@ -25,6 +25,10 @@ pub fn estimate(passage: Passage, found: Following, network: Network) -> Estimat
   strongest =
     ms_per_beat(passage, network, strengths, strength => { strength.whole + strength.slack.above })
 
+  // Weakened strengths may be below zero, and run away. The players would then wait for nobody, so
+  // the slack only has to reach down to no slowdown.
+  least = max(weakest, min(whole, 0.0))
+
   // The others may follow an unmeasured player who follows nobody, and so holds them in tempo.
   if_held = ms_per_beat(passage, network, known_following(found), strength => strength.whole)
   figure = try Resampled {
@@ -33,7 +37,7 @@ pub fn estimate(passage: Passage, found: Following, network: Network) -> Estimat
       ms_per_beat(passage, network, strengths, strength => strength.without[block])
     }),
     blocks_used,
-    slack: Slack.reaching([weakest, strongest], from: whole),
+    slack: Slack.reaching([least, strongest], from: whole),
   }.estimate()
 
   figure.widened(max(whole - if_held, 0.0))

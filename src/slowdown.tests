@@ -25,7 +25,7 @@ test "it matches what happens when the delay is really taken away" {
   found = estimated(ensemble)
   expect found.is_surely_positive()
   expect (F64(found.value) - ensemble.true_slowdown(seed: 1)).abs() <= F64(found.margin)
-  expect F64(found.margin) < 0.4 * ensemble.true_slowdown(seed: 1)
+  expect F64(found.margin) < 0.5 * ensemble.true_slowdown(seed: 1)
 }
 
 // Each mostly follows the next in a ring, so it matters which way round a delay is taken.
@@ -91,6 +91,17 @@ test "the margin is as wide as the strength that rests on the fewest blocks call
   if edit found.links[0].strength is :measured(strength) { strength.blocks_used = 3 }
   wider = estimate(quartet.passage(seed: 1), found, quartet.network()) else panic("it's measured")
   expect (F64(wider.margin) / F64(usual.margin)).is_near(9.925 / 2.861, 0.05)
+}
+
+test "however much weaker the strengths may be, that only stretches the margin to no slowdown" {
+  quartet = Ensemble { follows: equals(0.2), beats: 200 }
+  var found = exactly(quartet.follows)
+  for edit link in found.links {
+    if edit link.strength is :measured(strength) { strength.slack.below = 0.3 }
+  }
+
+  figure = estimate(quartet.passage(seed: 1), found, quartet.network()) else panic("it's measured")
+  expect figure.value == 18 and 18 <= figure.margin <= 18.01
 }
 
 test "a held note stays put, and a player in a long rest moves by the mean of those who play" {

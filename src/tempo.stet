@@ -10,9 +10,6 @@ pub type Stretch = List<Interval> where not it.is_empty()
 // behind each other.
 const min_positions_for_own_drift = 16
 
-// In standard errors.
-const beyond_chance = 3.0
-
 // The length of a beat in seconds, as a straight line through a stretch.
 pub type Trend { center: F64, beat_length: F64, drift: Drift }
 
@@ -61,30 +58,6 @@ fn fit_line(stretch: Stretch, seconds: fn(Interval) -> F64) -> Trend {
 // How long the interval would take at the group's tempo.
 pub fn Trend.expected_seconds(self, interval: Interval) -> F64 {
   (@beat_length + @drift.slope() * (midpoint(interval) - @center)) * interval.beats()
-}
-
-// Whether the players' `seconds` leave the trend in the same places, by more than chance.
-pub fn is_bent_together(stretches: [Stretch], seconds: fn(Interval) -> F64) -> Bool {
-  lines = trends(stretches, seconds)
-  var agreements = List<F64>()
-  for at, stretch in stretches {
-    for together in by_position(stretch) {
-      errors = together.map(interval => seconds(interval) - lines[at].expected_seconds(interval))
-      agreements.push(sum_of_pair_products(errors))
-    }
-  }
-
-  math.sum(agreements) > beyond_chance * math.dot(agreements, agreements).sqrt()
-}
-
-fn sum_of_pair_products(numbers: [F64]) -> F64 {
-  var earlier = 0.0, total = 0.0
-  for number in numbers {
-    total += number * earlier
-    earlier += number
-  }
-
-  total
 }
 
 // Seconds per beat: overall, and in the first and the last third of each take.

@@ -1,0 +1,95 @@
+// What the players' timing errors have in common, which is how they bend the tempo together.
+import math
+import ./intervals { Interval }
+import ./tempo { Stretch, Trend }
+import ./units { Player, Position }
+
+// In standard errors.
+const beyond_chance = 3.0
+const within_chance = 1.0
+
+// Over this many beats rubato adds up, while jitter cancels out.
+const bar_beats = 4.0
+
+// The strengths are fitted as if there were no rubato, and take up most of it as following. In
+// simulations, as little as this share of its variance is left in the slips.
+const share_left = 0.25
+
+// How many seconds longer an interval was than its player's own pace and corrections would make it.
+pub data Slip { player: Player, from: Position, beats: F64, seconds: F64 }
+
+// For each stretch, a slip for each of its intervals.
+pub type Slips = List<List<Slip>>
+
+// `seconds` is an interval's length without its player's corrections.
+pub fn slips(stretches: [Stretch], trends: [Trend], seconds: fn(Interval) -> F64) -> Slips {
+  var all = List.filled_by(stretches.size, at => stretches[at].map(interval => Slip {
+    player: interval.from.player,
+    from: interval.from.beat,
+    beats: interval.beats(),
+    seconds: seconds(interval) - trends[at].expected_seconds(interval),
+  }))
+
+  var totals = List<Total>()
+  for stretch in all { add_by_player(edit totals, stretch) }
+  for edit stretch in all {
+    for edit slip in stretch {
+      slip.seconds -= slip.beats * totals[slip.player].seconds / totals[slip.player].beats
+    }
+  }
+
+  all
+}
+
+type Total { seconds: F64 = 0.0, beats: F64 = 0.0 }
+
+fn add_by_player(edit totals: List<Total>, slips: [Slip]) {
+  for slip in slips {
+    totals.grow_to(slip.player + 1, Total {})
+    totals[slip.player].seconds += slip.seconds
+    totals[slip.player].beats += slip.beats
+  }
+}
+
+// Whether the players slip together by more than chance.
+pub fn is_found(all: Slips) -> Bool {
+  found = shared(all, slip => F64(slip.from))
+  found.variance > beyond_chance * found.standard_error
+}
+
+// The most that a shared rubato may plausibly vary the length of a beat, in seconds squared.
+pub fn most(all: Slips) -> F64 {
+  found = shared(all, slip => (F64(slip.from) / bar_beats).floor())
+  (max(found.variance, 0.0) + within_chance * found.standard_error) / share_left
+}
+
+type Shared { variance: F64 = 0.0, standard_error: F64 = 0.0 }
+
+// The covariance of different players' slips, for each beat, when they're added up by `span`.
+fn shared(all: Slips, span: fn(Slip) -> F64) -> Shared {
+  var agreements = List<F64>(), weight = 0.0
+  for stretch in all {
+    for together in stretch.chunks_by(span) {
+      var totals = List<Total>()
+      add_by_player(edit totals, together)
+      agreements.push(sum_of_pair_products(totals, total => total.seconds))
+      weight += sum_of_pair_products(totals, total => total.beats)
+    }
+  }
+
+  if weight == 0.0 { return Shared {} }
+  Shared {
+    variance: math.sum(agreements) / weight,
+    standard_error: math.dot(agreements, agreements).sqrt() / weight,
+  }
+}
+
+fn sum_of_pair_products(totals: [Total], number: fn(Total) -> F64) -> F64 {
+  var earlier = 0.0, sum = 0.0
+  for total in totals {
+    sum += number(total) * earlier
+    earlier += number(total)
+  }
+
+  sum
+}

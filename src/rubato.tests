@@ -1,0 +1,44 @@
+import random
+import ./helpers { note }
+
+// Two players slip by 10 ms on each beat, and both bend it by up to `depth` seconds.
+fn duo_slips(depth: F64, beats: Size) -> Slips {
+  var rng = random.new(1)
+  [
+    List.filled_by(2 * beats, at => Slip {
+      player: at % 2,
+      from: Position(units.Beats(at / 2)),
+      beats: 1.0,
+      seconds: 0.01 * rng.normal() + depth * (F64(at / 2) * math.tau / 16.0).sin(),
+    }),
+  ]
+}
+
+test "a player's own steady pace is no slip" {
+  var stretch = List<Interval>()
+  for beat in 0..8 {
+    for player, ms in [500, 510] {
+      (from, to) = (note(player, beat, beat * ms), note(player, beat + 1, (beat + 1) * ms))
+      stretch.push(Interval { from, to, cues: [] })
+    }
+  }
+
+  trends = tempo.trends([stretch], interval => interval.seconds())
+  found = slips([stretch], trends, interval => interval.seconds())
+  expect found[0].size == 16 and found[0].all(slip => slip.seconds.abs() < 1e-9)
+}
+
+test "rubato that's too slight to be found is still allowed for" {
+  depth = each(0.002, 0.02)
+  expect is_found(duo_slips(depth, beats: 256)) == (depth == 0.02)
+  expect most(duo_slips(depth, beats: 256)) > depth * depth / 2.0
+}
+
+test "less rubato can hide in a longer passage" {
+  expect most(duo_slips(0.0, beats: 4000)) < most(duo_slips(0.0, beats: 100)) / 2.0
+}
+
+test "a soloist shares no rubato" {
+  solo: Slips = [duo_slips(0.02, beats: 256)[0].filter(slip => slip.player == 1)]
+  expect not is_found(solo) and most(solo) == 0.0
+}
