@@ -3,7 +3,7 @@
 import ./intervals { Interval }
 import ./passages { Passage }
 import ./regression { Jitter, Observation }
-import ./rubato { Slips }
+import ./rubato { Ahead, Slips }
 import ./tempo { Trend, by_position }
 import ./uncertainty { Block, Resampled }
 import ./units { Player }
@@ -96,8 +96,12 @@ fn Following.correction(self, interval: Interval) -> F64 {
 
 fn Following.refitted(self, passage: Passage, jitter: Jitter) -> Following {
   trends = @trends(passage)
-  most_rubato = rubato.most(@slips(passage, trends))
-  steps = steps_of(passage, trends)
+  slips = @slips(passage, trends)
+  most_rubato = rubato.most(slips)
+
+  // Tracing the bend only adds noise where none was found.
+  ahead = if jitter == :unknown { slips.flat_map(stretch => rubato.ahead(stretch)) } else { none }
+  steps = steps_of(passage, trends, ahead)
   Following {
     links: passage.players.flat_map(listener => {
       own_steps = steps.filter(step => step.interval.from.player == listener)
@@ -109,7 +113,7 @@ fn Following.refitted(self, passage: Passage, jitter: Jitter) -> Following {
 }
 
 // `change` is how many seconds longer the interval was than the group's tempo would make it.
-type Step { interval: Interval, change: F64, block: Block }
+type Step { interval: Interval, change: F64, ahead: Ahead = [], block: Block }
 
 spec fn are_steps_in(steps: [Step], passage: Passage) -> Bool {
   every step in steps {
@@ -117,7 +121,8 @@ spec fn are_steps_in(steps: [Step], passage: Passage) -> Bool {
   }
 }
 
-fn steps_of(passage: Passage, trends: [Trend]) -> List<Step> {
+// `ahead` has an item for each of the passage's intervals.
+fn steps_of(passage: Passage, trends: [Trend], ahead: List<Ahead>?) -> List<Step> {
   claim are_steps_in(result, passage)
 
   position_count = passage.stretches.sum(stretch => by_position(stretch).size)
@@ -130,6 +135,7 @@ fn steps_of(passage: Passage, trends: [Trend]) -> List<Step> {
         steps.push(Step {
           interval,
           change: interval.seconds() - trends[at].expected_seconds(interval),
+          ahead: if ahead is some(all) { all[steps.size] } else { [] },
           block,
         })
       }
@@ -201,10 +207,11 @@ fn observations(steps: [Step], partners: [Player]) -> List<Observation> {
   }
 
   List.filled_by(steps.size, at => {
-    Step { interval, block, .. } = steps[at]
+    Step { interval, ahead, block, .. } = steps[at]
     is_linked = at > 0 and steps[at - 1].interval.to == interval.from
     Observation {
       values: values_of(steps[at], partners),
+      ahead,
       is_heard: partners.map(partner => interval.lateness_of(partner) is not none),
       beats: interval.beats(),
       is_linked,

@@ -11,6 +11,7 @@
 // and the strengths come out too high. Their slack reaches to the fit that allows for it.
 import math
 import ./least_squares { Products }
+import ./rubato { Ahead }
 import ./uncertainty { Block, Slack, block_count }
 
 // The jitter's variance, as a multiple of what the inner beat gains in one beat. It isn't given, so
@@ -35,6 +36,7 @@ const negligible = 1e-4
 
 pub data Observation {
   values: List<F64>,     // the controls, then the predictors, and last the response
+  ahead: Ahead = [],     // more controls, which stand for the rubato in the filtered response
   is_heard: List<Bool>,  // for each predictor, whether it's a lateness and not a stand-in
   beats: F64,
   is_linked: Bool,  // whether it starts on the note that ended the previous one
@@ -56,12 +58,13 @@ pub fn fit(
   require not observations.is_empty()
 
   by_ratio = jitter_ratios.map(ratio => block_sums(observations, ratio))
+  all_controls = observations[0].ahead.size + controls
   var without = List<List<F64>>()
   for block in 0..block_count {
-    without.push(average(try candidates(by_ratio, controls, left_out: block), jitter))
+    without.push(average(try candidates(by_ratio, all_controls, left_out: block), jitter))
   }
 
-  all = try candidates(by_ratio, controls, left_out: none)
+  all = try candidates(by_ratio, all_controls, left_out: none)
   whole = average(all, jitter)
   possible: List<List<F64>> = match jitter {
     :inferred => [average(all.map(found => found.with_rubato(most_rubato)), jitter)]
@@ -97,7 +100,8 @@ type Entry { in_error: F64 = 1.0, in_timing: F64 = 1.0, in_predictors: List<F64>
 // A Kalman filter takes from each observation the jitter that the earlier ones give away, which
 // leaves errors that are independent.
 fn block_sums(observations: [Observation], ratio: F64) -> List<Sums> {
-  width = observations[0].values.size
+  unfiltered = observations[0].ahead.size
+  width = unfiltered + observations[0].values.size
   predictors = observations[0].is_heard.size
   var sums = List.filled(block_count, Sums.new(width, predictors))
   var row = List.filled(width, 0.0), gain = 0.0, bend = 0.0
@@ -109,7 +113,8 @@ fn block_sums(observations: [Observation], ratio: F64) -> List<Sums> {
       entry.in_timing = 1.0
     }
 
-    for at, edit value in row { value = observation.values[at] + gain * value }
+    for at, edit value in row[..unfiltered] { value = observation.ahead[at] }
+    for at, edit value in row[unfiltered..] { value = observation.values[at] + gain * value }
     bend = observation.beats + gain * bend / (1.0 + rubato_turnover * observation.beats)
     variance = observation.beats + ratio * (2.0 - gain)
     edit block = sums[observation.block]

@@ -187,11 +187,12 @@ test "a steady inner beat, beside which the jitter is large, brings no false fin
   expect times_said(is_slowed, Ensemble { ..unsteady_led_quartet(), wander: 0.005 }) <= 5
 }
 
-test "a plain leader and a plain slowdown are found" {
+test "a plain leader and a plain slowdown are found, with or without rubato" {
   set_time_limit(120s)
-  led = Ensemble { follows: led_by_first(), beats: 256, spread_ms: 15 }
-  expect times_said("Leader: p0,", led) >= 90
-  expect times_said(is_slowed, Ensemble { ..led, follows: equals(0.2) }) >= 90
+  (rubato, least) = each((0.0, 90), (0.01, 85), (0.02, 80))
+  led = Ensemble { follows: led_by_first(), beats: 256, spread_ms: 15, rubato }
+  expect times_said("Leader: p0,", led) >= least
+  expect times_said(is_slowed, Ensemble { ..led, follows: equals(0.2) }) >= least
 }
 
 test "a slowdown from only some of the pairs says so" {

@@ -1,4 +1,5 @@
 // What the players' timing errors have in common, which is how they bend the tempo together.
+import arrays
 import math
 import ./intervals { Interval }
 import ./tempo { Stretch, Trend }
@@ -14,6 +15,10 @@ const bar_beats = 4.0
 // The strengths are fitted as if there were no rubato, and take up most of it as following. In
 // simulations, as little as this share of its variance is left in the slips.
 const share_left = 0.25
+
+// The bend to come is summed in three ways, in which a beat counts for this much of the one before.
+// A mix of them suits a phrase of any usual length.
+const fading = [0.6, 0.78, 0.88]
 
 // How many seconds longer an interval was than its player's own pace and corrections would make it.
 pub data Slip { player: Player, from: Position, beats: F64, seconds: F64 }
@@ -92,4 +97,39 @@ fn sum_of_pair_products(totals: [Total], number: fn(Total) -> F64) -> F64 {
   }
 
   sum
+}
+
+// Sums of the other players' later slips, which show how the tempo is bending. Their earlier slips
+// would show it too, but are mixed up with the lateness that the player hears.
+pub type Ahead = List<F64>
+
+// For each slip in a stretch.
+pub fn ahead(stretch: [Slip]) -> List<Ahead> {
+  // Each player's slips from `later` on, with the further ones faded.
+  var coming = Map<Player, [F64; 3]>(), later = stretch[stretch.size - 1].from
+  var all = List<Ahead>()
+  for together in reverse stretch.chunks_by(slip => slip.from) {
+    kept = arrays.map(fading, share => share.pow(F64(later - together[0].from)))
+    later = together[0].from
+    for _, edit sums in coming {
+      for way, edit sum in sums { sum *= kept[way] }
+    }
+
+    for slip in reverse together {
+      var others = List.filled(fading.size, 0.0)
+      for player, sums in coming {
+        if player == slip.player { continue }
+        for way, sum in sums { others[way] += slip.beats * sum }
+      }
+
+      all.push(others)
+    }
+
+    for slip in together {
+      for edit sum in coming.get_or_insert(slip.player, [0.0; 3]) { sum += slip.seconds }
+    }
+  }
+
+  all.reverse()
+  all
 }

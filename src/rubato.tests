@@ -42,3 +42,13 @@ test "a soloist shares no rubato" {
   solo: Slips = [duo_slips(0.02, beats: 256)[0].filter(slip => slip.player == 1)]
   expect not is_found(solo) and most(solo) == 0.0
 }
+
+test "only the other players' later slips are ahead, and the further ones count for less" {
+  stretch = [
+    Slip { player: 0, from: 1, beats: 1.0, seconds: 7.0 },
+    Slip { player: 1, from: 1, beats: 1.0, seconds: 7.0 },
+    Slip { player: 0, from: 2, beats: 0.5, seconds: 0.0 },
+    Slip { player: 1, from: 3, beats: 1.0, seconds: 1.0 },
+  ]
+  expect ahead(stretch).map(sums => sums[0].round_to(9)) == [0.36, 0.0, 0.3, 0.0]
+}
