@@ -15,8 +15,9 @@ import ./rubato { Ahead }
 import ./uncertainty { Block, Slack, block_count }
 
 // The jitter's variance, as a multiple of what the inner beat gains in one beat. It isn't given, so
-// the fits for these are averaged.
-const jitter_ratios = [0.0, 0.1, 0.25, 0.5, 1.0, 2.0, 4.0]
+// the fits for these are averaged. The last is well above the 9 of an unsteady player with a steady
+// beat, so that the slack reaches past their true strengths. A higher one would cost true findings.
+const jitter_ratios = [0.0, 0.1, 0.25, 0.5, 1.0, 2.0, 4.0, 14.0]
 
 pub type Jitter =
   | inferred  // the errors are mostly the player's own, so each ratio counts by its likelihood

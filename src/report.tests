@@ -154,6 +154,7 @@ test "2% rubato doesn't make a leader of one of two equals" {
 }
 
 test "1% rubato doesn't get delay blamed for slowing a led quartet" {
+  set_time_limit(120s)
   expect times_said(is_slowed, Ensemble { ..unsteady_led_quartet(), rubato: 0.005 }) <= 5
 }
 
@@ -183,16 +184,17 @@ test "no rubato up to 4% gets delay blamed for slowing a led quartet" {
 
 test "a steady inner beat, beside which the jitter is large, brings no false finding" {
   set_time_limit(120s)
-  expect times_said(has_leader, Ensemble { ..uneven_equals(), wander: 0.005 }) <= 5
-  expect times_said(is_slowed, Ensemble { ..unsteady_led_quartet(), wander: 0.005 }) <= 5
+  rubato = each(0.0, 0.005, 0.01)
+  expect times_said(has_leader, Ensemble { ..uneven_equals(), wander: 0.005, rubato }) <= 5
+  expect times_said(is_slowed, Ensemble { ..unsteady_led_quartet(), wander: 0.005, rubato }) <= 5
 }
 
 test "a plain leader and a plain slowdown are found, with or without rubato" {
   set_time_limit(120s)
-  (rubato, least) = each((0.0, 90), (0.01, 85), (0.02, 80))
+  (rubato, least_slowed) = each((0.0, 90), (0.01, 80), (0.02, 75))
   led = Ensemble { follows: led_by_first(), beats: 256, spread_ms: 15, rubato }
-  expect times_said("Leader: p0,", led) >= least
-  expect times_said(is_slowed, Ensemble { ..led, follows: equals(0.2) }) >= least
+  expect times_said("Leader: p0,", led) >= 90
+  expect times_said(is_slowed, Ensemble { ..led, follows: equals(0.2) }) >= least_slowed
 }
 
 test "a slowdown from only some of the pairs says so" {

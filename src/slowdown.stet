@@ -20,14 +20,8 @@ pub fn estimate(passage: Passage, found: Following, network: Network) -> Estimat
   strengths = mutual_strengths(found)
   blocks_used = try strengths.map((_, strength) => strength.blocks_used).min()
   whole = ms_per_beat(passage, network, strengths, strength => strength.whole)
-  weakest =
-    ms_per_beat(passage, network, strengths, strength => { strength.whole - strength.slack.below })
-  strongest =
-    ms_per_beat(passage, network, strengths, strength => { strength.whole + strength.slack.above })
-
-  // Weakened strengths may be below zero, and run away. The players would then wait for nobody, so
-  // the slack only has to reach down to no slowdown.
-  least = max(weakest, min(whole, 0.0))
+  weakest = ms_per_beat(passage, network, still_following(strengths), strength => strength.least())
+  strongest = ms_per_beat(passage, network, strengths, strength => strength.most())
 
   // The others may follow an unmeasured player who follows nobody, and so holds them in tempo.
   if_held = ms_per_beat(passage, network, known_following(found), strength => strength.whole)
@@ -37,7 +31,7 @@ pub fn estimate(passage: Passage, found: Following, network: Network) -> Estimat
       ms_per_beat(passage, network, strengths, strength => strength.without[block])
     }),
     blocks_used,
-    slack: Slack.reaching([least, strongest], from: whole),
+    slack: Slack.reaching([min(weakest, whole), strongest], from: whole),
   }.estimate()
 
   figure.widened(max(whole - if_held, 0.0))
@@ -57,6 +51,24 @@ fn mutual_strengths(found: Following) -> Strengths {
   }
 
   strengths
+}
+
+// A listener whose strengths may add up to less than zero is taken to follow nobody. Replaying
+// those strengths would have them run away from the others.
+fn still_following(strengths: Strengths) -> Strengths {
+  var totals = Map<Player, F64>(), kept = copy strengths
+  for (listener, _), strength in strengths {
+    totals.get_or_insert(listener, 0.0) += strength.least()
+  }
+
+  for (listener, _), edit strength in kept {
+    if totals.get(listener) is some(total) and total < 0.0 {
+      strength.whole = 0.0
+      strength.slack = Slack {}
+    }
+  }
+
+  kept
 }
 
 // Adds any following of a player whose own response wasn't measured.

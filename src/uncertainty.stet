@@ -47,6 +47,10 @@ pub data Resampled {
   slack: Slack = Slack {},
 } where without.size == block_count and 2 <= blocks_used <= block_count
 
+pub fn Resampled.least(self) -> F64 { @whole - @slack.below }
+
+pub fn Resampled.most(self) -> F64 { @whole + @slack.above }
+
 pub fn Resampled.plus(self, other: Resampled) -> Resampled { @combine(other, sign: 1.0) }
 
 pub fn Resampled.minus(self, other: Resampled) -> Resampled { @combine(other, sign: -1.0) }
