@@ -1,7 +1,7 @@
 import math
 import ./helpers { duet, note }
 import ./intervals
-import ./simulation { Ensemble, Expression, equals, in_bars, led_by_first }
+import ./simulation { Ensemble, Expression, equals, in_bars, led_by_first, uneven_equals }
 import ./uncertainty { Estimate }
 
 fn Link.estimate(self) -> Estimate {
@@ -129,6 +129,13 @@ test "no gap in a part makes an unsteady player seem to follow more than they do
   links = found.flat_map(following => following.links.filter(link => link.listener == 0))
   excess = math.sum_of(links, link => F64(link.estimate().value) - follows[0][link.other])
   expect excess / F64(found.size) < 0.03
+}
+
+test "the true strength is within the margin, in takes of eight beats" {
+  set_time_limit(120s)
+  (players, most_misses) = each((Ensemble { follows: equals(0.2) }, 14), (uneven_equals(), 4))
+  ensemble = Ensemble { ..players, beats: 8, take_count: 32 }
+  expect misses(links_of_40(ensemble), ensemble) <= most_misses
 }
 
 test "a player with too few notes isn't measured, and the rest still are" {
