@@ -113,7 +113,13 @@ fn Following.refitted(self, passage: Passage, jitter: Jitter) -> Following {
 }
 
 // `change` is how many seconds longer the interval was than the group's tempo would make it.
-type Step { interval: Interval, change: F64, ahead: Ahead = [], block: Block }
+type Step {
+  interval: Interval,
+  change: F64,
+  ahead: Ahead = [],
+  opens_stretch: Bool = false,
+  block: Block,
+}
 
 spec fn are_steps_in(steps: [Step], passage: Passage) -> Bool {
   every step in steps {
@@ -136,6 +142,7 @@ fn steps_of(passage: Passage, trends: [Trend], ahead: List<Ahead>?) -> List<Step
           interval,
           change: interval.seconds() - trends[at].expected_seconds(interval),
           ahead: if ahead is some(all) { all[steps.size] } else { [] },
+          opens_stretch: interval.from.beat == stretch[0].from.beat,
           block,
         })
       }
@@ -207,7 +214,7 @@ fn observations(steps: [Step], partners: [Player]) -> List<Observation> {
   }
 
   List.filled_by(steps.size, at => {
-    Step { interval, ahead, block, .. } = steps[at]
+    Step { interval, ahead, opens_stretch, block, .. } = steps[at]
     is_linked = at > 0 and steps[at - 1].interval.to == interval.from
     Observation {
       values: values_of(steps[at], partners),
@@ -215,6 +222,7 @@ fn observations(steps: [Step], partners: [Player]) -> List<Observation> {
       is_heard: partners.map(partner => interval.lateness_of(partner) is not none),
       beats: interval.beats(),
       is_linked,
+      opens_stretch,
       block,
     }
   })

@@ -41,6 +41,7 @@ pub data Observation {
   is_heard: List<Bool>,  // for each predictor, whether it's a lateness and not a stand-in
   beats: F64,
   is_linked: Bool,  // whether it starts on the note that ended the previous one
+  opens_stretch: Bool = false,
   block: Block,
 }
 
@@ -110,7 +111,10 @@ fn block_sums(observations: [Observation], ratio: F64) -> List<Sums> {
   for observation in observations {
     if not observation.is_linked {
       gain = 0.0
-      entry.in_error = 1.0
+
+      // Fitting a tempo to each stretch lowers the strengths by about as much as the jitter on its
+      // first notes raises them, so nothing is taken off for those.
+      entry.in_error = if observation.opens_stretch { 0.0 } else { 1.0 }
       entry.in_timing = 1.0
     }
 
