@@ -6,17 +6,7 @@
   for each other. If they also adopt that slower beat as their own, the tempo keeps falling. That
   drift is printed, but isn't blamed on delay, since a deliberate ritardando looks the same. If
   they keep 5% of each wait, the report says 17 ms where delay costs 46 over 64 beats. The
-  alternative is to fit that too.
-- **How is a rest told from a long note?** The spec gives no note lengths, so it can't be. Any gap
-  of more than a beat in a part is treated as holding a rest, and `--longest-note` changes that.
-- **What does a player do during a gap?** The slowdown depends on it, and it isn't measured. They're
-  taken to keep their own beat through a gap of up to 16 beats, which blames delay for less, and to
-  keep their place among the others through a longer one. Rule 6 rests on that.
-- **How exact are the note times?** Times that are far out of line are left out. The rest are taken
-  to be what the others heard, so rule 6 and the margins need them to be right to about 5 ms.
-- **Are restarts marked?** The spec only calls pauses marked, so restarts are found from the notes.
-- **How wide is "its uncertainty"?** A 99% margin. A quartet has six pairs, so at 95% about one
-  passage in four would name a leader among equals.
+  alternative is to fit that too. The owner has left it as it is for now.
 
 ## Rules that must always hold
 1. I'm only compared with another player on a beat where we both have a note, in the same take.
@@ -31,6 +21,16 @@
    have rests.
 
 ## Other rules
+- Any gap of more than a beat in a part is treated as holding a rest, since the notes have no
+  lengths. `--longest-note` changes that.
+- A player is taken to keep their own beat through a gap of up to 16 beats, which blames delay for
+  less, and to keep their place among the others through a longer one. Rule 6 rests on that.
+- Times that are far out of line are left out. The rest are taken to be what the others heard, so
+  rule 6 and the margins need them to be right to about 5 ms.
+- Restarts aren't marked, and are found from the notes.
+- "Its uncertainty" is a 99% margin. A quartet has six pairs, so at 95% about one passage in four
+  would name a leader among equals.
+- Every margin allows for rubato. The line about bending is only printed where that's found.
 - The interval that leads into a marked pause is left out, as well as the one that leaves it, since
   the mark may mean a fermata on that beat or a breath before it.
 - A take goes on through a marked pause of any length, if the notes on either side are at most 8
