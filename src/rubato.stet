@@ -1,5 +1,4 @@
 // What the players' timing errors have in common, which is how they bend the tempo together.
-import arrays
 import math
 import ./intervals { Interval }
 import ./tempo { Stretch, Trend }
@@ -109,7 +108,7 @@ pub fn ahead(stretch: [Slip]) -> List<Ahead> {
   var coming = Map<Player, [F64; 3]>(), later = stretch[stretch.size - 1].from
   var all = List<Ahead>()
   for together in reverse stretch.chunks_by(slip => slip.from) {
-    kept = arrays.map(fading, share => share.pow(F64(later - together[0].from)))
+    kept = fading.map(share => share.pow(F64(later - together[0].from)))
     later = together[0].from
     for _, edit sums in coming {
       for way, edit sum in sums { sum *= kept[way] }
