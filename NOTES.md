@@ -1,12 +1,10 @@
 # Notes
 
 ## Open questions about the spec
-- **What is a "timing change"?** It's taken to be how much longer a player's next interval is than
-  the group's tempo would make it. So delay is blamed for what players add to each beat by waiting
-  for each other. If they also adopt that slower beat as their own, the tempo keeps falling. That
-  drift is printed, but isn't blamed on delay, since a deliberate ritardando looks the same. If
-  they keep 5% of each wait, the report says 17 ms where delay costs 46 over 64 beats. The
-  alternative is to fit that too. The owner has left it as it is for now.
+- **Which beat is a tried figure held against?** A figure is withheld if it could be as large as the
+  beat. For `--try` that may mean the measured beat, or the one that the tried delays would give.
+  It's taken to be whichever is shorter. So trying a delay of seconds gets no figure, where the
+  tried beat alone would often allow one.
 
 ## Rules that must always hold
 1. I'm only compared with another player on a beat where we both have a note, in the same take.
@@ -19,6 +17,11 @@
 7. A recording is never refused for its scraps if most of its notes are in longer takes.
 8. Nobody is named as leader, and delay isn't blamed, just because we bend the tempo together or
    have rests.
+9. A falling tempo is never blamed on delay, in the Delay line or by `--try` or `--advice`. Delay is
+   only blamed for what we add to the group's tempo by waiting for each other.
+10. Neither `--try` nor `--advice` changes a line that we'd get without it.
+11. The connections' costs add up to the Delay line's figure, but for rounding.
+12. Nobody's connections are singled out unless the difference exceeds its uncertainty.
 
 ## Other rules
 - Any gap of more than a beat in a part is treated as holding a rest, since the notes have no
@@ -59,3 +62,11 @@
   every pair was measured, the report then suggests marking a new passage.
 - The report points out a falling tempo if delay slows the group, and the last third of the takes is
   more than 2% slower than the first.
+- A `--try` file that lists no delays is refused, as a delays file is.
+- A tried figure's "longest delay" is the longest once the changes are made, listed or not.
+- A connection's cost isn't withheld as the Delay line's figure can be, since rule 11 needs them all.
+  Costs are sorted, and tie, as they're printed.
+- When two players' connections are compared, the one between them counts for both. So it's in
+  neither the difference nor its margin.
+- A whole beat counts toward "Plays in" once for each take that has it. If a passage begins partway
+  through one, it counts in each passage that has a note in it.
