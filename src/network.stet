@@ -1,7 +1,7 @@
 // The players, and the one-way delay on each connection between them.
 import csv
 import unicode
-import ./sheet { BadInput }
+import ./sheet { BadInput, Row }
 import ./units { Delay, Player, Seconds }
 
 pub type Network {
@@ -23,20 +23,8 @@ pub fn read(text: Str) -> Network {
   }
 
   var network = Network { players: [], delays: Map() }
-  for row in sheet.rows<DelayRow>(text) {
-    DelayRow { from, to, delay_ms } = row.cells
-    if from.is_empty() or to.is_empty() { fail row.problem("a player's name is blank") }
-    connection = (network.enroll(from), network.enroll(to))
-    if connection.0 == connection.1 { fail row.problem("{from} is at both ends of the connection") }
-    if network.delays.has(connection) {
-      fail row.problem("the delay from {from} to {to} was already given")
-    }
+  for row in delay_rows(text) { network.add(row) }
 
-    network.delays[connection] =
-      delay_from_ms(delay_ms) else fail row.problem("the delay is negative or too large")
-  }
-
-  if network.players.is_empty() { fail BadInput { message: "it lists no delays" } }
   for from, sender in network.players {
     for to, listener in network.players {
       if from != to and not network.delays.has((from, to)) {
@@ -46,6 +34,40 @@ pub fn read(text: Str) -> Network {
   }
 
   network
+}
+
+// Reads a delays file that need only list the directions that would change.
+pub fn Network.with_changes(self, text: Str) -> Network {
+  var changed = Network { players: @players, delays: Map() }
+  for row in delay_rows(text) {
+    changed.add(row)
+    if changed.players.get(@players.size) is some(stranger) {
+      fail row.problem("the real delays don't name the player \"{stranger}\"")
+    }
+  }
+
+  var tried = copy self
+  for connection, delay in changed.delays { tried.delays[connection] = delay }
+  tried
+}
+
+fn delay_rows(text: Str) -> List<Row<DelayRow>> {
+  rows = sheet.rows<DelayRow>(text)
+  if rows.is_empty() { fail BadInput { message: "it lists no delays" } }
+  rows
+}
+
+fn Network.add(edit self, row: Row<DelayRow>) {
+  DelayRow { from, to, delay_ms } = row.cells
+  if from.is_empty() or to.is_empty() { fail row.problem("a player's name is blank") }
+  connection = (@enroll(from), @enroll(to))
+  if connection.0 == connection.1 { fail row.problem("{from} is at both ends of the connection") }
+  if @delays.has(connection) {
+    fail row.problem("the delay from {from} to {to} was already given")
+  }
+
+  @delays[connection] =
+    delay_from_ms(delay_ms) else fail row.problem("the delay is negative or too large")
 }
 
 fn delay_from_ms(ms: F64) -> Delay? { Delay.of(try sheet.rounded<Seconds>(ms / 1000.0)) }
