@@ -18,6 +18,7 @@ data Options {
   delays: cli.File,  // CSV with the columns from, to and delay_ms, one row for each direction
   marks: cli.File?,  // CSV with the columns beat, mark (passage or pause) and name
   longest_note: NoteLength = 1,  // a gap of more beats than this is taken to hold a rest
+  tried: cli.File?,  // say what these delays would add; list only the directions that would change
 }
 
 type NoteLength = Beats where it > 0, "must be more than 0"
@@ -26,7 +27,8 @@ Options is cli.Cli {
   notes as "NOTES",
   delays as "DELAYS",
   marks as "--marks MARKS",
-  longest_note as "--longest-note BEATS"
+  longest_note as "--longest-note BEATS",
+  tried as "--try DELAYS"
 }
 
 type Failure { exit_code: u8, message: Text }
@@ -69,6 +71,11 @@ fn run(options: Options) {
     score.unmarked()
   }
 
+  var extras = report.Extras {}
+  if options.tried is some(file) {
+    extras.tried = load(file, text => connections.with_changes(text))
+  }
+
   var sections = List<Text>(), all_takes = List<takes.Take>()
   for recording in recordings {
     found = takes.split(recording.notes, marked)
@@ -78,7 +85,7 @@ fn run(options: Options) {
   }
 
   for passage in passages.gather(all_takes, marked, connections, options.longest_note) {
-    sections.push(report.passage_section(passage, connections))
+    sections.push(report.passage_section(passage, connections, extras))
   }
 
   sections.push(report.legend)

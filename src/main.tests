@@ -255,3 +255,80 @@ test "without its marks, the example's change of lead gets no figure for delay" 
       """)
   })
 }
+
+// Rows for a part that has a note on each beat from 1, at these times in ms.
+fn timed_part(player: Str, times: [Int]) -> Text {
+  List.filled_by(times.size, at => "{player},{at + 1},{F64(times[at]) / 1000.0}\n").join("")
+}
+
+// Rows may be parted by spaces.
+fn write_rows(name: Str, header: Str, rows: Str) {
+  write_file(name, "{header}\n{rows.replace(" ", "\n")}")
+}
+
+fn write_notes(rows: Str) { write_rows("notes.csv", "player,beat,seconds", rows) }
+
+fn write_delays(name: Str, rows: Str) { write_rows(name, "from,to,delay_ms", rows) }
+
+fn write_dragging_duo() {
+  write_delays("delays.csv", "violin,cello,30 cello,violin,50")
+  parts = [
+    timed_part("violin", [
+      1009, 1521, 2044, 2534, 3050, 3560, 4093, 4595, 5100, 5629, 6161, 6657, 7183, 7690, 8207,
+      8709, 9242, 9756, 10263, 10762, 11279, 11807, 12303, 12800, 13325, 13847, 14362, 14903,
+      15413, 15925, 16434, 16964, 17480, 17997, 18508, 19035, 19538, 20049, 20567, 21067, 21580,
+      22112, 22618, 23138, 23651, 24164, 24674, 25162,
+    ]),
+    timed_part("cello", [
+      999, 1516, 2024, 2526, 3038, 3558, 4064, 4574, 5105, 5628, 6144, 6660, 7165, 7694, 8194,
+      8717, 9220, 9734, 10261, 10768, 11274, 11779, 12298, 12812, 13300, 13821, 14355, 14875,
+      15402, 15921, 16446, 16955, 17481, 17980, 18499, 19004, 19523, 20036, 20547, 21081, 21598,
+      22094, 22610, 23110, 23633, 24138, 24662, 25174,
+    ]),
+  ]
+  write_notes(parts.join(""))
+}
+
+// The report is the one that we'd get without the options, with these lines before its legend.
+fn expect_added(options: Str, lines: Str) {
+  plain = run_command("notes.csv delays.csv").stdout.trim_suffix("\n{report.legend}")
+  expect run_command("notes.csv delays.csv {options}")
+    == CommandResult { stdout: "{plain}{lines}\n\n{report.legend}" }
+}
+
+test "trying no delay gives the undelayed tempo, and trying the same gives today's" with scenarios {
+  with_duo(() => {
+    write_dragging_duo()
+    write_delays("room.csv", "violin,cello,0 cello,violin,0")
+    write_delays("same.csv", "Cello,VIOLIN,50")
+    expect_added(
+      "--try room.csv",
+      "Tried:  delay would add 0.00 ± 0.00 ms to each beat. The tempo would be about 121.1.",
+    )
+    expect_added(
+      "--try same.csv",
+      "Tried:  delay would add 18.71 ± 11.68 ms to each beat. The tempo would be about 116.7.",
+    )
+  })
+}
+
+test "a tried delay that's too long for any figure gets none" with scenarios {
+  with_duo(() => {
+    write_dragging_duo()
+    write_delays("far.csv", "violin,cello,{each("5000", "1e13")}")
+    expect_added("--try far.csv", "Tried:  its effect can't be estimated.")
+  })
+}
+
+test "a mistake in the tried delays is reported with their file" with scenarios {
+  with_duo(() => {
+    command = "notes.csv delays.csv --try wired.csv"
+    expect run_command(command) == refused(2, "wired.csv: no such file or folder")
+    write_delays("wired.csv", "ann,bass,10")
+    expect run_command(command)
+      == refused(1, "wired.csv: the real delays don't name the player \"bass\", on line 2")
+    write_delays("wired.csv", "ann,bo,10 Ann,bo,12")
+    expect run_command(command)
+      == refused(1, "wired.csv: the delay from Ann to bo was already given, on line 3")
+  })
+}

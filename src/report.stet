@@ -34,7 +34,10 @@ pub fn takes_section(recording_name: Str, found: [Take]) -> Text {
   heading + unicode.format_table(rows, [:right, :right, :left])
 }
 
-pub fn passage_section(passage: Passage, network: Network) -> Text {
+// What the options add to the end of each passage that has a Delay line.
+pub data Extras { tried: Network? = none }
+
+pub fn passage_section(passage: Passage, network: Network, extras: Extras = Extras {}) -> Text {
   // The leaders that are printed are the ones that were worked out for this passage's players.
   claim before following.estimate(analyzed) { analyzed == passage }
   claim before leader_line(verdict, shown) {
@@ -65,10 +68,17 @@ pub fn passage_section(passage: Passage, network: Network) -> Text {
 
   found = following.estimate(passage)
   pairs = leaders.pairs(passage.players, found)
-  summary = leader_line(leaders.group_verdict(passage.players, found), names)
+  added_ms = slowdown.estimate(passage, found, network)
+  var summary = leader_line(leaders.group_verdict(passage.players, found), names)
     + tempo_line(speed)
-    + delay_lines(slowdown.estimate(passage, found, network), speed, pairs, network.longest_delay())
+    + delay_lines(added_ms, speed, pairs, network.longest_delay())
     + bent_tempo_line(found)
+  today = shown_figure(added_ms, speed, network.longest_delay())
+  if extras.tried is some(tried) {
+    tried_ms = slowdown.estimate(passage, found, tried)
+    summary.add(tried_line(today, tried_ms, speed, tried.longest_delay()))
+  }
+
   [heading, following_table(passage, found, names), pair_table(pairs, found, names), summary].join(
     "\n"
   )
@@ -223,11 +233,16 @@ fn per_minute(beat_seconds: F64) -> Text { (60.0 / beat_seconds).to_fixed(1) }
 
 // A figure says nothing if it could be as large as the beat itself, or if it could mean that delay
 // speeds the group up by more than twice the longest delay.
-fn is_believable(ms: Estimate, speed: Tempo, longest_delay: Delay) -> Bool {
+fn is_believable(ms: Estimate, beat_seconds: F64, longest_delay: Delay) -> Bool {
   longest_microseconds = longest_delay.units
   lowest_microseconds = 10 * (ms.value - ms.margin).units
-  F64(ms.value.abs() + ms.margin) < 1000.0 * speed.overall
+  F64(ms.value.abs() + ms.margin) < 1000.0 * beat_seconds
     and lowest_microseconds >= -2 * longest_microseconds
+}
+
+fn shown_figure(added_ms: Estimate?, speed: Tempo, longest_delay: Delay) -> Estimate? {
+  ms = try added_ms
+  if is_believable(ms, speed.overall, longest_delay) { ms } else { none }
 }
 
 fn no_estimate_lines(pairs: [Pair]) -> Text {
@@ -238,9 +253,7 @@ fn no_estimate_lines(pairs: [Pair]) -> Text {
 }
 
 fn delay_lines(added_ms: Estimate?, speed: Tempo, pairs: [Pair], longest_delay: Delay) -> Text {
-  some(ms) = added_ms else return no_estimate_lines(pairs)
-  if not is_believable(ms, speed, longest_delay) { return no_estimate_lines(pairs) }
-
+  ms = shown_figure(added_ms, speed, longest_delay) else return no_estimate_lines(pairs)
   meaning = if ms.is_surely_positive() {
     undelayed = speed.overall - F64(ms.value) / 1000.0
     "That costs about {(60.0 / undelayed - 60.0 / speed.overall).to_fixed(1)} beats a minute."
@@ -266,4 +279,23 @@ fn delay_lines(added_ms: Estimate?, speed: Tempo, pairs: [Pair], longest_delay: 
   }
 
   text
+}
+
+const no_tried_figure_line = "Tried:  its effect can't be estimated.\n"
+
+// `today` is the Delay line's figure, and `longest_delay` is the longest of the tried delays.
+fn tried_line(today: Estimate?, tried_ms: Estimate?, speed: Tempo, longest_delay: Delay) -> Text {
+  some(real) = today else return no_tried_figure_line
+  ms = shown_figure(tried_ms, speed, longest_delay) else return no_tried_figure_line
+
+  // The tried beat may be far shorter than the measured one, or have no length at all.
+  beat_seconds = speed.overall + F64(ms.value - real.value) / 1000.0
+  if not is_believable(ms, beat_seconds, longest_delay) { return no_tried_figure_line }
+
+  var text = "Tried:  delay would add {ms} ms to each beat."
+  if real.is_surely_positive() or ms.is_surely_positive() {
+    text.add(" The tempo would be about {per_minute(beat_seconds)}.")
+  }
+
+  line(text)
 }

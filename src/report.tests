@@ -294,3 +294,55 @@ test "how long a marked pause lasts makes no difference to the report" {
 test "how long the group stops before it restarts makes no difference to the report" {
   expect section_with_wait(each(700, 1500), marks: "") == section_with_wait(60_000, marks: "")
 }
+
+// Each figure is a value and its margin. The measured beat is 520 ms.
+fn tried_verdict(today: (Figure, Margin), tried: (Figure, Margin)) -> Text {
+  tried_line(
+    Estimate { value: today.0, margin: today.1 },
+    Estimate { value: tried.0, margin: tried.1 },
+    steady,
+    longest_delay: 0.046,
+  )
+    .trim_prefix("Tried:  ")
+    .trim_end()
+}
+
+test tried_verdict {
+  (20, 5), (10, 4)     => "delay would add 10.00 ± 4.00 ms to each beat. The tempo would be about 117.6."
+  (20, 5), (0, 0)      => "delay would add 0.00 ± 0.00 ms to each beat. The tempo would be about 120.0."
+  (5, 5), (85, 9)      => "delay would add 85.00 ± 9.00 ms to each beat. The tempo would be about 100.0."
+  (5, 5), (9, 9)       => "delay would add 9.00 ± 9.00 ms to each beat."
+  (5, 5), (-50, 42)    => "delay would add -50.00 ± 42.00 ms to each beat."
+  (5, 5), (-50, 42.01) => "its effect can't be estimated."
+  (20, 5), (515, 5)    => "its effect can't be estimated."
+  (500, 5), (-20, 5)   => "its effect can't be estimated."
+}
+
+fn section_trying(ensemble: Ensemble, tried: Ensemble) -> Text {
+  passage_section(ensemble.passage(seed: 1), ensemble.network(), Extras { tried: tried.network() })
+}
+
+test "the tried tempo is about the one that the same players reach with those delays" {
+  quartet = Ensemble { follows: equals(0.2), beats: 2000, spread_ms: 15 }
+  tried = each(
+    Ensemble { ..quartet, delay_ms: 5, spread_ms: 0 },
+    Ensemble { ..quartet, extra_ms_from_first: 60 },
+  )
+  reached = tried.passage(seed: 1)
+  expect section_trying(quartet, tried).cut_text("would be about ").1 is some(rest)
+    and rest.trim_suffix(".\n").to_float() is some(foretold)
+    and foretold.is_near(60.0 / tempo.beat_length(reached.stretches[0]), 0.4)
+}
+
+test "there's no tried figure where the Delay line's is withheld, even for no delay" {
+  quartet = Ensemble { follows: led_by_first(), later_follows: equals(0.2), beats: 192 }
+  section = section_trying(quartet, Ensemble { ..quartet, delay_ms: 0 })
+  expect section.contains(with_hint)
+  expect section.ends_with("\nTried:  its effect can't be estimated.\n")
+}
+
+test "a tried figure is judged by the longest tried delay, and not the longest real one" {
+  quartet = Ensemble { follows: led_by_first(), delay_ms: 0 }
+  section = section_trying(quartet, Ensemble { ..quartet, delay_ms: 30 })
+  expect section.ends_with(" ms to each beat.\n")
+}
