@@ -19,6 +19,7 @@ data Options {
   marks: cli.File?,  // CSV with the columns beat, mark (passage or pause) and name
   longest_note: NoteLength = 1,  // a gap of more beats than this is taken to hold a rest
   tried: cli.File?,  // say what these delays would add; list only the directions that would change
+  advice: Bool,  // say what each connection costs, and who should keep time
 }
 
 type NoteLength = Beats where it > 0, "must be more than 0"
@@ -71,7 +72,7 @@ fn run(options: Options) {
     score.unmarked()
   }
 
-  var extras = report.Extras {}
+  var extras = report.Extras { advice: options.advice }
   if options.tried is some(file) {
     extras.tried = load(file, text => connections.with_changes(text))
   }

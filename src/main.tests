@@ -290,9 +290,9 @@ fn write_dragging_duo() {
 }
 
 // The report is the one that we'd get without the options, with these lines before its legend.
-fn expect_added(options: Str, lines: Str) {
-  plain = run_command("notes.csv delays.csv").stdout.trim_suffix("\n{report.legend}")
-  expect run_command("notes.csv delays.csv {options}")
+fn expect_added(options: Str, lines: Str, command: Str = "notes.csv delays.csv") {
+  plain = run_command(command).stdout.trim_suffix("\n{report.legend}")
+  expect run_command("{command} {options}")
     == CommandResult { stdout: "{plain}{lines}\n\n{report.legend}" }
 }
 
@@ -330,5 +330,96 @@ test "a mistake in the tried delays is reported with their file" with scenarios 
     write_delays("wired.csv", "ann,bo,10 Ann,bo,12")
     expect run_command(command)
       == refused(1, "wired.csv: the delay from Ann to bo was already given, on line 3")
+  })
+}
+
+test "the timekeeper is the one who leaves the least lateness, which is rounded half up"
+    with scenarios {
+  with_duo(() => {
+    players = ["violin1", "violin2", "viola", "cello"]
+    write_notes(players.map(player => timed_part(player, [500, 1000, 1500, 2000])).join(""))
+    write_delays(
+      "delays.csv",
+      """
+        violin1,violin2,10 violin1,viola,20 violin1,cello,30 violin2,violin1,12 violin2,viola,25
+        violin2,cello,32.5 viola,violin1,22 viola,violin2,27 viola,cello,60 cello,violin1,31
+        cello,violin2,34 cello,viola,50
+        """,
+    )
+    expect_added(
+      "--advice",
+      """
+
+        Timekeeper  Plays in  Worst lateness
+        violin1         100%           61 ms
+        violin2         100%           67 ms
+        viola           100%          110 ms
+        cello           100%          110 ms
+
+        Keep time: violin1, with everyone else following only them.
+        """,
+    )
+  })
+}
+
+test "a timekeeper has to play in three quarters of the beats, over all takes" with scenarios {
+  with_duo(() => {
+    for_all = ["violin", "viola", "cello"].map(player => {
+      timed_part(player, [500, 1000, 1500, 2000, 2500]) + timed_part(player, [20500, 21000, 21500])
+    })
+
+    offbeats = "violin,1.5,0.75 violin,2.5,1.25 viola,6.5,3.25"
+    write_notes("{for_all.join("")}{offbeats} cello,6,3 cello,7,3.5 cello,8,4 cello,4,22")
+    write_delays(
+      "delays.csv",
+      """
+        violin,viola,10 violin,cello,15 viola,violin,10 viola,cello,20.2 cello,violin,15
+        cello,viola,20.2
+        """,
+    )
+    expect_added(
+      "--advice",
+      """
+
+        Timekeeper  Plays in  Worst lateness
+        violin           66%           30 ms
+        viola            75%           40 ms
+        cello           100%           40 ms
+
+        Keep time: viola, with everyone else following only them.
+        """,
+    )
+  })
+}
+
+test "a solo gets no advice, and whoever sits a passage out has no part in its own" with scenarios {
+  with_duo(() => {
+    write_notes("""
+      viola,1,0.5000 viola,2,1.0000 viola,3,1.5000 viola,4,2.0000 violin,5,2.5000
+      violin,6,3.0000 violin,7,3.5000 violin,8,4.0000 cello,8,4.0000 violin,9,4.5000
+      cello,9,4.5000 cello,10,5.0000 cello,11,5.5000 cello,12,6.0000
+      """)
+    write_delays(
+      "delays.csv",
+      """
+        violin,viola,90 violin,cello,20 viola,violin,90 viola,cello,90 cello,violin,30
+        cello,viola,90
+        """,
+    )
+    write_delays("wired.csv", "violin,cello,5")
+    write_file("marks.csv", "beat,mark,name\n1,passage,Solo\n5,passage,Dialogue\n")
+    expect_added(
+      "--advice --try wired.csv",
+      """
+        Tried:  its effect can't be estimated.
+
+        Timekeeper  Plays in  Worst lateness
+        violin           62%           50 ms
+        cello            62%           50 ms
+
+        Keep time: nobody plays enough.
+        """,
+      command: "notes.csv delays.csv --marks marks.csv",
+    )
   })
 }

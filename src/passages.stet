@@ -29,6 +29,8 @@ pub data Passage {
   take_numbers: List<Size>,  // which take each stretch is from
   outlines: List<Outline>,   // what was played in each stretch, with its short gaps
   doubtful_count: Int,       // how many notes aren't measured, since their times may be wrong
+  whole_beats: Int,          // how many whole beats anyone starts a note in, over all takes
+  whole_beats_by_player: Map<Player, Int>,
 }
 
 // The intervals are all from the same take, and each is faithful to it.
@@ -211,6 +213,8 @@ fn unplayed(name: Str, note: Note) -> Passage {
     take_numbers: [],
     outlines: [],
     doubtful_count: 0,
+    whole_beats: 0,
+    whole_beats_by_player: Map(),
   }
 }
 
@@ -223,6 +227,14 @@ fn Passage.add_take(edit self, notes: [Note]) {
   }
 
   @players.sort()
+  @whole_beats += count_whole_beats(notes)
+  for player, part in notes.group_by(note => note.player) {
+    @whole_beats_by_player.get_or_insert(player, 0) += count_whole_beats(part)
+  }
+}
+
+fn count_whole_beats(notes: [Note]) -> Size {
+  Set.of(notes.map(note => note.beat.to_int(:floor))).size
 }
 
 proof fn part_is_from_a_take(

@@ -9,6 +9,7 @@ import ./passages { Passage }
 import ./slowdown
 import ./takes { Take }
 import ./tempo { Tempo }
+import ./timekeepers { Candidate }
 import ./uncertainty { Estimate }
 import ./units { Delay, Player, Position }
 
@@ -35,7 +36,7 @@ pub fn takes_section(recording_name: Str, found: [Take]) -> Text {
 }
 
 // What the options add to the end of each passage that has a Delay line.
-pub data Extras { tried: Network? = none }
+pub data Extras { tried: Network? = none, advice: Bool = false }
 
 pub fn passage_section(passage: Passage, network: Network, extras: Extras = Extras {}) -> Text {
   // The leaders that are printed are the ones that were worked out for this passage's players.
@@ -78,6 +79,8 @@ pub fn passage_section(passage: Passage, network: Network, extras: Extras = Extr
     tried_ms = slowdown.estimate(passage, found, tried)
     summary.add(tried_line(today, tried_ms, speed, tried.longest_delay()))
   }
+
+  if extras.advice { summary.add(timekeeper_lines(passage, network)) }
 
   [heading, following_table(passage, found, names), pair_table(pairs, found, names), summary].join(
     "\n"
@@ -298,4 +301,25 @@ fn tried_line(today: Estimate?, tried_ms: Estimate?, speed: Tempo, longest_delay
   }
 
   line(text)
+}
+
+fn timekeeper_lines(passage: Passage, network: Network) -> Text {
+  names = network.players
+  candidates = timekeepers.candidates(passage, network)
+  "\n{timekeeper_table(candidates, names)}\n{keep_time_line(timekeepers.choose(candidates), names)}"
+}
+
+fn timekeeper_table(candidates: [Candidate], names: [Text]) -> Text {
+  var rows: List<List<Text>> = [["Timekeeper", "Plays in", "Worst lateness"]]
+  for candidate in candidates {
+    Candidate { player, percent_played, worst_lateness_ms } = candidate
+    rows.push([names[player], "{percent_played}%", "{worst_lateness_ms} ms"])
+  }
+
+  unicode.format_table(rows, [:left, :right, :right])
+}
+
+fn keep_time_line(chosen: Candidate?, names: [Text]) -> Text {
+  some(keeper) = chosen else return line("Keep time: nobody plays enough.")
+  line("Keep time: {names[keeper.player]}, with everyone else following only them.")
 }
