@@ -423,3 +423,25 @@ test "a solo gets no advice, and whoever sits a passage out has no part in its o
     )
   })
 }
+
+test "advice goes by the real delays, and a duo's one connection costs it all" with scenarios {
+  with_duo(() => {
+    write_dragging_duo()
+    write_delays("room.csv", "violin,cello,0 cello,violin,0")
+    expect_added(
+      "--try room.csv --advice",
+      """
+        Tried:  delay would add 0.00 ± 0.00 ms to each beat. The tempo would be about 121.1.
+
+        A       B      Round trip  Adds to each beat
+        violin  cello       80 ms   18.71 ± 11.68 ms
+
+        Timekeeper  Plays in  Worst lateness
+        violin          100%           80 ms
+        cello           100%           80 ms
+
+        Keep time: violin, with everyone else following only them.
+        """,
+    )
+  })
+}

@@ -88,6 +88,16 @@ pub fn Network.delay(self, from: Player, to: Player) -> Delay {
   @delays.get((from, to)) else panic("two different players always have a connection")
 }
 
+// The same players, with no delay but that between these two.
+pub fn Network.only_between(self, first: Player, second: Player) -> Network {
+  var isolated = copy self
+  for connection, edit delay in isolated.delays {
+    if connection != (first, second) and connection != (second, first) { delay = 0 }
+  }
+
+  isolated
+}
+
 pub fn Network.longest_delay(self) -> Delay {
   @delays.values().max() else panic("a network has a connection")
 }

@@ -2,6 +2,7 @@
 import math
 import printf
 import unicode { Align }
+import ./costs { Cost }
 import ./following { Following, Link }
 import ./leaders { GroupVerdict, Pair }
 import ./network { Network }
@@ -11,7 +12,7 @@ import ./takes { Take }
 import ./tempo { Tempo }
 import ./timekeepers { Candidate }
 import ./uncertainty { Estimate }
-import ./units { Delay, Player, Position }
+import ./units { Delay, Player, Position, nearest_ms }
 
 // Listeners begin to notice a change of tempo at about 2%.
 const noticeable_drift = 1.02
@@ -80,7 +81,13 @@ pub fn passage_section(passage: Passage, network: Network, extras: Extras = Extr
     summary.add(tried_line(today, tried_ms, speed, tried.longest_delay()))
   }
 
-  if extras.advice { summary.add(timekeeper_lines(passage, network)) }
+  if extras.advice {
+    if today is some(ms) and ms.is_surely_positive() {
+      summary.add(connection_lines(pairs, passage, found, network))
+    }
+
+    summary.add(timekeeper_lines(passage, network))
+  }
 
   [heading, following_table(passage, found, names), pair_table(pairs, found, names), summary].join(
     "\n"
@@ -301,6 +308,27 @@ fn tried_line(today: Estimate?, tried_ms: Estimate?, speed: Tempo, longest_delay
   }
 
   line(text)
+}
+
+fn connection_lines(pairs: [Pair], passage: Passage, found: Following, network: Network) -> Text {
+  "\n{cost_table(costs.of_pairs(pairs, passage, found, network), network)}"
+}
+
+fn cost_table(all_costs: [Cost], network: Network) -> Text {
+  var rows: List<List<Text>> = [["A", "B", "Round trip", "Adds to each beat"]]
+  for cost in all_costs {
+    Cost { first, second, added_ms } = cost
+    round_trip = network.delay(from: first, to: second) + network.delay(from: second, to: first)
+    added = if added_ms is some(ms) { "{ms} ms" } else { "not measured" }
+    rows.push([
+      network.players[first],
+      network.players[second],
+      "{nearest_ms(round_trip)} ms",
+      added,
+    ])
+  }
+
+  unicode.format_table(rows, [:left, :left, :right, :right])
 }
 
 fn timekeeper_lines(passage: Passage, network: Network) -> Text {

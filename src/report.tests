@@ -346,3 +346,27 @@ test "a tried figure is judged by the longest tried delay, and not the longest r
   section = section_trying(quartet, Ensemble { ..quartet, delay_ms: 30 })
   expect section.ends_with(" ms to each beat.\n")
 }
+
+const with_advice = Extras { advice: true }
+
+test "connections are only listed where the slowdown is clear, and timekeepers always are" {
+  (follows, is_clear) = each((equals(0.2), true), (led_by_first(), false))
+  quartet = Ensemble { follows }
+  section = passage_section(quartet.passage(seed: 1), quartet.network(), with_advice)
+  expect section.contains(is_slowed) == is_clear and section.contains("Round trip") == is_clear
+  expect section.contains("Keep time: p0,")
+}
+
+test "a round trip is rounded once, half up, and an unmeasured pair still has one" {
+  trio = network.read("from,to,delay_ms\na,b,10.25\nb,a,10.25\na,c,0.5\nc,a,0.999\nb,c,0\nc,b,0\n")
+  listed = [
+    Cost { first: 0, second: 2, added_ms: Estimate { value: 6.1, margin: 4.9 } },
+    Cost { first: 0, second: 1, added_ms: none },
+  ]
+  expect cost_table(listed, trio) == """
+    A  B  Round trip  Adds to each beat
+    a  c        1 ms     6.10 ± 4.90 ms
+    a  b       21 ms       not measured
+
+    """
+}
