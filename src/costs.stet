@@ -1,26 +1,67 @@
 // What each connection adds to the slowdown. The replay is linear in the delays, so the
 // connections' costs add up to the whole.
 import ./following { Following }
-import ./leaders { Pair }
+import ./leaders { Contest, Pair }
 import ./network { Network }
 import ./passages { Passage }
-import ./slowdown
-import ./uncertainty { Estimate }
+import ./slowdown { Slowdown }
+import ./uncertainty { Estimate, Resampled }
 import ./units { Player }
 
-// `added_ms` is none if the pair wasn't measured.
-pub data Cost { first: Player, second: Player, added_ms: Estimate? }
+// `added` is none if the pair wasn't measured.
+pub data Cost { first: Player, second: Player, added: Slowdown? }
+
+fn Cost.has(self, player: Player) -> Bool { @first == player or @second == player }
 
 // The costliest comes first, and unmeasured pairs last. Ties keep their order.
 pub fn of_pairs(pairs: [Pair], passage: Passage, found: Following, network: Network) -> List<Cost> {
   pairs
     .map(pair => of_pair(pair, passage, found, network))
-    .sorted_by(cost => (cost.added_ms is none, -(cost.added_ms?.value.units else 0)))
+    .sorted_by(cost => (cost.added is none, -(cost.added?.ms.value.units else 0)))
 }
 
 fn of_pair(pair: Pair, passage: Passage, found: Following, network: Network) -> Cost {
   Pair { first, second, difference } = pair
-  if difference is none { return Cost { first, second, added_ms: none } }
-  added_ms = slowdown.estimate(passage, found, network.only_between(first, second))
-  Cost { first, second, added_ms }
+  if difference is none { return Cost { first, second, added: none } }
+  added = slowdown.measure(passage, found, network.only_between(first, second))
+  Cost { first, second, added }
+}
+
+// The closest contest of the player whose connections clearly cost most, if there is one.
+pub fn costliest(players: [Player], all: [Cost]) -> Contest? {
+  if all.any(cost => cost.added is none) { return none }
+  for player in players {
+    if closest_win(player, players, all) is some(closest) { return closest }
+  }
+
+  none
+}
+
+// Returns none unless the player is clearly ahead of every rival.
+fn closest_win(player: Player, players: [Player], all: [Cost]) -> Contest? {
+  var wins = List<Contest>()
+  for rival in players {
+    if rival == player { continue }
+    lead = try lead_over(player, rival, all)
+    if not lead.is_surely_positive() { return none }
+    wins.push(Contest { player, rival, lead })
+  }
+
+  wins.min_by(contest => contest.lead.value - contest.lead.margin)
+}
+
+// The connection between the two counts for both. It's left out, since its slack wouldn't cancel.
+fn lead_over(player: Player, rival: Player, all: [Cost]) -> Estimate? {
+  (try total(all, player, except: rival)).minus(try total(all, rival, except: player)).estimate()
+}
+
+fn total(all: [Cost], player: Player, except: Player) -> Resampled? {
+  var sum: Resampled? = none
+  for cost in all {
+    if not cost.has(player) or cost.has(except) { continue }
+    added = (try cost.added).resampled
+    sum = if sum is some(so_far) { so_far.plus(added) } else { added }
+  }
+
+  sum
 }

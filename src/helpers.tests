@@ -1,7 +1,8 @@
 // Notes and strengths for the tests of several modules.
 import ./following { Following, Link }
 import ./notes { Note }
-import ./uncertainty { Resampled }
+import ./slowdown { Slowdown }
+import ./uncertainty { Resampled, Slack }
 import ./units { Beats, Player, Position, Seconds, Time }
 
 pub fn note(player: Player, beat: Int, ms: Int) -> Note {
@@ -34,4 +35,11 @@ pub fn exactly(follows: [List<F64>], wobble: F64 = 0.0) -> Following {
   }
 
   Following { links }
+}
+
+// Its margin is all slack, on both sides, so the margins of a sum or a difference add up.
+pub fn slowdown_of(whole: F64, margin: F64) -> Slowdown {
+  slack = Slack { below: margin, above: margin }
+  resampled = Resampled { whole, without: List.filled(20, whole), blocks_used: 20, slack }
+  Slowdown { ms: resampled.estimate() else panic("it's small"), resampled }
 }

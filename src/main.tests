@@ -445,3 +445,55 @@ test "advice goes by the real delays, and a duo's one connection costs it all" w
     )
   })
 }
+
+test "one slow connection singles out neither of its players" with scenarios {
+  with_duo(() => {
+    parts = [
+      timed_part("violin", [
+        1007, 1496, 1999, 2506, 3011, 3543, 4047, 4570, 5072, 5571, 6102, 6608, 7115, 7614, 8133,
+        8641, 9156, 9666, 10171, 10685, 11191, 11720, 12248, 12760, 13264, 13751, 14266, 14767,
+        15281, 15808, 16330, 16841, 17347, 17871, 18369, 18881, 19404, 19907, 20409, 20916, 21447,
+        21962, 22493, 23002, 23490, 23988, 24512, 25026, 25523, 26032, 26512, 27028, 27532, 28030,
+        28565, 29090, 29588, 30094, 30615, 31127, 31616, 32131, 32644, 33151,
+      ]),
+      timed_part("viola", [
+        1010, 1508, 2041, 2543, 3045, 3548, 4072, 4575, 5116, 5625, 6125, 6623, 7130, 7642, 8169,
+        8658, 9166, 9693, 10213, 10719, 11242, 11740, 12235, 12766, 13289, 13793, 14317, 14834,
+        15332, 15827, 16325, 16846, 17376, 17864, 18384, 18899, 19415, 19916, 20451, 20977, 21484,
+        21984, 22496, 23000, 23501, 24001, 24505, 25034, 25532, 26042, 26549, 27061, 27576, 28077,
+        28593, 29092, 29593, 30107, 30617, 31141, 31654, 32150, 32675, 33180,
+      ]),
+      timed_part("cello", [
+        972, 1518, 2032, 2543, 3050, 3563, 4079, 4606, 5112, 5631, 6123, 6625, 7127, 7653, 8160,
+        8664, 9190, 9696, 10190, 10732, 11235, 11752, 12273, 12784, 13294, 13795, 14280, 14801,
+        15316, 15832, 16352, 16852, 17366, 17887, 18404, 18921, 19430, 19941, 20440, 20955, 21474,
+        21992, 22485, 22997, 23529, 24031, 24524, 25026, 25530, 26049, 26581, 27065, 27566, 28077,
+        28576, 29094, 29623, 30129, 30640, 31147, 31663, 32163, 32661, 33174,
+      ]),
+    ]
+    write_notes(parts.join(""))
+    write_delays(
+      "delays.csv",
+      "violin,viola,0 violin,cello,0 viola,violin,0 viola,cello,70 cello,violin,0 cello,viola,60",
+    )
+    expect_added(
+      "--advice",
+      """
+
+        A       B      Round trip  Adds to each beat
+        viola   cello      130 ms     9.92 ± 6.53 ms
+        violin  viola        0 ms     0.00 ± 0.00 ms
+        violin  cello        0 ms     0.00 ± 0.00 ms
+
+        Costliest: nobody's connections clearly cost most.
+
+        Timekeeper  Plays in  Worst lateness
+        violin          100%           70 ms
+        viola           100%          130 ms
+        cello           100%          130 ms
+
+        Keep time: violin, with everyone else following only them.
+        """,
+    )
+  })
+}

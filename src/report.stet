@@ -4,7 +4,7 @@ import printf
 import unicode { Align }
 import ./costs { Cost }
 import ./following { Following, Link }
-import ./leaders { GroupVerdict, Pair }
+import ./leaders { Contest, GroupVerdict, Pair }
 import ./network { Network }
 import ./passages { Passage }
 import ./slowdown
@@ -311,15 +311,21 @@ fn tried_line(today: Estimate?, tried_ms: Estimate?, speed: Tempo, longest_delay
 }
 
 fn connection_lines(pairs: [Pair], passage: Passage, found: Following, network: Network) -> Text {
-  "\n{cost_table(costs.of_pairs(pairs, passage, found, network), network)}"
+  all_costs = costs.of_pairs(pairs, passage, found, network)
+  var text = "\n{cost_table(all_costs, network)}"
+  if passage.players.size >= 3 {
+    text.add("\n{costliest_line(costs.costliest(passage.players, all_costs), network.players)}")
+  }
+
+  text
 }
 
 fn cost_table(all_costs: [Cost], network: Network) -> Text {
   var rows: List<List<Text>> = [["A", "B", "Round trip", "Adds to each beat"]]
   for cost in all_costs {
-    Cost { first, second, added_ms } = cost
+    Cost { first, second, .. } = cost
     round_trip = network.delay(from: first, to: second) + network.delay(from: second, to: first)
-    added = if added_ms is some(ms) { "{ms} ms" } else { "not measured" }
+    added = if cost.added is some(figure) { "{figure.ms} ms" } else { "not measured" }
     rows.push([
       network.players[first],
       network.players[second],
@@ -329,6 +335,14 @@ fn cost_table(all_costs: [Cost], network: Network) -> Text {
   }
 
   unicode.format_table(rows, [:left, :left, :right, :right])
+}
+
+const no_costliest_line = "Costliest: nobody's connections clearly cost most.\n"
+
+fn costliest_line(verdict: Contest?, names: [Text]) -> Text {
+  some(closest) = verdict else return no_costliest_line
+  "Costliest: {printf.replace_control_chars(names[closest.player])}'s connections, ahead of "
+    + line("{names[closest.rival]}'s by {closest.lead} ms.")
 }
 
 fn timekeeper_lines(passage: Passage, network: Network) -> Text {

@@ -1,4 +1,4 @@
-import ./helpers { duet, note }
+import ./helpers { duet, note, slowdown_of }
 import ./network
 import ./notes { Note }
 import ./passages
@@ -140,9 +140,9 @@ test "wider margins are explained when the tempo bends, but not when it only dri
 }
 
 // In how many of 100 rehearsals the report has these words.
-fn times_said(words: Str, ensemble: Ensemble) -> Int {
+fn times_said(words: Str, ensemble: Ensemble, extras: Extras = Extras {}) -> Int {
   List
-    .filled_by(100, seed => passage_section(ensemble.passage(seed), ensemble.network()))
+    .filled_by(100, seed => passage_section(ensemble.passage(seed), ensemble.network(), extras))
     .count(section => section.contains(words))
 }
 
@@ -360,13 +360,43 @@ test "connections are only listed where the slowdown is clear, and timekeepers a
 test "a round trip is rounded once, half up, and an unmeasured pair still has one" {
   trio = network.read("from,to,delay_ms\na,b,10.25\nb,a,10.25\na,c,0.5\nc,a,0.999\nb,c,0\nc,b,0\n")
   listed = [
-    Cost { first: 0, second: 2, added_ms: Estimate { value: 6.1, margin: 4.9 } },
-    Cost { first: 0, second: 1, added_ms: none },
+    Cost { first: 0, second: 2, added: slowdown_of(6.25, 4.5) },
+    Cost { first: 0, second: 1, added: none },
   ]
   expect cost_table(listed, trio) == """
     A  B  Round trip  Adds to each beat
-    a  c        1 ms     6.10 ± 4.90 ms
+    a  c        1 ms     6.25 ± 4.50 ms
     a  b       21 ms       not measured
 
     """
+}
+
+test "a player with slow connections is usually named" {
+  set_time_limit(120s)
+  quartet = Ensemble { follows: equals(0.2), beats: 1000, delay_ms: 12, last_player_ms: 55 }
+  expect times_said("Costliest: p3's connections, ahead of p", quartet, with_advice) >= 80
+}
+
+test "with all delays alike, someone is seldom named" {
+  set_time_limit(120s)
+  even = Ensemble { follows: equals(0.2), beats: 1000 }
+  quartet =
+    each(even, Ensemble { ..even, beats: 256, jitter: [0.015, 0.004, 0.004, 0.004], rubato: 0.005 })
+  expect times_said("connections, ahead of", quartet, with_advice) <= 5
+}
+
+test "advice has the players' own names, which can't move the cursor" {
+  quartet = Ensemble { follows: equals(0.2), beats: 1000, delay_ms: 12, last_player_ms: 55 }
+  played = quartet.play(seed: 1).filter(found => found.player != 0)
+  connections = network.read(quartet.delays_csv().replace("p", "\u{1b}"))
+  section = passage_section(quartet.passage_of(played), connections, with_advice)
+  expect section.contains("\n\nCostliest: \u{fffd}3's connections, ahead of \u{fffd}")
+  expect section.contains("\n\nKeep time: \u{fffd}1,")
+  expect not section.has('\u{1b}')
+}
+
+test "the costliest is given with their closest rival" {
+  closest = Contest { player: 2, rival: 1, lead: Estimate { value: 8.1, margin: 6.2 } }
+  expect costliest_line(closest, ["violin", "viola", "cello"])
+    == "Costliest: cello's connections, ahead of viola's by 8.10 ± 6.20 ms.\n"
 }

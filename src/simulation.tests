@@ -35,6 +35,7 @@ pub data Ensemble {
   delay_ms: Int = 30,
   extra_ms_from_first: Int = 0,  // added to the delay from player 0, but not to player 0
   spread_ms: Int = 0,  // connections are up to this much quicker or slower than `delay_ms`
+  last_player_ms: Int? = none,  // replaces the delays to and from the last player
   beats: Int = 400,
   take_count: Int = 1,
   beat_lengths: List<F64> = [0.5],  // what the players intend, for each take in turn
@@ -82,6 +83,7 @@ pub fn Ensemble.with_expression(self, expression: Expression) -> Ensemble {
 }
 
 fn Ensemble.ms_between(self, from: Int, to: Int) -> Int {
+  if @last_player_ms is some(ms) and max(from, to) == @follows.size - 1 { return ms }
   extra = if from == 0 { @extra_ms_from_first } else { 0 }
   @delay_ms + extra + @spread_ms * ((from + 2 * to) % 3 - 1)
 }
@@ -183,7 +185,14 @@ pub fn Ensemble.passage(self, seed: Int) -> Passage { @passage_of(@play(seed)) }
 // What the delay really adds to each beat, in ms. The same players make the same slips, once with
 // the delay and once without, and are timed from their first note in each take to their last.
 pub fn Ensemble.true_slowdown(self, seed: Int) -> F64 {
-  in_one_room = Ensemble { ..self, delay_ms: 0, extra_ms_from_first: 0, spread_ms: 0 }
+  in_one_room = Ensemble {
+    ..self,
+    delay_ms: 0,
+    extra_ms_from_first: 0,
+    spread_ms: 0,
+    last_player_ms: none,
+  }
+
   1000.0 * (@seconds_per_beat(seed) - in_one_room.seconds_per_beat(seed))
 }
 

@@ -17,6 +17,13 @@ const settling_positions = 32
 // In milliseconds per beat. The figure counts only the pairs that were measured in both directions,
 // and is none if there aren't any, or if the replay runs away.
 pub fn estimate(passage: Passage, found: Following, network: Network) -> Estimate? {
+  measure(passage, found, network)?.ms
+}
+
+// `ms` is what's printed, and `resampled` is for working out the margin of a sum or a difference.
+pub data Slowdown { ms: Estimate, resampled: Resampled }
+
+pub fn measure(passage: Passage, found: Following, network: Network) -> Slowdown? {
   strengths = mutual_strengths(found)
   blocks_used = try strengths.map((_, strength) => strength.blocks_used).min()
   whole = ms_per_beat(passage, network, strengths, strength => strength.whole)
@@ -25,16 +32,17 @@ pub fn estimate(passage: Passage, found: Following, network: Network) -> Estimat
 
   // The others may follow an unmeasured player who follows nobody, and so holds them in tempo.
   if_held = ms_per_beat(passage, network, known_following(found), strength => strength.whole)
-  figure = try Resampled {
+  resampled = Resampled {
     whole,
     without: List.filled_by(block_count, block => {
       ms_per_beat(passage, network, strengths, strength => strength.without[block])
     }),
     blocks_used,
     slack: Slack.reaching([min(weakest, whole), strongest], from: whole),
-  }.estimate()
+  }
 
-  figure.widened(max(whole - if_held, 0.0))
+  figure = try resampled.estimate()
+  Slowdown { ms: try figure.widened(max(whole - if_held, 0.0)), resampled }
 }
 
 // By listener, and then by the player whom they hear.
