@@ -4,8 +4,8 @@ import ./following { Following }
 import ./leaders { Contest, Pair }
 import ./network { Network }
 import ./passages { Passage }
-import ./slowdown { Slowdown }
-import ./uncertainty { Estimate, Resampled }
+import ./slowdown { Replays, Slowdown }
+import ./uncertainty { Estimate }
 import ./units { Player }
 
 // `added` is none if the pair wasn't measured.
@@ -50,16 +50,16 @@ fn closest_win(player: Player, players: [Player], all: [Cost]) -> Contest? {
   wins.min_by(contest => contest.lead.value - contest.lead.margin)
 }
 
-// The connection between the two counts for both. It's left out, since its slack wouldn't cancel.
+// The connection between the two counts for both, so it's left out.
 fn lead_over(player: Player, rival: Player, all: [Cost]) -> Estimate? {
-  (try total(all, player, except: rival)).minus(try total(all, rival, except: player)).estimate()
+  (try total(all, player, except: rival)).lead_over(try total(all, rival, except: player))
 }
 
-fn total(all: [Cost], player: Player, except: Player) -> Resampled? {
-  var sum: Resampled? = none
+fn total(all: [Cost], player: Player, except: Player) -> Replays? {
+  var sum: Replays? = none
   for cost in all {
     if not cost.has(player) or cost.has(except) { continue }
-    added = (try cost.added).resampled
+    added = (try cost.added).replays
     sum = if sum is some(so_far) { so_far.plus(added) } else { added }
   }
 

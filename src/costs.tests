@@ -58,9 +58,9 @@ fn trio_verdict(figures: [(F64, F64)]) -> Text {
 
 // In the second row, the smaller lead isn't the closer one.
 test trio_verdict {
-  [(1.0, 0.5), (5.0, 1.0), (6.0, 1.0)]  => "2 over 1 by 4.00 ± 1.50"
-  [(1.0, 0.5), (5.0, 1.0), (6.0, 4.25)] => "2 over 0 by 5.00 ± 4.75"
-  [(1.0, 0.5), (5.0, 1.0), (6.0, 4.5)]  => "nobody"
+  [(1.0, 0.5), (5.0, 1.0), (6.0, 1.0)]  => "2 over 1 by 4.00 ± 0.50"
+  [(1.0, 0.5), (5.0, 1.0), (6.0, 5.25)] => "2 over 0 by 5.00 ± 4.75"
+  [(1.0, 0.5), (5.0, 1.0), (6.0, 5.5)]  => "nobody"
   [(6.0, 0.0), (5.0, 0.0), (1.0, 0.0)]  => "0 over 1 by 4.00 ± 0.00"
   [(0.0, 0.0), (0.0, 0.0), (9.0, 1.0)]  => "nobody"
 }

@@ -1,7 +1,7 @@
 // Notes and strengths for the tests of several modules.
 import ./following { Following, Link }
 import ./notes { Note }
-import ./slowdown { Slowdown }
+import ./slowdown { Replays, Slowdown }
 import ./uncertainty { Resampled, Slack }
 import ./units { Beats, Player, Position, Seconds, Time }
 
@@ -37,9 +37,9 @@ pub fn exactly(follows: [List<F64>], wobble: F64 = 0.0) -> Following {
   Following { links }
 }
 
-// Its margin is all slack, on both sides, so the margins of a sum or a difference add up.
+// Its margin is all from how much lower it would be with the weakest strengths.
 pub fn slowdown_of(whole: F64, margin: F64) -> Slowdown {
-  slack = Slack { below: margin, above: margin }
-  resampled = Resampled { whole, without: List.filled(20, whole), blocks_used: 20, slack }
-  Slowdown { ms: resampled.estimate() else panic("it's small"), resampled }
+  fitted = Resampled { whole, without: List.filled(20, whole), blocks_used: 20 }
+  ms = Resampled { ..fitted, slack: Slack { below: margin } }.estimate() else panic("it's small")
+  Slowdown { ms, replays: Replays { fitted, weakest: whole - margin, strongest: whole } }
 }

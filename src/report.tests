@@ -371,10 +371,11 @@ test "a round trip is rounded once, half up, and an unmeasured pair still has on
     """
 }
 
-test "a player with slow connections is usually named" {
+test "a player with slow connections is usually named, and often is despite rubato" {
   set_time_limit(120s)
-  quartet = Ensemble { follows: equals(0.2), beats: 1000, delay_ms: 12, last_player_ms: 55 }
-  expect times_said("Costliest: p3's connections, ahead of p", quartet, with_advice) >= 80
+  (rubato, least) = each((0.0, 80), (0.01, 45))
+  quartet = Ensemble { follows: equals(0.2), beats: 1000, delay_ms: 12, last_player_ms: 55, rubato }
+  expect times_said("Costliest: p3's connections, ahead of p", quartet, with_advice) >= least
 }
 
 test "with all delays alike, someone is seldom named" {

@@ -20,8 +20,26 @@ pub fn estimate(passage: Passage, found: Following, network: Network) -> Estimat
   measure(passage, found, network)?.ms
 }
 
-// `ms` is what's printed, and `resampled` is for working out the margin of a sum or a difference.
-pub data Slowdown { ms: Estimate, resampled: Resampled }
+// `ms` is what's printed, and `replays` is for working out the margin of a sum or a difference.
+pub data Slowdown { ms: Estimate, replays: Replays }
+
+// A figure from the fitted strengths, and from the weakest and the strongest that they may be.
+// Those two move all the connections' costs together, so they partly cancel in a difference.
+pub data Replays { fitted: Resampled, weakest: F64, strongest: F64 }
+
+pub fn Replays.plus(self, other: Replays) -> Replays {
+  Replays {
+    fitted: @fitted.plus(other.fitted),
+    weakest: @weakest + other.weakest,
+    strongest: @strongest + other.strongest,
+  }
+}
+
+pub fn Replays.lead_over(self, other: Replays) -> Estimate? {
+  lead = @fitted.minus(other.fitted)
+  possible = [@weakest - other.weakest, @strongest - other.strongest]
+  Resampled { ..lead, slack: Slack.reaching(possible, from: lead.whole) }.estimate()
+}
 
 pub fn measure(passage: Passage, found: Following, network: Network) -> Slowdown? {
   strengths = mutual_strengths(found)
@@ -32,17 +50,20 @@ pub fn measure(passage: Passage, found: Following, network: Network) -> Slowdown
 
   // The others may follow an unmeasured player who follows nobody, and so holds them in tempo.
   if_held = ms_per_beat(passage, network, known_following(found), strength => strength.whole)
-  resampled = Resampled {
+  fitted = Resampled {
     whole,
     without: List.filled_by(block_count, block => {
       ms_per_beat(passage, network, strengths, strength => strength.without[block])
     }),
     blocks_used,
-    slack: Slack.reaching([min(weakest, whole), strongest], from: whole),
   }
 
-  figure = try resampled.estimate()
-  Slowdown { ms: try figure.widened(max(whole - if_held, 0.0)), resampled }
+  slack = Slack.reaching([min(weakest, whole), strongest], from: whole)
+  figure = try Resampled { ..fitted, slack }.estimate()
+  Slowdown {
+    ms: try figure.widened(max(whole - if_held, 0.0)),
+    replays: Replays { fitted, weakest, strongest },
+  }
 }
 
 // By listener, and then by the player whom they hear.

@@ -275,3 +275,11 @@ test "there's no estimate if nobody was measured" {
   ensemble = Ensemble { follows: equals(0.2), beats: 10 }
   expect slowdown_in(ensemble.passage(seed: 1), ensemble) is none
 }
+
+test "a lead's margin reaches to the lead with the weakest strengths, and with the strongest" {
+  fitted = Resampled { whole: 10.0, without: List.filled(20, 10.0), blocks_used: 20 }
+  one = Replays { fitted, weakest: 6.0, strongest: 11.0 }
+  other = each(Replays { ..one, weakest: 8.0 }, Replays { ..one, strongest: 13.0 })
+  expect one.lead_over(other) == Estimate { value: 0, margin: 2 }
+  expect other.plus(other).lead_over(one.plus(one)) == Estimate { value: 0, margin: 4 }
+}
