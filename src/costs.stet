@@ -27,8 +27,22 @@ fn of_pair(pair: Pair, passage: Passage, found: Following, network: Network) -> 
   Cost { first, second, added }
 }
 
+// Their connections cost more than each other player's, by more than that difference's margin.
+spec fn costs_most(player: Player, players: [Player], all: [Cost]) -> Bool {
+  every rival in players {
+    rival == player or (lead_over(player, rival, all) is some(lead) and lead.value > lead.margin)
+  }
+}
+
 // The closest contest of the player whose connections clearly cost most, if there is one.
 pub fn costliest(players: [Player], all: [Cost]) -> Contest? {
+  claim if result is some(closest) {
+    (every cost in all { cost.added is not none })
+      and players.has(closest.player)
+      and costs_most(closest.player, players, all)
+      and closest.lead == lead_over(closest.player, closest.rival, all)
+  }
+
   if all.any(cost => cost.added is none) { return none }
   for player in players {
     if closest_win(player, players, all) is some(closest) { return closest }
@@ -39,6 +53,12 @@ pub fn costliest(players: [Player], all: [Cost]) -> Contest? {
 
 // Returns none unless the player is clearly ahead of every rival.
 fn closest_win(player: Player, players: [Player], all: [Cost]) -> Contest? {
+  claim if result is some(closest) {
+    closest.player == player
+      and costs_most(player, players, all)
+      and closest.lead == lead_over(player, closest.rival, all)
+  }
+
   var wins = List<Contest>()
   for rival in players {
     if rival == player { continue }

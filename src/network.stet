@@ -38,6 +38,11 @@ pub fn read(text: Str) -> Network {
 
 // Reads a delays file that need only list the directions that would change.
 pub fn Network.with_changes(self, text: Str) -> Network {
+  // No player or connection is lost, so the passages can be replayed with the result.
+  claim if succeeds {
+    result.players == @players and every connection, _ in @delays { result.delays.has(connection) }
+  }
+
   var changed = Network { players: @players, delays: Map() }
   for row in delay_rows(text) {
     changed.add(row)

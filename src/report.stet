@@ -311,6 +311,13 @@ fn tried_line(today: Estimate?, tried_ms: Estimate?, speed: Tempo, longest_delay
 }
 
 fn connection_lines(pairs: [Pair], passage: Passage, found: Following, network: Network) -> Text {
+  // The verdict that's printed is the one for this passage's players and the costs in the table.
+  claim before costliest_line(verdict, shown) {
+    shown == network.players and any costs.of_pairs(_, _, _, _) returned listed {
+      verdict == costs.costliest(passage.players, listed)
+    }
+  }
+
   all_costs = costs.of_pairs(pairs, passage, found, network)
   var text = "\n{cost_table(all_costs, network)}"
   if passage.players.size >= 3 {
@@ -340,6 +347,14 @@ fn cost_table(all_costs: [Cost], network: Network) -> Text {
 const no_costliest_line = "Costliest: nobody's connections clearly cost most.\n"
 
 fn costliest_line(verdict: Contest?, names: [Text]) -> Text {
+  claim match verdict {
+    some(named) => names.get(named.player) is some(name)
+      and result.starts_with(
+        "Costliest: {printf.replace_control_chars(name)}'s connections, ahead of "
+      )
+    none => result == no_costliest_line
+  }
+
   some(closest) = verdict else return no_costliest_line
   "Costliest: {printf.replace_control_chars(names[closest.player])}'s connections, ahead of "
     + line("{names[closest.rival]}'s by {closest.lead} ms.")

@@ -36,6 +36,13 @@ fn lag(player: Player, keeper: Player, network: Network) -> Seconds {
 
 // The first listed wins a tie.
 pub fn choose(all: [Candidate]) -> Candidate? {
+  claim (result is none) == every candidate in all { candidate.percent_played < 75 }
+  claim if result is some(chosen) {
+    all.has(chosen) and chosen.percent_played >= 75 and every other in all {
+      other.percent_played < 75 or chosen.worst_lateness_ms <= other.worst_lateness_ms
+    }
+  }
+
   all
     .filter(candidate => candidate.percent_played >= min_percent_played)
     .min_by(candidate => candidate.worst_lateness_ms)
