@@ -239,6 +239,11 @@ test "a rehearsal with any mistakes in it still gets a report" (
     else panic("an unmarked score is one passage")
   section = passage_section(passage, connections)
   expect not section.contains("NaN") and not section.contains("inf")
+
+  tried = connections.with_changes("from,to,delay_ms\np0,p1,300\n")
+  advised = passage_section(passage, connections, Extras { tried, advice: true })
+  expect advised.starts_with(section)
+  expect not advised.contains("NaN") and not advised.contains("inf")
 }
 
 test "the leader's own name is printed, when someone listed before them sits the passage out" {
@@ -322,6 +327,11 @@ fn section_trying(ensemble: Ensemble, tried: Ensemble) -> Text {
   passage_section(ensemble.passage(seed: 1), ensemble.network(), Extras { tried: tried.network() })
 }
 
+fn number_after(words: Str, section: Str) -> F64 {
+  word = section.cut_text(words).1?.words().first() else panic("the words are in the report")
+  word.trim_suffix(".").to_float() else panic("a number follows them")
+}
+
 test "the tried tempo is about the one that the same players reach with those delays" {
   quartet = Ensemble { follows: equals(0.2), beats: 2000, spread_ms: 15 }
   tried = each(
@@ -329,9 +339,8 @@ test "the tried tempo is about the one that the same players reach with those de
     Ensemble { ..quartet, extra_ms_from_first: 60 },
   )
   reached = tried.passage(seed: 1)
-  expect section_trying(quartet, tried).cut_text("would be about ").1 is some(rest)
-    and rest.trim_suffix(".\n").to_float() is some(foretold)
-    and foretold.is_near(60.0 / tempo.beat_length(reached.stretches[0]), 0.4)
+  foretold = number_after("would be about", section_trying(quartet, tried))
+  expect foretold.is_near(60.0 / tempo.beat_length(reached.stretches[0]), 0.4)
 }
 
 test "there's no tried figure where the Delay line's is withheld, even for no delay" {
@@ -400,4 +409,32 @@ test "the costliest is given with their closest rival" {
   closest = Contest { player: 2, rival: 1, lead: Estimate { value: 8.1, margin: 6.2 } }
   expect costliest_line(closest, ["violin", "viola", "cello"])
     == "Costliest: cello's connections, ahead of viola's by 8.10 ± 6.20 ms.\n"
+}
+
+type Length = Int where 2 <= it <= 200
+
+test "each option only adds its own lines, whether or not the other is given" (
+  beats: Length,
+  tried_ms: u8,
+  manner: Manner,
+  seed: u16,
+) {
+  even = Ensemble { follows: equals(0.3, size: 3), beats, spread_ms: 15, drift: 0.05 }
+  trio = bending(even, each(0.0, 4.0), manner)
+  (passage, real) = (trio.passage(seed), trio.network())
+  tried = Ensemble { ..trio, last_player_ms: Int(tried_ms) }.network()
+  plain = passage_section(passage, real)
+  trying = passage_section(passage, real, Extras { tried })
+  expect trying.starts_with(plain) and trying.contains("Tried:") == plain.contains("Delay:")
+  expect passage_section(passage, real, with_advice).strip_prefix(plain) is some(advice)
+    and passage_section(passage, real, Extras { tried, advice: true }) == trying + advice
+}
+
+// The beat grows from 500 ms to 600, and delay adds 18. Without it, the mean tempo would be 109.1.
+test "a falling tempo is neither won back by trying no delay, nor put down to a connection" {
+  duo = Ensemble { follows: equals(0.6, size: 2), beats: 2000, drift: 0.1 }
+  extras = Extras { tried: Ensemble { ..duo, delay_ms: 0 }.network(), advice: true }
+  section = passage_section(duo.passage(seed: 1), duo.network(), extras)
+  expect number_after("would be about", section).is_near(109.1, 0.4)
+  expect number_after(" 60 ms", section).is_near(18.0, 2.0)
 }

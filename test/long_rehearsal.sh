@@ -33,3 +33,12 @@ tail -n 25 report
 grep -q '^Whole piece: beats 1 to 400.75, 54 takes$' report
 grep -q '^Leader: p0,' report
 awk '/^Delay:/ { is_close = $3 > 15 && $3 < 17 } END { exit !is_close }' report
+
+# Half the delay adds half as much, and only p0's connections are followed.
+sed 's/,20$/,10/' delays.csv > halved.csv
+"$PROGRAM" notes.csv delays.csv --try halved.csv --advice > advised
+tail -n 25 advised
+sed '/^Tried:/,/^Keep time:/d' advised | cmp - report
+grep -q "^Costliest: p0's connections," advised
+awk '/^Tried:/ { is_close = $5 > 7.5 && $5 < 8.5 } END { exit !is_close }' advised
+awk '/^Delay:/ { left = $3 } /^p. +p. +40 ms/ { left -= $5 } END { exit left > 0.035 || left < -0.035 }' advised
