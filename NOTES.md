@@ -67,6 +67,6 @@
 - A connection's cost isn't withheld as the Delay line's figure can be, since rule 11 needs them all.
   Costs are sorted, and tie, as they're printed.
 - When two players' connections are compared, the one between them counts for both. So it's in
-  neither the difference nor its margin.
+  neither the difference nor its margin, which allows for rubato as the Delay line's does.
 - A whole beat counts toward "Plays in" once for each take that has it. If a passage begins partway
   through one, it counts in each passage that has a note in it.

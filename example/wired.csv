@@ -1,0 +1,3 @@
+from,to,delay_ms
+violin1,cello,15
+cello,violin1,15
