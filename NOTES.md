@@ -1,10 +1,11 @@
 # Notes
 
 ## Open questions about the spec
-- **Which beat is a tried figure held against?** A figure is withheld if it could be as large as the
-  beat. For `--try` that may mean the measured beat, or the one that the tried delays would give.
-  It's taken to be whichever is shorter. So trying a delay of seconds gets no figure, where the
-  tried beat alone would often allow one.
+- **Should the summary name a leader whom the passage doesn't?** Its ticket asks for "the player
+  with the most net following". Someone has the most by chance even among equals, so naming them
+  would break rule 4. The column has the player whom the passage's Leader line names, and otherwise
+  `-`. So it's also `-` for one who's clearly ahead in net following, but leads no pair or is led in
+  one. Showing whoever is merely ahead would need an exception to rule 4, or another heading.
 
 ## Rules that must always hold
 1. I'm only compared with another player on a beat where we both have a note, in the same take.
@@ -22,6 +23,10 @@
 10. Neither `--try` nor `--advice` changes a line that we'd get without it.
 11. The connections' costs add up to the Delay line's figure, but for rounding.
 12. Nobody's connections are singled out unless the difference exceeds its uncertainty.
+13. A tried figure is withheld if it could be as large as the measured beat or the tried one,
+    whichever is shorter.
+14. `--summary` changes no line that we'd get without it.
+15. Each number in the summary is exactly the one that its passage prints.
 
 ## Other rules
 - Any gap of more than a beat in a part is treated as holding a rest, since the notes have no
