@@ -86,7 +86,7 @@ fn run(options: Options) {
   }
 
   for passage in passages.gather(all_takes, marked, connections, options.longest_note) {
-    sections.push(report.passage_section(passage, connections, extras))
+    sections.push(report.passage_section(passage, connections, extras).text)
   }
 
   sections.push(report.legend)

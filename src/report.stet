@@ -39,7 +39,17 @@ pub fn takes_section(recording_name: Str, found: [Take]) -> Text {
 // What the options add to the end of each passage that has a Delay line.
 pub data Extras { tried: Network? = none, advice: Bool = false }
 
-pub fn passage_section(passage: Passage, network: Network, extras: Extras = Extras {}) -> Text {
+// A passage's part of the report, and the main findings that its text gives.
+pub data Section {
+  text: Text,
+  name: Text,
+  span: Text,
+  leader: Player? = none,
+  speed: Tempo? = none,
+  added_ms: Estimate? = none,
+}
+
+pub fn passage_section(passage: Passage, network: Network, extras: Extras = Extras {}) -> Section {
   // The leaders that are printed are the ones that were worked out for this passage's players.
   claim before following.estimate(analyzed) { analyzed == passage }
   claim before leader_line(verdict, shown) {
@@ -55,43 +65,51 @@ pub fn passage_section(passage: Passage, network: Network, extras: Extras = Extr
   }
 
   names = network.players
+  name = printf.replace_control_chars(passage.name)
   span = beat_span(passage.first_beat, passage.last_beat)
-  heading = line("{passage.name}: beats {span}, {passage.take_count.with_noun("take", "takes")}")
+  heading = line("{name}: beats {span}, {passage.take_count.with_noun("take", "takes")}")
     + doubtful_line(passage.doubtful_count)
   if passage.stretches.is_empty() {
-    return heading
-      + line("Nothing to measure: every note is followed by a gap. See --longest-note.")
+    reason = line("Nothing to measure: every note is followed by a gap. See --longest-note.")
+    return Section { text: heading + reason, name, span }
   }
 
   speed = tempo.summarize(passage.stretches, passage.take_numbers)
   if passage.players is [soloist] {
-    return heading + line("Only {names[soloist]} plays.") + tempo_line(speed)
+    text = heading + line("Only {names[soloist]} plays.") + tempo_line(speed)
+    return Section { text, name, span, speed }
   }
 
   found = following.estimate(passage)
   pairs = leaders.pairs(passage.players, found)
   added_ms = slowdown.estimate(passage, found, network)
-  var summary = leader_line(leaders.group_verdict(passage.players, found), names)
+  verdict = leaders.group_verdict(passage.players, found)
+  var findings = leader_line(verdict, names)
     + tempo_line(speed)
     + delay_lines(added_ms, speed, pairs, network.longest_delay())
     + bent_tempo_line(found)
   today = shown_figure(added_ms, speed, network.longest_delay())
   if extras.tried is some(tried) {
     tried_ms = slowdown.estimate(passage, found, tried)
-    summary.add(tried_line(today, tried_ms, speed, tried.longest_delay()))
+    findings.add(tried_line(today, tried_ms, speed, tried.longest_delay()))
   }
 
   if extras.advice {
     if today is some(ms) and ms.is_surely_positive() {
-      summary.add(connection_lines(pairs, passage, found, network))
+      findings.add(connection_lines(pairs, passage, found, network))
     }
 
-    summary.add(timekeeper_lines(passage, network))
+    findings.add(timekeeper_lines(passage, network))
   }
 
-  [heading, following_table(passage, found, names), pair_table(pairs, found, names), summary].join(
-    "\n"
-  )
+  parts = [
+    heading,
+    following_table(passage, found, names),
+    pair_table(pairs, found, names),
+    findings,
+  ]
+  leader: Player? = if verdict is :led(closest) { closest.player } else { none }
+  Section { text: parts.join("\n"), name, span, leader, speed, added_ms: today }
 }
 
 // Names come from the input, so they mustn't reach the terminal as control codes.

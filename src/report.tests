@@ -10,7 +10,7 @@ import ./units { Beats, Time }
 
 fn duo_section(played: [Note], name: Str = "Theme") -> Text {
   duo = Ensemble { follows: equals(0.0, size: 2) }
-  passage_section(Passage { ..duo.passage_of(played), name }, duo.network())
+  passage_section(Passage { ..duo.passage_of(played), name }, duo.network()).text
 }
 
 test "a passage that's too short says so, and names nobody" {
@@ -65,7 +65,8 @@ test "the notes that were left out are counted" {
 
 test "the row is the follower, and the leader is named in the pair's row" {
   duo = Ensemble { follows: [[0.0, 0.6], [0.0, 0.0]], beats: 2000 }
-  rows = passage_section(duo.passage(seed: 1), duo.network()).lines().map(row => row.words().list())
+  rows =
+    passage_section(duo.passage(seed: 1), duo.network()).text.lines().map(row => row.words().list())
   expect rows[3] is ["p0", "-", strength, "±", ..]
     and (strength.to_float() else 0.0).is_near(0.6, 0.1)
   expect rows[7] is ["p0", "p1", "1999", _, "±", _, "p1"]
@@ -111,7 +112,7 @@ test "whoever takes the lead, there's a believable figure for delay, or advice o
   led_by_last = led_by_first().reversed().map(row => row.reversed())
   later_follows = each(equals(0.2), led_by_last)
   quartet = Ensemble { follows: led_by_first(), later_follows, beats: 192, delay_ms, spread_ms: 15 }
-  section = passage_section(quartet.passage(seed), quartet.network())
+  section = passage_section(quartet.passage(seed), quartet.network()).text
   if section.contains(with_hint) { return }
   expect section.cut_text("Delay:").1?.words().list() is some(["adds", value, "±", margin, ..])
     and value.to_float() is some(figure)
@@ -122,7 +123,7 @@ test "whoever takes the lead, there's a believable figure for delay, or advice o
 test "a falling tempo is pointed out, since the delay's figure leaves it out" {
   drift = each(0.0, 0.05)
   quartet = Ensemble { follows: equals(0.2), drift }
-  section = passage_section(quartet.passage(seed: 1), quartet.network())
+  section = passage_section(quartet.passage(seed: 1), quartet.network()).text
   expect section.contains("The tempo also keeps falling") == (drift > 0.0)
 }
 
@@ -135,14 +136,17 @@ test "a falling tempo isn't put down to a delay that causes no clear slowdown" {
 test "wider margins are explained when the tempo bends, but not when it only drifts" {
   rubato = each(0.0, 0.02)
   quartet = Ensemble { follows: equals(0.2), drift: 0.05, rubato }
-  section = passage_section(quartet.passage(seed: 1), quartet.network())
+  section = passage_section(quartet.passage(seed: 1), quartet.network()).text
   expect section.contains("bend the tempo together") == (rubato > 0.0)
 }
 
 // In how many of 100 rehearsals the report has these words.
 fn times_said(words: Str, ensemble: Ensemble, extras: Extras = Extras {}) -> Int {
   List
-    .filled_by(100, seed => passage_section(ensemble.passage(seed), ensemble.network(), extras))
+    .filled_by(
+      100,
+      seed => passage_section(ensemble.passage(seed), ensemble.network(), extras).text,
+    )
     .count(section => section.contains(words))
 }
 
@@ -200,7 +204,7 @@ test "a plain leader and a plain slowdown are found, with or without rubato" {
 test "a slowdown from only some of the pairs says so" {
   quartet = Ensemble { follows: equals(0.2) }
   played = quartet.play(seed: 1).filter(found => found.player != 3 or found.beat < 10)
-  expect passage_section(quartet.passage_of(played), quartet.network()).ends_with("""
+  expect passage_section(quartet.passage_of(played), quartet.network()).text.ends_with("""
     This leaves out the pairs that weren't measured.
             The margin allows for one of those players holding the others in tempo.
 
@@ -237,11 +241,11 @@ test "a rehearsal with any mistakes in it still gets a report" (
   connections = trio.network()
   [passage] = passages.gather(takes.split(played), score.unmarked(), connections, longest_note)
     else panic("an unmarked score is one passage")
-  section = passage_section(passage, connections)
+  section = passage_section(passage, connections).text
   expect not section.contains("NaN") and not section.contains("inf")
 
   tried = connections.with_changes("from,to,delay_ms\np0,p1,300\n")
-  advised = passage_section(passage, connections, Extras { tried, advice: true })
+  advised = passage_section(passage, connections, Extras { tried, advice: true }).text
   expect advised.starts_with(section)
   expect not advised.contains("NaN") and not advised.contains("inf")
 }
@@ -258,7 +262,7 @@ test "the leader's own name is printed, when someone listed before them sits the
   }
 
   played = quartet.play(seed: 1).filter(found => found.player != 0)
-  lines = passage_section(quartet.passage_of(played), quartet.network()).lines()
+  lines = passage_section(quartet.passage_of(played), quartet.network()).text.lines()
   expect lines[8..11].map(row => [row.first_bytes(6), row.last_bytes(2)].join(" "))
     == ["p1  p2 p2", "p1  p3 p1", "p2  p3 p2"]
   expect lines[12].starts_with("Leader: p2, ahead of p1 in net following by ")
@@ -267,7 +271,7 @@ test "the leader's own name is printed, when someone listed before them sits the
 test "a player's name can't move the cursor from any line" {
   duo = Ensemble { follows: [[0.0, 0.6], [0.0, 0.0]], beats: 1000 }
   connections = network.read("from,to,delay_ms\na\u{1b},b\u{1b},30\nb\u{1b},a\u{1b},30\n")
-  section = passage_section(duo.passage(seed: 1), connections)
+  section = passage_section(duo.passage(seed: 1), connections).text
   expect section.contains("Leader: b\u{fffd}, ahead of a\u{fffd} in")
   expect not section.has('\u{1b}')
 }
@@ -287,7 +291,7 @@ fn section_with_wait(ms: Int, marks: Str) -> Text {
     quartet.network(),
     longest_note: 4,
   ) else panic("there's one passage")
-  passage_section(passage, quartet.network())
+  passage_section(passage, quartet.network()).text
 }
 
 test "how long a marked pause lasts makes no difference to the report" {
@@ -324,7 +328,9 @@ test tried_verdict {
 }
 
 fn section_trying(ensemble: Ensemble, tried: Ensemble) -> Text {
-  passage_section(ensemble.passage(seed: 1), ensemble.network(), Extras { tried: tried.network() })
+  passage_section(ensemble.passage(seed: 1), ensemble.network(), Extras {
+    tried: tried.network(),
+  }).text
 }
 
 fn number_after(words: Str, section: Str) -> F64 {
@@ -361,7 +367,7 @@ const with_advice = Extras { advice: true }
 test "connections are only listed where the slowdown is clear, and timekeepers always are" {
   (follows, is_clear) = each((equals(0.2), true), (led_by_first(), false))
   quartet = Ensemble { follows }
-  section = passage_section(quartet.passage(seed: 1), quartet.network(), with_advice)
+  section = passage_section(quartet.passage(seed: 1), quartet.network(), with_advice).text
   expect section.contains(is_slowed) == is_clear and section.contains("Round trip") == is_clear
   expect section.contains("Keep time: p0,")
 }
@@ -399,7 +405,7 @@ test "advice has the players' own names, which can't move the cursor" {
   quartet = Ensemble { follows: equals(0.2), beats: 1000, delay_ms: 12, last_player_ms: 55 }
   played = quartet.play(seed: 1).filter(found => found.player != 0)
   connections = network.read(quartet.delays_csv().replace("p", "\u{1b}"))
-  section = passage_section(quartet.passage_of(played), connections, with_advice)
+  section = passage_section(quartet.passage_of(played), connections, with_advice).text
   expect section.contains("\n\nCostliest: \u{fffd}3's connections, ahead of \u{fffd}")
   expect section.contains("\n\nKeep time: \u{fffd}1,")
   expect not section.has('\u{1b}')
@@ -423,18 +429,18 @@ test "each option only adds its own lines, whether or not the other is given" (
   trio = bending(even, each(0.0, 4.0), manner)
   (passage, real) = (trio.passage(seed), trio.network())
   tried = Ensemble { ..trio, last_player_ms: Int(tried_ms) }.network()
-  plain = passage_section(passage, real)
-  trying = passage_section(passage, real, Extras { tried })
+  plain = passage_section(passage, real).text
+  trying = passage_section(passage, real, Extras { tried }).text
   expect trying.starts_with(plain) and trying.contains("Tried:") == plain.contains("Delay:")
-  expect passage_section(passage, real, with_advice).strip_prefix(plain) is some(advice)
-    and passage_section(passage, real, Extras { tried, advice: true }) == trying + advice
+  expect passage_section(passage, real, with_advice).text.strip_prefix(plain) is some(advice)
+    and passage_section(passage, real, Extras { tried, advice: true }).text == trying + advice
 }
 
 // The beat grows from 500 ms to 600, and delay adds 18. Without it, the mean tempo would be 109.1.
 test "a falling tempo is neither won back by trying no delay, nor put down to a connection" {
   duo = Ensemble { follows: equals(0.6, size: 2), beats: 2000, drift: 0.1 }
   extras = Extras { tried: Ensemble { ..duo, delay_ms: 0 }.network(), advice: true }
-  section = passage_section(duo.passage(seed: 1), duo.network(), extras)
+  section = passage_section(duo.passage(seed: 1), duo.network(), extras).text
   expect number_after("would be about", section).is_near(109.1, 0.4)
   expect number_after(" 60 ms", section).is_near(18.0, 2.0)
 }
