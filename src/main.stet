@@ -20,6 +20,7 @@ data Options {
   longest_note: NoteLength = 1,  // a gap of more beats than this is taken to hold a rest
   tried: cli.File?,  // say what these delays would add; list only the directions that would change
   advice: Bool,  // say what each connection costs, and who should keep time
+  summary: Bool,  // end with a table of each passage's leader, tempo and what delay adds
 }
 
 type NoteLength = Beats where it > 0, "must be more than 0"
@@ -85,11 +86,17 @@ fn run(options: Options) {
     all_takes.append(found)
   }
 
+  var reported = List<report.Section>()
   for passage in passages.gather(all_takes, marked, connections, options.longest_note) {
-    sections.push(report.passage_section(passage, connections, extras).text)
+    reported.push(report.passage_section(passage, connections, extras))
   }
 
+  sections.append(reported.map(section => section.text))
   sections.push(report.legend)
+  if options.summary {
+    sections.push(report.summary_table(reported, connections.players))
+  }
+
   io.write_stdout(sections.join("\n")) catch e {
     fail Failure { exit_code: 3, message: "the output is incomplete: {e}" }
   }

@@ -497,3 +497,46 @@ test "one slow connection singles out neither of its players" with scenarios {
     )
   })
 }
+
+// The report is the one that we'd get without --summary, and then a blank line and this table.
+fn expect_summary(command: Str, rows: Str) {
+  plain = run_command(command).stdout
+  expect run_command("{command} --summary") == CommandResult { stdout: "{plain}\n{rows}\n" }
+}
+
+// In the Chorale, violin2 has the most net following, but not clearly.
+test "the example's summary is the same whether or not there's a try or advice" with scenarios {
+  with_example(() => {
+    write_delays("wired", "violin1,cello,5 cello,violin1,5")
+    expect_summary(
+      "notes delays --marks marks{each("", " --try wired")}{each("", " --advice")}",
+      """
+        Passage  Beats      Leader   Tempo        Delay adds
+        Theme    1 to 96    violin1  120.2   3.43 ± 17.81 ms
+        Chorale  97 to 192  -        115.7  16.69 ± 14.65 ms
+        """,
+    )
+  })
+}
+
+test "a figure that the Delay line withholds isn't in the summary either" with scenarios {
+  with_example(() => {
+    expect_summary(
+      "notes delays",
+      """
+        Passage      Beats     Leader   Tempo  Delay adds
+        Whole piece  1 to 192  violin1  117.5           -
+        """,
+    )
+  })
+}
+
+test "there's no summary after a mistake in a file" with scenarios {
+  with_duo(() => {
+    write_delays("delays.csv", "violin,cello,40 cello,violin,34")
+    write_notes("violin,1,0.5 bass,1,0.5")
+    refusal = run_command("notes.csv delays.csv")
+    expect refusal.exit_code == 1 and refusal.stdout == "" and refusal.stderr.contains("bass")
+    expect run_command("notes.csv delays.csv --summary") == refusal
+  })
+}

@@ -398,3 +398,19 @@ fn keep_time_line(chosen: Candidate?, names: [Text]) -> Text {
   some(keeper) = chosen else return line("Keep time: nobody plays enough.")
   line("Keep time: {names[keeper.player]}, with everyone else following only them.")
 }
+
+pub fn summary_table(sections: [Section], names: [Text]) -> Text {
+  var rows: List<List<Text>> = [["Passage", "Beats", "Leader", "Tempo", "Delay adds"]]
+  rows.append(sections.map(section => summary_row(section, names)))
+  unicode.format_table(rows, [:left, :left, :left, :right, :right])
+}
+
+fn summary_row(section: Section, names: [Text]) -> List<Text> {
+  [
+    section.name,
+    section.span,
+    if section.leader is some(leader) { names[leader] } else { "-" },
+    if section.speed is some(speed) { per_minute(speed.overall) } else { "-" },
+    if section.added_ms is some(ms) { "{ms} ms" } else { "-" },
+  ]
+}
