@@ -1,5 +1,6 @@
 // These tests run the real main on a simulated machine.
 import server/scenarios { CommandResult, run_command, write_file }
+import ./rehearsals
 
 const duo_delays = "from,to,delay_ms\nann,bo,20\nbo,ann,30\n"
 const half_notes = """
@@ -538,5 +539,129 @@ test "there's no summary after a mistake in a file" with scenarios {
     refusal = run_command("notes.csv delays.csv")
     expect refusal.exit_code == 1 and refusal.stdout == "" and refusal.stderr.contains("bass")
     expect run_command("notes.csv delays.csv --summary") == refusal
+  })
+}
+
+test "a lone passage still gets a summary" with scenarios {
+  with_duo(() => {
+    write_notes(rehearsals.quartet_led_by_cello())
+    write_delays(
+      "delays.csv",
+      """
+        violin1,violin2,22 violin1,viola,33 violin1,cello,32 violin2,violin1,19 violin2,viola,26
+        violin2,cello,44 viola,violin1,34 viola,violin2,30 viola,cello,35 cello,violin1,33
+        cello,violin2,17 cello,viola,34
+        """,
+    )
+    expect_summary(
+      "notes.csv delays.csv",
+      """
+        Passage      Beats     Leader  Tempo      Delay adds
+        Whole piece  1 to 160  cello   120.1  4.30 ± 8.26 ms
+        """,
+    )
+  })
+}
+
+test "the summary shows the lead changing hands" with scenarios {
+  with_duo(() => {
+    write_notes(rehearsals.duo_swapping_the_lead())
+    write_delays("delays.csv", "violin,cello,40 cello,violin,34")
+    write_file("marks.csv", "beat,mark,name\n1,passage,Allegro\n201,passage,Andante cantabile\n")
+    expect_summary(
+      "notes.csv delays.csv --marks marks.csv",
+      """
+        Passage            Beats       Leader  Tempo        Delay adds
+        Allegro            1 to 200    violin  120.1  -0.94 ± 18.23 ms
+        Andante cantabile  201 to 560  cello    78.5   8.85 ± 10.78 ms
+        """,
+    )
+  })
+}
+
+test "the summary has the real tempo and slowdown, and not the tried ones" with scenarios {
+  with_duo(() => {
+    write_notes(rehearsals.dragging_duo_led_by_cello())
+    write_delays("delays.csv", "violin,cello,40 cello,violin,34")
+    write_delays("try.csv", "violin,cello,10")
+    expect_summary(
+      "notes.csv delays.csv --try try.csv --advice",
+      """
+        Passage      Beats     Leader  Tempo       Delay adds
+        Whole piece  1 to 360  cello   116.8  14.10 ± 6.43 ms
+        """,
+    )
+  })
+}
+
+test "with an unmeasured pair, the summary has a figure for delay but no leader" with scenarios {
+  with_duo(() => {
+    write_notes(rehearsals.trio_with_cello_in_whole_notes())
+    write_delays(
+      "delays.csv",
+      """
+        violin,viola,45 violin,cello,42 viola,violin,45 viola,cello,42 cello,violin,16
+        cello,viola,17
+        """,
+    )
+    expect_summary(
+      "notes.csv delays.csv",
+      """
+        Passage      Beats     Leader  Tempo        Delay adds
+        Whole piece  1 to 120  -       116.8  14.71 ± 17.95 ms
+        """,
+    )
+  })
+}
+
+test "the summary has a dash for whatever a passage doesn't give" with scenarios {
+  with_duo(() => {
+    var rows = ""
+    for half in 1..=16 {
+      rows.add("violin,{F64(half) / 2.0},{1.0 + F64(half) / 4.0} ")
+    }
+
+    for beat in [9, 13, 17, 21, 25, 26, 27, 28, 29, 30, 31, 32] {
+      for player in ["violin", "cello"] { rows.add("{player},{beat},{1.0 + F64(beat) / 2.0} ") }
+    }
+
+    write_notes(rows)
+    write_delays("delays.csv", "violin,cello,40 cello,violin,34")
+    write_file("marks.csv", "beat,mark,name\n9,passage,Chords\n25,passage,Coda\n")
+    expect_summary(
+      "notes.csv delays.csv --marks marks.csv",
+      """
+        Passage        Beats     Leader  Tempo  Delay adds
+        Before Chords  0.5 to 8  -       120.0           -
+        Chords         9 to 21   -           -           -
+        Coda           25 to 32  -       120.0           -
+        """,
+    )
+  })
+}
+
+test "passages that share a name each have a row in the summary, and an unplayed one has none"
+    with scenarios {
+  with_duo(() => {
+    var rows = ""
+    for (day, beats_before, beat_ms) in [("monday", 16, 600), ("friday", 0, 500)] {
+      for count in 1..=8 {
+        for player in ["violin", "cello"] {
+          rows.add("{player},{beats_before + count},{F64(count * beat_ms) / 1000.0},{day} ")
+        }
+      }
+    }
+
+    write_rows("notes.csv", "player,beat,seconds,recording", rows)
+    write_delays("delays.csv", "violin,cello,40 cello,violin,34")
+    write_file("marks.csv", "beat,mark,name\n17,passage,Minuet\n9,passage,Trio\n1,passage,Minuet\n")
+    expect_summary(
+      "notes.csv delays.csv --marks marks.csv",
+      """
+        Passage  Beats     Leader  Tempo  Delay adds
+        Minuet   1 to 8    -       120.0           -
+        Minuet   17 to 24  -       100.0           -
+        """,
+    )
   })
 }
