@@ -444,3 +444,71 @@ test "a falling tempo is neither won back by trying no delay, nor put down to a 
   expect number_after("would be about", section).is_near(109.1, 0.4)
   expect number_after(" 60 ms", section).is_near(18.0, 2.0)
 }
+
+// The row that a reader would copy out of a passage's text by hand.
+fn copied_out(text: Str) -> List<Text> {
+  var row: List<Text> = ["-", "-", "-", "-", "-"]
+  for printed in text.lines() {
+    match printed.words().list() {
+      ["Whole", "piece:", "beats", first, "to", last, ..] => {
+        row[0] = "Whole piece"
+        row[1] = "{first} to {last.trim_suffix(",")}"
+      }
+      ["Leader:", leader, "ahead", ..] => row[2] = leader.trim_suffix(",")
+      ["Tempo:", figure, ..] => row[3] = figure
+      ["Delay:", "adds", figure, "±", margin, ..] => row[4] = "{figure} ± {margin} ms"
+      else => {}
+    }
+  }
+
+  row
+}
+
+test "the summary's row has just what its passage prints, whoever sits it out" (
+  beats: Length,
+  sits_out: [Bool; 3],
+  manner: Manner,
+  seed: u16,
+) {
+  led_by_last = led_by_first().reversed().map(row => row.reversed())
+  steady_quartet = Ensemble { follows: each(equals(0.2), led_by_last), beats, drift: 0.05 }
+  quartet = bending(steady_quartet, 1.0, manner)
+  played = quartet.play(seed).filter(found => found.player == 3 or not sits_out[found.player])
+  if played.is_empty() { return }
+
+  (passage, real) = (quartet.passage_of(played), quartet.network())
+  expected = copied_out(passage_section(passage, real).text)
+  tried = Ensemble { ..quartet, delay_ms: 5 }.network()
+  for extras in [Extras {}, Extras { tried, advice: true }] {
+    expect summary_row(passage_section(passage, real, extras), real.players) == expected
+  }
+}
+
+fn summary_leader(ensemble: Ensemble, seed: Int) -> Text {
+  connections = ensemble.network()
+  summary_row(passage_section(ensemble.passage(seed), connections), connections.players)[2]
+}
+
+test "the summary seldom makes a leader of whichever equal has the most net following" {
+  quartet = Ensemble { follows: equals(0.2), beats: 96 }
+  expect List.filled_by(100, seed => summary_leader(quartet, seed)).count(cell => cell != "-") <= 1
+}
+
+test "the summary doesn't name the most followed player, if another leads them" {
+  follows: simulation.Strengths = [
+    [0.0, 0.3, 0.0, 0.0],
+    [0.0, 0.0, 0.0, 0.0],
+    [0.7, 0.0, 0.0, 0.0],
+    [0.7, 0.0, 0.0, 0.0],
+  ]
+  expect summary_leader(Ensemble { follows, beats: 1000 }, seed: 1) == "-"
+}
+
+test "the summary has a passage's name as its heading does, and no name can move the cursor" {
+  duo = Ensemble { follows: [[0.0, 0.6], [0.0, 0.0]], beats: 1000 }
+  connections = network.read(duo.delays_csv().replace("p", "\u{1b}"))
+  section = passage_section(Passage { ..duo.passage(seed: 1), name: "A\n\u{200f}B" }, connections)
+  expect section.text.starts_with("A\u{fffd}\u{fffd}B: beats 1 to 1000,")
+  expect summary_table([section], connections.players).lines() is [_, row]
+    and row.starts_with("A\u{fffd}\u{fffd}B     1 to 1000  \u{fffd}1  ")
+}

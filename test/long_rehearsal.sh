@@ -42,3 +42,10 @@ sed '/^Tried:/,/^Keep time:/d' advised | cmp - report
 grep -q "^Costliest: p0's connections," advised
 awk '/^Tried:/ { is_close = $5 > 7.5 && $5 < 8.5 } END { exit !is_close }' advised
 awk '/^Delay:/ { left = $3 } /^p. +p. +40 ms/ { left -= $5 } END { exit left > 0.035 || left < -0.035 }' advised
+
+# The summary comes after the same report, and has its numbers.
+"$PROGRAM" notes.csv delays.csv --summary > summed
+tail -n 2 summed
+head -n "$(wc -l < report)" summed | cmp - report
+figures=$(awk '/^Tempo:/ { tempo = $2 } /^Delay:/ { print tempo, $3, $4, $5, $6 }' report)
+test "$(tail -n 1 summed | tr -s ' ')" = "Whole piece 1 to 400.75 p0 $figures"
