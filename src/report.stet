@@ -64,6 +64,23 @@ pub fn passage_section(passage: Passage, network: Network, extras: Extras = Extr
     }
   }
 
+  // The summary is given the Leader line's leader, and never anyone whose lead is in doubt.
+  claim every leader_line(announced, _) returned _ {
+    if announced is :led(closest) { result.leader == closest.player } else { result.leader is none }
+  }
+
+  claim if result.leader is some(named) {
+    any following.estimate(_) returned fitted {
+      leaders.is_ahead_of_all(named, passage.players, fitted)
+    }
+  }
+
+  // It's given the numbers that the Tempo and Delay lines were written from.
+  claim every tempo_line(shown) returned _ { result.speed is some(kept) and identical(kept, shown) }
+  claim every delay_lines(figure, beat, _, longest) returned _ {
+    result.added_ms == shown_figure(figure, beat, longest)
+  }
+
   names = network.players
   name = printf.replace_control_chars(passage.name)
   span = beat_span(passage.first_beat, passage.last_beat)
@@ -406,6 +423,11 @@ pub fn summary_table(sections: [Section], names: [Text]) -> Text {
 }
 
 fn summary_row(section: Section, names: [Text]) -> List<Text> {
+  claim result.size == 5 and match section.leader {
+    some(named) => result[2] == names.get(named)
+    none => result[2] == "-"
+  }
+
   [
     section.name,
     section.span,
