@@ -665,3 +665,29 @@ test "passages that share a name each have a row in the summary, and an unplayed
     )
   })
 }
+
+test "a minute's stop by 17 players begins a new take" with scenarios {
+  with_duo(() => {
+    var delays = "", rows = ""
+    for player in 1..=17 {
+      for other in 1..=17 {
+        if other != player { delays.add("p{player},p{other},30 ") }
+      }
+
+      times = List.filled_by(12, at => 500 * (at + 1) + if at < 6 { 0 } else { 60_000 })
+      rows.add(timed_part("p{player}", times))
+    }
+
+    write_delays("delays.csv", delays)
+    write_notes(rows)
+    printed = run_command("notes.csv delays.csv").stdout
+    expect printed.starts_with("""
+      Take  Starts at  Beats
+         1      0.5 s  1 to 6
+         2     63.5 s  7 to 12
+
+      Whole piece: beats 1 to 12, 2 takes
+      """)
+    expect printed.contains("Tempo:  120.0 beats a minute (120.0 early in a take, 120.0 late).")
+  })
+}
