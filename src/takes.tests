@@ -73,3 +73,30 @@ test "no note is lost, apart from the rest of a chord" (notes: List<Note>) {
     given => kept.any(found => found.player == given.player and found.beat == given.beat)
   )
 }
+
+type GroupSize = Int where 1 <= it <= 60
+type TakeBeats = Int where 1 <= it <= 12
+type StopMs = Int where 600 <= it <= 100_000
+type Scoring = together | staggered | solo_before_the_stop
+
+test "a stop is found, and nothing else is, however many play" (
+  size: GroupSize,
+  beats_after: TakeBeats,
+  stop_ms: StopMs,
+  scoring: Scoring,
+) {
+  var (before, after) = (List<Note>(), List<Note>())
+  for player in 0..size {
+    for beat in 1..=40 + beats_after {
+      if scoring == :solo_before_the_stop and player > 0 and 20 < beat <= 40 { continue }
+
+      // A thousandth of a beat is half a ms.
+      offset = if scoring == :staggered { 5 * player } else { 0 }
+      var played = note(player, beat, 500 * beat + offset + if beat > 40 { stop_ms } else { 0 })
+      played.beat += Beats.units(2 * offset)
+      if beat > 40 { after.push(played) } else { before.push(played) }
+    }
+  }
+
+  expect split(before + after).map(found => found.notes.size) == [before.size, after.size]
+}
