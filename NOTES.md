@@ -10,7 +10,7 @@
 ## Rules that must always hold
 1. I'm only compared with another player on a beat where we both have a note, in the same take.
 2. A rest, mine or anyone's, is never counted as lateness.
-3. No interval spans a restart or a marked pause.
+3. No interval spans a restart or a marked pause, however many of us play.
 4. Nobody is named as a leader unless the difference in following exceeds its uncertainty.
 5. I'm judged by what I heard: the other's note, plus the delay from them to me. A delay that
    wasn't given is never guessed.

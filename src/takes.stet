@@ -2,10 +2,14 @@
 import sorted
 import ./notes { Note }
 import ./score { Score }
-import ./units { Beats, Position }
+import ./units { Beats, Player, Position }
 
-// The local tempo is judged from this many notes on each side.
+// The local tempo is judged from at least this many notes on each side.
 const tempo_window = 16
+
+// A stop spoils the pace of one note for each player, so it takes more notes to outvote a larger
+// group's.
+const window_per_player = 4
 
 // A marked pause may be in a held note or a silence of up to two bars. More than that was skipped.
 const longest_hold: Beats = 8
@@ -64,7 +68,7 @@ pub fn split(notes: [Note], marked: Score = score.unmarked()) -> List<Take> {
   paces = own_paces(played)
   var takes = List<Take>()
   for at, note in played {
-    beat_length = local_beat_length(paces, at)
+    beat_length = local_beat_length(played, paces, at)
     if edit takes.last() is some(current)
         and not is_break(played[at - 1], note, beat_length, marked) {
       if current.latest_note_like(note) is some(previous)
@@ -131,7 +135,17 @@ fn own_paces(played: [Note]) -> List<F64?> {
 
 // A median, so that the stops that we're looking for don't sway it. It's local because one
 // recording may hold both an adagio and a presto.
-fn local_beat_length(paces: [F64?], at: Size) -> F64? {
-  nearby = paces[max(at - tempo_window, 0)..min(at + tempo_window + 1, paces.size)]
-  (try sorted.quantiles(nearby.filter_map(pace => pace), [0.5]))[0]
+fn local_beat_length(played: [Note], paces: [F64?], at: Size) -> F64? {
+  var window = tempo_window
+  loop {
+    (first, end) = (max(at - window, 0), min(at + window + 1, played.size))
+    var players = List<Player>()
+    for note in played[first..end] { players.push_unique(note.player) }
+    needed = window_per_player * players.size
+    if window >= needed {
+      return (try sorted.quantiles(paces[first..end].filter_map(pace => pace), [0.5]))[0]
+    }
+
+    window = needed
+  }
 }
