@@ -691,3 +691,10 @@ test "a minute's stop by 17 players begins a new take" with scenarios {
     expect printed.contains("Tempo:  120.0 beats a minute (120.0 early in a take, 120.0 late).")
   })
 }
+
+test "a take that starts just before the clock does starts at 0.0" with scenarios {
+  with_duo(() => {
+    write_notes(timed_part("ann", [-10, 490, 990, 1490, 1990, 2490, 2990]))
+    expect run_command("notes.csv delays.csv").stdout.contains("\n   1      0.0 s  1 to 7\n")
+  })
+}
