@@ -512,3 +512,11 @@ test "the summary has a passage's name as its heading does, and no name can move
   expect summary_table([section], connections.players).lines() is [_, row]
     and row.starts_with("A\u{fffd}\u{fffd}B     1 to 1000  \u{fffd}1  ")
 }
+
+test "a take's start is given to the nearest tenth, with a sign only if that's below zero" {
+  ms = each(-160..=160)
+  if ms.abs() % 100 == 50 { return }
+  tenths = (ms + 50).floor_div(100)
+  row = takes_section("", takes.split([note(0, 1, ms)])).lines()[1]
+  expect row.words().get(1) == "{if tenths < 0 { "-" } else { "" }}0.{tenths.abs()}"
+}
