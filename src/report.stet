@@ -12,7 +12,7 @@ import ./takes { Take }
 import ./tempo { Tempo }
 import ./timekeepers { Candidate }
 import ./uncertainty { Estimate }
-import ./units { Delay, Player, Position, nearest_ms }
+import ./units { Delay, Player, Position, Time, nearest_ms }
 
 // Listeners begin to notice a change of tempo at about 2%.
 const noticeable_drift = 1.02
@@ -29,11 +29,16 @@ pub fn takes_section(recording_name: Str, found: [Take]) -> Text {
   var rows: List<List<Text>> = [["Take", "Starts at", "Beats"]]
   for at, played in found {
     (first, last) = played.span()
-    rows.push(["{at + 1}", "{F64(played.notes[0].time).to_fixed(1)} s", beat_span(first, last)])
+    rows.push(["{at + 1}", "{nearest_tenth(played.notes[0].time)} s", beat_span(first, last)])
   }
 
   heading = if recording_name.is_empty() { "" } else { line("Recording {recording_name}") }
   heading + unicode.format_table(rows, [:right, :right, :left])
+}
+
+fn nearest_tenth(time: Time) -> Text {
+  text = F64(time).to_fixed(1)
+  if text == "-0.0" { "0.0" } else { text }
 }
 
 // What the options add to the end of each passage that has a Delay line.
