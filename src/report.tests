@@ -520,3 +520,24 @@ test "a take's start is given to the nearest tenth, with a sign only if that's b
   row = takes_section("", takes.split([note(0, 1, ms)])).lines()[1]
   expect row.words().get(1) == "{if tenths < 0 { "-" } else { "" }}0.{tenths.abs()}"
 }
+
+type Gap = Int where 1 <= it <= 16
+type Wait = Int where -200 <= it <= 200
+data Step { beats: Gap, late_ms: Wait }
+
+test "the tempo is the beats that were played over the time that they took, whatever is measured" (
+  steps: List<Step>,
+) {
+  var played = List.filled_by(40, at => note(0, at, 500 * at)), beat = 39, ms = 19_500
+  for step in steps.first_items(12) {
+    // Each is followed by two beats in time, so that none passes for a new tempo.
+    ms += step.late_ms
+    for beats in [Int(step.beats), 1, 1] {
+      beat += beats
+      ms += 500 * beats
+      played.push(note(0, beat, ms))
+    }
+  }
+
+  expect number_after("Tempo:", duo_section(played)).is_near(60_000.0 * F64(beat) / F64(ms), 0.051)
+}
