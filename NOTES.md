@@ -58,7 +58,10 @@
 - A margin is rounded up, and verdicts go by the numbers as they're printed.
 - The group has no leader unless every pair that plays in the passage was measured.
 - The slowdown counts only the pairs that were measured in both directions. It's an average over all
-  the passage's beats, including solos and gaps, while the tempo is that of the measured intervals.
+  the passage's beats, including solos and gaps.
+- The tempo, and its thirds, count the measured intervals, those of left-out notes, and each gap of
+  up to 16 beats that begins and ends in the passage and touches no pause. A passage with nothing to
+  measure has no tempo.
 - Its margin reaches down to what delay would add if the unmeasured players followed nobody.
 - The slowdown counts the players' settling in behind each other only at the start of a take. They're
   taken to stay settled through a pause, and into a new passage.

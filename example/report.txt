@@ -20,7 +20,7 @@ violin2  cello             113          0.07 ± 0.39  too close to call
 viola    cello             101         -0.03 ± 0.22  too close to call
 
 Leader: violin1, ahead of violin2 in net following by 1.77 ± 1.16.
-Tempo:  120.2 beats a minute (120.1 early in a take, 119.9 late).
+Tempo:  120.1 beats a minute (120.1 early in a take, 119.9 late).
 Delay:  adds 3.43 ± 17.81 ms to each beat. That's no clear slowdown.
 
 Chorale: beats 97 to 192, 2 takes

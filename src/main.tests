@@ -513,7 +513,7 @@ test "the example's summary is the same whether or not there's a try or advice" 
       "notes delays --marks marks{each("", " --try wired")}{each("", " --advice")}",
       """
         Passage  Beats      Leader   Tempo        Delay adds
-        Theme    1 to 96    violin1  120.2   3.43 ± 17.81 ms
+        Theme    1 to 96    violin1  120.1   3.43 ± 17.81 ms
         Chorale  97 to 192  -        115.7  16.69 ± 14.65 ms
         """,
     )
@@ -526,7 +526,7 @@ test "a figure that the Delay line withholds isn't in the summary either" with s
       "notes delays",
       """
         Passage      Beats     Leader   Tempo  Delay adds
-        Whole piece  1 to 192  violin1  117.5           -
+        Whole piece  1 to 192  violin1  117.3           -
         """,
     )
   })
@@ -611,6 +611,8 @@ test "with an unmeasured pair, the summary has a figure for delay but no leader"
         Whole piece  1 to 120  -       116.8  14.71 ± 17.95 ms
         """,
     )
+    expect run_command("notes.csv delays.csv").stdout
+      .contains("(116.7 early in a take, 116.4 late)")
   })
 }
 

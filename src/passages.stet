@@ -5,7 +5,7 @@ import ./notes { Note }
 import ./outliers { Doubtful }
 import ./score { Score }
 import ./takes { Take }
-import ./tempo { Stretch }
+import ./tempo { Length, Stretch }
 import ./units { Beats, Player, Position }
 
 // In the replay, a player keeps their own beat through a gap of up to four bars, which may be a
@@ -31,6 +31,7 @@ pub data Passage {
   doubtful_count: Int,       // how many notes aren't measured, since their times may be wrong
   whole_beats: Int,          // how many whole beats anyone starts a note in, over all takes
   whole_beats_by_player: Map<Player, Int>,
+  lengths_by_take: Map<Size, List<Length>>,  // what the tempo counts, whether or not it's measured
 }
 
 // The intervals are all from the same take, and each is faithful to it.
@@ -85,7 +86,7 @@ pub fn gather(
     edit passage = by_number.get(number) else panic("an interval starts on a note")
     spec given = sections
     prove every section in given { is_from_a_take(section.intervals, all_takes, score, network) }
-    passage.add_sections(sections, longest_note)
+    passage.add_sections(sections, score, longest_note)
     prove every stretch in passage.stretches {
       every section in given {
         if is_part_of(stretch, section.intervals) {
@@ -115,7 +116,7 @@ fn unmeasured_passages(all_takes: [Take], score: Score) -> Map<Size, Passage> {
   by_number
 }
 
-// A stretch that still has its doubtful notes, and the gaps that only the replay uses.
+// A stretch that still has its doubtful notes, and the gaps that aren't measured.
 type Section { take_number: Size, opens_take: Bool, intervals: Stretch }
 
 fn sections_by_passage(
@@ -146,7 +147,12 @@ fn sections_by_passage(
   by_number
 }
 
-fn Passage.add_sections(edit self, take sections: List<Section>, longest_note: Beats) {
+fn Passage.add_sections(
+  edit self,
+  take sections: List<Section>,
+  score: Score,
+  longest_note: Beats,
+) {
   claim every stretch in @stretches {
     (old @stretches).has(stretch)
       or (has_no_gap(stretch, longest_note)
@@ -157,12 +163,24 @@ fn Passage.add_sections(edit self, take sections: List<Section>, longest_note: B
   for at, section in take sections {
     strides = section.intervals.map(interval => stride_of(interval))
     @outlines.push(Outline { opens_take: section.opens_take, strides })
+    lengths = lengths_in(section.intervals, score, longest_note)
+    @lengths_by_take.get_or_insert(section.take_number, []).append(lengths)
     @doubtful_count += doubtful[at].size
     stretch = measurable(section.intervals, doubtful[at], longest_note)
     if stretch.is_empty() { continue }
     @stretches.push(stretch)
     @take_numbers.push(section.take_number)
   }
+}
+
+// A gap that ends in another passage may be mostly at that one's tempo.
+fn lengths_in(section: [Interval], score: Score, longest_note: Beats) -> List<Length> {
+  section.filter_map(interval => {
+    Interval { from, to, .. } = interval
+    is_gap = to.beat - from.beat > longest_note
+    if is_gap and score.passage_at(to.beat) != score.passage_at(from.beat) { return none }
+    Length { seconds: interval.seconds(), beats: interval.beats() }
+  })
 }
 
 fn stride_of(interval: Interval) -> Stride {
@@ -215,6 +233,7 @@ fn unplayed(name: Str, note: Note) -> Passage {
     doubtful_count: 0,
     whole_beats: 0,
     whole_beats_by_player: Map(),
+    lengths_by_take: Map(),
   }
 }
 

@@ -96,7 +96,7 @@ pub fn passage_section(passage: Passage, network: Network, extras: Extras = Extr
     return Section { text: heading + reason, name, span }
   }
 
-  speed = tempo.summarize(passage.stretches, passage.take_numbers)
+  speed = tempo.summarize(passage.lengths_by_take)
   if passage.players is [soloist] {
     text = heading + line("Only {names[soloist]} plays.") + tempo_line(speed)
     return Section { text, name, span, speed }

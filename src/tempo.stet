@@ -63,16 +63,12 @@ pub fn Trend.expected_seconds(self, interval: Interval) -> F64 {
 // Seconds per beat: overall, and in the first and the last third of each take.
 pub data Tempo { overall: F64, early: F64, late: F64 }
 
-// `take_numbers` says which take each stretch is from.
-pub fn summarize(stretches: [Stretch], take_numbers: [Size]) -> Tempo {
-  require not stretches.is_empty(), take_numbers.size == stretches.size
+// From one of a player's notes to their next.
+pub data Length { seconds: F64, beats: F64 }
 
-  var by_take = Map<Size, List<Length>>()
-  for at, stretch in stretches {
-    lengths =
-      stretch.map(interval => Length { seconds: interval.seconds(), beats: interval.beats() })
-    by_take.get_or_insert(take_numbers[at], []).append(lengths)
-  }
+// Each take's lengths are in the score's order.
+pub fn summarize(by_take: Map<Size, List<Length>>) -> Tempo {
+  require by_take.any((_, lengths) => not lengths.is_empty())
 
   var all = List<Length>(), early = List<Length>(), late = List<Length>()
   for _, lengths in by_take {
@@ -84,8 +80,6 @@ pub fn summarize(stretches: [Stretch], take_numbers: [Size]) -> Tempo {
 
   Tempo { overall: pace(all), early: pace(early), late: pace(late) }
 }
-
-type Length { seconds: F64, beats: F64 }
 
 fn pace(lengths: [Length]) -> F64 {
   math.sum_of(lengths, length => length.seconds) / math.sum_of(lengths, length => length.beats)

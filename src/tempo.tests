@@ -38,8 +38,13 @@ test "short stretches share a drift, and a long one keeps its own" {
 }
 
 test "drift is measured within each take, and not from one to the next" {
-  summary =
-    summarize([stretch_of([500, 510, 520]), stretch_of([400, 410, 420])], take_numbers: [0, 1])
+  var by_take = Map<Size, List<Length>>()
+  for number, first in [0.5, 0.4] {
+    by_take[number] =
+      List.filled_by(3, at => Length { seconds: first + 0.01 * F64(at), beats: 1.0 })
+  }
+
+  summary = summarize(by_take)
   expect summary.overall.is_near(0.46, 1e-9)
   expect summary.early.is_near(0.45, 1e-9)
   expect summary.late.is_near(0.47, 1e-9)
