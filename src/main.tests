@@ -744,3 +744,41 @@ test "the tempo counts a gap of 16 beats, but none that's longer, paused or leav
       """)
   })
 }
+
+fn write_pauses(beats: [Int]) {
+  write_rows("marks.csv", "beat,mark", beats.map(beat => "{beat},pause").join(" "))
+}
+
+test "with a pause on every seventh beat, there's no telling who follows whom" with scenarios {
+  with_duo(() => {
+    write_notes(rehearsals.duo_pausing_every_seventh_beat())
+    write_delays("delays.csv", "violin,cello,20 cello,violin,30")
+    write_pauses(List.filled_by(9, at => 7 * (at + 1)))
+    expect run_command("notes.csv delays.csv --marks marks.csv").stdout.contains("""
+      Player  Follows violin  Follows cello  Hears the others
+      violin               -     can't tell        31 ms late
+      cello       can't tell              -        19 ms late
+
+      A       B      Shared notes  B follows A more by  Leader
+      violin  cello            50                    -  not measured
+      The pauses or restarts are too close together to tell who follows whom.
+
+      Leader: unknown, since not every pair could be measured.
+      Tempo:  118.7 beats a minute (118.6 early in a take, 119.1 late).
+      Delay:  its effect can't be estimated.
+
+      """)
+  })
+}
+
+test "short stretches that hold just half of the intervals aren't given as a reason"
+    with scenarios {
+  with_duo(() => {
+    pauses = [7, 14, 18, 26]
+    times = List.filled_by(33, at => 500 * (at + 1) + 1000 * pauses.count(pause => pause <= at))
+    write_notes(timed_part("ann", times) + timed_part("bo", times))
+    write_pauses(pauses)
+    expect run_command("notes.csv delays.csv --marks marks.csv").stdout
+      .contains("ann  bo            24                    -  not measured\n\nLeader: unknown")
+  })
+}

@@ -239,3 +239,22 @@ pub fn trio_with_cello_in_whole_notes() -> Text {
     ]),
   ].join("")
 }
+
+pub fn duo_pausing_every_seventh_beat() -> Text {
+  [
+    part("violin", beats_apart: 1, gaps: [
+      20146, 4921, 5247, 4811, 5006, 5048, 4963, 15329, 5042, 4832, 5233, 5033, 5063, 4988, 15268,
+      5056, 4976, 4924, 5252, 5117, 5153, 15011, 5139, 5115, 4971, 5389, 5218, 5032, 15017, 5022,
+      4999, 4945, 4986, 5280, 5150, 15038, 5126, 5095, 4943, 4952, 5225, 4965, 15041, 5069, 4956,
+      5107, 4987, 5076, 5110, 15049, 5226, 5064, 5116, 4792, 5068, 5106, 14990, 5173, 4835, 4887,
+      5065, 5164, 4871, 15006, 4777, 5300, 4915, 5190, 4959,
+    ]),
+    part("cello", beats_apart: 1, gaps: [
+      20068, 5149, 4917, 5187, 4870, 5067, 5314, 14953, 4967, 5116, 4936, 5033, 5165, 4998, 14970,
+      5343, 5090, 5177, 4924, 5146, 5130, 15166, 5152, 5023, 5107, 4890, 5092, 4930, 15237, 5276,
+      4743, 5116, 5212, 4978, 4923, 15260, 4809, 5219, 5203, 5094, 5103, 4973, 15094, 5147, 4956,
+      5051, 5167, 5060, 4975, 14957, 4928, 4990, 4953, 5078, 5166, 5091, 15043, 4883, 5163, 5080,
+      5008, 4947, 4971, 15102, 5063, 5001, 5021, 5027, 5107,
+    ]),
+  ].join("")
+}
