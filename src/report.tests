@@ -541,3 +541,55 @@ test "the tempo is the beats that were played over the time that they took, what
 
   expect number_after("Tempo:", duo_section(played)).is_near(60_000.0 * F64(beat) / F64(ms), 0.051)
 }
+
+// The passage's text in each of 100 rehearsals.
+fn hundred_sections(ensemble: Ensemble, marks: Str = "", longest_note: Beats = 1) -> List<Text> {
+  marked = score.read("beat,mark\n{marks}") catch e { panic("{e.message}") }
+  connections = ensemble.network()
+  List.filled_by(100, seed => {
+    played = takes.split(ensemble.play(seed), marked)
+    passage_section(passages.gather(played, marked, connections, longest_note)[0], connections).text
+  })
+}
+
+fn gives_a_pair_a_leader(section: Str) -> Bool {
+  section.lines().any(row => row.words().list() is [_, _, _, _, "±", _, _])
+}
+
+test "however close the pauses or the restarts are, equals seldom get a leader" {
+  set_time_limit(120s)
+  beats_apart = each(3, 4, 5, 7, 8, 12)
+  marks = List.filled_by(400 / beats_apart, at => "{beats_apart * (at + 1)},pause\n").join("")
+  paused = hundred_sections(Ensemble { follows: equals(0.2) }, marks)
+  expect paused.count(section => gives_a_pair_a_leader(section)) <= 10
+
+  restarting = Ensemble { follows: equals(0.2), beats: beats_apart, take_count: 400 / beats_apart }
+  expect hundred_sections(restarting).count(section => gives_a_pair_a_leader(section)) <= 10
+}
+
+type Intervals = Int where 1 <= it <= 8
+
+test "strengths are withheld, and the reason given, just when most intervals are in short stretches" (
+  lengths: [Intervals; 8],
+  third_joins_in: Bool,
+) {
+  trio = Ensemble { follows: equals(0.2, size: 3), beats: lengths.sum(length => length + 1) }
+  var marks = "beat,mark\n", beat = 0, in_short = 0, total = 0
+  for at, length in lengths {
+    beat += length + 1
+    marks.add("{beat}.5,pause\n")
+    count = 2 * length + if at == 0 and third_joins_in { 1 } else { 0 }
+    total += count
+    if length <= 5 { in_short += count }
+  }
+
+  played =
+    trio.play(seed: 1).filter(found => found.player < 2 or third_joins_in and found.beat <= 2)
+  passage =
+    passages.gather(takes.split(played), score.read(marks), trio.network(), longest_note: 1)[0]
+  section = passage_section(passage, trio.network()).text
+  has_enough_notes = lengths.sum(length => Int(length)) >= 20
+  is_withheld = has_enough_notes and 2 * in_short > total
+  expect section.contains("not measured\nThe pauses or restarts are too close") == is_withheld
+  expect section.count("can't tell") == if is_withheld { 2 } else { 0 }
+}
