@@ -51,6 +51,10 @@
   compared, even if they really were played like that. They still count in the slowdown's replay.
 - A strength needs 20 shared notes in the passage, over all its takes. If nearly all of them fall in
   one of the jackknife's blocks, it has no margin, and reads "can't tell".
+- Each take of a passage is cut into stretches at its pauses. One is short if nobody has over five
+  measured intervals in it. If short ones hold over half of the passage's measured intervals, each
+  strength with enough shared notes reads "can't tell". A line directly under the pair table then
+  says why, even if there's another reason too.
 - A chord counts as its first note, if it's spread over no more than half a beat.
 - Beats are matched to a thousandth, so 2.333 and 2.3333 are the same beat, but 2.33 isn't.
 - Players' names are matched whatever their case, but recordings' names aren't. Players are listed

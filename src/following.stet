@@ -4,12 +4,16 @@ import ./intervals { Interval }
 import ./passages { Passage }
 import ./regression { Jitter, Observation }
 import ./rubato { Ahead, Slips }
-import ./tempo { Trend, by_position }
+import ./tempo { Stretch, Trend, by_position }
 import ./uncertainty { Block, Resampled }
 import ./units { Player }
 
 // With fewer than this, the margin itself can't be trusted.
 pub const min_shared_notes = 20
+
+// A stretch is short if nobody has more intervals in it than this. Each stretch has a tempo of its
+// own, and a short one leaves too little over to tell following from jitter.
+const longest_short_stretch = 5
 
 // Fitting ends when no strength moves by more than this, which is far less than is printed. Long
 // takes get there in three or four rounds, and very short ones in about 20.
@@ -19,7 +23,8 @@ const max_rounds = 30
 pub type Strength =
   | measured(Resampled)
   | too_few_notes
-  | inseparable  // the timings don't vary enough to tell whom the listener responds to
+  | too_broken_up  // most of the passage is in short stretches
+  | inseparable    // the timings don't vary enough to tell whom the listener responds to
 
 // What a listener heard of one other player, and did about it.
 pub data Link { listener: Player, other: Player, shared_notes: Size, strength: Strength }
@@ -102,14 +107,30 @@ fn Following.refitted(self, passage: Passage, jitter: Jitter) -> Following {
   // Tracing the bend only adds noise where none was found.
   ahead = if jitter == :unknown { slips.flat_map(stretch => rubato.ahead(stretch)) } else { none }
   steps = steps_of(passage, trends, ahead)
+  is_broken_up = is_mostly_short(passage.stretches)
   Following {
     links: passage.players.flat_map(listener => {
       own_steps = steps.filter(step => step.interval.from.player == listener)
       others = passage.players.filter(other => other != listener)
-      links_of(listener, others, own_steps, jitter, most_rubato)
+      if is_broken_up {
+        others.map(other => unfitted_link(listener, other, own_steps, reason: :too_broken_up))
+      } else {
+        links_of(listener, others, own_steps, jitter, most_rubato)
+      }
     }),
     jitter,
   }
+}
+
+fn is_mostly_short(stretches: [Stretch]) -> Bool {
+  in_short = stretches.sum(stretch => if is_short(stretch) { stretch.size } else { 0 })
+  2 * in_short > stretches.sum(stretch => stretch.size)
+}
+
+fn is_short(stretch: Stretch) -> Bool {
+  var counts = Map<Player, Int>()
+  for interval in stretch { counts.increment(interval.from.player) }
+  counts.all((_, count) => count <= longest_short_stretch)
 }
 
 // `change` is how many seconds longer the interval was than the group's tempo would make it.
@@ -174,19 +195,25 @@ fn links_of(
   }
 
   others.map(other => {
+    (some(column), some(found)) = (partners.find(other), fits)
+      else return unfitted_link(listener, other, steps, reason: :inseparable)
     blocks = blocks_hearing(other, steps)
-    strength: Strength = match (partners.find(other), fits) {
-      (some(column), some(found)) => :measured(Resampled {
-        whole: found.whole[column],
-        without: found.without.map(coefficients => coefficients[column]),
-        blocks_used: Set.of(blocks).size,
-        slack: found.slack[column],
-      })
-      else => if blocks.size < min_shared_notes { :too_few_notes } else { :inseparable }
+    strength = Resampled {
+      whole: found.whole[column],
+      without: found.without.map(coefficients => coefficients[column]),
+      blocks_used: Set.of(blocks).size,
+      slack: found.slack[column],
     }
 
-    Link { listener, other, shared_notes: blocks.size, strength }
+    Link { listener, other, shared_notes: blocks.size, strength: :measured(strength) }
   })
+}
+
+// Having too few notes comes before any other reason.
+fn unfitted_link(listener: Player, other: Player, steps: [Step], reason: Strength) -> Link {
+  shared_notes = blocks_hearing(other, steps).size
+  strength: Strength = if shared_notes < min_shared_notes { :too_few_notes } else { reason }
+  Link { listener, other, shared_notes, strength }
 }
 
 // Whichever block is left out, enough notes have to remain, or the fit would fail for every

@@ -175,7 +175,7 @@ fn strength_cell(link: Link) -> Text {
   match link.strength {
     :measured(strength) => strength.estimate()?.text() else "can't tell"
     :too_few_notes => "too few notes"
-    :inseparable => "can't tell"
+    :too_broken_up | :inseparable => "can't tell"
   }
 }
 
@@ -207,6 +207,10 @@ fn pair_table(pairs: [Pair], found: Following, names: [Text]) -> Text {
   var rows: List<List<Text>> = [["A", "B", "Shared notes", "B follows A more by", "Leader"]]
   rows.append(pairs.map(pair => pair_row(pair, found, names)))
   var text = unicode.format_table(rows, [:left, :left, :right, :right, :left])
+  if found.links.any(link => link.strength is :too_broken_up) {
+    text.add(line("The pauses or restarts are too close together to tell who follows whom."))
+  }
+
   if found.links.any(link => link.strength is :too_few_notes) {
     text.add(
       line(
