@@ -782,3 +782,33 @@ test "short stretches that hold just half of the intervals aren't given as a rea
       .contains("ann  bo            24                    -  not measured\n\nLeader: unknown")
   })
 }
+
+test "parts that a machine timed and rounded to the ms show no following" with scenarios {
+  with_duo(() => {
+    players = ["violin1", "violin2", "viola", "cello"]
+    var delays = "", rows = ""
+    for at, player in players {
+      for other in players {
+        if other != player { delays.add("{player},{other},30 ") }
+      }
+
+      // At 97 a minute, with each player 3.7 ms behind the last.
+      micros = List.filled_by(199, beat => 60_000_000 * (beat + 1) / 97 + 3700 * at)
+      rows.add(timed_part(player, micros.map(time => (time + 500) / 1000)))
+    }
+
+    write_delays("delays.csv", delays)
+    write_notes(rows)
+    printed = run_command("notes.csv delays.csv").stdout
+    expect printed.count("can't tell") == 12
+    expect printed.contains("""
+      viola    cello             198                    -  not measured
+
+      Leader: unknown, since not every pair could be measured.
+      Tempo:  97.0 beats a minute (97.0 early in a take, 97.0 late).
+      Delay:  its effect can't be estimated.
+
+      "Follows"
+      """)
+  })
+}
