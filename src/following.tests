@@ -3,6 +3,7 @@ import ./helpers { duet, note }
 import ./intervals
 import ./simulation { Ensemble, Expression, equals, in_bars, led_by_first, uneven_equals }
 import ./uncertainty { Estimate }
+import ./units
 
 fn Link.estimate(self) -> Estimate {
   :measured(strength) = @strength else panic("the simulation has enough notes")
@@ -221,4 +222,35 @@ test "fitting goes on until the strengths have settled, even for very short take
       and found.link(link.listener, link.other).strength is :measured(first)
       and again.whole.is_near(first.whole, 0.001)
   }
+}
+
+type BeatMicros = Int where 200_000 <= it <= 1_500_000
+
+test "no machine's parts get a strength from rounding, at any tempo or distance apart" (
+  beat_micros: BeatMicros,
+  micros_behind: [u16; 3],
+) {
+  played = List.filled_by(3 * 60, at => {
+    (player, beat) = (at % 3, at / 3)
+    note(player, beat, ms: (beat * beat_micros + Int(micros_behind[player]) + 500) / 1000)
+  })
+
+  passage = Ensemble { follows: equals(0.0, size: 3) }.passage_of(played)
+  expect estimate(passage).links.all(link => link.strength is :inseparable)
+}
+
+test "a lateness has to vary by over 2 ms, and one that doesn't leaves the others measured" {
+  trio = Ensemble { follows: equals(0.2, size: 3), beats: 100 }
+  micros = each(2000, 2001)
+  var played = trio.play(seed: 1)
+
+  // Player 1 doubles player 0, and is sometimes a little later.
+  for at, doubled in played.filter(found => found.player == 0) {
+    played[3 * at + 1].time =
+      doubled.time + units.Seconds.units(if at * at % 13 < 4 { micros } else { 0 })
+  }
+
+  found = estimate(trio.passage_of(played))
+  expect (found.link(listener: 1, other: 0).strength is :inseparable) == (micros == 2000)
+  expect found.link(listener: 1, other: 2).strength is :measured(_)
 }
