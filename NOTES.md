@@ -55,6 +55,8 @@
   measured intervals in it. If short ones hold over half of the passage's measured intervals, each
   strength with enough shared notes reads "can't tell". A line directly under the pair table then
   says why, even if there's another reason too.
+- A strength with enough shared notes reads "can't tell" if the lateness heard never varies by over
+  2 ms in the passage, since rounding alone does that.
 - A chord counts as its first note, if it's spread over no more than half a beat.
 - Beats are matched to a thousandth, so 2.333 and 2.3333 are the same beat, but 2.33 isn't.
 - Players' names are matched whatever their case, but recordings' names aren't. Players are listed

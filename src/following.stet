@@ -6,7 +6,7 @@ import ./regression { Jitter, Observation }
 import ./rubato { Ahead, Slips }
 import ./tempo { Stretch, Trend, by_position }
 import ./uncertainty { Block, Resampled }
-import ./units { Player }
+import ./units { Player, Seconds }
 
 // With fewer than this, the margin itself can't be trusted.
 pub const min_shared_notes = 20
@@ -14,6 +14,9 @@ pub const min_shared_notes = 20
 // A stretch is short if nobody has more intervals in it than this. Each stretch has a tempo of its
 // own, and a short one leaves too little over to tell following from jitter.
 const longest_short_stretch = 5
+
+// Rounding two parts' times to the ms can vary the lateness between them by this much.
+const rounding: Seconds = 0.002
 
 // Fitting ends when no strength moves by more than this, which is far less than is printed. Long
 // takes get there in three or four rounds, and very short ones in about 20.
@@ -182,7 +185,10 @@ fn links_of(
   jitter: Jitter,
   most_rubato: F64,
 ) -> List<Link> {
-  partners = others.filter(other => can_fit(blocks_hearing(other, steps), unknowns: others.size))
+  partners = others.filter(other => {
+    can_fit(blocks_hearing(other, steps), unknowns: others.size) and lateness_varies(other, steps)
+  })
+
   fits = if partners.is_empty() {
     none
   } else {
@@ -221,6 +227,11 @@ fn unfitted_link(listener: Player, other: Player, steps: [Step], reason: Strengt
 fn can_fit(blocks: [Block], unknowns: Size) -> Bool {
   blocks.size >= min_shared_notes
     and Set.of(blocks).all(left_out => blocks.count(block => block != left_out) > unknowns)
+}
+
+fn lateness_varies(other: Player, steps: [Step]) -> Bool {
+  heard = steps.filter_map(step => step.interval.cue_from(other)?.lateness)
+  heard.min() is some(least) and heard.any(lateness => lateness - least > rounding)
 }
 
 // The block of each step that begins with a note by `other`.

@@ -15,10 +15,13 @@ pub fn Interval.beats(self) -> F64 { F64(@to.beat - @from.beat) }
 
 pub fn Interval.seconds(self) -> F64 { F64(@to.time - @from.time) }
 
-// In seconds, or none if the other player has no note where the interval starts.
-pub fn Interval.lateness_of(self, other: Player) -> F64? {
-  F64((try @cues.first_where(cue => cue.player == other)).lateness)
+// None if the other player has no note where the interval starts.
+pub fn Interval.cue_from(self, other: Player) -> Cue? {
+  @cues.first_where(cue => cue.player == other)
 }
+
+// In seconds.
+pub fn Interval.lateness_of(self, other: Player) -> F64? { F64((try @cue_from(other)).lateness) }
 
 // Both ends are one player's notes in this take, so the interval spans no restart. It touches no
 // marked pause, and its cues are real.
