@@ -593,3 +593,10 @@ test "strengths are withheld, and the reason given, just when most intervals are
   expect section.contains("not measured\nThe pauses or restarts are too close") == is_withheld
   expect section.count("can't tell") == if is_withheld { 2 } else { 0 }
 }
+
+test "delay isn't blamed when a cello in whole notes holds the tempo" {
+  set_time_limit(120s)
+  sections = hundred_sections(simulation.over_a_bass(), longest_note: each(1, 4))
+  expect sections.count(section => section.contains(is_slowed)) <= 5
+  expect sections.all(section => number_after("Tempo:", section).is_near(119.9, 0.7))
+}

@@ -44,6 +44,7 @@ pub data Ensemble {
   wander: F64 = 0.01,    // how far each player's inner beat strays in one beat
   bars: List<Bar> = [],  // if there are any, each part draws one of them for each phrase
   phrase_bars: Int = 1,
+  last_player_beats: Int? = none,  // how long each of the last player's notes is
   rest_chance: F64 = 0.0,
   // a resting player moves with the others, and not by their own beat
   listens_in_rests: Bool = false,
@@ -64,6 +65,14 @@ pub fn in_bars(bars: List<Bar>) -> Ensemble {
 // Delay barely slows them.
 pub fn unsteady_led_quartet() -> Ensemble {
   Ensemble { follows: led_by_first(), jitter: List.filled(4, 0.01), beats: 256, spread_ms: 15 }
+}
+
+// The last player has whole notes and follows nobody. The others have eighths.
+pub fn over_a_bass(strength: F64 = 0.6) -> Ensemble {
+  var follows = equals(0.2)
+  for edit row in follows { row[3] = strength }
+  follows[3] = List.filled(4, 0.0)
+  Ensemble { follows, beats: 256, notes_per_beat: 2, last_player_beats: 4 }
 }
 
 // Neither of them leads, but the first is less steady.
@@ -132,7 +141,11 @@ fn Ensemble.play_take(self, edit rng: random.Rng, number: Size) -> List<Note> {
     beat = F64(step) * length
     onsets = List.filled_by(size, i => inner[i] + @jitter[i] * rng.normal())
     rests = notes_in_bar.map(count => rng.chance(@rest_chance) or count == 0)
-    sounds = List.filled_by(size, i => not rests[i] and step * notes_in_bar[i] % bar_steps == 0)
+    var sounds = List.filled_by(size, i => not rests[i] and step * notes_in_bar[i] % bar_steps == 0)
+    if @last_player_beats is some(held) and step % (held * @notes_per_beat) != 0 {
+      sounds[size - 1] = false
+    }
+
     is_later = 2.0 * beat >= F64(@beats)
     follows = if is_later and @later_follows is some(later) { later } else { @follows }
     if @free_rubato > 0.0 { whim = 0.85 * whim + 0.527 * @free_rubato * rng.normal() }
