@@ -254,3 +254,8 @@ test "a lateness has to vary by over 2 ms, and one that doesn't leaves the other
   expect (found.link(listener: 1, other: 0).strength is :inseparable) == (micros == 2000)
   expect found.link(listener: 1, other: 2).strength is :measured(_)
 }
+
+test "following isn't taken for wrong times, however far it moves a player" {
+  quartet = Ensemble { ..simulation.over_a_bass(each(0.3, 0.6)), delay_ms: each(15, 30, 50) }
+  expect quartet.passage(seed: 1).doubtful_count <= 6
+}

@@ -600,3 +600,19 @@ test "delay isn't blamed when a cello in whole notes holds the tempo" {
   expect sections.count(section => section.contains(is_slowed)) <= 5
   expect sections.all(section => number_after("Tempo:", section).is_near(119.9, 0.7))
 }
+
+test "delay isn't blamed when a player holds the tempo, however few and far off their notes are" {
+  set_time_limit(120s)
+  bass = simulation.over_a_bass()
+  quartet = each(
+    simulation.over_a_bass(strength: 0.3),
+    simulation.over_a_bass(strength: 1.0),
+    Ensemble { ..bass, delay_ms: 50 },
+    Ensemble { ..bass, rest_chance: 0.1 },
+    Ensemble { ..bass, last_player_beats: 8, notes_per_beat: 1 },
+    Ensemble { ..bass, last_player_beats: 8, notes_per_beat: 1, beats: 128 },
+    Ensemble { ..bass, notes_per_beat: 1, beats: 72 },
+  )
+  sections = hundred_sections(quartet, longest_note: each(1, 8))
+  expect sections.count(section => section.contains(is_slowed)) <= 5
+}

@@ -283,3 +283,15 @@ test "a lead's margin reaches to the lead with the weakest strengths, and with t
   expect one.lead_over(other) == Estimate { value: 0, margin: 2 }
   expect other.plus(other).lead_over(one.plus(one)) == Estimate { value: 0, margin: 4 }
 }
+
+test "the margin allows for a player who's heard too seldom to tell whether they're followed" {
+  quartet = Ensemble { ..simulation.over_a_bass(), beats: 72 }
+  var known = exactly(quartet.follows)
+  for edit link in known.links {
+    if link.listener == 3 or link.other == 3 { link.strength = :too_few_notes }
+  }
+
+  passage = quartet.passage(seed: 1)
+  found = estimate(passage, known, quartet.network()) else panic("three are measured")
+  expect F64(found.value - found.margin).is_near(quartet.true_slowdown(seed: 1), 1.0)
+}
