@@ -27,6 +27,7 @@
     whichever is shorter.
 14. `--summary` changes no line that we'd get without it.
 15. Each number in the summary is exactly the one that its passage prints.
+16. Delay isn't blamed when a player holds us in tempo.
 
 ## Other rules
 - Any gap of more than a beat in a part is treated as holding a rest, since the notes have no
@@ -49,6 +50,8 @@
 - An interval is out of line if it's off the local tempo by about five of its player's standard
   deviations in the passage, by over 50 ms, and by over 5%. Neither of its notes is then measured or
   compared, even if they really were played like that. They still count in the slowdown's replay.
+- Such an interval is kept if it moves toward someone whom its player heard, but not past them, and
+  the intervals on both sides of it are in line. That's following, and not a wrong time.
 - A strength needs 20 shared notes in the passage, over all its takes. If nearly all of them fall in
   one of the jackknife's blocks, it has no margin, and reads "can't tell".
 - Each take of a passage is cut into stretches at its pauses. One is short if nobody has over five
@@ -68,7 +71,8 @@
 - The tempo, and its thirds, count the measured intervals, those of left-out notes, and each gap of
   up to 16 beats that begins and ends in the passage and touches no pause. A passage with nothing to
   measure has no tempo.
-- Its margin reaches down to what delay would add if the unmeasured players followed nobody.
+- Its margin reaches down to what delay would add if the unmeasured players followed nobody. If
+  it isn't known how strongly one of them is followed, that's taken as 0.5.
 - The slowdown counts the players' settling in behind each other only at the start of a take. They're
   taken to stay settled through a pause, and into a new passage.
 - Delay's effect "can't be estimated" if no pair was measured, if the figure could be as large as the

@@ -256,6 +256,8 @@ test "a lateness has to vary by over 2 ms, and one that doesn't leaves the other
 }
 
 test "following isn't taken for wrong times, however far it moves a player" {
-  quartet = Ensemble { ..simulation.over_a_bass(each(0.3, 0.6)), delay_ms: each(15, 30, 50) }
+  // At 0.3 and 50 ms they'd fall over a beat behind the bass, which counts as a restart.
+  (strength, delay_ms) = each((0.3, 15), (0.3, 30), (0.6, 15), (0.6, 30), (0.6, 50))
+  quartet = Ensemble { ..simulation.over_a_bass(strength), delay_ms }
   expect quartet.passage(seed: 1).doubtful_count <= 6
 }

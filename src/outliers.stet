@@ -21,30 +21,50 @@ const tolerated_share = 0.05
 pub type Doubtful = Set<(Player, Position)>
 
 // For each of a passage's stretches, both ends of every interval that's out of line, since either
-// may be at fault.
+// may be at fault, unless what its player heard explains it.
 pub fn doubtful_notes(stretches: [[Interval]]) -> List<Doubtful> {
   errors = stretches.map(stretch => timing_errors(stretch))
   usual = median_errors(stretches, errors)
-  List.filled_by(stretches.size, number => {
-    var doubtful = Doubtful()
-    for at, interval in stretches[number] {
-      player = interval.from.player
-      median_error = usual.get(player) else panic("this interval is among its player's")
-      if errors[number][at] > tolerance(interval, median_error) {
-        doubtful.extend([(player, interval.from.beat), (player, interval.to.beat)])
-      }
-    }
-
-    doubtful
-  })
+  List.filled_by(stretches.size, number => doubtful_in(stretches[number], errors[number], usual))
 }
 
-// How many seconds each interval is off the local tempo.
+fn doubtful_in(stretch: [Interval], errors: [F64], usual: Map<Player, F64>) -> Doubtful {
+  tolerated = stretch.map(interval => {
+    median_error = usual.get(interval.from.player) else panic("this interval is among its player's")
+    tolerance(interval, median_error)
+  })
+
+  // A wrong time may look like following too, but it puts both of its intervals out of line.
+  var in_line = Set<(Player, Position)>(), doubtful = Doubtful()
+  for at, interval in stretch {
+    if errors[at].abs() <= tolerated[at] { in_line.extend(ends(interval)) }
+  }
+
+  for at, interval in stretch {
+    if errors[at].abs() <= tolerated[at] { continue }
+    is_excused = is_following(interval, errors[at]) and ends(interval).all(end => in_line.has(end))
+    if not is_excused { doubtful.extend(ends(interval)) }
+  }
+
+  doubtful
+}
+
+fn ends(interval: Interval) -> [(Player, Position); 2] {
+  [(interval.from.player, interval.from.beat), (interval.to.player, interval.to.beat)]
+}
+
+// Whether the player moved toward someone whom they heard, and not past them. That's how
+// quick notes catch up with a part in long ones, and leaving it out would hide who holds the tempo.
+fn is_following(interval: Interval, error: F64) -> Bool {
+  interval.cues.any(cue => F64(cue.lateness) / error >= 1.0)
+}
+
+// How many seconds longer each interval is than the local tempo would make it.
 fn timing_errors(stretch: [Interval]) -> List<F64> {
   paces = stretch.map(interval => interval.seconds() / interval.beats())
   List.filled_by(stretch.size, at => {
     nearby = paces[max(at - tempo_window, 0)..min(at + tempo_window + 1, paces.size)]
-    (paces[at] - median(nearby)).abs() * stretch[at].beats()
+    (paces[at] - median(nearby)) * stretch[at].beats()
   })
 }
 
@@ -53,7 +73,7 @@ fn median_errors(stretches: [[Interval]], errors: [List<F64>]) -> Map<Player, F6
   var by_player = Map<Player, List<F64>>()
   for number, stretch in stretches {
     for at, interval in stretch {
-      error = errors[number][at] / interval.beats().sqrt()
+      error = errors[number][at].abs() / interval.beats().sqrt()
       by_player.get_or_insert(interval.from.player, []).push(error)
     }
   }

@@ -1,5 +1,7 @@
 import ./helpers { note }
+import ./intervals
 import ./tempo { Stretch }
+import ./units
 
 // One player's intervals, from beat 0.
 fn stretch_of(player: Player, lengths_ms: [Int], beats_each: Int = 1) -> Stretch {
@@ -61,4 +63,23 @@ test "each player is judged by their own steadiness, over all of their stretches
   ]
   expect doubtful_notes(stretches.map(stretch => stretch[..])).map(doubtful => doubtful.keys())
     == [[], [], [(0, 2), (0, 3)], []]
+}
+
+// The last interval but one is `error` ms too long, and starts as another is heard this late.
+fn is_jump_doubtful(error: Int, lateness_ms: Int, next_error: Int) -> Bool {
+  var stretch = copy stretch_of(0, wobbling(10, [500 + error, 500 + next_error]))[..]
+  stretch[20].cues.push(intervals.Cue {
+    player: 1,
+    lateness: units.Seconds.units(1000 * lateness_ms),
+  })
+
+  doubtful_notes([stretch])[0].has((0, 20))
+}
+
+test is_jump_doubtful {
+  -100, -160, 0   => false
+  100, 160, 0     => false
+  100, 90, 0      => true
+  100, -160, 0    => true
+  -100, -160, 100 => true
 }

@@ -5,7 +5,7 @@
 // strength times delay would be wrong, since a player who follows nobody holds the others in tempo.
 // The replay covers the gaps that can't be measured too, since nobody waits for anyone during one.
 import math
-import ./following { Following }
+import ./following { Following, Link }
 import ./network { Network }
 import ./passages { Passage, Stride }
 import ./uncertainty { Estimate, Resampled, Slack, block_count }
@@ -13,6 +13,10 @@ import ./units { Player, Position }
 
 // A take's players start level, and have settled in behind each other within this many notes.
 const settling_positions = 32
+
+// How strongly an unmeasured player is supposed to be followed, where that isn't measured either.
+// Any strength would hold the others in the end, so it only sets how soon.
+const supposed_strength = 0.5
 
 // In milliseconds per beat. The figure counts only the pairs that were measured in both directions,
 // and is none if there aren't any, or if the replay runs away.
@@ -49,7 +53,7 @@ pub fn measure(passage: Passage, found: Following, network: Network) -> Slowdown
   strongest = ms_per_beat(passage, network, strengths, strength => strength.most())
 
   // The others may follow an unmeasured player who follows nobody, and so holds them in tempo.
-  if_held = ms_per_beat(passage, network, known_following(found), strength => strength.whole)
+  if_held = ms_per_beat(passage, network, following_if_held(found), strength => strength.whole)
   fitted = Resampled {
     whole,
     without: List.filled_by(block_count, block => {
@@ -100,12 +104,24 @@ fn still_following(strengths: Strengths) -> Strengths {
   kept
 }
 
-// Adds any following of a player whose own response wasn't measured.
-fn known_following(found: Following) -> Strengths {
-  var strengths = mutual_strengths(found)
+// Adds any following of a player whose own response wasn't measured. If they have too few notes
+// even for that, they may still be followed.
+fn following_if_held(found: Following) -> Strengths {
+  var strengths = mutual_strengths(found), measured = Set<Player>()
   for link in found.links {
-    if link.strength is :measured(strength) and strength.whole >= 0.0 {
-      strengths[(link.listener, link.other)] = strength
+    if link.strength is :measured(_) { measured.add(link.listener) }
+  }
+
+  for link in found.links {
+    Link { listener, other, shared_notes, .. } = link
+    if link.strength is :measured(strength) {
+      if strength.whole >= 0.0 { strengths[(listener, other)] = strength }
+    } else if shared_notes > 0 and measured.has(listener) and not measured.has(other) {
+      strengths[(listener, other)] = Resampled {
+        whole: supposed_strength,
+        without: List.filled(block_count, supposed_strength),
+        blocks_used: block_count,
+      }
     }
   }
 
