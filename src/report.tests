@@ -616,3 +616,15 @@ test "delay isn't blamed when a player holds the tempo, however few and far off 
   sections = hundred_sections(quartet, longest_note: each(1, 8))
   expect sections.count(section => section.contains(is_slowed)) <= 5
 }
+
+test "delay is still blamed, and nobody leads, when the players' own tempos vary by take" {
+  set_time_limit(120s)
+  quartet = Ensemble { follows: equals(0.2), beats: 128, take_count: 6, own_tempos: 0.02 }
+  sections = hundred_sections(quartet)
+  expect sections.count(section => section.contains(is_slowed)) >= 90
+  expect sections.count(section => gives_a_pair_a_leader(section)) <= 10
+  expect sections.count(section => {
+    (number_after("Delay:  adds", section) - 18.0).abs()
+      > number_after("±", section.cut_text("Delay:").1 else "")
+  }) <= 5
+}

@@ -39,6 +39,7 @@ pub data Ensemble {
   beats: Int = 400,
   take_count: Int = 1,
   beat_lengths: List<F64> = [0.5],  // what the players intend, for each take in turn
+  own_tempos: F64 = 0.0,  // how far each player's own beat typically is from that, as a share of it
   notes_per_beat: Int = 1,
   jitter: List<F64> = [0.004, 0.004, 0.004, 0.004],
   wander: F64 = 0.01,    // how far each player's inner beat strays in one beat
@@ -131,6 +132,8 @@ fn Ensemble.play_take(self, edit rng: random.Rng, number: Size) -> List<Note> {
   size = @follows.size
   length = 1.0 / F64(@notes_per_beat)
   var played = List<Note>(), inner = List.filled_by(size, _ => start + 0.01 * rng.normal())
+  own_extra =
+    List.filled_by(size, _ => if @own_tempos > 0.0 { @own_tempos * rng.normal() } else { 0.0 })
   bar_steps = 4 * @notes_per_beat
   var notes_in_bar = List.filled(size, bar_steps), whim = 0.0
   for step in 0..@beats * @notes_per_beat {
@@ -157,7 +160,7 @@ fn Ensemble.play_take(self, edit rng: random.Rng, number: Size) -> List<Note> {
       + @lilt * F64(step / @notes_per_beat % 3 - 1)
       + (if is_later { @gear_change } else { 0.0 })
     for i in 0..size {
-      inner[i] += intended * length + @wander * length.sqrt() * rng.normal()
+      inner[i] += intended * (1.0 + own_extra[i]) * length + @wander * length.sqrt() * rng.normal()
       if not sounds[i] { continue }
       played.push(note_at(i, 1.0 + beat, onsets[i]))
       for j in 0..size {
