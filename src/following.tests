@@ -261,3 +261,17 @@ test "following isn't taken for wrong times, however far it moves a player" {
   quartet = Ensemble { ..simulation.over_a_bass(strength), delay_ms }
   expect quartet.passage(seed: 1).doubtful_count <= 6
 }
+
+test "the true strength is within the margin, however the players' own tempos vary by take" {
+  set_time_limit(120s)
+  even = Ensemble { follows: equals(0.2), beats: 128, take_count: 3 }
+  quartet = each(
+    even,
+    Ensemble { ..even, beats: 12, take_count: 32 },
+    Ensemble { ..even, follows: led_by_first() },
+    Ensemble { ..even, rest_chance: 0.15 },
+    Ensemble { ..even, rubato: 0.01 },
+  )
+  ensemble = Ensemble { ..quartet, own_tempos: each(0.005, 0.01, 0.03) }
+  expect misses(links_of_40(ensemble), ensemble) <= 14
+}
