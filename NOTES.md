@@ -36,6 +36,7 @@
   less, and to keep their place among the others through a longer one. Rule 6 rests on that.
 - Times that are far out of line are left out. The rest are taken to be what the others heard, so
   rule 6 and the margins need them to be right to about 5 ms.
+- A player's own tempo may differ in each take, but is taken to stay the same through a pause.
 - Restarts aren't marked, and are found from the notes.
 - "Its uncertainty" is a 99% margin. A quartet has six pairs, so at 95% about one passage in four
   would name a leader among equals.

@@ -1,6 +1,7 @@
 // How strongly each player follows each other one in a passage: the fraction of the lateness that
 // they hear by which they put off their next note.
 import ./intervals { Interval }
+import ./paces { Spread }
 import ./passages { Passage }
 import ./regression { Jitter, Observation }
 import ./rubato { Ahead, Slips }
@@ -47,7 +48,8 @@ pub fn estimate(passage: Passage) -> Following {
   claim before settle(fitted, _) { fitted == passage }
 
   found = settle(passage, :inferred)
-  is_bent = rubato.is_found(found.slips(passage, found.trends(passage)))
+  (slips, _) = found.slips(passage, found.trends(passage))
+  is_bent = rubato.is_found(slips)
   if is_bent { settle(passage, :unknown) } else { found }
 }
 
@@ -80,8 +82,15 @@ fn Following.trends(self, passage: Passage) -> List<Trend> {
   tempo.trends(passage.stretches, interval => @uncorrected(interval))
 }
 
-fn Following.slips(self, passage: Passage, trends: [Trend]) -> Slips {
-  rubato.slips(passage.stretches, trends, interval => @uncorrected(interval))
+// The slips are without the players' own paces in each take, whose spread is returned too.
+fn Following.slips(self, passage: Passage, trends: [Trend]) -> (Slips, Spread) {
+  var slips = rubato.slips(passage.stretches, trends, interval => @uncorrected(interval))
+
+  // The paces only show once the corrections are known.
+  is_unknown = @links.is_empty() and passage.take_count > 1
+  spread = if is_unknown { paces.unknown } else { paces.spread(slips, passage.take_numbers) }
+  paces.take_out(edit slips, passage.take_numbers, spread)
+  (slips, spread)
 }
 
 fn Following.uncorrected(self, interval: Interval) -> F64 {
@@ -104,7 +113,7 @@ fn Following.correction(self, interval: Interval) -> F64 {
 
 fn Following.refitted(self, passage: Passage, jitter: Jitter) -> Following {
   trends = @trends(passage)
-  slips = @slips(passage, trends)
+  (slips, pace_spread) = @slips(passage, trends)
   most_rubato = rubato.most(slips)
 
   // Tracing the bend only adds noise where none was found.
@@ -118,7 +127,7 @@ fn Following.refitted(self, passage: Passage, jitter: Jitter) -> Following {
       if is_broken_up {
         others.map(other => unfitted_link(listener, other, own_steps, reason: :too_broken_up))
       } else {
-        links_of(listener, others, own_steps, jitter, most_rubato)
+        links_of(listener, others, own_steps, jitter, most_rubato, pace_spread)
       }
     }),
     jitter,
@@ -142,6 +151,7 @@ type Step {
   change: F64,
   ahead: Ahead = [],
   opens_stretch: Bool = false,
+  take_number: Size = 0,
   block: Block,
 }
 
@@ -167,6 +177,7 @@ fn steps_of(passage: Passage, trends: [Trend], ahead: List<Ahead>?) -> List<Step
           change: interval.seconds() - trends[at].expected_seconds(interval),
           ahead: if ahead is some(all) { all[steps.size] } else { [] },
           opens_stretch: interval.from.beat == stretch[0].from.beat,
+          take_number: passage.take_numbers[at],
           block,
         })
       }
@@ -184,6 +195,7 @@ fn links_of(
   steps: [Step],
   jitter: Jitter,
   most_rubato: F64,
+  pace_spread: Spread,
 ) -> List<Link> {
   partners = others.filter(other => {
     can_fit(blocks_hearing(other, steps), unknowns: others.size) and lateness_varies(other, steps)
@@ -197,6 +209,7 @@ fn links_of(
       controls: 1 + partners.size,
       jitter: jitter,
       most_rubato: most_rubato,
+      pace_spread: pace_spread,
     )
   }
 
@@ -252,7 +265,7 @@ fn observations(steps: [Step], partners: [Player]) -> List<Observation> {
   }
 
   List.filled_by(steps.size, at => {
-    Step { interval, ahead, opens_stretch, block, .. } = steps[at]
+    Step { interval, ahead, opens_stretch, take_number, block, .. } = steps[at]
     is_linked = at > 0 and steps[at - 1].interval.to == interval.from
     Observation {
       values: values_of(steps[at], partners),
@@ -261,6 +274,7 @@ fn observations(steps: [Step], partners: [Player]) -> List<Observation> {
       beats: interval.beats(),
       is_linked,
       opens_stretch,
+      take_number,
       block,
     }
   })

@@ -11,6 +11,7 @@
 // and the strengths come out too high. Their slack reaches to the fit that allows for it.
 import math
 import ./least_squares { Products }
+import ./paces { Spread }
 import ./rubato { Ahead }
 import ./uncertainty { Block, Slack, block_count }
 
@@ -42,6 +43,7 @@ pub data Observation {
   beats: F64,
   is_linked: Bool,  // whether it starts on the note that ended the previous one
   opens_stretch: Bool = false,
+  take_number: Size = 0,
   block: Block,
 }
 
@@ -56,10 +58,11 @@ pub fn fit(
   controls: Size,
   jitter: Jitter = :inferred,
   most_rubato: F64 = 0.0,
+  pace_spread: Spread = 0.0,
 ) -> Fits? {
   require not observations.is_empty()
 
-  by_ratio = jitter_ratios.map(ratio => block_sums(observations, ratio))
+  by_ratio = jitter_ratios.map(ratio => block_sums(observations, ratio, pace_spread))
   all_controls = observations[0].ahead.size + controls
   var without = List<List<F64>>()
   for block in 0..block_count {
@@ -99,16 +102,45 @@ fn Sums.new(width: Size, predictors: Size) -> Sums {
 // player's timing, and in each filtered predictor.
 type Entry { in_error: F64 = 1.0, in_timing: F64 = 1.0, in_predictors: List<F64> }
 
-// A Kalman filter takes from each observation the jitter that the earlier ones give away, which
-// leaves errors that are independent.
-fn block_sums(observations: [Observation], ratio: F64) -> List<Sums> {
+// What the take so far says of the player's own pace in it. `per_beat` is that pace in each column,
+// and `doubt` is its variance, as a multiple of what the inner beat gains in one beat.
+type OwnPace { take_number: Size, per_beat: List<F64>, doubt: F64 }
+
+// Takes the pace out of a row that has this many beats' worth of it, and learns from what's left.
+// Returns the row's variance, which grows by what's still in doubt.
+fn OwnPace.take_out(edit self, edit row: [F64], beats: F64, variance: F64) -> F64 {
+  total = variance + beats * beats * @doubt
+  gain = beats * @doubt / total
+  for at, edit value in row {
+    value -= beats * @per_beat[at]
+    @per_beat[at] += gain * value
+  }
+
+  @doubt *= variance / total
+  total
+}
+
+// A Kalman filter takes from each observation the jitter that the earlier ones give away, and then
+// the player's own pace in the take, which leaves errors that are independent.
+fn block_sums(observations: [Observation], ratio: F64, pace_spread: Spread) -> List<Sums> {
   unfiltered = observations[0].ahead.size
   width = unfiltered + observations[0].values.size
   predictors = observations[0].is_heard.size
   var sums = List.filled(block_count, Sums.new(width, predictors))
   var row = List.filled(width, 0.0), gain = 0.0, bend = 0.0
   var entry = Entry { in_predictors: List.filled(predictors, 0.0) }
+  var pace: OwnPace? = none, pace_beats = 0.0, unpaced = List.filled(width, 0.0)
   for observation in observations {
+    if pace_spread > 0.0 and pace?.take_number != observation.take_number {
+      // A slip has the jitter of two notes, as well as what the inner beat gains.
+      doubt = pace_spread * (1.0 + 2.0 * ratio)
+      pace = OwnPace {
+        take_number: observation.take_number,
+        per_beat: List.filled(width, 0.0),
+        doubt,
+      }
+    }
+
     if not observation.is_linked {
       gain = 0.0
 
@@ -121,6 +153,7 @@ fn block_sums(observations: [Observation], ratio: F64) -> List<Sums> {
     for at, edit value in row[..unfiltered] { value = observation.ahead[at] }
     for at, edit value in row[unfiltered..] { value = observation.values[at] + gain * value }
     bend = observation.beats + gain * bend / (1.0 + rubato_turnover * observation.beats)
+    pace_beats = observation.beats + gain * pace_beats
     variance = observation.beats + ratio * (2.0 - gain)
     edit block = sums[observation.block]
     if entry.in_error > negligible {
@@ -134,10 +167,17 @@ fn block_sums(observations: [Observation], ratio: F64) -> List<Sums> {
     }
 
     gain = ratio / variance
-    block.products.add_row(row, weight: 1.0 / variance)
+    for at, edit value in unpaced { value = row[at] }
+    total_variance = if edit pace is some(own) {
+      own.take_out(edit unpaced, pace_beats, variance)
+    } else {
+      variance
+    }
+
+    block.products.add_row(unpaced, weight: 1.0 / total_variance)
     block.swing += bend * bend / variance
     block.count += 1
-    block.log_variance += variance.ln()
+    block.log_variance += total_variance.ln()
   }
 
   sums

@@ -1,0 +1,76 @@
+// How much the players' own tempos vary from take to take.
+//
+// One who means to go faster sits ahead of the others all through a take, and waits for them by
+// just as much as they hurry. So between takes, lateness seems to get no response, however strongly
+// they follow. Giving everyone a free pace in each take would cure that, but would fake following
+// in short takes. So the paces are only as free as they're found to be.
+import math
+import ./rubato { Slips }
+import ./units { Player }
+
+// The variance of a player's own beat from take to take, as a multiple of that of their slip in one
+// beat. It's 0 if their slips explain the differences.
+pub type Spread = F64
+
+// This leaves the paces all but free.
+pub const unknown: Spread = 100.0
+
+// In standard errors.
+const beyond_chance = 4.0
+
+type Total { seconds: F64 = 0.0, beats: F64 = 0.0, squares: F64 = 0.0, count: Int = 0 }
+
+fn Total.pace(self) -> F64 { @seconds / @beats }
+
+// By take and player.
+type Totals = Map<(Size, Player), Total>
+
+fn totals_of(all: Slips, take_numbers: [Size]) -> Totals {
+  var totals = Totals()
+  for at, stretch in all {
+    for slip in stretch {
+      edit total = totals.get_or_insert((take_numbers[at], slip.player), Total {})
+      total.seconds += slip.seconds
+      total.beats += slip.beats
+      total.squares += slip.seconds * slip.seconds / slip.beats
+      total.count += 1
+    }
+  }
+
+  totals
+}
+
+// A one-way analysis of variance. `take_numbers` says which take each stretch is from.
+pub fn spread(all: Slips, take_numbers: [Size]) -> Spread {
+  totals = totals_of(all, take_numbers).values()
+  between = math.sum_of(totals, total => total.pace() * total.seconds)
+  within = math.sum_of(totals, total => total.squares) - between
+  free_within = F64(totals.sum(total => total.count - 1))
+
+  // Each take's tempo and each player's usual pace are out of the slips already.
+  players = Set.of(all.flat_map(stretch => stretch.map(slip => slip.player))).size
+  free_between = F64(totals.size - Set.of(take_numbers).size - players + 1)
+  if free_between <= 0.0 or free_within == 0.0 or within <= 0.0 { return 0.0 }
+
+  ratio = between / free_between / (within / free_within)
+  if ratio <= most_by_chance(free_between) { return 0.0 }
+  (ratio - 1.0) * F64(totals.size) / math.sum_of(totals, total => total.beats)
+}
+
+// For chi-squared over its degrees of freedom, by Wilson and Hilferty's approximation.
+fn most_by_chance(freedom: F64) -> F64 {
+  variance = 2.0 / (9.0 * freedom)
+  (1.0 - variance + beyond_chance * variance.sqrt()).powi(3)
+}
+
+// Takes from the slips what's likely to be their player's own pace in that take.
+pub fn take_out(edit all: Slips, take_numbers: [Size], spread: Spread) {
+  if spread == 0.0 { return }
+  totals = totals_of(all, take_numbers)
+  for at, edit stretch in all {
+    for edit slip in stretch {
+      total = totals[(take_numbers[at], slip.player)]
+      slip.seconds -= slip.beats * total.seconds / (total.beats + 1.0 / spread)
+    }
+  }
+}
