@@ -628,3 +628,13 @@ test "delay is still blamed, and nobody leads, when the players' own tempos vary
       > number_after("±", section.cut_text("Delay:").1 else "")
   }) <= 5
 }
+
+test "a waltz's lilt makes no leader, and hides none" {
+  set_time_limit(120s)
+  sections = hundred_sections(simulation.waltz(equals(0.2)))
+  expect sections.count(section => section.contains(has_leader)) <= 5
+  expect sections.count(section => gives_a_pair_a_leader(section)) <= 10
+
+  led = Ensemble { ..simulation.waltz(led_by_first()), beats: each(256, 600) }
+  expect times_said("Leader: p0,", led) >= 90
+}

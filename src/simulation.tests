@@ -28,6 +28,9 @@ pub table Bar | notes: Int {
   silent      | 0
 }
 
+// These players play one place in each bar early. `place` is in beats from the start of the bar.
+pub data Early { players: List<Int>, bar: Int, place: F64, seconds: F64 }
+
 // Times are in seconds.
 pub data Ensemble {
   follows: Strengths,
@@ -55,6 +58,7 @@ pub data Ensemble {
   rubato: F64 = 0.0,       // how far everyone bends the beat, over a phrase of 16
   free_rubato: F64 = 0.0,  // how far everyone typically bends it, with no regular phrase
   lilt: F64 = 0.0,         // how far everyone shortens one beat in three, and lengthens another
+  early: Early? = none,
   gear_change: F64 = 0.0,  // how much longer the intended beat suddenly gets, halfway through
 }
 
@@ -74,6 +78,15 @@ pub fn over_a_bass(strength: F64 = 0.6) -> Ensemble {
   for edit row in follows { row[3] = strength }
   follows[3] = List.filled(4, 0.0)
   Ensemble { follows, beats: 256, notes_per_beat: 2, last_player_beats: 4 }
+}
+
+// The lower three play the second of every three beats early.
+pub fn waltz(follows: Strengths) -> Ensemble {
+  Ensemble {
+    follows,
+    beats: 600,
+    early: Early { players: [1, 2, 3], bar: 3, place: 1.0, seconds: 0.03 },
+  }
 }
 
 // Neither of them leads, but the first is less steady.
@@ -142,7 +155,8 @@ fn Ensemble.play_take(self, edit rng: random.Rng, number: Size) -> List<Note> {
     }
 
     beat = F64(step) * length
-    onsets = List.filled_by(size, i => inner[i] + @jitter[i] * rng.normal())
+    onsets =
+      List.filled_by(size, i => inner[i] + @jitter[i] * rng.normal() - @seconds_early(i, beat))
     rests = notes_in_bar.map(count => rng.chance(@rest_chance) or count == 0)
     var sounds = List.filled_by(size, i => not rests[i] and step * notes_in_bar[i] % bar_steps == 0)
     if @last_player_beats is some(held) and step % (held * @notes_per_beat) != 0 {
@@ -182,6 +196,12 @@ fn Ensemble.play_take(self, edit rng: random.Rng, number: Size) -> List<Note> {
   }
 
   played
+}
+
+fn Ensemble.seconds_early(self, player: Int, beat: F64) -> F64 {
+  some(early) = @early else return 0.0
+  is_early = early.players.has(player) and (beat % F64(early.bar)).is_near(early.place, 1e-6)
+  if is_early { early.seconds } else { 0.0 }
 }
 
 fn note_at(player: Size, beat: F64, seconds: F64) -> Note {
