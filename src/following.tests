@@ -275,3 +275,27 @@ test "the true strength is within the margin, however the players' own tempos va
   ensemble = Ensemble { ..quartet, own_tempos: each(0.005, 0.01, 0.03) }
   expect misses(links_of_40(ensemble), ensemble) <= 14
 }
+
+type BarBeats = Int where 1 <= it <= 12
+type EarlyMs = Int where -40 <= it <= 40
+
+test "no lilt moves a strength far from what the same playing gets without it" (
+  bar: BarBeats,
+  eighth: u8,
+  ms: EarlyMs,
+  has_lilt: [Bool; 3],
+) {
+  plain = Ensemble { follows: equals(0.2, size: 3), beats: 300, notes_per_beat: 2 }
+  early = simulation.Early {
+    players: [0, 1, 2].filter(player => has_lilt[player]),
+    bar,
+    place: F64(Int(eighth) % (2 * bar)) / 2.0,
+    seconds: F64(ms) / 1000.0,
+  }
+
+  without = estimate(plain.passage(seed: 1))
+  for link in estimate(Ensemble { ..plain, early }.passage(seed: 1)).links {
+    moved = link.estimate().value - without.link(link.listener, link.other).estimate().value
+    expect 2.0 * F64(moved.abs()) <= F64(link.estimate().margin)
+  }
+}
