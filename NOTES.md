@@ -16,8 +16,8 @@
    wasn't given is never guessed.
 6. Delay is only blamed for slowing that it causes. With no delay, it's blamed for none.
 7. A recording is never refused for its scraps if most of its notes are in longer takes.
-8. Nobody is named as leader, and delay isn't blamed, just because we bend the tempo together or
-   have rests.
+8. Nobody is named as leader, and delay isn't blamed, just because we bend the tempo together, play
+   with a lilt or have rests.
 9. A falling tempo is never blamed on delay, in the Delay line or by `--try` or `--advice`. Delay is
    only blamed for what we add to the group's tempo by waiting for each other.
 10. Neither `--try` nor `--advice` changes a line that we'd get without it.
@@ -60,7 +60,8 @@
   strength with enough shared notes reads "can't tell". A line directly under the pair table then
   says why, even if there's another reason too.
 - A strength with enough shared notes reads "can't tell" if the lateness heard never varies by over
-  2 ms in the passage, since rounding alone does that.
+  2 ms in the passage, since rounding alone does that. Under a lilt, that goes for each place in the
+  bar by itself.
 - A chord counts as its first note, if it's spread over no more than half a beat.
 - Beats are matched to a thousandth, so 2.333 and 2.3333 are the same beat, but 2.33 isn't.
 - Players' names are matched whatever their case, but recordings' names aren't. Players are listed

@@ -1,6 +1,7 @@
 // How strongly each player follows each other one in a passage: the fraction of the lateness that
 // they hear by which they put off their next note.
 import ./intervals { Interval }
+import ./lilt { Lilt, Place }
 import ./paces { Spread }
 import ./passages { Passage }
 import ./regression { Jitter, Observation }
@@ -34,7 +35,7 @@ pub type Strength =
 pub data Link { listener: Player, other: Player, shared_notes: Size, strength: Strength }
 
 // There's a link for each direction between every two players in the passage.
-pub data Following { links: List<Link>, jitter: Jitter = :inferred }
+pub data Following { links: List<Link>, jitter: Jitter = :inferred, bars: Lilt = Lilt {} }
 
 pub fn Following.link(self, listener: Player, other: Player) -> read Link {
   @links.first_where(link => link.listener == listener and link.other == other)
@@ -42,29 +43,29 @@ pub fn Following.link(self, listener: Player, other: Player) -> read Link {
 }
 
 // A player's jitter is inferred from how their errors alternate. Rubato hides that, so the margins
-// always allow for as much as may have gone unnoticed. A lilt mimics it, so if any bending is
-// found, they have to allow for any jitter.
+// always allow for as much as may have gone unnoticed. A lilt that everyone shares mimics it, so
+// if any bending is found, they have to allow for any jitter.
 pub fn estimate(passage: Passage) -> Following {
   claim before settle(fitted, _) { fitted == passage }
 
-  found = settle(passage, :inferred)
+  unfitted = Following { links: [], bars: lilt.find(passage.stretches) }
+  found = settle(passage, unfitted)
   (slips, _) = found.slips(passage, found.trends(passage))
   is_bent = rubato.is_found(slips)
-  if is_bent { settle(passage, :unknown) } else { found }
+  if is_bent { settle(passage, Following { ..unfitted, jitter: :unknown }) } else { found }
 }
 
 // The tempo that the players intended is what's left when their corrections are taken out, and the
 // corrections are measured against that tempo. So the two are fitted in turn.
-fn settle(passage: Passage, jitter: Jitter) -> Following {
+fn settle(passage: Passage, take found: Following) -> Following {
   // The regression is only given rows for the passage's own intervals.
   claim before observations(steps, _) { are_steps_in(steps, passage) }
   claim before regression.fit(rows, _) {
     any observations(_, _) returned made { identical(rows, made) }
   }
 
-  var found = Following { links: [] }
   for _ in 0..max_rounds {
-    previous = replace(edit found, found.refitted(passage, jitter))
+    previous = replace(edit found, found.refitted(passage))
     if not previous.links.is_empty() and found.is_near(previous) { break }
   }
 
@@ -84,7 +85,7 @@ fn Following.trends(self, passage: Passage) -> List<Trend> {
 
 // The slips are without the players' own paces in each take, whose spread is returned too.
 fn Following.slips(self, passage: Passage, trends: [Trend]) -> (Slips, Spread) {
-  var slips = rubato.slips(passage.stretches, trends, interval => @uncorrected(interval))
+  var slips = rubato.slips(passage.stretches, trends, interval => @uncorrected(interval), @bars)
 
   // The paces only show once the corrections are known.
   is_unknown = @links.is_empty() and passage.take_count > 1
@@ -111,14 +112,14 @@ fn Following.correction(self, interval: Interval) -> F64 {
   total
 }
 
-fn Following.refitted(self, passage: Passage, jitter: Jitter) -> Following {
+fn Following.refitted(self, passage: Passage) -> Following {
   trends = @trends(passage)
   (slips, pace_spread) = @slips(passage, trends)
   most_rubato = rubato.most(slips)
 
   // Tracing the bend only adds noise where none was found.
-  ahead = if jitter == :unknown { slips.flat_map(stretch => rubato.ahead(stretch)) } else { none }
-  steps = steps_of(passage, trends, ahead)
+  ahead = if @jitter == :unknown { slips.flat_map(stretch => rubato.ahead(stretch)) } else { none }
+  steps = steps_of(passage, trends, ahead, @bars)
   is_broken_up = is_mostly_short(passage.stretches)
   Following {
     links: passage.players.flat_map(listener => {
@@ -127,10 +128,11 @@ fn Following.refitted(self, passage: Passage, jitter: Jitter) -> Following {
       if is_broken_up {
         others.map(other => unfitted_link(listener, other, own_steps, reason: :too_broken_up))
       } else {
-        links_of(listener, others, own_steps, jitter, most_rubato, pace_spread)
+        links_of(listener, others, own_steps, @jitter, most_rubato, pace_spread)
       }
     }),
-    jitter,
+    jitter: @jitter,
+    bars: @bars,
   }
 }
 
@@ -152,6 +154,7 @@ type Step {
   ahead: Ahead = [],
   opens_stretch: Bool = false,
   take_number: Size = 0,
+  place: Place = 0,
   block: Block,
 }
 
@@ -162,7 +165,7 @@ spec fn are_steps_in(steps: [Step], passage: Passage) -> Bool {
 }
 
 // `ahead` has an item for each of the passage's intervals.
-fn steps_of(passage: Passage, trends: [Trend], ahead: List<Ahead>?) -> List<Step> {
+fn steps_of(passage: Passage, trends: [Trend], ahead: List<Ahead>?, bars: Lilt) -> List<Step> {
   claim are_steps_in(result, passage)
 
   position_count = passage.stretches.sum(stretch => by_position(stretch).size)
@@ -178,6 +181,7 @@ fn steps_of(passage: Passage, trends: [Trend], ahead: List<Ahead>?) -> List<Step
           ahead: if ahead is some(all) { all[steps.size] } else { [] },
           opens_stretch: interval.from.beat == stretch[0].from.beat,
           take_number: passage.take_numbers[at],
+          place: bars.place_of(interval.from.beat),
           block,
         })
       }
@@ -242,9 +246,17 @@ fn can_fit(blocks: [Block], unknowns: Size) -> Bool {
     and Set.of(blocks).all(left_out => blocks.count(block => block != left_out) > unknowns)
 }
 
+// With a lilt it has to vary at some place in the bar, since the fit uses nothing else.
 fn lateness_varies(other: Player, steps: [Step]) -> Bool {
-  heard = steps.filter_map(step => step.interval.cue_from(other)?.lateness)
-  heard.min() is some(least) and heard.any(lateness => lateness - least > rounding)
+  var ranges = Map<Place, (Seconds, Seconds)>()
+  for step in steps {
+    lateness = step.interval.cue_from(other)?.lateness else continue
+    edit range = ranges.get_or_insert(step.place, (lateness, lateness))
+    range = (min(range.0, lateness), max(range.1, lateness))
+    if range.1 - range.0 > rounding { return true }
+  }
+
+  false
 }
 
 // The block of each step that begins with a note by `other`.
@@ -265,7 +277,7 @@ fn observations(steps: [Step], partners: [Player]) -> List<Observation> {
   }
 
   List.filled_by(steps.size, at => {
-    Step { interval, ahead, opens_stretch, take_number, block, .. } = steps[at]
+    Step { interval, ahead, opens_stretch, take_number, place, block, .. } = steps[at]
     is_linked = at > 0 and steps[at - 1].interval.to == interval.from
     Observation {
       values: values_of(steps[at], partners),
@@ -275,6 +287,7 @@ fn observations(steps: [Step], partners: [Player]) -> List<Observation> {
       is_linked,
       opens_stretch,
       take_number,
+      place,
       block,
     }
   })

@@ -217,7 +217,7 @@ test "machine-perfect timing says nothing about following" {
 test "fitting goes on until the strengths have settled, even for very short takes" {
   passage = Ensemble { follows: led_by_first(), beats: 8, take_count: 40 }.passage(seed: 1)
   found = estimate(passage)
-  for link in found.refitted(passage, found.jitter).links {
+  for link in found.refitted(passage).links {
     expect link.strength is :measured(again)
       and found.link(link.listener, link.other).strength is :measured(first)
       and again.whole.is_near(first.whole, 0.001)

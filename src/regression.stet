@@ -11,6 +11,7 @@
 // and the strengths come out too high. Their slack reaches to the fit that allows for it.
 import math
 import ./least_squares { Products }
+import ./lilt { Place }
 import ./paces { Spread }
 import ./rubato { Ahead }
 import ./uncertainty { Block, Slack, block_count }
@@ -44,6 +45,7 @@ pub data Observation {
   is_linked: Bool,  // whether it starts on the note that ended the previous one
   opens_stretch: Bool = false,
   take_number: Size = 0,
+  place: Place = 0,  // in the bar, if there's a lilt
   block: Block,
 }
 
@@ -62,7 +64,12 @@ pub fn fit(
 ) -> Fits? {
   require not observations.is_empty()
 
-  by_ratio = jitter_ratios.map(ratio => block_sums(observations, ratio, pace_spread))
+  by_ratio = if observations.all(row => row.place == observations[0].place) {
+    sums_by_ratio(observations, pace_spread)
+  } else {
+    sums_by_ratio(without_lilt(observations), pace_spread)
+  }
+
   all_controls = observations[0].ahead.size + controls
   var without = List<List<F64>>()
   for block in 0..block_count {
@@ -81,6 +88,22 @@ pub fn fit(
   })
 
   Fits { whole, without, slack }
+}
+
+// Evening out every column has the effect of a control for each place in the bar, at far less cost.
+fn without_lilt(take observations: List<Observation>) -> List<Observation> {
+  places = observations.map(row => row.place)
+  for column in 0..observations[0].values.size {
+    var numbers = observations.map(row => row.values[column])
+    lilt.even_out(edit numbers, places)
+    for at, edit row in observations { row.values[column] = numbers[at] }
+  }
+
+  observations
+}
+
+fn sums_by_ratio(observations: [Observation], pace_spread: Spread) -> List<List<Sums>> {
+  jitter_ratios.map(ratio => block_sums(observations, ratio, pace_spread))
 }
 
 // `leaks` is what entries are expected to add to each predictor's product with the response, as a

@@ -1,6 +1,7 @@
 // What the players' timing errors have in common, which is how they bend the tempo together.
 import math
 import ./intervals { Interval }
+import ./lilt { Lilt, Place }
 import ./tempo { Stretch, Trend }
 import ./units { Player, Position }
 
@@ -25,8 +26,14 @@ pub data Slip { player: Player, from: Position, beats: F64, seconds: F64 }
 // For each stretch, a slip for each of its intervals.
 pub type Slips = List<List<Slip>>
 
-// `seconds` is an interval's length without its player's corrections.
-pub fn slips(stretches: [Stretch], trends: [Trend], seconds: fn(Interval) -> F64) -> Slips {
+// `seconds` is an interval's length without its player's corrections. With a lilt, a player has
+// their own pace at each place in the bar.
+pub fn slips(
+  stretches: [Stretch],
+  trends: [Trend],
+  seconds: fn(Interval) -> F64,
+  bars: Lilt = Lilt {},
+) -> Slips {
   var all = List.filled_by(stretches.size, at => stretches[at].map(interval => Slip {
     player: interval.from.player,
     from: interval.from.beat,
@@ -34,11 +41,17 @@ pub fn slips(stretches: [Stretch], trends: [Trend], seconds: fn(Interval) -> F64
     seconds: seconds(interval) - trends[at].expected_seconds(interval),
   }))
 
-  var totals = List<Total>()
-  for stretch in all { add_by_player(edit totals, stretch) }
+  var totals = Map<(Player, Place), Total>()
+  for stretch in all {
+    for slip in stretch {
+      totals.get_or_insert((slip.player, bars.place_of(slip.from)), Total {}).add(slip)
+    }
+  }
+
   for edit stretch in all {
     for edit slip in stretch {
-      slip.seconds -= slip.beats * totals[slip.player].seconds / totals[slip.player].beats
+      own = totals[(slip.player, bars.place_of(slip.from))]
+      slip.seconds -= slip.beats * own.seconds / own.beats
     }
   }
 
@@ -47,11 +60,15 @@ pub fn slips(stretches: [Stretch], trends: [Trend], seconds: fn(Interval) -> F64
 
 type Total { seconds: F64 = 0.0, beats: F64 = 0.0 }
 
+fn Total.add(edit self, slip: Slip) {
+  @seconds += slip.seconds
+  @beats += slip.beats
+}
+
 fn add_by_player(edit totals: List<Total>, slips: [Slip]) {
   for slip in slips {
     totals.grow_to(slip.player + 1, Total {})
-    totals[slip.player].seconds += slip.seconds
-    totals[slip.player].beats += slip.beats
+    totals[slip.player].add(slip)
   }
 }
 
