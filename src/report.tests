@@ -638,3 +638,13 @@ test "a waltz's lilt makes no leader, and hides none" {
   led = Ensemble { ..simulation.waltz(led_by_first()), beats: each(256, 600) }
   expect times_said("Leader: p0,", led) >= 90
 }
+
+test "delay isn't blamed when everyone plays to a metronome, nor is a tried one" {
+  set_time_limit(120s)
+  (click, strength) = each((0.5, 0.0), (0.4, 0.1))
+  quartet = Ensemble { follows: equals(strength), click, beats: 600 }
+  expect times_said(is_slowed, quartet) <= 5
+
+  tried = Ensemble { ..quartet, delay_ms: each(0, 60) }.network()
+  expect times_said("The tempo would be", quartet, Extras { tried }) <= 5
+}

@@ -49,6 +49,8 @@ pub data Ensemble {
   bars: List<Bar> = [],  // if there are any, each part draws one of them for each phrase
   phrase_bars: Int = 1,
   last_player_beats: Int? = none,  // how long each of the last player's notes is
+  click: F64 = 0.0,  // how much of their distance from a metronome everyone corrects at each note
+  free_takes: Int = 0,  // how many takes are played before the metronome is turned on
   rest_chance: F64 = 0.0,
   // a resting player moves with the others, and not by their own beat
   listens_in_rests: Bool = false,
@@ -177,6 +179,10 @@ fn Ensemble.play_take(self, edit rng: random.Rng, number: Size) -> List<Note> {
       inner[i] += intended * (1.0 + own_extra[i]) * length + @wander * length.sqrt() * rng.normal()
       if not sounds[i] { continue }
       played.push(note_at(i, 1.0 + beat, onsets[i]))
+      if number >= @free_takes {
+        inner[i] += @click * (start + beat * @beat_lengths[number % @beat_lengths.size] - onsets[i])
+      }
+
       for j in 0..size {
         if j == i or not sounds[j] { continue }
         heard = onsets[j] + F64(@ms_between(from: j, to: i)) / 1000.0
