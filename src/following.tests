@@ -299,3 +299,10 @@ test "no lilt moves a strength far from what the same playing gets without it" (
     expect 2.0 * F64(moved.abs()) <= F64(link.estimate().margin)
   }
 }
+
+test "correcting toward a metronome isn't taken for following" {
+  set_time_limit(120s)
+  quartet = Ensemble { follows: equals(each(0.0, 0.1)), click: 0.5, beats: 400 }
+  ensemble = each(quartet, Ensemble { ..quartet, take_count: 3, own_tempos: 0.02 })
+  expect misses(links_of_40(ensemble), ensemble) <= 14
+}

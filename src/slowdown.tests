@@ -295,3 +295,22 @@ test "the margin allows for a player who's heard too seldom to tell whether they
   found = estimate(passage, known, quartet.network()) else panic("three are measured")
   expect F64(found.value - found.margin).is_near(quartet.true_slowdown(seed: 1), 1.0)
 }
+
+test "it's within its margin, however a metronome is played to" {
+  set_time_limit(120s)
+  quartet = Ensemble { follows: equals(0.1), click: 0.4, beats: 400 }
+  all = trials(
+    each(
+      quartet,
+      Ensemble { ..quartet, follows: equals(0.2), click: 0.2, beats: 600, delay_ms: 70 },
+      Ensemble { ..quartet, follows: equals(0.2, size: 2) },
+      Ensemble { ..quartet, jitter: List.filled(4, 0.01) },
+      Ensemble { ..quartet, rest_chance: 0.2 },
+      Ensemble { ..quartet, notes_per_beat: 2 },
+      Ensemble { ..quartet, beats: 128, take_count: 6, beat_lengths: [0.5, 0.6], own_tempos: 0.02 },
+      Ensemble { ..quartet, take_count: 2, free_takes: 1 },
+      Ensemble { ..simulation.waltz(equals(0.1)), click: 0.4 },
+    )
+  )
+  expect all.count(trial => trial.error.abs() > trial.margin) <= 1
+}
