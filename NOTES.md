@@ -27,7 +27,7 @@
     whichever is shorter.
 14. `--summary` changes no line that we'd get without it.
 15. Each number in the summary is exactly the one that its passage prints.
-16. Delay isn't blamed when a player holds us in tempo.
+16. Delay isn't blamed when a player or a metronome holds us in tempo.
 
 ## Other rules
 - Any gap of more than a beat in a part is treated as holding a rest, since the notes have no
@@ -37,6 +37,8 @@
 - Times that are far out of line are left out. The rest are taken to be what the others heard, so
   rule 6 and the margins need them to be right to about 5 ms.
 - A player's own tempo may differ in each take, but is taken to stay the same through a pause.
+- A metronome isn't marked, and is found from how steady the beat is in each take of a passage.
+  Delay adds nothing in such a take, but the margin allows for settling in behind the click.
 - Restarts aren't marked, and are found from the notes.
 - "Its uncertainty" is a 99% margin. A quartet has six pairs, so at 95% about one passage in four
   would name a leader among equals.

@@ -2,6 +2,7 @@
 // they hear by which they put off their next note.
 import ./intervals { Interval }
 import ./lilt { Lilt, Place }
+import ./metronome
 import ./paces { Spread }
 import ./passages { Passage }
 import ./regression { Jitter, Observation }
@@ -35,7 +36,12 @@ pub type Strength =
 pub data Link { listener: Player, other: Player, shared_notes: Size, strength: Strength }
 
 // There's a link for each direction between every two players in the passage.
-pub data Following { links: List<Link>, jitter: Jitter = :inferred, bars: Lilt = Lilt {} }
+pub data Following {
+  links: List<Link>,
+  jitter: Jitter = :inferred,
+  bars: Lilt = Lilt {},
+  held_takes: Set<Size> = Set(),  // those that were played to a metronome
+}
 
 pub fn Following.link(self, listener: Player, other: Player) -> read Link {
   @links.first_where(link => link.listener == listener and link.other == other)
@@ -48,11 +54,24 @@ pub fn Following.link(self, listener: Player, other: Player) -> read Link {
 pub fn estimate(passage: Passage) -> Following {
   claim before settle(fitted, _) { fitted == passage }
 
-  unfitted = Following { links: [], bars: lilt.find(passage.stretches) }
+  bars = lilt.find(passage.stretches)
+  unfitted = Following { links: [], bars, held_takes: metronome.held_takes(passage, bars) }
   found = settle(passage, unfitted)
-  (slips, _) = found.slips(passage, found.trends(passage))
-  is_bent = rubato.is_found(slips)
-  if is_bent { settle(passage, Following { ..unfitted, jitter: :unknown }) } else { found }
+  if found.is_bent(passage) {
+    settle(passage, Following { ..unfitted, jitter: :unknown })
+  } else {
+    found
+  }
+}
+
+// To a metronome, the players' shared slips are just their corrections toward it.
+fn Following.is_bent(self, passage: Passage) -> Bool {
+  var slips = @slips(passage, @trends(passage)).0
+  for at, edit stretch in slips {
+    if @held_takes.has(passage.take_numbers[at]) { stretch.clear() }
+  }
+
+  rubato.is_found(slips)
 }
 
 // The tempo that the players intended is what's left when their corrections are taken out, and the
@@ -87,8 +106,8 @@ fn Following.trends(self, passage: Passage) -> List<Trend> {
 fn Following.slips(self, passage: Passage, trends: [Trend]) -> (Slips, Spread) {
   var slips = rubato.slips(passage.stretches, trends, interval => @uncorrected(interval), @bars)
 
-  // The paces only show once the corrections are known.
-  is_unknown = @links.is_empty() and passage.take_count > 1
+  // The paces only show once the corrections are known, and those toward a click never are.
+  is_unknown = passage.take_count > 1 and (@links.is_empty() or not @held_takes.is_empty())
   spread = if is_unknown { paces.unknown } else { paces.spread(slips, passage.take_numbers) }
   paces.take_out(edit slips, passage.take_numbers, spread)
   (slips, spread)
@@ -119,7 +138,7 @@ fn Following.refitted(self, passage: Passage) -> Following {
 
   // Tracing the bend only adds noise where none was found.
   ahead = if @jitter == :unknown { slips.flat_map(stretch => rubato.ahead(stretch)) } else { none }
-  steps = steps_of(passage, trends, ahead, @bars)
+  steps = steps_of(passage, trends, ahead, @bars, @held_takes)
   is_broken_up = is_mostly_short(passage.stretches)
   Following {
     links: passage.players.flat_map(listener => {
@@ -133,6 +152,7 @@ fn Following.refitted(self, passage: Passage) -> Following {
     }),
     jitter: @jitter,
     bars: @bars,
+    held_takes: @held_takes,
   }
 }
 
@@ -151,6 +171,7 @@ fn is_short(stretch: Stretch) -> Bool {
 type Step {
   interval: Interval,
   change: F64,
+  after_click: F64 = 0.0,  // how many seconds after a metronome's click it starts, if there's one
   ahead: Ahead = [],
   opens_stretch: Bool = false,
   take_number: Size = 0,
@@ -165,12 +186,25 @@ spec fn are_steps_in(steps: [Step], passage: Passage) -> Bool {
 }
 
 // `ahead` has an item for each of the passage's intervals.
-fn steps_of(passage: Passage, trends: [Trend], ahead: List<Ahead>?, bars: Lilt) -> List<Step> {
+fn steps_of(
+  passage: Passage,
+  trends: [Trend],
+  ahead: List<Ahead>?,
+  bars: Lilt,
+  held_takes: Set<Size>,
+) -> List<Step> {
   claim are_steps_in(result, passage)
 
   position_count = passage.stretches.sum(stretch => by_position(stretch).size)
   var steps = List<Step>(), position = 0
   for at, stretch in passage.stretches {
+    first = steps.size
+    offsets = if held_takes.has(passage.take_numbers[at]) {
+      metronome.offsets(stretch)
+    } else {
+      none
+    }
+
     for together in by_position(stretch) {
       block = uncertainty.block_of(position, position_count)
       position += 1
@@ -178,6 +212,7 @@ fn steps_of(passage: Passage, trends: [Trend], ahead: List<Ahead>?, bars: Lilt) 
         steps.push(Step {
           interval,
           change: interval.seconds() - trends[at].expected_seconds(interval),
+          after_click: if offsets is some(all) { all[steps.size - first] } else { 0.0 },
           ahead: if ahead is some(all) { all[steps.size] } else { [] },
           opens_stretch: interval.from.beat == stretch[0].from.beat,
           take_number: passage.take_numbers[at],
@@ -210,7 +245,7 @@ fn links_of(
   } else {
     regression.fit(
       observations(steps, partners),
-      controls: 1 + partners.size,
+      controls: 2 + partners.size,
       jitter: jitter,
       most_rubato: most_rubato,
       pace_spread: pace_spread,
@@ -264,9 +299,9 @@ fn blocks_hearing(other: Player, steps: [Step]) -> List<Block> {
   steps.filter_map(step => step.interval.lateness_of(other).map(_ => step.block))
 }
 
-// The controls are the interval's length, for a player whose own pace differs from the group's, and
-// whether each partner has a note. Those absorb the zero that stands for a resting partner's
-// lateness, so it has no effect on a strength.
+// The controls are the interval's length, for a player whose own pace differs from the group's, its
+// distance from any click, and whether each partner has a note. Those last absorb the zero that
+// stands for a resting partner's lateness, so it has no effect on a strength.
 fn observations(steps: [Step], partners: [Player]) -> List<Observation> {
   claim result.size == steps.size
   claim every at, row in result { shows_cues(row.values, steps[at].interval, partners) }
@@ -296,12 +331,13 @@ fn observations(steps: [Step], partners: [Player]) -> List<Observation> {
 fn values_of(step: Step, partners: [Player]) -> List<F64> {
   claim shows_cues(result, step.interval, partners)
 
-  var values = List.filled(2 * partners.size + 2, 0.0)
+  var values = List.filled(2 * partners.size + 3, 0.0)
   values[0] = step.interval.beats()
+  values[1] = step.after_click
   for column, partner in partners {
     lateness = step.interval.lateness_of(partner) else continue
-    values[1 + column] = 1.0
-    values[1 + partners.size + column] = lateness
+    values[2 + column] = 1.0
+    values[2 + partners.size + column] = lateness
   }
 
   values[values.size - 1] = step.change
@@ -311,8 +347,8 @@ fn values_of(step: Step, partners: [Player]) -> List<F64> {
 // A partner with a cue is marked as playing, with that cue's lateness. One with none is marked as
 // resting, and has no lateness.
 spec fn shows_cues(values: [F64], interval: Interval, partners: [Player]) -> Bool {
-  values.size == 2 * partners.size + 2 and every column, partner in partners {
-    shown = (values[1 + column], values[1 + partners.size + column])
+  values.size == 2 * partners.size + 3 and every column, partner in partners {
+    shown = (values[2 + column], values[2 + partners.size + column])
     match interval.cues.first_where(cue => cue.player == partner) {
       some(cue) => identical(shown, (1.0, F64(cue.lateness)))
       none => identical(shown, (0.0, 0.0))

@@ -3,6 +3,9 @@
 // A column adds nothing if the earlier ones explain all but this fraction of it.
 const redundancy = 1e-10
 
+// Times are kept to the microsecond, so no fit is really closer than this, in seconds squared.
+pub const least_error = 1e-13
+
 // The sum of products of every two columns. The last column is the response.
 pub type Products { cells: List<List<F64>> }
 
@@ -34,12 +37,13 @@ pub fn Products.discount(edit self, amounts: [F64]) {
   }
 }
 
-pub data Solution { coefficients: List<F64>, squared_error: F64 }
+// `log_determinant` is that of the products of the columns that were used.
+pub data Solution { coefficients: List<F64>, squared_error: F64, log_determinant: F64 }
 
 // The first `controls` columns are only allowed for: they get no coefficient in the result, and may
 // be redundant. Returns none if any other is redundant, since its effect can't be told apart.
 pub fn Products.solve(self, controls: Size) -> Solution? {
-  var cells = copy @cells
+  var cells = copy @cells, log_determinant = 0.0
   response = cells.size - 1
   for pivot in 0..response {
     if cells[pivot][pivot] <= redundancy * @cells[pivot][pivot] {
@@ -47,12 +51,14 @@ pub fn Products.solve(self, controls: Size) -> Solution? {
       return none
     }
 
+    log_determinant += cells[pivot][pivot].ln()
     eliminate(edit cells, pivot)
   }
 
   Solution {
     coefficients: cells[controls..response].map(row => row[response]),
     squared_error: cells[response][response],
+    log_determinant,
   }
 }
 

@@ -17,7 +17,12 @@ const longest_own_count: Beats = 16
 pub data Stride { player: Player, from: Position, to: Position, heard: List<Player> }
 
 // A stretch that doesn't open its take follows on from a pause or from the previous passage.
-pub data Outline { opens_take: Bool, strides: List<Stride> }
+pub data Outline { take_number: Size, opens_take: Bool, strides: List<Stride> }
+
+pub fn Outline.beats(self) -> F64 {
+  end = @strides.map(stride => stride.to).max() else panic("an outline isn't empty")
+  F64(end - @strides[0].from)
+}
 
 pub data Passage {
   name: Text,
@@ -162,7 +167,12 @@ fn Passage.add_sections(
   doubtful = outliers.doubtful_notes(sections.map(section => section.intervals[..]))
   for at, section in take sections {
     strides = section.intervals.map(interval => stride_of(interval))
-    @outlines.push(Outline { opens_take: section.opens_take, strides })
+    @outlines.push(Outline {
+      take_number: section.take_number,
+      opens_take: section.opens_take,
+      strides,
+    })
+
     lengths = lengths_in(section.intervals, score, longest_note)
     @lengths_by_take.get_or_insert(section.take_number, []).append(lengths)
     @doubtful_count += doubtful[at].size

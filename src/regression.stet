@@ -10,7 +10,7 @@
 // Jitter makes a player's errors alternate, and rubato makes them persist. So rubato hides jitter,
 // and the strengths come out too high. Their slack reaches to the fit that allows for it.
 import math
-import ./least_squares { Products }
+import ./least_squares { Products, least_error }
 import ./lilt { Place }
 import ./paces { Spread }
 import ./rubato { Ahead }
@@ -24,9 +24,6 @@ const jitter_ratios = [0.0, 0.1, 0.25, 0.5, 1.0, 2.0, 4.0, 14.0]
 pub type Jitter =
   | inferred  // the errors are mostly the player's own, so each ratio counts by its likelihood
   | unknown   // they hold something else too, so any of the ratios may be the true one
-
-// Times are kept to the microsecond, so no fit is really closer than this, in seconds squared.
-const least_error = 1e-13
 
 // Rubato changes by about this share in a beat, as in a phrase of four bars.
 const rubato_turnover = 0.15

@@ -109,6 +109,7 @@ pub fn passage_section(passage: Passage, network: Network, extras: Extras = Extr
   var findings = leader_line(verdict, names)
     + tempo_line(speed)
     + delay_lines(added_ms, speed, pairs, network.longest_delay())
+    + metronome_line(found, passage.take_count)
     + bent_tempo_line(found)
   today = shown_figure(added_ms, speed, network.longest_delay())
   if extras.tried is some(tried) {
@@ -276,6 +277,13 @@ fn leader_line(verdict: GroupVerdict, names: [Text]) -> Text {
 fn tempo_line(speed: Tempo) -> Text {
   drift = "{per_minute(speed.early)} early in a take, {per_minute(speed.late)} late"
   line("Tempo:  {per_minute(speed.overall)} beats a minute ({drift}).")
+}
+
+fn metronome_line(found: Following, take_count: Size) -> Text {
+  held = found.held_takes.size
+  if held == 0 or not found.links.any(link => link.strength is :measured(_)) { return "" }
+  takes_meant = if held == take_count { "" } else { " in {held} of the {take_count} takes" }
+  line("The beat is as steady as a metronome's{takes_meant}, and delay can't slow that.")
 }
 
 fn bent_tempo_line(found: Following) -> Text {

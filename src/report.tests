@@ -648,3 +648,13 @@ test "delay isn't blamed when everyone plays to a metronome, nor is a tried one"
   tried = Ensemble { ..quartet, delay_ms: each(0, 60) }.network()
   expect times_said("The tempo would be", quartet, Extras { tried }) <= 5
 }
+
+test "the report says which takes kept to a metronome, and blames no bending for it" {
+  (free_takes, which) = each((0, ""), (1, " in 2 of the 3 takes"))
+  quartet = Ensemble { follows: equals(0.2), click: 0.5, take_count: 3, free_takes }
+  section = passage_section(quartet.passage(seed: 1), quartet.network()).text
+  expect section.ends_with(
+    "\nThe beat is as steady as a metronome's{which}, and delay can't slow that.\n"
+  )
+  expect section.contains(is_slowed) == (free_takes > 0)
+}

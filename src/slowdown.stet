@@ -7,12 +7,16 @@
 import math
 import ./following { Following, Link }
 import ./network { Network }
-import ./passages { Passage, Stride }
+import ./passages { Outline, Passage, Stride }
 import ./uncertainty { Estimate, Resampled, Slack, block_count }
 import ./units { Player, Position }
 
 // A take's players start level, and have settled in behind each other within this many notes.
 const settling_positions = 32
+
+// Players who wait for each other settle behind a click, by up to this many times the delay if its
+// pull is the weakest that can be found.
+const most_delays_behind_a_click = 10.0
 
 // How strongly an unmeasured player is supposed to be followed, where that isn't measured either.
 // Any strength would hold the others in the end, so it only sets how soon.
@@ -48,16 +52,24 @@ pub fn Replays.lead_over(self, other: Replays) -> Estimate? {
 pub fn measure(passage: Passage, found: Following, network: Network) -> Slowdown? {
   strengths = mutual_strengths(found)
   blocks_used = try strengths.map((_, strength) => strength.blocks_used).min()
-  whole = ms_per_beat(passage, network, strengths, strength => strength.whole)
-  weakest = ms_per_beat(passage, network, still_following(strengths), strength => strength.least())
-  strongest = ms_per_beat(passage, network, strengths, strength => strength.most())
+
+  // Each beat of the score counts once, however many play on it.
+  beats = math.sum_of(passage.outlines, outline => outline.beats())
+
+  // Delay can't slow a metronome, so it only costs those takes their settling in.
+  free = passage.outlines.filter(outline => not found.held_takes.has(outline.take_number))
+  lag = F64(found.held_takes.size) * most_delays_behind_a_click * F64(network.longest_delay())
+  whole = ms_per_beat(free, beats, network, strengths, strength => strength.whole)
+  weakest =
+    ms_per_beat(free, beats, network, still_following(strengths), strength => strength.least())
+  strongest = ms_per_beat(free, beats, network, strengths, strength => strength.most())
 
   // The others may follow an unmeasured player who follows nobody, and so holds them in tempo.
-  if_held = ms_per_beat(passage, network, following_if_held(found), strength => strength.whole)
+  if_held = ms_per_beat(free, beats, network, following_if_held(found), strength => strength.whole)
   fitted = Resampled {
     whole,
     without: List.filled_by(block_count, block => {
-      ms_per_beat(passage, network, strengths, strength => strength.without[block])
+      ms_per_beat(free, beats, network, strengths, strength => strength.without[block])
     }),
     blocks_used,
   }
@@ -65,7 +77,7 @@ pub fn measure(passage: Passage, found: Following, network: Network) -> Slowdown
   slack = Slack.reaching([min(weakest, whole), strongest], from: whole)
   figure = try Resampled { ..fitted, slack }.estimate()
   Slowdown {
-    ms: try figure.widened(max(whole - if_held, 0.0)),
+    ms: try figure.widened(max(whole - if_held, 0.0) + 1000.0 * lag / beats),
     replays: Replays { fitted, weakest, strongest },
   }
 }
@@ -128,8 +140,10 @@ fn following_if_held(found: Following) -> Strengths {
   strengths
 }
 
+// What delay adds in these outlines, shared among this many beats.
 fn ms_per_beat(
-  passage: Passage,
+  outlines: [Outline],
+  beats: F64,
   network: Network,
   strengths: Strengths,
   pick: fn(Resampled) -> F64,
@@ -137,8 +151,8 @@ fn ms_per_beat(
   var counted = Set<Player>()
   for (listener, other), _ in strengths { counted.extend([listener, other]) }
 
-  var added = 0.0, beats = 0.0
-  for outline in passage.outlines {
+  var added = 0.0
+  for outline in outlines {
     positions = outline.strides.chunks_by(stride => stride.from)
     var parts = List.filled(network.players.size, Part {})
 
@@ -151,10 +165,6 @@ fn ms_per_beat(
     before = mean_shift(parts, counted)
     replay(edit parts, positions, counted, network, strengths, pick)
     added += mean_shift(parts, counted) - before
-
-    // Each beat of the score counts once, however many play on it.
-    end = outline.strides.map(stride => stride.to).max() else panic("an outline isn't empty")
-    beats += F64(end - outline.strides[0].from)
   }
 
   1000.0 * added / beats

@@ -1,0 +1,178 @@
+// Finds the takes that were played to a metronome.
+//
+// One who corrects toward a click also moves toward the others, who are near it too. That would
+// pass for following, and so for slowing. But a free group's beat strays ever further from a steady
+// one, while a click keeps pulling it back. A take is only put down to a click if that fits far
+// better.
+import math
+import ./intervals { Interval }
+import ./least_squares { Products }
+import ./lilt { Lilt }
+import ./passages { Passage }
+import ./tempo { Stretch }
+
+// The share of its distance from the click that the group may still have one point later.
+const shares_kept = [0.0, 0.35, 0.6, 0.8]
+
+// The variance of the group's jitter, as a multiple of what its beat gains in one point.
+const jitter_ratios = [0.0, 0.3, 1.0, 3.0]
+
+// In log-likelihood. A free group gets there in a few passages in 1,000.
+const beyond_chance = 4.5
+
+// The group's place is averaged over this many beats, which evens out who happens to be playing.
+const beats_per_point = 2
+
+// A stretch with fewer points than this says nothing either way.
+const min_points = 8
+
+// In points, and then in rough standard errors of the mean square distance between two of them.
+const longest_phrase = 16
+const sway_beyond_chance = 7.0
+
+// At first, delay drags players back until they've settled in behind a click or a leader. A mix of
+// curves that keep these shares from point to point allows for that, however quickly it happens.
+const settling = [0.5, 0.85]
+
+// The log-likelihood of some playing for each jitter ratio, if it's free, and for each of those
+// with each of `shares_kept`, if it's to a click.
+type Fits { free: List<F64>, held: List<F64> }
+
+fn Fits.new() -> Fits {
+  Fits {
+    free: List.filled(jitter_ratios.size, 0.0),
+    held: List.filled(shares_kept.size * jitter_ratios.size, 0.0),
+  }
+}
+
+fn Fits.add(edit self, other: Fits) {
+  for at, edit fit in @free { fit += other.free[at] }
+  for at, edit fit in @held { fit += other.held[at] }
+}
+
+fn Fits.evidence(self) -> F64 { best(@held) - best(@free) }
+
+fn best(fits: [F64]) -> F64 {
+  fits.max_by(fit => fit) else panic("there are several ratios")
+}
+
+// Returns their numbers. Takes that are too short to tell alone are judged together, and beside one
+// that's plainly to a click, they need only not speak against it.
+pub fn held_takes(passage: Passage, bars: Lilt) -> Set<Size> {
+  var by_take = Map<Size, Fits>()
+  for outline in passage.outlines { by_take[outline.take_number] = Fits.new() }
+  for at, stretch in passage.stretches {
+    by_take[passage.take_numbers[at]].add(fits_of(stretch, bars))
+  }
+
+  var held = Set<Size>(), others = Fits.new()
+  for number, fits in by_take {
+    if fits.evidence() > beyond_chance + F64(by_take.size).ln() {
+      held.add(number)
+    } else {
+      others.add(fits)
+    }
+  }
+
+  needed = if held.is_empty() { beyond_chance } else { -beyond_chance / 2.0 }
+  if others.evidence() > needed { Set.of(by_take.keys()) } else { held }
+}
+
+// How many seconds after the steady beat that fits the stretch best each of its intervals starts.
+pub fn offsets(stretch: Stretch) -> List<F64> {
+  first = stretch[0].from
+  beats = centered(stretch.map(interval => F64(interval.from.beat - first.beat)))
+  times = centered(stretch.map(interval => F64(interval.from.time - first.time)))
+  spread = math.dot(beats, beats)
+  beat_length = if spread > 0.0 { math.dot(beats, times) / spread } else { 0.0 }
+  List.filled_by(stretch.size, at => times[at] - beat_length * beats[at])
+}
+
+fn centered(numbers: [F64]) -> List<F64> {
+  mean = math.sum(numbers) / F64(numbers.size)
+  numbers.map(number => number - mean)
+}
+
+// A steady beat's start and tempo, and the curves for settling in.
+const controls = 4
+
+// The columns are the controls, and then how many seconds after a steady beat the group was.
+type Point { number: F64, columns: [F64; controls + 1] }
+
+// There's no point where no interval starts. Any lilt is left out.
+fn path_of(stretch: Stretch, bars: Lilt) -> List<Point> {
+  var late = offsets(stretch), path = List<Point>(), first = 0
+  lilt.even_out(edit late, stretch.map(interval => bars.place_of(interval.from.beat)))
+  for together in stretch.chunks_by(interval => point_number(interval, stretch)) {
+    seconds = math.sum(late[first..first + together.size]) / F64(together.size)
+    number = F64(point_number(together[0], stretch))
+    columns = [1.0, number, settling[0].pow(number), settling[1].pow(number), seconds]
+    path.push(Point { number, columns })
+    first += together.size
+  }
+
+  path
+}
+
+fn point_number(interval: Interval, stretch: Stretch) -> Int {
+  (interval.from.beat - stretch[0].from.beat).to_int(:floor) / beats_per_point
+}
+
+fn fits_of(stretch: Stretch, bars: Lilt) -> Fits {
+  path = path_of(stretch, bars)
+  if path.size < min_points { return Fits.new() }
+  free = jitter_ratios.map(ratio => log_likelihood(path, kept: 1.0, ratio: ratio))
+  held = if sways(path) {
+    shares_kept.flat_map(_ => free.map(fit => fit - beyond_chance))
+  } else {
+    shares_kept.flat_map(kept => jitter_ratios.map(ratio => log_likelihood(path, kept, ratio)))
+  }
+
+  Fits { free, held }
+}
+
+// Rubato comes back to a steady beat too, but it does so once a phrase. So two points a phrase
+// apart are nearer each other than two that are closer in the score, which is never so with a
+// click.
+fn sways(path: [Point]) -> Bool {
+  seconds = path.map(point => point.columns[controls])
+  tolerated = (sway_beyond_chance / F64(path.size).sqrt()).exp()
+  var widest = 0.0
+  for apart in 1..=min(longest_phrase, path.size / 2) {
+    squares =
+      math.sum_of_pairs(seconds[apart..], seconds[..path.size - apart], (a, b) => (a - b).powi(2))
+    distance = squares / F64(path.size - apart)
+    if distance * tolerated < widest { return true }
+    widest = max(widest, distance)
+  }
+
+  false
+}
+
+// A Kalman filter follows the group's distance from the click. The click's own start and tempo
+// aren't known, so they're integrated out, as in restricted maximum likelihood.
+fn log_likelihood(path: [Point], kept: F64, ratio: F64) -> F64 {
+  var products = Products.new(controls + 1), foreseen = [0.0; controls + 1], log_variance = 0.0
+  var doubt = if kept < 1.0 { 1.0 / (1.0 - kept * kept) } else { 1.0 }
+  for at, point in path {
+    if at > 0 {
+      steps = point.number - path[at - 1].number
+      share = kept.pow(steps)
+      gained = if kept < 1.0 { (1.0 - share * share) / (1.0 - kept * kept) } else { steps }
+      doubt = share * share * doubt + gained
+      for edit value in foreseen { value *= share }
+    }
+
+    variance = doubt + ratio
+    var surprise = point.columns
+    for column, edit value in surprise { value -= foreseen[column] }
+    products.add_row(surprise, weight: 1.0 / variance)
+    log_variance += variance.ln()
+    for column, edit value in foreseen { value += doubt / variance * surprise[column] }
+    doubt *= ratio / variance
+  }
+
+  solution = products.solve(controls) else panic("there are only controls")
+  squared_error = max(solution.squared_error, least_squares.least_error)
+  -(F64(path.size - controls) * squared_error.ln() + log_variance + solution.log_determinant) / 2.0
+}
