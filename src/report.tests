@@ -658,3 +658,19 @@ test "the report says which takes kept to a metronome, and blames no bending for
   )
   expect section.contains(is_slowed) == (free_takes > 0)
 }
+
+test "a metronome is found in a take that the marks cut into short passages" {
+  set_time_limit(120s)
+  (click, least, most) = each((0.4, 0, 6), (0.0, 60, 120))
+  quartet = Ensemble { follows: equals(0.2), click, beats: 600 }
+  marks = List.filled_by(6, at => "{100 * at + 1},passage,P{at}\n").join("")
+  marked = score.read("beat,mark,name\n{marks}")
+  var blamed = 0
+  for seed in 0..20 {
+    for passage in passages.gather(takes.split(quartet.play(seed)), marked, quartet.network(), 1) {
+      if passage_section(passage, quartet.network()).text.contains(is_slowed) { blamed += 1 }
+    }
+  }
+
+  expect least <= blamed <= most
+}
