@@ -37,7 +37,8 @@
 - Times that are far out of line are left out. The rest are taken to be what the others heard, so
   rule 6 and the margins need them to be right to about 5 ms.
 - A player's own tempo may differ in each take, but is taken to stay the same through a pause.
-- A metronome isn't marked, and is found from how steady the beat is in each take of a passage.
+- A metronome isn't marked, and is found from how steady the beat is in a take, either within
+  one passage or through all of them.
   Delay adds nothing in such a take, but the margin allows for settling in behind the click.
 - Restarts aren't marked, and are found from the notes.
 - "Its uncertainty" is a 99% margin. A quartet has six pairs, so at 95% about one passage in four

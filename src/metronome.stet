@@ -52,8 +52,47 @@ fn Fits.add(edit self, other: Fits) {
 
 fn Fits.evidence(self) -> F64 { best(@held) - best(@free) }
 
+// The more takes there are, the likelier one of them is to look steady by chance.
+fn Fits.is_plain(self, among: Size) -> Bool { @evidence() > beyond_chance + F64(among).ln() }
+
 fn best(fits: [F64]) -> F64 {
   fits.max_by(fit => fit) else panic("there are several ratios")
+}
+
+// The takes that keep to one click through several passages, each of which may be too short to
+// tell.
+pub fn steady_throughout(all: [Passage]) -> Set<Size> {
+  var by_take = Map<Size, List<read Stretch>>(), steady = Set<Size>()
+  for passage in all {
+    for at, stretch in passage.stretches {
+      by_take.get_or_insert(passage.take_numbers[at], []).push(stretch)
+    }
+  }
+
+  for number, stretches in by_take {
+    runs = joined(stretches)
+    if runs.size == stretches.size { continue }
+    var fits = Fits.new()
+    bars = lilt.find(runs)
+    for run in runs { fits.add(fits_of(run, bars)) }
+    if fits.is_plain(among: by_take.size) { steady.add(number) }
+  }
+
+  steady
+}
+
+// Joins each stretch to the one before if they meet, which they don't at a pause.
+fn joined(stretches: [read Stretch]) -> List<Stretch> {
+  var runs = List<List<Interval>>()
+  for stretch in stretches {
+    if edit runs.last() is some(run) and run[run.size - 1].to.beat >= stretch[0].from.beat {
+      run.extend(stretch)
+    } else {
+      runs.push(copy stretch[..])
+    }
+  }
+
+  runs.map(run => Stretch(run))
 }
 
 // Returns their numbers. Takes that are too short to tell alone are judged together, and beside one
@@ -67,7 +106,7 @@ pub fn held_takes(passage: Passage, bars: Lilt) -> Set<Size> {
 
   var held = Set<Size>(), others = Fits.new()
   for number, fits in by_take {
-    if fits.evidence() > beyond_chance + F64(by_take.size).ln() {
+    if passage.steady_takes.has(number) or fits.is_plain(among: by_take.size) {
       held.add(number)
     } else {
       others.add(fits)

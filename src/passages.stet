@@ -1,5 +1,6 @@
 // Gathers all that was played of each passage, from every take.
 import ./intervals { Interval, is_faithful }
+import ./metronome
 import ./network { Network }
 import ./notes { Note }
 import ./outliers { Doubtful }
@@ -37,6 +38,7 @@ pub data Passage {
   whole_beats: Int,          // how many whole beats anyone starts a note in, over all takes
   whole_beats_by_player: Map<Player, Int>,
   lengths_by_take: Map<Size, List<Length>>,  // what the tempo counts, whether or not it's measured
+  steady_takes: Set<Size>,  // those that keep to one metronome through several passages
 }
 
 // The intervals are all from the same take, and each is faithful to it.
@@ -103,7 +105,10 @@ pub fn gather(
     }
   }
 
-  by_number.values().sorted_by(passage => passage.first_beat)
+  var gathered = by_number.values().sorted_by(passage => passage.first_beat)
+  steady_takes = metronome.steady_throughout(gathered)
+  for edit passage in gathered { passage.steady_takes = steady_takes }
+  gathered
 }
 
 // Who played what in each passage, by its number.
@@ -244,6 +249,7 @@ fn unplayed(name: Str, note: Note) -> Passage {
     whole_beats: 0,
     whole_beats_by_player: Map(),
     lengths_by_take: Map(),
+    steady_takes: Set(),
   }
 }
 
