@@ -194,7 +194,7 @@ fn lengths_in(section: [Interval], score: Score, longest_note: Beats) -> List<Le
     Interval { from, to, .. } = interval
     is_gap = to.beat - from.beat > longest_note
     if is_gap and score.passage_at(to.beat) != score.passage_at(from.beat) { return none }
-    Length { seconds: interval.seconds(), beats: interval.beats() }
+    Length { seconds: to.time - from.time, beats: to.beat - from.beat }
   })
 }
 

@@ -1,6 +1,7 @@
 // The group's tempo, against which each player's timing changes are measured.
 import math
 import ./intervals { Interval }
+import ./units { Beats, Seconds }
 
 // Intervals that were played straight through, in the score's order. They're all from one take and
 // one passage, with no pause among them.
@@ -64,7 +65,7 @@ pub fn Trend.expected_seconds(self, interval: Interval) -> F64 {
 pub data Tempo { overall: F64, early: F64, late: F64 }
 
 // From one of a player's notes to their next.
-pub data Length { seconds: F64, beats: F64 }
+pub data Length { seconds: Seconds, beats: Beats }
 
 // Each take's lengths are in the score's order.
 pub fn summarize(by_take: Map<Size, List<Length>>) -> Tempo {
@@ -82,7 +83,8 @@ pub fn summarize(by_take: Map<Size, List<Length>>) -> Tempo {
 }
 
 fn pace(lengths: [Length]) -> F64 {
-  math.sum_of(lengths, length => length.seconds) / math.sum_of(lengths, length => length.beats)
+  math.sum_of(lengths, length => F64(length.seconds))
+    / math.sum_of(lengths, length => F64(length.beats))
 }
 
 // The intervals that start together, for each position in the score.

@@ -39,9 +39,9 @@ test "short stretches share a drift, and a long one keeps its own" {
 
 test "drift is measured within each take, and not from one to the next" {
   var by_take = Map<Size, List<Length>>()
-  for number, first in [0.5, 0.4] {
+  for number, first in [500, 400] {
     by_take[number] =
-      List.filled_by(3, at => Length { seconds: first + 0.01 * F64(at), beats: 1.0 })
+      List.filled_by(3, at => Length { seconds: Seconds.units(1000 * (first + 10 * at)), beats: 1 })
   }
 
   summary = summarize(by_take)
