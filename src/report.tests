@@ -674,3 +674,9 @@ test "a metronome is found in a take that the marks cut into short passages" {
 
   expect least <= blamed <= most
 }
+
+test "delay isn't blamed when the player who holds the tempo has grace notes" {
+  set_time_limit(120s)
+  quartet = Ensemble { follows: led_by_first(), beats: 600, grace: simulation.Grace { apart: 4 } }
+  expect times_said(is_slowed, quartet) <= 5
+}

@@ -31,6 +31,9 @@ pub table Bar | notes: Int {
 // These players play one place in each bar early. `place` is in beats from the start of the bar.
 pub data Early { players: List<Int>, bar: Int, place: F64, seconds: F64 }
 
+// Player 0 plays this many grace notes before every `apart`th beat, timed from the main note.
+pub data Grace { apart: Int, count: Int = 1 }
+
 // Times are in seconds.
 pub data Ensemble {
   follows: Strengths,
@@ -61,6 +64,7 @@ pub data Ensemble {
   free_rubato: F64 = 0.0,  // how far everyone typically bends it, with no regular phrase
   lilt: F64 = 0.0,         // how far everyone shortens one beat in three, and lengthens another
   early: Early? = none,
+  grace: Grace? = none,
   gear_change: F64 = 0.0,  // how much longer the intended beat suddenly gets, halfway through
 }
 
@@ -178,6 +182,15 @@ fn Ensemble.play_take(self, edit rng: random.Rng, number: Size) -> List<Note> {
     for i in 0..size {
       inner[i] += intended * (1.0 + own_extra[i]) * length + @wander * length.sqrt() * rng.normal()
       if not sounds[i] { continue }
+      if i == 0 and @grace is some(grace) and beat > 0.0 and beat % F64(grace.apart) == 0.0 {
+        for before in reverse 1..=grace.count {
+          ahead = F64(before) / 8.0
+          played.push(
+            note_at(i, 1.0 + beat - ahead, onsets[i] - ahead * intended + 0.004 * rng.normal())
+          )
+        }
+      }
+
       played.push(note_at(i, 1.0 + beat, onsets[i]))
       if number >= @free_takes {
         inner[i] += @click * (start + beat * @beat_lengths[number % @beat_lengths.size] - onsets[i])
