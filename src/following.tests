@@ -306,3 +306,15 @@ test "correcting toward a metronome isn't taken for following" {
   ensemble = each(quartet, Ensemble { ..quartet, take_count: 3, own_tempos: 0.02 })
   expect misses(links_of_40(ensemble), ensemble) <= 14
 }
+
+test "the true strength is within the margin, whatever grace notes a player adds" {
+  set_time_limit(120s)
+  grace = simulation.Grace { apart: each(1, 4), count: each(1, 2) }
+  ensemble = Ensemble {
+    follows: each(equals(0.2), led_by_first()),
+    grace,
+    jitter: List.filled(4, 0.008),
+  }
+
+  expect misses(links_of_40(ensemble), ensemble) <= 14
+}
