@@ -34,6 +34,9 @@ const lingering = 0.5
 // An entry's jitter is tracked until no more than this share of it is left.
 const negligible = 1e-4
 
+// A note that lasts no more beats than this, and that nobody else shares, may be a grace note.
+const longest_ornament = 0.125
+
 pub data Observation {
   values: List<F64>,     // the controls, then the predictors, and last the response
   ahead: Ahead = [],     // more controls, which stand for the rubato in the filtered response
@@ -44,6 +47,10 @@ pub data Observation {
   take_number: Size = 0,
   place: Place = 0,  // in the bar, if there's a lilt
   block: Block,
+}
+
+fn Observation.is_ornament(self) -> Bool {
+  @is_linked and @beats <= longest_ornament and not @is_heard.has(true)
 }
 
 // The predictors' coefficients, from all the observations and without each block. `slack` is how
@@ -61,10 +68,11 @@ pub fn fit(
 ) -> Fits? {
   require not observations.is_empty()
 
-  by_ratio = if observations.all(row => row.place == observations[0].place) {
+  is_plain = observations.all(row => not row.is_ornament() and row.place == observations[0].place)
+  by_ratio = if is_plain {
     sums_by_ratio(observations, pace_spread)
   } else {
-    sums_by_ratio(without_lilt(observations), pace_spread)
+    sums_by_ratio(without_lilt(without_ornaments(observations)), pace_spread)
   }
 
   all_controls = observations[0].ahead.size + controls
@@ -85,6 +93,23 @@ pub fn fit(
   })
 
   Fits { whole, without, slack }
+}
+
+// A grace note is timed from its main note and not from the inner beat, so it would hide that
+// note's jitter. Its row is added to the one before, which then runs from main note to main note.
+fn without_ornaments(observations: [Observation]) -> List<Observation> {
+  var kept = List<Observation>()
+  for row in observations {
+    if row.is_ornament() and edit kept.last() is some(previous) {
+      for at, edit value in previous.values { value += row.values[at] }
+      for at, edit value in previous.ahead { value += row.ahead[at] }
+      previous.beats += row.beats
+    } else {
+      kept.push(row)
+    }
+  }
+
+  kept
 }
 
 // Evening out every column has the effect of a control for each place in the bar, at far less cost.
