@@ -12,7 +12,7 @@ import ./units { Beats, Player, Position }
 const longest_bar = 12
 
 // A lilt has to fit a pair's lateness better than none by this much in chi-squared, and by more for
-// each place in the bar. Chance gets there in under one passage in 1,000.
+// each place in the bar. Finding one by chance only costs a little precision.
 const beyond_chance = 16.0
 const cost_of_a_place = 3.0
 

@@ -26,8 +26,10 @@ const beats_per_point = 2
 // A stretch with fewer points than this says nothing either way.
 const min_points = 8
 
-// In points, and then in rough standard errors of the mean square distance between two of them.
+// In points.
 const longest_phrase = 16
+
+// In rough standard errors of the mean square distance between two points.
 const sway_beyond_chance = 7.0
 
 // At first, delay drags players back until they've settled in behind a click or a leader. A mix of
@@ -70,6 +72,7 @@ pub fn steady_throughout(all: [Passage]) -> Set<Size> {
   }
 
   for number, stretches in by_take {
+    if stretches.size == 1 { continue }
     runs = joined(stretches)
     if runs.size == stretches.size { continue }
     var fits = Fits.new()
@@ -83,16 +86,16 @@ pub fn steady_throughout(all: [Passage]) -> Set<Size> {
 
 // Joins each stretch to the one before if they meet, which they don't at a pause.
 fn joined(stretches: [read Stretch]) -> List<Stretch> {
-  var runs = List<List<Interval>>()
+  var runs = List<Stretch>()
   for stretch in stretches {
     if edit runs.last() is some(run) and run[run.size - 1].to.beat >= stretch[0].from.beat {
       run.extend(stretch)
     } else {
-      runs.push(copy stretch[..])
+      runs.push(stretch)
     }
   }
 
-  runs.map(run => Stretch(run))
+  runs
 }
 
 // Returns their numbers. Takes that are too short to tell alone are judged together, and beside one
