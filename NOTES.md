@@ -1,11 +1,7 @@
 # Notes
 
 ## Open questions about the spec
-- **Should the summary name a leader whom the passage doesn't?** Its ticket asks for "the player
-  with the most net following". Someone has the most by chance even among equals, so naming them
-  would break rule 4. The column has the player whom the passage's Leader line names, and otherwise
-  `-`. So it's also `-` for one who's clearly ahead in net following, but leads no pair or is led in
-  one. Showing whoever is merely ahead would need an exception to rule 4, or another heading.
+None.
 
 ## Rules that must always hold
 1. I'm only compared with another player on a beat where we both have a note, in the same take.
@@ -28,6 +24,9 @@
 14. `--summary` changes no line that we'd get without it.
 15. Each number in the summary is exactly the one that its passage prints.
 16. Delay isn't blamed when a player or a metronome holds us in tempo.
+17. The summary names only whom the passage's Leader line names.
+18. Plain findings survive. In at least 90 rehearsals in 100, 256 beats show four equals' slowdown,
+    and a leader who follows nobody and is followed by 0.4. A waltz shows such a leader too.
 
 ## Other rules
 - Any gap of more than a beat in a part is treated as holding a rest, since the notes have no
@@ -36,10 +35,12 @@
   less, and to keep their place among the others through a longer one. Rule 6 rests on that.
 - Times that are far out of line are left out. The rest are taken to be what the others heard, so
   rule 6 and the margins need them to be right to about 5 ms.
-- A player's own tempo may differ in each take, but is taken to stay the same through a pause.
+- A player's own tempo may differ in each take, but keeps its distance from the group's through a
+  pause.
 - A metronome isn't marked, and is found from how steady the beat is in a take, either within
   one passage or through all of them.
   Delay adds nothing in such a take, but the margin allows for settling in behind the click.
+  Short takes beside it are taken to have the click too, unless they show that they don't.
 - Restarts aren't marked, and are found from the notes.
 - "Its uncertainty" is a 99% margin. A quartet has six pairs, so at 95% about one passage in four
   would name a leader among equals.
@@ -65,6 +66,8 @@
 - A strength with enough shared notes reads "can't tell" if the lateness heard never varies by over
   2 ms in the passage, since rounding alone does that. Under a lilt, that goes for each place in the
   bar by itself.
+- A note of up to an eighth of a beat that nobody else shares is taken as a grace note. Its interval
+  is fitted together with the one before it.
 - A chord counts as its first note, if it's spread over no more than half a beat.
 - Beats are matched to a thousandth, so 2.333 and 2.3333 are the same beat, but 2.33 isn't.
 - Players' names are matched whatever their case, but recordings' names aren't. Players are listed
