@@ -1,4 +1,10 @@
 # Reviews
+Each review describes the program as it was then.
+
+**Still open:** bugs 5, 7 and 8, and the known gaps that aren't named below.
+
+**Fixed since:** bugs 1 to 4, 6 and 9, and the gaps on close pauses, jitter on a steady beat and a
+dotted rhythm's tempo. README.md gives the limits of those fixes.
 
 ## 2027-01-07, at 15f82a1
 Five bugs, none of them in `--summary`. All the rehearsals were simulated.
