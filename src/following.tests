@@ -318,3 +318,9 @@ test "the true strength is within the margin, whatever grace notes a player adds
 
   expect misses(links_of_40(ensemble), ensemble) <= 14
 }
+
+test "a wide lilt isn't taken for wrong times" {
+  early = simulation.Early { players: [0], bar: 4, place: 1.0, seconds: each(-0.07, 0.05) }
+  quartet = Ensemble { follows: equals(0.2), notes_per_beat: 2, early }
+  expect quartet.passage(seed: 1).doubtful_count <= 6
+}
