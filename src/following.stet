@@ -54,7 +54,7 @@ pub fn Following.link(self, listener: Player, other: Player) -> read Link {
 pub fn estimate(passage: Passage) -> Following {
   claim before settle(fitted, _) { fitted == passage }
 
-  bars = lilt.find(passage.stretches)
+  bars = lilt.find(passage.stretches.map(stretch => stretch[..]))
   unfitted = Following { links: [], bars, held_takes: metronome.held_takes(passage, bars) }
   found = settle(passage, unfitted)
   if found.is_bent(passage) {

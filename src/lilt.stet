@@ -5,7 +5,7 @@
 // That would pass for following. So with a lilt, each note is only compared with those at the same
 // place in the bar.
 import math
-import ./tempo { Stretch }
+import ./intervals { Interval }
 import ./units { Beats, Player, Position }
 
 // Bars aren't marked, so every whole number of beats up to this is tried.
@@ -28,7 +28,7 @@ pub fn Lilt.place_of(self, beat: Position) -> Place {
   if @bar is some(beats) { beat.units.floor_mod(Beats(beats).units) } else { 0 }
 }
 
-pub fn find(stretches: [Stretch]) -> Lilt {
+pub fn find(stretches: [[Interval]]) -> Lilt {
   pairs = lateness_by_pair(stretches)
   var best = Lilt {}, most = 0.0
   for bar in 1..=longest_bar {
@@ -43,7 +43,7 @@ pub fn find(stretches: [Stretch]) -> Lilt {
 // `seconds` is how much later the other player was heard than they usually were in that stretch.
 type Heard { beat: Position, seconds: F64 }
 
-fn lateness_by_pair(stretches: [Stretch]) -> List<List<Heard>> {
+fn lateness_by_pair(stretches: [[Interval]]) -> List<List<Heard>> {
   var all = Map<(Player, Player), List<Heard>>()
   for stretch in stretches {
     var by_pair = Map<(Player, Player), List<Heard>>()

@@ -76,7 +76,7 @@ pub fn steady_throughout(all: [Passage]) -> Set<Size> {
     runs = joined(stretches)
     if runs.size == stretches.size { continue }
     var fits = Fits.new()
-    bars = lilt.find(runs)
+    bars = lilt.find(runs.map(run => run[..]))
     for run in runs { fits.add(fits_of(run, bars)) }
     if fits.is_plain(among: by_take.size) { steady.add(number) }
   }

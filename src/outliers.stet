@@ -4,6 +4,7 @@
 // player, who seems to be early and then to wait. A few are enough to sway every strength.
 import sorted
 import ./intervals { Interval }
+import ./lilt { Place }
 import ./units { Player, Position }
 
 // The local tempo is judged from this many intervals on each side.
@@ -17,13 +18,17 @@ const tolerated_medians = 7.4
 // more.
 const tolerated_share = 0.05
 
+// With fewer intervals at a place in the bar, a wrong time could pass for the player's lilt.
+const min_for_a_habit = 5
+
 // Within a stretch, a player and a beat name one note.
 pub type Doubtful = Set<(Player, Position)>
 
 // For each of a passage's stretches, both ends of every interval that's out of line, since either
 // may be at fault, unless what its player heard explains it.
 pub fn doubtful_notes(stretches: [[Interval]]) -> List<Doubtful> {
-  errors = stretches.map(stretch => timing_errors(stretch))
+  var errors = stretches.map(stretch => timing_errors(stretch))
+  take_out_lilt(edit errors, stretches)
   usual = median_errors(stretches, errors)
   List.filled_by(stretches.size, number => doubtful_in(stretches[number], errors[number], usual))
 }
@@ -66,6 +71,25 @@ fn timing_errors(stretch: [Interval]) -> List<F64> {
     nearby = paces[max(at - tempo_window, 0)..min(at + tempo_window + 1, paces.size)]
     (paces[at] - median(nearby)) * stretch[at].beats()
   })
+}
+
+// What a player usually does at a place in the bar is meant.
+fn take_out_lilt(edit errors: List<List<F64>>, stretches: [[Interval]]) {
+  bars = lilt.find(stretches)
+  if bars.bar is none { return }
+  var by_place = Map<(Player, Place), List<(Size, Size)>>()
+  for number, stretch in stretches {
+    for at, interval in stretch {
+      place = bars.place_of(interval.from.beat)
+      by_place.get_or_insert((interval.from.player, place), []).push((number, at))
+    }
+  }
+
+  for _, alike in by_place {
+    if alike.size < min_for_a_habit { continue }
+    usual = median(alike.map(((number, at)) => errors[number][at]))
+    for (number, at) in alike { errors[number][at] -= usual }
+  }
 }
 
 // Each player's, for an interval of one beat. Errors grow as the square root of the length.
