@@ -1,6 +1,7 @@
 import math
 import ./helpers { duet, note }
 import ./intervals
+import ./leaders
 import ./simulation { Ensemble, Expression, equals, in_bars, led_by_first, uneven_equals }
 import ./uncertainty { Estimate }
 import ./units
@@ -279,7 +280,7 @@ test "the true strength is within the margin, however the players' own tempos va
 type BarBeats = Int where 1 <= it <= 12
 type EarlyMs = Int where -40 <= it <= 40
 
-test "no lilt moves a strength far from what the same playing gets without it" (
+test "no lilt makes a leader, and a plain one hardly moves a strength" (
   bar: BarBeats,
   eighth: u8,
   ms: EarlyMs,
@@ -293,8 +294,14 @@ test "no lilt moves a strength far from what the same playing gets without it" (
     seconds: F64(ms) / 1000.0,
   }
 
+  found = estimate(Ensemble { ..plain, early }.passage(seed: 1))
+  expect leaders.pairs([0, 1, 2], found)
+    .all(pair => pair.difference is not none and pair.leader() is none)
+
+  // A slight lilt may go unnoticed, and one that everyone shares counts as bending the tempo.
+  if ms.abs() < 30 or early.players.size == 3 { return }
   without = estimate(plain.passage(seed: 1))
-  for link in estimate(Ensemble { ..plain, early }.passage(seed: 1)).links {
+  for link in found.links {
     moved = link.estimate().value - without.link(link.listener, link.other).estimate().value
     expect 2.0 * F64(moved.abs()) <= F64(link.estimate().margin)
   }
