@@ -57,6 +57,7 @@ None.
   compared, even if they really were played like that. They still count in the slowdown's replay.
 - Such an interval is kept if it moves toward someone whom its player heard, but not past them, and
   the intervals on both sides of it are in line. That's following, and not a wrong time.
+- Under a lilt, an interval is judged against its player's usual one at that place in the bar.
 - A strength needs 20 shared notes in the passage, over all its takes. If nearly all of them fall in
   one of the jackknife's blocks, it has no margin, and reads "can't tell".
 - Each take of a passage is cut into stretches at its pauses. One is short if nobody has over five
