@@ -1,6 +1,5 @@
 // These tests run the real main on a simulated machine.
-import server/scenarios { CommandResult, run_command, write_file }
-import ./rehearsals
+import server/scenarios { CommandResult, read_file, run_command, write_file }
 
 const duo_delays = "from,to,delay_ms\nann,bo,20\nbo,ann,30\n"
 const half_notes = """
@@ -19,9 +18,33 @@ const half_notes = """
   bo,11,5
   """
 
-fn with_duo(scene: fn()) {
-  files: [(Str, [u8])] = [("delays.csv", duo_delays), ("notes.csv", half_notes)]
+const example_files: [(Str, [u8])] = embed "../example/"
+const rehearsal_files: [(Str, [u8])] = embed "../rehearsals/"
+
+fn with_files(files: [(Str, [u8])], scene: fn()) {
   scenarios.run(main, autostart: false, files: files, scene)
+}
+
+fn with_duo(scene: fn()) {
+  with_files([("delays.csv", duo_delays), ("notes.csv", half_notes)], scene)
+}
+
+fn with_example(scene: fn()) { with_files(example_files, scene) }
+
+// The machine starts with the files of this folder in rehearsals/.
+fn with_rehearsal(folder: Str, scene: fn()) {
+  files = rehearsal_files.filter_map(((path, contents)) => {
+    (try path.strip_prefix("{folder}/"), contents)
+  })
+
+  expect not files.is_empty()
+  with_files(files, scene)
+}
+
+// The command prints just what's in report.txt.
+fn expect_report(command: Str) {
+  stdout = read_file("report.txt") else panic("the rehearsal has a report")
+  expect run_command(command) == CommandResult { stdout }
 }
 
 fn refused(exit_code: u8, message: Str) -> CommandResult {
@@ -224,32 +247,15 @@ test "a mistake is reported with its file, and nothing else is printed" with sce
   })
 }
 
-const example_notes: [u8] = embed "../example/notes.csv"
-const example_delays: [u8] = embed "../example/delays.csv"
-const example_marks: [u8] = embed "../example/marks.csv"
-const example_report: [u8] = embed "../example/report.txt"
-
-fn with_example(scene: fn()) {
-  files: [(Str, [u8])] = [
-    ("notes", example_notes),
-    ("delays", example_delays),
-    ("marks", example_marks),
-  ]
-  scenarios.run(main, autostart: false, files: files, scene)
-}
-
 // The example was simulated at 120 beats a minute. In the Theme, the others follow violin1 by 0.5
 // and each other by 0.05, and violin1 follows nobody. In the Chorale, every strength is 0.2.
 test "the example gives its report" with scenarios {
-  with_example(() => {
-    expect run_command("notes delays --marks marks")
-      == CommandResult { stdout: example_report.utf8_lossy() }
-  })
+  with_example(() => { expect_report("notes.csv delays.csv --marks marks.csv") })
 }
 
 test "without its marks, the example's change of lead gets no figure for delay" with scenarios {
   with_example(() => {
-    expect run_command("notes delays").stdout.contains("""
+    expect run_command("notes.csv delays.csv").stdout.contains("""
       Delay:  its effect can't be estimated.
               If the lead or the tempo changes in this passage, mark a new passage there.
 
@@ -271,25 +277,6 @@ fn write_notes(rows: Str) { write_rows("notes.csv", "player,beat,seconds", rows)
 
 fn write_delays(name: Str, rows: Str) { write_rows(name, "from,to,delay_ms", rows) }
 
-fn write_dragging_duo() {
-  write_delays("delays.csv", "violin,cello,30 cello,violin,50")
-  parts = [
-    timed_part("violin", [
-      1009, 1521, 2044, 2534, 3050, 3560, 4093, 4595, 5100, 5629, 6161, 6657, 7183, 7690, 8207,
-      8709, 9242, 9756, 10263, 10762, 11279, 11807, 12303, 12800, 13325, 13847, 14362, 14903,
-      15413, 15925, 16434, 16964, 17480, 17997, 18508, 19035, 19538, 20049, 20567, 21067, 21580,
-      22112, 22618, 23138, 23651, 24164, 24674, 25162,
-    ]),
-    timed_part("cello", [
-      999, 1516, 2024, 2526, 3038, 3558, 4064, 4574, 5105, 5628, 6144, 6660, 7165, 7694, 8194,
-      8717, 9220, 9734, 10261, 10768, 11274, 11779, 12298, 12812, 13300, 13821, 14355, 14875,
-      15402, 15921, 16446, 16955, 17481, 17980, 18499, 19004, 19523, 20036, 20547, 21081, 21598,
-      22094, 22610, 23110, 23633, 24138, 24662, 25174,
-    ]),
-  ]
-  write_notes(parts.join(""))
-}
-
 // The report is the one that we'd get without the options, with these lines before its legend.
 fn expect_added(options: Str, lines: Str, command: Str = "notes.csv delays.csv") {
   plain = run_command(command).stdout.trim_suffix("\n{report.legend}")
@@ -298,8 +285,7 @@ fn expect_added(options: Str, lines: Str, command: Str = "notes.csv delays.csv")
 }
 
 test "trying no delay gives the undelayed tempo, and trying the same gives today's" with scenarios {
-  with_duo(() => {
-    write_dragging_duo()
+  with_rehearsal("dragging_duo", () => {
     write_delays("room.csv", "violin,cello,0 cello,violin,0")
     write_delays("same.csv", "Cello,VIOLIN,50")
     expect_added(
@@ -314,8 +300,7 @@ test "trying no delay gives the undelayed tempo, and trying the same gives today
 }
 
 test "a tried delay that's too long for any figure gets none" with scenarios {
-  with_duo(() => {
-    write_dragging_duo()
+  with_rehearsal("dragging_duo", () => {
     write_delays("far.csv", "violin,cello,{each("5000", "1e13")}")
     expect_added("--try far.csv", "Tried:  its effect can't be estimated.")
   })
@@ -426,8 +411,7 @@ test "a solo gets no advice, and whoever sits a passage out has no part in its o
 }
 
 test "advice goes by the real delays, and a duo's one connection costs it all" with scenarios {
-  with_duo(() => {
-    write_dragging_duo()
+  with_rehearsal("dragging_duo", () => {
     write_delays("room.csv", "violin,cello,0 cello,violin,0")
     expect_added(
       "--try room.csv --advice",
@@ -448,35 +432,7 @@ test "advice goes by the real delays, and a duo's one connection costs it all" w
 }
 
 test "one slow connection singles out neither of its players" with scenarios {
-  with_duo(() => {
-    parts = [
-      timed_part("violin", [
-        1007, 1496, 1999, 2506, 3011, 3543, 4047, 4570, 5072, 5571, 6102, 6608, 7115, 7614, 8133,
-        8641, 9156, 9666, 10171, 10685, 11191, 11720, 12248, 12760, 13264, 13751, 14266, 14767,
-        15281, 15808, 16330, 16841, 17347, 17871, 18369, 18881, 19404, 19907, 20409, 20916, 21447,
-        21962, 22493, 23002, 23490, 23988, 24512, 25026, 25523, 26032, 26512, 27028, 27532, 28030,
-        28565, 29090, 29588, 30094, 30615, 31127, 31616, 32131, 32644, 33151,
-      ]),
-      timed_part("viola", [
-        1010, 1508, 2041, 2543, 3045, 3548, 4072, 4575, 5116, 5625, 6125, 6623, 7130, 7642, 8169,
-        8658, 9166, 9693, 10213, 10719, 11242, 11740, 12235, 12766, 13289, 13793, 14317, 14834,
-        15332, 15827, 16325, 16846, 17376, 17864, 18384, 18899, 19415, 19916, 20451, 20977, 21484,
-        21984, 22496, 23000, 23501, 24001, 24505, 25034, 25532, 26042, 26549, 27061, 27576, 28077,
-        28593, 29092, 29593, 30107, 30617, 31141, 31654, 32150, 32675, 33180,
-      ]),
-      timed_part("cello", [
-        972, 1518, 2032, 2543, 3050, 3563, 4079, 4606, 5112, 5631, 6123, 6625, 7127, 7653, 8160,
-        8664, 9190, 9696, 10190, 10732, 11235, 11752, 12273, 12784, 13294, 13795, 14280, 14801,
-        15316, 15832, 16352, 16852, 17366, 17887, 18404, 18921, 19430, 19941, 20440, 20955, 21474,
-        21992, 22485, 22997, 23529, 24031, 24524, 25026, 25530, 26049, 26581, 27065, 27566, 28077,
-        28576, 29094, 29623, 30129, 30640, 31147, 31663, 32163, 32661, 33174,
-      ]),
-    ]
-    write_notes(parts.join(""))
-    write_delays(
-      "delays.csv",
-      "violin,viola,0 violin,cello,0 viola,violin,0 viola,cello,70 cello,violin,0 cello,viola,60",
-    )
+  with_rehearsal("trio_with_one_slow_connection", () => {
     expect_added(
       "--advice",
       """
@@ -508,9 +464,9 @@ fn expect_summary(command: Str, rows: Str) {
 // In the Chorale, violin2 has the most net following, but not clearly.
 test "the example's summary is the same whether or not there's a try or advice" with scenarios {
   with_example(() => {
-    write_delays("wired", "violin1,cello,5 cello,violin1,5")
+    write_delays("tried.csv", "violin1,cello,5 cello,violin1,5")
     expect_summary(
-      "notes delays --marks marks{each("", " --try wired")}{each("", " --advice")}",
+      "notes.csv delays.csv --marks marks.csv{each("", " --try tried.csv")}{each("", " --advice")}",
       """
         Passage  Beats      Leader   Tempo        Delay adds
         Theme    1 to 96    violin1  120.1   3.43 ± 17.81 ms
@@ -523,7 +479,7 @@ test "the example's summary is the same whether or not there's a try or advice" 
 test "a figure that the Delay line withholds isn't in the summary either" with scenarios {
   with_example(() => {
     expect_summary(
-      "notes delays",
+      "notes.csv delays.csv",
       """
         Passage      Beats     Leader   Tempo  Delay adds
         Whole piece  1 to 192  violin1  117.3           -
@@ -543,16 +499,7 @@ test "there's no summary after a mistake in a file" with scenarios {
 }
 
 test "a lone passage still gets a summary" with scenarios {
-  with_duo(() => {
-    write_notes(rehearsals.quartet_led_by_cello())
-    write_delays(
-      "delays.csv",
-      """
-        violin1,violin2,22 violin1,viola,33 violin1,cello,32 violin2,violin1,19 violin2,viola,26
-        violin2,cello,44 viola,violin1,34 viola,violin2,30 viola,cello,35 cello,violin1,33
-        cello,violin2,17 cello,viola,34
-        """,
-    )
+  with_rehearsal("quartet_led_by_cello", () => {
     expect_summary(
       "notes.csv delays.csv",
       """
@@ -564,10 +511,7 @@ test "a lone passage still gets a summary" with scenarios {
 }
 
 test "the summary shows the lead changing hands" with scenarios {
-  with_duo(() => {
-    write_notes(rehearsals.duo_swapping_the_lead())
-    write_delays("delays.csv", "violin,cello,40 cello,violin,34")
-    write_file("marks.csv", "beat,mark,name\n1,passage,Allegro\n201,passage,Andante cantabile\n")
+  with_rehearsal("duo_swapping_the_lead", () => {
     expect_summary(
       "notes.csv delays.csv --marks marks.csv",
       """
@@ -580,9 +524,7 @@ test "the summary shows the lead changing hands" with scenarios {
 }
 
 test "the summary has the real tempo and slowdown, and not the tried ones" with scenarios {
-  with_duo(() => {
-    write_notes(rehearsals.dragging_duo_led_by_cello())
-    write_delays("delays.csv", "violin,cello,40 cello,violin,34")
+  with_rehearsal("dragging_duo_led_by_cello", () => {
     write_delays("try.csv", "violin,cello,10")
     expect_summary(
       "notes.csv delays.csv --try try.csv --advice",
@@ -595,15 +537,7 @@ test "the summary has the real tempo and slowdown, and not the tried ones" with 
 }
 
 test "with an unmeasured pair, the summary has a figure for delay but no leader" with scenarios {
-  with_duo(() => {
-    write_notes(rehearsals.trio_with_cello_in_whole_notes())
-    write_delays(
-      "delays.csv",
-      """
-        violin,viola,45 violin,cello,42 viola,violin,45 viola,cello,42 cello,violin,16
-        cello,viola,17
-        """,
-    )
+  with_rehearsal("trio_with_cello_in_whole_notes", () => {
     expect_summary(
       "notes.csv delays.csv",
       """
@@ -750,10 +684,7 @@ fn write_pauses(beats: [Int]) {
 }
 
 test "with a pause on every seventh beat, there's no telling who follows whom" with scenarios {
-  with_duo(() => {
-    write_notes(rehearsals.duo_pausing_every_seventh_beat())
-    write_delays("delays.csv", "violin,cello,20 cello,violin,30")
-    write_pauses(List.filled_by(9, at => 7 * (at + 1)))
+  with_rehearsal("duo_pausing_every_seventh_beat", () => {
     expect run_command("notes.csv delays.csv --marks marks.csv").stdout.contains("""
       Player  Follows violin  Follows cello  Hears the others
       violin               -     can't tell        31 ms late

@@ -1,0 +1,3 @@
+from,to,delay_ms
+violin,cello,20
+cello,violin,30

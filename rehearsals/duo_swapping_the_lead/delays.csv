@@ -1,0 +1,3 @@
+from,to,delay_ms
+violin,cello,40
+cello,violin,34

@@ -1,0 +1,3 @@
+beat,mark,name
+1,passage,Allegro
+201,passage,Andante cantabile
