@@ -1,9 +1,13 @@
-// Notes and strengths for the tests of several modules.
+// Delays, notes and strengths for the tests of several modules.
 import ./following { Following, Link }
+import ./intervals { Interval }
 import ./notes { Note }
 import ./slowdown { Replays, Slowdown }
+import ./tempo { Stretch }
 import ./uncertainty { Resampled, Slack }
 import ./units { Beats, Player, Position, Seconds, Time }
+
+pub const duo_delays = "from,to,delay_ms\nann,bo,20\nbo,ann,30\n"
 
 pub fn note(player: Player, beat: Int, ms: Int) -> Note {
   Note { player, beat: Position(Beats(beat)), time: Time(Seconds.units(ms * 1000)) }
@@ -15,6 +19,18 @@ pub fn duet(first: Int, last: Int, start_ms: Int, beat_ms: Int = 500) -> List<No
   for beat in first..=last {
     ms = start_ms + (beat - first) * beat_ms
     played.extend([note(0, beat, ms), note(1, beat, ms)])
+  }
+
+  played
+}
+
+// One player's intervals, from beat 0.
+pub fn stretch_of(player: Player, lengths_ms: [Int], beats_each: Int = 1) -> Stretch {
+  var played = List<Interval>(), ms = 0
+  for at, length in lengths_ms {
+    from = note(player, at * beats_each, ms)
+    ms += length
+    played.push(Interval { from, to: note(player, (at + 1) * beats_each, ms), cues: [] })
   }
 
   played

@@ -1,13 +1,11 @@
-import ./helpers { duet, note }
+import ./helpers { duet, duo_delays, note }
 import ./network
 import ./score
 import ./takes
 
-const delays = "from,to,delay_ms\nann,bo,20\nbo,ann,30\n"
-
 fn measured(notes: [Note], marks: Str = "beat,mark", longest_note: Beats = 1) -> List<Interval> {
   marked = score.read(marks)
-  connections = network.read(delays)
+  connections = network.read(duo_delays)
   takes.split(notes).flat_map(played => measure(played, marked, connections, longest_note))
 }
 

@@ -1,7 +1,7 @@
 // These tests run the real main on a simulated machine.
 import server/scenarios { CommandResult, read_file, run_command, write_file }
+import ./helpers { duo_delays }
 
-const duo_delays = "from,to,delay_ms\nann,bo,20\nbo,ann,30\n"
 const half_notes = """
   player,beat,seconds
   ann,1,0
@@ -25,7 +25,12 @@ fn with_files(files: [(Str, [u8])], scene: fn()) {
   scenarios.run(main, autostart: false, files: files, scene)
 }
 
-fn with_duo(scene: fn()) {
+fn with_no_files(scene: fn()) { with_files([], scene) }
+
+// The machine starts with the delays between Ann and Bo.
+fn with_duo(scene: fn()) { with_files([("delays.csv", duo_delays)], scene) }
+
+fn with_half_notes(scene: fn()) {
   with_files([("delays.csv", duo_delays), ("notes.csv", half_notes)], scene)
 }
 
@@ -52,7 +57,7 @@ fn refused(exit_code: u8, message: Str) -> CommandResult {
 }
 
 test "the marks divide the report into passages" with scenarios {
-  with_duo(() => {
+  with_half_notes(() => {
     write_file("marks.csv", "beat,mark,name\n1,passage,Theme\n11,passage,Coda\n")
     lines = run_command("notes.csv delays.csv --marks marks.csv").stdout
       .lines()
@@ -64,7 +69,7 @@ test "the marks divide the report into passages" with scenarios {
 }
 
 test "--longest-note lets long notes be measured, but not across a pause" with scenarios {
-  with_duo(() => {
+  with_half_notes(() => {
     write_file("marks.csv", "beat,mark\n4,pause\n")
     expect run_command("notes.csv delays.csv --longest-note 1.5").stdout
       .contains("Nothing to measure")
@@ -154,33 +159,37 @@ test "each recording has its own clock, and its takes are listed" with scenarios
   })
 }
 
-// Rows for a part at 120 beats a minute, from beat 1.
-fn part(player: Str, beats: Int, start_ms: Int, recording: Str = "") -> Text {
-  List
-    .filled_by(beats, at => {
-      "{recording},{player},{at + 1},{F64(start_ms + 500 * at) / 1000.0}\n"
-    })
-    .join("")
+// The times of this many beats at 120 a minute.
+fn steady(beats: Int, start_ms: Int) -> List<Int> {
+  List.filled_by(beats, at => start_ms + 500 * at)
 }
 
-fn both(beats: Int, start_ms: Int, recording: Str = "") -> Text {
-  part("ann", beats, start_ms, recording) + part("bo", beats, start_ms, recording)
+fn both(beats: Int, start_ms: Int) -> Text {
+  part("ann", steady(beats, start_ms)) + part("bo", steady(beats, start_ms))
 }
 
-fn run_on(rows: Str) -> CommandResult {
-  write_file("rows.csv", "recording,player,beat,seconds\n{rows}")
-  run_command("rows.csv delays.csv")
+// Each recording has a name, and rows for its notes.
+fn write_recordings(recordings: [(Str, Text)]) {
+  named = recordings.flat_map(((name, rows)) => rows.words().map(row => "{name},{row}"))
+  write_rows("notes.csv", "recording,player,beat,seconds", named.join(" "))
 }
+
+fn run_on_recordings(recordings: [(Str, Text)]) -> CommandResult {
+  write_recordings(recordings)
+  run_command("notes.csv delays.csv")
+}
+
+fn run_on(rows: Str) -> CommandResult { run_on_recordings([("", rows)]) }
 
 fn refused_for_clocks(subject: Str = "the notes") -> CommandResult {
   advice = "Give each clock its own name in the `recording` column"
-  refused(1, "rows.csv: {subject} don't seem to share a clock. {advice}")
+  refused(1, "notes.csv: {subject} don't seem to share a clock. {advice}")
 }
 
 test "two recordings that overlap are refused, unless they're named" with scenarios {
   with_duo(() => {
     expect run_on(both(32, start_ms: 1000) + both(32, start_ms: 4200)) == refused_for_clocks()
-    printed = run_on(both(10, 1000, "monday") + both(10, 4200, "tuesday")).stdout
+    printed = run_on_recordings([("monday", both(10, 1000)), ("tuesday", both(10, 4200))]).stdout
     expect printed.contains("Whole piece: beats 1 to 10, 2 takes")
   })
 }
@@ -190,15 +199,16 @@ type ClockError = Int where 1100 <= it <= 10_000
 test "however far a clock is out, its recording is refused by name" (ms: ClockError)
     with scenarios {
   with_duo(() => {
-    stray = each(part("bo", 60, ms, "tuesday"), both(60, ms, "tuesday"))
-    expect run_on(both(200, 0, "monday") + part("ann", 60, 0, "tuesday") + stray)
+    stray = each(part("bo", steady(60, ms)), both(60, ms))
+    tuesday = part("ann", steady(60, 0)) + stray
+    expect run_on_recordings([("monday", both(200, 0)), ("tuesday", tuesday)])
       == refused_for_clocks("the notes of the recording \"tuesday\"")
   })
 }
 
 // Takes of these lengths, far apart, for Ann alone.
 fn solo_takes(lengths: [Int]) -> Text {
-  List.filled_by(lengths.size, at => part("ann", lengths[at], start_ms: 100_000 * at)).join("")
+  List.filled_by(lengths.size, at => part("ann", steady(lengths[at], 100_000 * at))).join("")
 }
 
 test "it takes 20 scraps of up to four notes, holding over half of the notes" with scenarios {
@@ -220,10 +230,12 @@ test "a recording is refused just when most of its notes are in many scraps" (
   long: LongTake,
 ) with scenarios {
   with_duo(() => {
-    var rows = part("ann", long, start_ms: 0), scraps = 0, in_scraps = 0, in_longer = Int(long)
+    var rows = part("ann", steady(long, start_ms: 0))
+    var scraps = 0, in_scraps = 0, in_longer = Int(long)
     for at, attempt in List.filled(16, Attempt { ann: 1, bo: 1 }) + attempts {
       start_ms = 100_000 * (at + 1)
-      rows.add(part("ann", attempt.ann, start_ms) + part("bo", attempt.bo, start_ms))
+      rows.add(part("ann", steady(attempt.ann, start_ms)))
+      rows.add(part("bo", steady(attempt.bo, start_ms)))
       if attempt.ann <= 4 and attempt.bo <= 4 {
         scraps += 1
         in_scraps += attempt.ann + attempt.bo
@@ -237,7 +249,7 @@ test "a recording is refused just when most of its notes are in many scraps" (
 }
 
 test "a mistake is reported with its file, and nothing else is printed" with scenarios {
-  with_duo(() => {
+  with_half_notes(() => {
     expect run_command("absent.csv delays.csv") == refused(2, "absent.csv: no such file or folder")
     expect run_command("delays.csv notes.csv") == refused(
       1,
@@ -264,7 +276,7 @@ test "without its marks, the example's change of lead gets no figure for delay" 
 }
 
 // Rows for a part that has a note on each beat from 1, at these times in ms.
-fn timed_part(player: Str, times: [Int]) -> Text {
+fn part(player: Str, times: [Int]) -> Text {
   List.filled_by(times.size, at => "{player},{at + 1},{F64(times[at]) / 1000.0}\n").join("")
 }
 
@@ -276,6 +288,12 @@ fn write_rows(name: Str, header: Str, rows: Str) {
 fn write_notes(rows: Str) { write_rows("notes.csv", "player,beat,seconds", rows) }
 
 fn write_delays(name: Str, rows: Str) { write_rows(name, "from,to,delay_ms", rows) }
+
+// Every delay is 30 ms.
+fn write_even_delays(players: [Text]) {
+  rows = players.flat_map(from => players.filter(to => to != from).map(to => "{from},{to},30"))
+  write_delays("delays.csv", rows.join(" "))
+}
 
 // The report is the one that we'd get without the options, with these lines before its legend.
 fn expect_added(options: Str, lines: Str, command: Str = "notes.csv delays.csv") {
@@ -307,7 +325,7 @@ test "a tried delay that's too long for any figure gets none" with scenarios {
 }
 
 test "a mistake in the tried delays is reported with their file" with scenarios {
-  with_duo(() => {
+  with_half_notes(() => {
     command = "notes.csv delays.csv --try wired.csv"
     expect run_command(command) == refused(2, "wired.csv: no such file or folder")
     write_delays("wired.csv", "ann,bass,10")
@@ -321,9 +339,9 @@ test "a mistake in the tried delays is reported with their file" with scenarios 
 
 test "the timekeeper is the one who leaves the least lateness, which is rounded half up"
     with scenarios {
-  with_duo(() => {
+  with_no_files(() => {
     players = ["violin1", "violin2", "viola", "cello"]
-    write_notes(players.map(player => timed_part(player, [500, 1000, 1500, 2000])).join(""))
+    write_notes(players.map(player => part(player, [500, 1000, 1500, 2000])).join(""))
     write_delays(
       "delays.csv",
       """
@@ -349,9 +367,9 @@ test "the timekeeper is the one who leaves the least lateness, which is rounded 
 }
 
 test "a timekeeper has to play in three quarters of the beats, over all takes" with scenarios {
-  with_duo(() => {
+  with_no_files(() => {
     for_all = ["violin", "viola", "cello"].map(player => {
-      timed_part(player, [500, 1000, 1500, 2000, 2500]) + timed_part(player, [20500, 21000, 21500])
+      part(player, [500, 1000, 1500, 2000, 2500]) + part(player, [20500, 21000, 21500])
     })
 
     offbeats = "violin,1.5,0.75 violin,2.5,1.25 viola,6.5,3.25"
@@ -379,7 +397,7 @@ test "a timekeeper has to play in three quarters of the beats, over all takes" w
 }
 
 test "a solo gets no advice, and whoever sits a passage out has no part in its own" with scenarios {
-  with_duo(() => {
+  with_no_files(() => {
     write_notes("""
       viola,1,0.5000 viola,2,1.0000 viola,3,1.5000 viola,4,2.0000 violin,5,2.5000
       violin,6,3.0000 violin,7,3.5000 violin,8,4.0000 cello,8,4.0000 violin,9,4.5000
@@ -489,7 +507,7 @@ test "a figure that the Delay line withholds isn't in the summary either" with s
 }
 
 test "there's no summary after a mistake in a file" with scenarios {
-  with_duo(() => {
+  with_no_files(() => {
     write_delays("delays.csv", "violin,cello,40 cello,violin,34")
     write_notes("violin,1,0.5 bass,1,0.5")
     refusal = run_command("notes.csv delays.csv")
@@ -551,7 +569,7 @@ test "with an unmeasured pair, the summary has a figure for delay but no leader"
 }
 
 test "the summary has a dash for whatever a passage doesn't give" with scenarios {
-  with_duo(() => {
+  with_no_files(() => {
     var rows = ""
     for half in 1..=16 {
       rows.add("violin,{F64(half) / 2.0},{1.0 + F64(half) / 4.0} ")
@@ -578,7 +596,7 @@ test "the summary has a dash for whatever a passage doesn't give" with scenarios
 
 test "passages that share a name each have a row in the summary, and an unplayed one has none"
     with scenarios {
-  with_duo(() => {
+  with_no_files(() => {
     var rows = ""
     for (day, beats_before, beat_ms) in [("monday", 16, 600), ("friday", 0, 500)] {
       for count in 1..=8 {
@@ -603,19 +621,11 @@ test "passages that share a name each have a row in the summary, and an unplayed
 }
 
 test "a minute's stop by 17 players begins a new take" with scenarios {
-  with_duo(() => {
-    var delays = "", rows = ""
-    for player in 1..=17 {
-      for other in 1..=17 {
-        if other != player { delays.add("p{player},p{other},30 ") }
-      }
-
-      times = List.filled_by(12, at => 500 * (at + 1) + if at < 6 { 0 } else { 60_000 })
-      rows.add(timed_part("p{player}", times))
-    }
-
-    write_delays("delays.csv", delays)
-    write_notes(rows)
+  with_no_files(() => {
+    players = List.filled_by(17, at => "p{at + 1}")
+    times = steady(6, start_ms: 500) + steady(6, start_ms: 63_500)
+    write_even_delays(players)
+    write_notes(players.map(player => part(player, times)).join(""))
     printed = run_command("notes.csv delays.csv").stdout
     expect printed.starts_with("""
       Take  Starts at  Beats
@@ -630,7 +640,7 @@ test "a minute's stop by 17 players begins a new take" with scenarios {
 
 test "a take that starts just before the clock does starts at 0.0" with scenarios {
   with_duo(() => {
-    write_notes(timed_part("ann", [-10, 490, 990, 1490, 1990, 2490, 2990]))
+    write_notes(part("ann", [-10, 490, 990, 1490, 1990, 2490, 2990]))
     expect run_command("notes.csv delays.csv").stdout.contains("\n   1      0.0 s  1 to 7\n")
   })
 }
@@ -638,7 +648,7 @@ test "a take that starts just before the clock does starts at 0.0" with scenario
 test "the tempo counts the intervals of notes that were left out" with scenarios {
   with_duo(() => {
     times = List.filled_by(25, at => 1500 + 500 * at + if at < 20 { 0 } else { 300 })
-    write_notes(timed_part("ann", times))
+    write_notes(part("ann", times))
     expect run_command("notes.csv delays.csv").stdout.contains("""
       Left out 2 notes around times that are far out of line, and may be wrong.
       Only ann plays.
@@ -707,7 +717,7 @@ test "short stretches that hold just half of the intervals aren't given as a rea
   with_duo(() => {
     pauses = [7, 14, 18, 26]
     times = List.filled_by(33, at => 500 * (at + 1) + 1000 * pauses.count(pause => pause <= at))
-    write_notes(timed_part("ann", times) + timed_part("bo", times))
+    write_notes(part("ann", times) + part("bo", times))
     write_pauses(pauses)
     expect run_command("notes.csv delays.csv --marks marks.csv").stdout
       .contains("ann  bo            24                    -  not measured\n\nLeader: unknown")
@@ -715,20 +725,16 @@ test "short stretches that hold just half of the intervals aren't given as a rea
 }
 
 test "parts that a machine timed and rounded to the ms show no following" with scenarios {
-  with_duo(() => {
-    players = ["violin1", "violin2", "viola", "cello"]
-    var delays = "", rows = ""
+  with_no_files(() => {
+    players: List<Text> = ["violin1", "violin2", "viola", "cello"]
+    var rows = ""
     for at, player in players {
-      for other in players {
-        if other != player { delays.add("{player},{other},30 ") }
-      }
-
       // At 97 a minute, with each player 3.7 ms behind the last.
       micros = List.filled_by(199, beat => 60_000_000 * (beat + 1) / 97 + 3700 * at)
-      rows.add(timed_part(player, micros.map(time => (time + 500) / 1000)))
+      rows.add(part(player, micros.map(time => (time + 500) / 1000)))
     }
 
-    write_delays("delays.csv", delays)
+    write_even_delays(players)
     write_notes(rows)
     printed = run_command("notes.csv delays.csv").stdout
     expect printed.count("can't tell") == 12

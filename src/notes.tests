@@ -1,8 +1,7 @@
+import ./helpers { duo_delays }
 import ./network
 
-fn read_duo(text: Str) -> List<Recording> {
-  read(text, network.read("from,to,delay_ms\nann,bo,20\nbo,ann,30\n"))
-}
+fn read_duo(text: Str) -> List<Recording> { read(text, network.read(duo_delays)) }
 
 fn refusal(text: Str) -> Text {
   _ = read_duo(text) catch e { return e.message }

@@ -1,19 +1,6 @@
-import ./helpers { note }
+import ./helpers { stretch_of }
 import ./intervals
-import ./tempo { Stretch }
 import ./units
-
-// One player's intervals, from beat 0.
-fn stretch_of(player: Player, lengths_ms: [Int], beats_each: Int = 1) -> Stretch {
-  var played = List<Interval>(), ms = 0
-  for at, length in lengths_ms {
-    from = note(player, at * beats_each, ms)
-    ms += length
-    played.push(Interval { from, to: note(player, (at + 1) * beats_each, ms), cues: [] })
-  }
-
-  played
-}
 
 // Twenty beats, of which two in three are `wobble` ms too long or too short, and then `ending`.
 fn wobbling(wobble: Int, ending: [Int] = []) -> List<Int> {

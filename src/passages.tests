@@ -1,10 +1,10 @@
-import ./helpers { duet, note }
+import ./helpers { duet, duo_delays, note }
 import ./network
 import ./score
 import ./takes
 
 fn gathered(notes: [Note], marks: Str, longest_note: Beats = 1) -> List<Passage> {
-  connections = network.read("from,to,delay_ms\nann,bo,20\nbo,ann,30\n")
+  connections = network.read(duo_delays)
   gather(takes.split(notes), score.read("beat,mark,name\n{marks}"), connections, longest_note)
 }
 
