@@ -1,6 +1,8 @@
 // What --advice says of the connections, and of who should keep time.
 import server/scenarios { write_file }
-import /src/main { expect_added, part, with_no_files, with_rehearsal, write_delays, write_notes }
+import /src/main {
+  expect_added, expect_report, part, with_no_files, with_rehearsal, write_delays, write_notes,
+}
 
 test "advice goes by the real delays, and a duo's one connection costs it all" with scenarios {
   with_rehearsal("dragging_duo", () => {
@@ -135,5 +137,11 @@ test "a solo gets no advice, and whoever sits a passage out has no part in its o
         """,
       command: "notes.csv delays.csv --marks marks.csv",
     )
+  })
+}
+
+test "a player who's far from both the others is the costliest" with scenarios {
+  with_rehearsal("trio_with_a_distant_cello", () => {
+    expect_report("notes.csv delays.csv --advice")
   })
 }

@@ -67,3 +67,13 @@ test "parts that a machine timed and rounded to the ms show no following" with s
       """)
   })
 }
+
+test "a leader is named despite rubato and grace notes" with scenarios {
+  with_rehearsal("duo_with_rubato_and_grace_notes", () => { expect_report("notes.csv delays.csv") })
+}
+
+test "a waltz in three takes gets a clear slowdown, and no leader" with scenarios {
+  with_rehearsal("trio_waltzing_in_three_takes", () => {
+    expect_report("notes.csv delays.csv --summary")
+  })
+}

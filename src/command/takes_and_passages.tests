@@ -1,7 +1,8 @@
 // How the notes are divided into takes, passages and intervals.
 import server/scenarios { run_command, write_file }
 import /src/main {
-  part, steady, with_duo, with_half_notes, with_no_files, write_even_delays, write_notes,
+  expect_report, part, steady, with_duo, with_half_notes, with_no_files, with_rehearsal,
+  write_even_delays, write_notes,
 }
 
 test "each recording has its own clock, and its takes are listed" with scenarios {
@@ -83,4 +84,9 @@ test "--longest-note lets long notes be measured, but not across a pause" with s
       .contains("ann  bo             4")
     expect run_command("notes.csv delays.csv --longest-note 0").exit_code == 2
   })
+}
+
+test "a chord is one note, names match in any case, and beats match to a thousandth"
+    with scenarios {
+  with_rehearsal("duo_with_chords_and_triplets", () => { expect_report("notes.csv delays.csv") })
 }

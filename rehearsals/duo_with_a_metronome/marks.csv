@@ -1,0 +1,3 @@
+beat,mark,name
+1,passage,Opening
+49,passage,Allegro

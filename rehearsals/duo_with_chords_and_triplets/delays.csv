@@ -1,0 +1,3 @@
+from,to,delay_ms
+violin,cello,30
+cello,violin,40

@@ -1,0 +1,3 @@
+from,to,delay_ms
+violin,cello,0
+cello,violin,0
