@@ -287,19 +287,19 @@ test "no lilt makes a leader, and a plain one hardly moves a strength" (
   has_lilt: [Bool; 3],
 ) {
   plain = Ensemble { follows: equals(0.2, size: 3), beats: 300, notes_per_beat: 2 }
-  early = simulation.Early {
+  lilt = simulation.Lilt {
     players: [0, 1, 2].filter(player => has_lilt[player]),
     bar,
-    place: F64(Int(eighth) % (2 * bar)) / 2.0,
-    seconds: F64(ms) / 1000.0,
+    places: [F64(Int(eighth) % (2 * bar)) / 2.0],
+    seconds_early: F64(ms) / 1000.0,
   }
 
-  found = estimate(Ensemble { ..plain, early }.passage(seed: 1))
+  found = estimate(Ensemble { ..plain, lilt }.passage(seed: 1))
   expect leaders.pairs([0, 1, 2], found)
     .all(pair => pair.difference is not none and pair.leader() is none)
 
   // A slight lilt may go unnoticed, and one that everyone shares counts as bending the tempo.
-  if ms.abs() < 30 or early.players.size == 3 { return }
+  if ms.abs() < 30 or lilt.players.size == 3 { return }
   without = estimate(plain.passage(seed: 1))
   for link in found.links {
     moved = link.estimate().value - without.link(link.listener, link.other).estimate().value
@@ -327,7 +327,7 @@ test "the true strength is within the margin, whatever grace notes a player adds
 }
 
 test "a wide lilt isn't taken for wrong times" {
-  early = simulation.Early { players: [0], bar: 4, place: 1.0, seconds: each(-0.07, 0.05) }
-  quartet = Ensemble { follows: equals(0.2), notes_per_beat: 2, early }
+  lilt = simulation.Lilt { players: [0], bar: 4, places: [1.0], seconds_early: each(-0.07, 0.05) }
+  quartet = Ensemble { follows: equals(0.2), notes_per_beat: 2, lilt }
   expect quartet.passage(seed: 1).doubtful_count <= 6
 }

@@ -28,8 +28,8 @@ pub table Bar | notes: Int {
   silent      | 0
 }
 
-// These players play one place in each bar early. `place` is in beats from the start of the bar.
-pub data Early { players: List<Int>, bar: Int, place: F64, seconds: F64 }
+// These players play some places in each bar early. A place is in beats from the start of the bar.
+pub data Lilt { players: List<Int>, bar: Int, places: List<F64>, seconds_early: F64 }
 
 // Player 0 plays this many grace notes before every `apart`th beat, timed from the main note.
 pub data Grace { apart: Int, count: Int = 1 }
@@ -62,8 +62,7 @@ pub data Ensemble {
   drift: F64 = 0.0,        // how much longer the intended beat is by the end of a take
   rubato: F64 = 0.0,       // how far everyone bends the beat, over a phrase of 16
   free_rubato: F64 = 0.0,  // how far everyone typically bends it, with no regular phrase
-  lilt: F64 = 0.0,         // how far everyone shortens one beat in three, and lengthens another
-  early: Early? = none,
+  lilt: Lilt? = none,
   grace: Grace? = none,
   gear_change: F64 = 0.0,  // how much longer the intended beat suddenly gets, halfway through
 }
@@ -91,7 +90,7 @@ pub fn waltz(follows: Strengths) -> Ensemble {
   Ensemble {
     follows,
     beats: 600,
-    early: Early { players: [1, 2, 3], bar: 3, place: 1.0, seconds: 0.03 },
+    lilt: Lilt { players: [1, 2, 3], bar: 3, places: [1.0], seconds_early: 0.03 },
   }
 }
 
@@ -103,10 +102,20 @@ pub fn uneven_equals() -> Ensemble {
 // Ways of bending the tempo that all the players share, so none of them is following.
 pub type Expression = rubato | lilt | gear_change
 
+// Everyone shortens the first beat of three, and lengthens the last.
+fn shared_lilt(size: Size) -> Lilt {
+  Lilt {
+    players: List.filled_by(size, at => Int(at)),
+    bar: 3,
+    places: [1.0, 2.0],
+    seconds_early: 0.03,
+  }
+}
+
 pub fn Ensemble.with_expression(self, expression: Expression) -> Ensemble {
   match expression {
     :rubato => Ensemble { ..self, rubato: 0.02 }
-    :lilt => Ensemble { ..self, lilt: 0.03 }
+    :lilt => Ensemble { ..self, lilt: shared_lilt(@follows.size) }
     :gear_change => Ensemble { ..self, gear_change: 0.05 }
   }
 }
@@ -146,81 +155,172 @@ pub fn Ensemble.play(self, seed: Int) -> List<Note> {
   played
 }
 
+// A take that's being played. Its lists, but for `played`, have an item for each player.
+type Performance {
+  ensemble: read Ensemble,
+  start: F64,
+  beat_length: F64,
+  has_click: Bool,
+  due: List<F64>,        // when the next step falls by their inner beat
+  own_extra: List<F64>,  // the share by which their own beat is longer than the group's
+  notes_in_bar: List<Int>,
+  whim: F64 = 0.0,  // how far the free rubato now bends the beat
+  played: List<Note> = [],
+}
+
+// When each player's note starts at one step, if they have one.
+type Onsets = List<F64?>
+
+// A seed's rehearsal depends on the order in which the random numbers are drawn.
 fn Ensemble.play_take(self, edit rng: random.Rng, number: Size) -> List<Note> {
   start = F64(number * (@beats + 20))
   size = @follows.size
-  length = 1.0 / F64(@notes_per_beat)
-  var played = List<Note>(), inner = List.filled_by(size, _ => start + 0.01 * rng.normal())
+  due = List.filled_by(size, _ => start + 0.01 * rng.normal())
   own_extra =
     List.filled_by(size, _ => if @own_tempos > 0.0 { @own_tempos * rng.normal() } else { 0.0 })
-  bar_steps = 4 * @notes_per_beat
-  var notes_in_bar = List.filled(size, bar_steps), whim = 0.0
-  for step in 0..@beats * @notes_per_beat {
-    if step % (@phrase_bars * bar_steps) == 0 and not @bars.is_empty() {
-      notes_in_bar = List.filled_by(size, _ => @bars[rng.below(@bars.size)].notes)
-    }
-
-    beat = F64(step) * length
-    onsets =
-      List.filled_by(size, i => inner[i] + @jitter[i] * rng.normal() - @seconds_early(i, beat))
-    rests = notes_in_bar.map(count => rng.chance(@rest_chance) or count == 0)
-    var sounds = List.filled_by(size, i => not rests[i] and step * notes_in_bar[i] % bar_steps == 0)
-    if @last_player_beats is some(held) and step % (held * @notes_per_beat) != 0 {
-      sounds[size - 1] = false
-    }
-
-    is_later = 2.0 * beat >= F64(@beats)
-    follows = if is_later and @later_follows is some(later) { later } else { @follows }
-    if @free_rubato > 0.0 { whim = 0.85 * whim + 0.527 * @free_rubato * rng.normal() }
-    var waited = 0.0
-    intended = @beat_lengths[number % @beat_lengths.size]
-      + @drift * beat / F64(@beats)
-      + @rubato * (beat * 0.3927).sin()
-      + whim
-      + @lilt * F64(step / @notes_per_beat % 3 - 1)
-      + (if is_later { @gear_change } else { 0.0 })
-    for i in 0..size {
-      inner[i] += intended * (1.0 + own_extra[i]) * length + @wander * length.sqrt() * rng.normal()
-      if not sounds[i] { continue }
-      if i == 0 and @grace is some(grace) and beat > 0.0 and beat % F64(grace.apart) == 0.0 {
-        for before in reverse 1..=grace.count {
-          ahead = F64(before) / 8.0
-          played.push(
-            note_at(i, 1.0 + beat - ahead, onsets[i] - ahead * intended + 0.004 * rng.normal())
-          )
-        }
-      }
-
-      played.push(note_at(i, 1.0 + beat, onsets[i]))
-      if number >= @free_takes {
-        inner[i] += @click * (start + beat * @beat_lengths[number % @beat_lengths.size] - onsets[i])
-      }
-
-      for j in 0..size {
-        if j == i or not sounds[j] { continue }
-        heard = onsets[j] + F64(@ms_between(from: j, to: i)) / 1000.0
-        wait = follows[i][j] * (heard - onsets[i])
-        inner[i] += wait
-        waited += wait
-      }
-    }
-
-    if @listens_in_rests and rests.has(false) {
-      for i in 0..size {
-        if rests[i] {
-          inner[i] += waited / F64(rests.count(is_resting => not is_resting))
-        }
-      }
-    }
+  var performance = Performance {
+    ensemble: self,
+    start,
+    beat_length: @beat_lengths[number % @beat_lengths.size],
+    has_click: number >= @free_takes,
+    due,
+    own_extra,
+    notes_in_bar: List.filled(size, @bar_steps()),
   }
 
-  played
+  for step in 0..@beats * @notes_per_beat { performance.play_step(edit rng, step) }
+  take performance.played
 }
 
-fn Ensemble.seconds_early(self, player: Int, beat: F64) -> F64 {
-  some(early) = @early else return 0.0
-  is_early = early.players.has(player) and (beat % F64(early.bar)).is_near(early.place, 1e-6)
-  if is_early { early.seconds } else { 0.0 }
+fn Ensemble.bar_steps(self) -> Int { 4 * @notes_per_beat }
+
+fn Ensemble.is_in_second_half(self, beat: F64) -> Bool { 2.0 * beat >= F64(@beats) }
+
+fn Performance.play_step(edit self, edit rng: random.Rng, step: Int) {
+  length = 1.0 / F64(@ensemble.notes_per_beat)
+  beat = F64(step) * length
+  @choose_rhythms(edit rng, step)
+  times = @draw_times(edit rng, beat)
+  rests = @notes_in_bar.map(count => rng.chance(@ensemble.rest_chance) or count == 0)
+  onsets: Onsets = List.filled_by(times.size, player => {
+    if not rests[player] and @has_note(player, step) { some(times[player]) } else { none }
+  })
+
+  intended = @draw_beat_length(edit rng, beat)
+  var waited = 0.0
+  for player, onset in onsets {
+    @keep_own_beat(edit rng, player, intended, length)
+    some(time) = onset else continue
+    if player == 0 { @add_grace_notes(edit rng, beat, time, intended) }
+    @played.push(note_at(player, 1.0 + beat, time))
+    @follow_click(player, beat, time)
+    waited += @follow_others(player, beat, time, onsets)
+  }
+
+  if @ensemble.listens_in_rests { @move_resting_players(rests, waited) }
+}
+
+fn Performance.choose_rhythms(edit self, edit rng: random.Rng, step: Int) {
+  bars = @ensemble.bars
+  if bars.is_empty() or step % (@ensemble.phrase_bars * @ensemble.bar_steps()) != 0 { return }
+  @notes_in_bar = List.filled_by(@due.size, _ => bars[rng.below(bars.size)].notes)
+}
+
+fn Performance.has_note(self, player: Size, step: Int) -> Bool {
+  is_holding = player == @due.size - 1
+    and @ensemble.last_player_beats is some(beats)
+    and step % (beats * @ensemble.notes_per_beat) != 0
+  not is_holding and step * @notes_in_bar[player] % @ensemble.bar_steps() == 0
+}
+
+// When each player would start a note on this beat.
+fn Performance.draw_times(self, edit rng: random.Rng, beat: F64) -> List<F64> {
+  List.filled_by(@due.size, player => {
+    early = @ensemble.lilt?.seconds_early_at(player, beat) else 0.0
+    @due[player] + @ensemble.jitter[player] * rng.normal() - early
+  })
+}
+
+fn Lilt.seconds_early_at(self, player: Int, beat: F64) -> F64 {
+  is_early = @players.has(player) and @places.any(place => (beat % F64(@bar)).is_near(place, 1e-6))
+  if is_early { @seconds_early } else { 0.0 }
+}
+
+// How long everyone means this beat to be.
+fn Performance.draw_beat_length(edit self, edit rng: random.Rng, beat: F64) -> F64 {
+  Ensemble { beats, drift, rubato, free_rubato, gear_change, .. } = @ensemble
+  if free_rubato > 0.0 { @whim = 0.85 * @whim + 0.527 * free_rubato * rng.normal() }
+  @beat_length
+    + drift * beat / F64(beats)
+    + rubato * (beat * 0.3927).sin()
+    + @whim
+    + (if @ensemble.is_in_second_half(beat) { gear_change } else { 0.0 })
+}
+
+fn Performance.keep_own_beat(
+  edit self,
+  edit rng: random.Rng,
+  player: Size,
+  intended: F64,
+  beats: F64,
+) {
+  @due[player] += intended * (1.0 + @own_extra[player]) * beats
+    + @ensemble.wander * beats.sqrt() * rng.normal()
+}
+
+fn Performance.add_grace_notes(
+  edit self,
+  edit rng: random.Rng,
+  beat: F64,
+  time: F64,
+  intended: F64,
+) {
+  some(grace) = @ensemble.grace else return
+  if beat == 0.0 or beat % F64(grace.apart) != 0.0 { return }
+  for before in reverse 1..=grace.count {
+    ahead = F64(before) / 8.0
+    @played.push(note_at(0, 1.0 + beat - ahead, time - ahead * intended + 0.004 * rng.normal()))
+  }
+}
+
+fn Performance.follow_click(edit self, player: Size, beat: F64, time: F64) {
+  if @has_click {
+    @due[player] += @ensemble.click * (@start + beat * @beat_length - time)
+  }
+}
+
+// Returns how long the listener waited in all.
+fn Performance.follow_others(
+  edit self,
+  listener: Size,
+  beat: F64,
+  time: F64,
+  onsets: Onsets,
+) -> F64 {
+  var waited = 0.0
+  for other, onset in onsets {
+    if other == listener { continue }
+    heard = (onset else continue) + F64(@ensemble.ms_between(from: other, to: listener)) / 1000.0
+    wait = @ensemble.strength(listener, other, beat) * (heard - time)
+    @due[listener] += wait
+    waited += wait
+  }
+
+  waited
+}
+
+fn Ensemble.strength(self, listener: Size, other: Size, beat: F64) -> F64 {
+  if @is_in_second_half(beat) and @later_follows is some(later) { return later[listener][other] }
+  @follows[listener][other]
+}
+
+// They move by the mean of what the others waited.
+fn Performance.move_resting_players(edit self, rests: [Bool], waited: F64) {
+  playing = rests.count(is_resting => not is_resting)
+  if playing == 0 { return }
+  for player, is_resting in rests {
+    if is_resting { @due[player] += waited / F64(playing) }
+  }
 }
 
 fn note_at(player: Size, beat: F64, seconds: F64) -> Note {
