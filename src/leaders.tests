@@ -1,5 +1,5 @@
 import ./helpers { exactly }
-import ./simulation { Ensemble, Expression, Strengths, equals, led_by_first }
+import ./simulation { Ensemble, Expression, Strengths, equals, led_by_first, led_by_last }
 import ./uncertainty { Figure, Margin }
 
 fn leader_of(value: Figure, margin: Margin) -> Player? {
@@ -27,7 +27,7 @@ test "a player whom the rest follow leads each of them, and the group" {
 }
 
 test "the leader needn't be listed first" {
-  found = played(led_by_first().reversed().map(row => row.reversed()))
+  found = played(led_by_last())
   expect pairs(quartet, found).map(pair => pair.leader()) == [none, none, 3, none, 3, 3]
   expect group_verdict(quartet, found) is :led(Contest { player: 3, .. })
 }

@@ -3,18 +3,20 @@ import ./network
 import ./notes { Note }
 import ./passages
 import ./score
-import ./simulation { Ensemble, equals, led_by_first, uneven_equals, unsteady_led_quartet }
+import ./simulation {
+  Ensemble, equals, led_by_first, led_by_last, uneven_equals, unsteady_led_quartet,
+}
 import ./takes
 import ./uncertainty { Figure, Margin }
 import ./units { Beats, Time }
 
-fn duo_section(played: [Note], name: Str = "Theme") -> Text {
+fn duo_report(played: [Note], name: Str = "Theme") -> Text {
   duo = Ensemble { follows: equals(0.0, size: 2) }
   passage_section(Passage { ..duo.passage_of(played), name }, duo.network()).text
 }
 
 test "a passage that's too short says so, and names nobody" {
-  expect duo_section(duet(1, 9, start_ms: 0)) == """
+  expect duo_report(duet(1, 9, start_ms: 0)) == """
     Theme: beats 1 to 9, 1 take
 
     Player     Follows p0     Follows p1  Hears the others
@@ -35,13 +37,13 @@ test "a passage that's too short says so, and names nobody" {
 test "a player may hear the others early, and a pair shares the notes that count for both" {
   played = List.filled_by(9, beat => note(0, beat, 500 * beat))
     + List.filled_by(5, beat => note(1, beat, 500 * beat + 40))
-  lines = duo_section(played).lines()
+  lines = duo_report(played).lines()
   expect lines[3].ends_with(" 70 ms late") and lines[4].ends_with(" 10 ms early")
   expect lines[7].starts_with("p0  p1             4 ")
 }
 
 test "a solo has only a tempo" {
-  expect duo_section([note(1, 1, 0), note(1, 2, 500), note(1, 3, 1100)]) == """
+  expect duo_report([note(1, 1, 0), note(1, 2, 500), note(1, 3, 1100)]) == """
     Theme: beats 1 to 3, 1 take
     Only p1 plays.
     Tempo:  109.1 beats a minute (120.0 early in a take, 100.0 late).
@@ -50,7 +52,7 @@ test "a solo has only a tempo" {
 }
 
 test "a passage of long notes points to the option for them, and its name can't move the cursor" {
-  expect duo_section([note(0, 1, 0), note(0, 3, 1000)], name: "A\u{1b}[2J\nB") == """
+  expect duo_report([note(0, 1, 0), note(0, 3, 1000)], name: "A\u{1b}[2J\nB") == """
     A\u{fffd}[2J\u{fffd}B: beats 1 to 3, 1 take
     Nothing to measure: every note is followed by a gap. See --longest-note.
 
@@ -59,14 +61,13 @@ test "a passage of long notes points to the option for them, and its name can't 
 
 test "the notes that were left out are counted" {
   played = duet(1, 9, start_ms: 0).filter(found => found != note(1, 5, 2000)) + [note(1, 5, 2100)]
-  expect duo_section(played).lines()[1]
+  expect duo_report(played).lines()[1]
     == "Left out 3 notes around times that are far out of line, and may be wrong."
 }
 
 test "the row is the follower, and the leader is named in the pair's row" {
   duo = Ensemble { follows: [[0.0, 0.6], [0.0, 0.0]], beats: 2000 }
-  rows =
-    passage_section(duo.passage(seed: 1), duo.network()).text.lines().map(row => row.words().list())
+  rows = report_of(duo).lines().map(row => row.words().list())
   expect rows[3] is ["p0", "-", strength, "±", ..]
     and (strength.to_float() else 0.0).is_near(0.6, 0.1)
   expect rows[7] is ["p0", "p1", "1999", _, "±", _, "p1"]
@@ -109,12 +110,11 @@ test "whoever takes the lead, there's a believable figure for delay, or advice o
   delay_ms: DelayMs,
   seed: u16,
 ) {
-  led_by_last = led_by_first().reversed().map(row => row.reversed())
-  later_follows = each(equals(0.2), led_by_last)
+  later_follows = each(equals(0.2), led_by_last())
   quartet = Ensemble { follows: led_by_first(), later_follows, beats: 192, delay_ms, spread_ms: 15 }
-  section = passage_section(quartet.passage(seed), quartet.network()).text
-  if section.contains(with_hint) { return }
-  expect section.cut_text("Delay:").1?.words().list() is some(["adds", value, "±", margin, ..])
+  printed = report_of(quartet, seed: seed)
+  if printed.contains(with_hint) { return }
+  expect printed.cut_text("Delay:").1?.words().list() is some(["adds", value, "±", margin, ..])
     and value.to_float() is some(figure)
     and margin.to_float() is some(within)
     and figure - within >= -2.0 * F64(delay_ms + 15) - 1e-9
@@ -123,8 +123,8 @@ test "whoever takes the lead, there's a believable figure for delay, or advice o
 test "a falling tempo is pointed out, since the delay's figure leaves it out" {
   drift = each(0.0, 0.05)
   quartet = Ensemble { follows: equals(0.2), drift }
-  section = passage_section(quartet.passage(seed: 1), quartet.network()).text
-  expect section.contains("The tempo also keeps falling") == (drift > 0.0)
+  printed = report_of(quartet)
+  expect printed.contains("The tempo also keeps falling") == (drift > 0.0)
 }
 
 test "a falling tempo isn't put down to a delay that causes no clear slowdown" {
@@ -136,30 +136,57 @@ test "a falling tempo isn't put down to a delay that causes no clear slowdown" {
 test "wider margins are explained when the tempo bends, but not when it only drifts" {
   rubato = each(0.0, 0.02)
   quartet = Ensemble { follows: equals(0.2), drift: 0.05, rubato }
-  section = passage_section(quartet.passage(seed: 1), quartet.network()).text
-  expect section.contains("bend the tempo together") == (rubato > 0.0)
+  printed = report_of(quartet)
+  expect printed.contains("bend the tempo together") == (rubato > 0.0)
 }
 
-// In how many of 100 rehearsals the report has these words.
-fn times_said(words: Str, ensemble: Ensemble, extras: Extras = Extras {}) -> Int {
-  List
-    .filled_by(
-      100,
-      seed => passage_section(ensemble.passage(seed), ensemble.network(), extras).text,
-    )
-    .count(section => section.contains(words))
+// What's printed for each passage of these notes. `marks` has the rows of a marks file.
+fn passage_reports(
+  ensemble: Ensemble,
+  played: [Note],
+  extras: Extras = Extras {},
+  marks: Str = "",
+  longest_note: Beats = 1,
+) -> List<Text> {
+  marked = score.read("beat,mark,name\n{marks}") catch e { panic("{e.message}") }
+  connections = ensemble.network()
+  passages.gather(takes.split(played, marked), marked, connections, longest_note)
+    .map(passage => passage_section(passage, connections, extras).text)
+}
+
+fn report_of(ensemble: Ensemble, extras: Extras = Extras {}, seed: Int = 1) -> Text {
+  passage_reports(ensemble, ensemble.play(seed), extras)[0]
+}
+
+// The first passage's, in each of 100 rehearsals.
+fn hundred_reports(
+  ensemble: Ensemble,
+  extras: Extras = Extras {},
+  marks: Str = "",
+  longest_note: Beats = 1,
+) -> List<Text> {
+  List.filled_by(100, seed => {
+    passage_reports(ensemble, ensemble.play(seed), extras, marks, longest_note)[0]
+  })
+}
+
+fn times_said(words: Str, reports: [Text]) -> Int {
+  reports.count(printed => printed.contains(words))
 }
 
 const has_leader = "in net following by"
 const is_slowed = "That costs about"
 
 test "2% rubato doesn't make a leader of one of two equals" {
-  expect times_said(has_leader, Ensemble { ..uneven_equals(), rubato: 0.01 }) <= 5
+  expect times_said(has_leader, hundred_reports(Ensemble { ..uneven_equals(), rubato: 0.01 })) <= 5
 }
 
 test "1% rubato doesn't get delay blamed for slowing a led quartet" {
   set_time_limit(120s)
-  expect times_said(is_slowed, Ensemble { ..unsteady_led_quartet(), rubato: 0.005 }) <= 5
+  expect times_said(is_slowed, hundred_reports(Ensemble {
+    ..unsteady_led_quartet(),
+    rubato: 0.005,
+  })) <= 5
 }
 
 type Manner = plain | with_rests | in_four_takes | with_no_regular_phrase
@@ -177,34 +204,44 @@ fn bending(ensemble: Ensemble, percent: F64, manner: Manner) -> Ensemble {
 test "no rubato up to 4% makes a leader of one of two equals" {
   set_time_limit(120s)
   duo = bending(uneven_equals(), each(0.0, 1.0, 1.5, 2.0, 3.0, 4.0), each(Manner.all))
-  expect times_said(has_leader, duo) <= 5
+  expect times_said(has_leader, hundred_reports(duo)) <= 5
 }
 
 test "no rubato up to 4% gets delay blamed for slowing a led quartet" {
   set_time_limit(120s)
   quartet = bending(unsteady_led_quartet(), each(0.0, 1.0, 1.5, 2.0, 4.0), each(Manner.all))
-  expect times_said(is_slowed, quartet) <= 5
+  expect times_said(is_slowed, hundred_reports(quartet)) <= 5
 }
 
 test "a steady inner beat, beside which the jitter is large, brings no false finding" {
   set_time_limit(120s)
   rubato = each(0.0, 0.005, 0.01)
-  expect times_said(has_leader, Ensemble { ..uneven_equals(), wander: 0.005, rubato }) <= 5
-  expect times_said(is_slowed, Ensemble { ..unsteady_led_quartet(), wander: 0.005, rubato }) <= 5
+  expect times_said(has_leader, hundred_reports(Ensemble {
+    ..uneven_equals(),
+    wander: 0.005,
+    rubato,
+  })) <= 5
+
+  expect times_said(is_slowed, hundred_reports(Ensemble {
+    ..unsteady_led_quartet(),
+    wander: 0.005,
+    rubato,
+  })) <= 5
 }
 
 test "a plain leader and a plain slowdown are found, with or without rubato" {
   set_time_limit(120s)
   (rubato, least_slowed) = each((0.0, 90), (0.01, 80), (0.02, 75))
   led = Ensemble { follows: led_by_first(), beats: 256, spread_ms: 15, rubato }
-  expect times_said("Leader: p0,", led) >= 90
-  expect times_said(is_slowed, Ensemble { ..led, follows: equals(0.2) }) >= least_slowed
+  expect times_said("Leader: p0,", hundred_reports(led)) >= 90
+  expect times_said(is_slowed, hundred_reports(Ensemble { ..led, follows: equals(0.2) }))
+    >= least_slowed
 }
 
 test "a slowdown from only some of the pairs says so" {
   quartet = Ensemble { follows: equals(0.2) }
   played = quartet.play(seed: 1).filter(found => found.player != 3 or found.beat < 10)
-  expect passage_section(quartet.passage_of(played), quartet.network()).text.ends_with("""
+  expect passage_reports(quartet, played)[0].ends_with("""
     This leaves out the pairs that weren't measured.
             The margin allows for one of those players holding the others in tempo.
 
@@ -241,12 +278,12 @@ test "a rehearsal with any mistakes in it still gets a report" (
   connections = trio.network()
   [passage] = passages.gather(takes.split(played), score.unmarked(), connections, longest_note)
     else panic("an unmarked score is one passage")
-  section = passage_section(passage, connections).text
-  expect not section.contains("NaN") and not section.contains("inf")
+  printed = passage_section(passage, connections).text
+  expect not printed.contains("NaN") and not printed.contains("inf")
 
   tried = connections.with_changes("from,to,delay_ms\np0,p1,300\n")
   advised = passage_section(passage, connections, Extras { tried, advice: true }).text
-  expect advised.starts_with(section)
+  expect advised.starts_with(printed)
   expect not advised.contains("NaN") and not advised.contains("inf")
 }
 
@@ -262,7 +299,7 @@ test "the leader's own name is printed, when someone listed before them sits the
   }
 
   played = quartet.play(seed: 1).filter(found => found.player != 0)
-  lines = passage_section(quartet.passage_of(played), quartet.network()).text.lines()
+  lines = passage_reports(quartet, played)[0].lines()
   expect lines[8..11].map(row => [row.first_bytes(6), row.last_bytes(2)].join(" "))
     == ["p1  p2 p2", "p1  p3 p1", "p2  p3 p2"]
   expect lines[12].starts_with("Leader: p2, ahead of p1 in net following by ")
@@ -271,37 +308,32 @@ test "the leader's own name is printed, when someone listed before them sits the
 test "a player's name can't move the cursor from any line" {
   duo = Ensemble { follows: [[0.0, 0.6], [0.0, 0.0]], beats: 1000 }
   connections = network.read("from,to,delay_ms\na\u{1b},b\u{1b},30\nb\u{1b},a\u{1b},30\n")
-  section = passage_section(duo.passage(seed: 1), connections).text
-  expect section.contains("Leader: b\u{fffd}, ahead of a\u{fffd} in")
-  expect not section.has('\u{1b}')
+  printed = passage_section(duo.passage(seed: 1), connections).text
+  expect printed.contains("Leader: b\u{fffd}, ahead of a\u{fffd} in")
+  expect not printed.has('\u{1b}')
 }
 
 // A quartet's report, when all that they play from beat 51 on is put off by `ms`.
-fn section_with_wait(ms: Int, marks: Str) -> Text {
+fn report_with_wait(ms: Int, marks: Str) -> Text {
   quartet = Ensemble { follows: equals(0.2), beats: 100, rest_chance: 0.1 }
   var played = quartet.play(seed: 1)
   for edit found in played {
     if found.beat >= 51 { found.time += units.Seconds.units(ms * 1000) }
   }
 
-  marked = score.read("beat,mark\n{marks}")
-  [passage] = passages.gather(
-    takes.split(played, marked),
-    marked,
-    quartet.network(),
-    longest_note: 4,
-  ) else panic("there's one passage")
-  passage_section(passage, quartet.network()).text
+  [only] = passage_reports(quartet, played, marks: marks, longest_note: 4)
+    else panic("there's one passage")
+  only
 }
 
 test "how long a marked pause lasts makes no difference to the report" {
-  marks = each("50,pause", "50.5,pause", "51,pause")
-  expect section_with_wait(each(30, 300, 3000), marks) == section_with_wait(0, marks)
-  expect section_with_wait(30, marks: "") != section_with_wait(0, marks: "")
+  marks = each("50,pause,", "50.5,pause,", "51,pause,")
+  expect report_with_wait(each(30, 300, 3000), marks) == report_with_wait(0, marks)
+  expect report_with_wait(30, marks: "") != report_with_wait(0, marks: "")
 }
 
 test "how long the group stops before it restarts makes no difference to the report" {
-  expect section_with_wait(each(700, 1500), marks: "") == section_with_wait(60_000, marks: "")
+  expect report_with_wait(each(700, 1500), marks: "") == report_with_wait(60_000, marks: "")
 }
 
 // Each figure is a value and its margin. The measured beat is 520 ms.
@@ -327,14 +359,8 @@ test tried_verdict {
   (500, 5), (-20, 5)   => "its effect can't be estimated."
 }
 
-fn section_trying(ensemble: Ensemble, tried: Ensemble) -> Text {
-  passage_section(ensemble.passage(seed: 1), ensemble.network(), Extras {
-    tried: tried.network(),
-  }).text
-}
-
-fn number_after(words: Str, section: Str) -> F64 {
-  word = section.cut_text(words).1?.words().first() else panic("the words are in the report")
+fn number_after(words: Str, printed: Str) -> F64 {
+  word = printed.cut_text(words).1?.words().first() else panic("the words are in the report")
   word.trim_suffix(".").to_float() else panic("a number follows them")
 }
 
@@ -345,21 +371,21 @@ test "the tried tempo is about the one that the same players reach with those de
     Ensemble { ..quartet, extra_ms_from_first: 60 },
   )
   reached = tried.passage(seed: 1)
-  foretold = number_after("would be about", section_trying(quartet, tried))
+  foretold = number_after("would be about", report_of(quartet, Extras { tried: tried.network() }))
   expect foretold.is_near(60.0 / tempo.beat_length(reached.stretches[0]), 0.4)
 }
 
 test "there's no tried figure where the Delay line's is withheld, even for no delay" {
   quartet = Ensemble { follows: led_by_first(), later_follows: equals(0.2), beats: 192 }
-  section = section_trying(quartet, Ensemble { ..quartet, delay_ms: 0 })
-  expect section.contains(with_hint)
-  expect section.ends_with("\nTried:  its effect can't be estimated.\n")
+  printed = report_of(quartet, Extras { tried: Ensemble { ..quartet, delay_ms: 0 }.network() })
+  expect printed.contains(with_hint)
+  expect printed.ends_with("\nTried:  its effect can't be estimated.\n")
 }
 
 test "a tried figure is judged by the longest tried delay, and not the longest real one" {
   quartet = Ensemble { follows: led_by_first(), delay_ms: 0 }
-  section = section_trying(quartet, Ensemble { ..quartet, delay_ms: 30 })
-  expect section.ends_with(" ms to each beat.\n")
+  printed = report_of(quartet, Extras { tried: Ensemble { ..quartet, delay_ms: 30 }.network() })
+  expect printed.ends_with(" ms to each beat.\n")
 }
 
 const with_advice = Extras { advice: true }
@@ -367,9 +393,9 @@ const with_advice = Extras { advice: true }
 test "connections are only listed where the slowdown is clear, and timekeepers always are" {
   (follows, is_clear) = each((equals(0.2), true), (led_by_first(), false))
   quartet = Ensemble { follows }
-  section = passage_section(quartet.passage(seed: 1), quartet.network(), with_advice).text
-  expect section.contains(is_slowed) == is_clear and section.contains("Round trip") == is_clear
-  expect section.contains("Keep time: p0,")
+  printed = report_of(quartet, with_advice)
+  expect printed.contains(is_slowed) == is_clear and printed.contains("Round trip") == is_clear
+  expect printed.contains("Keep time: p0,")
 }
 
 test "a round trip is rounded once, half up, and an unmeasured pair still has one" {
@@ -390,7 +416,10 @@ test "a player with slow connections is usually named, and often is despite ruba
   set_time_limit(120s)
   (rubato, least) = each((0.0, 80), (0.01, 45))
   quartet = Ensemble { follows: equals(0.2), beats: 1000, delay_ms: 12, last_player_ms: 55, rubato }
-  expect times_said("Costliest: p3's connections, ahead of p", quartet, with_advice) >= least
+  expect times_said(
+    "Costliest: p3's connections, ahead of p",
+    hundred_reports(quartet, with_advice),
+  ) >= least
 }
 
 test "with all delays alike, someone is seldom named" {
@@ -398,17 +427,17 @@ test "with all delays alike, someone is seldom named" {
   even = Ensemble { follows: equals(0.2), beats: 1000 }
   quartet =
     each(even, Ensemble { ..even, beats: 256, jitter: [0.015, 0.004, 0.004, 0.004], rubato: 0.005 })
-  expect times_said("connections, ahead of", quartet, with_advice) <= 5
+  expect times_said("connections, ahead of", hundred_reports(quartet, with_advice)) <= 5
 }
 
 test "advice has the players' own names, which can't move the cursor" {
   quartet = Ensemble { follows: equals(0.2), beats: 1000, delay_ms: 12, last_player_ms: 55 }
   played = quartet.play(seed: 1).filter(found => found.player != 0)
   connections = network.read(quartet.delays_csv().replace("p", "\u{1b}"))
-  section = passage_section(quartet.passage_of(played), connections, with_advice).text
-  expect section.contains("\n\nCostliest: \u{fffd}3's connections, ahead of \u{fffd}")
-  expect section.contains("\n\nKeep time: \u{fffd}1,")
-  expect not section.has('\u{1b}')
+  printed = passage_section(quartet.passage_of(played), connections, with_advice).text
+  expect printed.contains("\n\nCostliest: \u{fffd}3's connections, ahead of \u{fffd}")
+  expect printed.contains("\n\nKeep time: \u{fffd}1,")
+  expect not printed.has('\u{1b}')
 }
 
 test "the costliest is given with their closest rival" {
@@ -440,9 +469,9 @@ test "each option only adds its own lines, whether or not the other is given" (
 test "a falling tempo is neither won back by trying no delay, nor put down to a connection" {
   duo = Ensemble { follows: equals(0.6, size: 2), beats: 2000, drift: 0.1 }
   extras = Extras { tried: Ensemble { ..duo, delay_ms: 0 }.network(), advice: true }
-  section = passage_section(duo.passage(seed: 1), duo.network(), extras).text
-  expect number_after("would be about", section).is_near(109.1, 0.4)
-  expect number_after(" 60 ms", section).is_near(18.0, 2.0)
+  printed = report_of(duo, extras)
+  expect number_after("would be about", printed).is_near(109.1, 0.4)
+  expect number_after(" 60 ms", printed).is_near(18.0, 2.0)
 }
 
 // The row that a reader would copy out of a passage's text by hand.
@@ -470,8 +499,7 @@ test "the summary's row has just what its passage prints, whoever sits it out" (
   manner: Manner,
   seed: u16,
 ) {
-  led_by_last = led_by_first().reversed().map(row => row.reversed())
-  steady_quartet = Ensemble { follows: each(equals(0.2), led_by_last), beats, drift: 0.05 }
+  steady_quartet = Ensemble { follows: each(equals(0.2), led_by_last()), beats, drift: 0.05 }
   quartet = bending(steady_quartet, 1.0, manner)
   played = quartet.play(seed).filter(found => found.player == 3 or not sits_out[found.player])
   if played.is_empty() { return }
@@ -507,9 +535,9 @@ test "the summary doesn't name the most followed player, if another leads them" 
 test "the summary has a passage's name as its heading does, and no name can move the cursor" {
   duo = Ensemble { follows: [[0.0, 0.6], [0.0, 0.0]], beats: 1000 }
   connections = network.read(duo.delays_csv().replace("p", "\u{1b}"))
-  section = passage_section(Passage { ..duo.passage(seed: 1), name: "A\n\u{200f}B" }, connections)
-  expect section.text.starts_with("A\u{fffd}\u{fffd}B: beats 1 to 1000,")
-  expect summary_table([section], connections.players).lines() is [_, row]
+  printed = passage_section(Passage { ..duo.passage(seed: 1), name: "A\n\u{200f}B" }, connections)
+  expect printed.text.starts_with("A\u{fffd}\u{fffd}B: beats 1 to 1000,")
+  expect summary_table([printed], connections.players).lines() is [_, row]
     and row.starts_with("A\u{fffd}\u{fffd}B     1 to 1000  \u{fffd}1  ")
 }
 
@@ -539,32 +567,22 @@ test "the tempo is the beats that were played over the time that they took, what
     }
   }
 
-  expect number_after("Tempo:", duo_section(played)).is_near(60_000.0 * F64(beat) / F64(ms), 0.051)
+  expect number_after("Tempo:", duo_report(played)).is_near(60_000.0 * F64(beat) / F64(ms), 0.051)
 }
 
-// The passage's text in each of 100 rehearsals.
-fn hundred_sections(ensemble: Ensemble, marks: Str = "", longest_note: Beats = 1) -> List<Text> {
-  marked = score.read("beat,mark\n{marks}") catch e { panic("{e.message}") }
-  connections = ensemble.network()
-  List.filled_by(100, seed => {
-    played = takes.split(ensemble.play(seed), marked)
-    passage_section(passages.gather(played, marked, connections, longest_note)[0], connections).text
-  })
-}
-
-fn gives_a_pair_a_leader(section: Str) -> Bool {
-  section.lines().any(row => row.words().list() is [_, _, _, _, "±", _, _])
+fn gives_a_pair_a_leader(printed: Str) -> Bool {
+  printed.lines().any(row => row.words().list() is [_, _, _, _, "±", _, _])
 }
 
 test "however close the pauses or the restarts are, equals seldom get a leader" {
   set_time_limit(120s)
   beats_apart = each(3, 4, 5, 7, 8, 12)
-  marks = List.filled_by(400 / beats_apart, at => "{beats_apart * (at + 1)},pause\n").join("")
-  paused = hundred_sections(Ensemble { follows: equals(0.2) }, marks)
-  expect paused.count(section => gives_a_pair_a_leader(section)) <= 10
+  marks = List.filled_by(400 / beats_apart, at => "{beats_apart * (at + 1)},pause,\n").join("")
+  paused = hundred_reports(Ensemble { follows: equals(0.2) }, marks: marks)
+  expect paused.count(printed => gives_a_pair_a_leader(printed)) <= 10
 
   restarting = Ensemble { follows: equals(0.2), beats: beats_apart, take_count: 400 / beats_apart }
-  expect hundred_sections(restarting).count(section => gives_a_pair_a_leader(section)) <= 10
+  expect hundred_reports(restarting).count(printed => gives_a_pair_a_leader(printed)) <= 10
 }
 
 type Intervals = Int where 1 <= it <= 8
@@ -574,10 +592,10 @@ test "strengths are withheld, and the reason given, just when most intervals are
   third_joins_in: Bool,
 ) {
   trio = Ensemble { follows: equals(0.2, size: 3), beats: lengths.sum(length => length + 1) }
-  var marks = "beat,mark\n", beat = 0, in_short = 0, total = 0
+  var marks = "", beat = 0, in_short = 0, total = 0
   for at, length in lengths {
     beat += length + 1
-    marks.add("{beat}.5,pause\n")
+    marks.add("{beat}.5,pause,\n")
     count = 2 * length + if at == 0 and third_joins_in { 1 } else { 0 }
     total += count
     if length <= 5 { in_short += count }
@@ -585,20 +603,18 @@ test "strengths are withheld, and the reason given, just when most intervals are
 
   played =
     trio.play(seed: 1).filter(found => found.player < 2 or third_joins_in and found.beat <= 2)
-  passage =
-    passages.gather(takes.split(played), score.read(marks), trio.network(), longest_note: 1)[0]
-  section = passage_section(passage, trio.network()).text
+  printed = passage_reports(trio, played, marks: marks)[0]
   has_enough_notes = lengths.sum(length => Int(length)) >= 20
   is_withheld = has_enough_notes and 2 * in_short > total
-  expect section.contains("not measured\nThe pauses or restarts are too close") == is_withheld
-  expect section.count("can't tell") == if is_withheld { 2 } else { 0 }
+  expect printed.contains("not measured\nThe pauses or restarts are too close") == is_withheld
+  expect printed.count("can't tell") == if is_withheld { 2 } else { 0 }
 }
 
 test "delay isn't blamed when a cello in whole notes holds the tempo" {
   set_time_limit(120s)
-  sections = hundred_sections(simulation.over_a_bass(), longest_note: each(1, 4))
-  expect sections.count(section => section.contains(is_slowed)) <= 5
-  expect sections.all(section => number_after("Tempo:", section).is_near(119.9, 0.7))
+  reports = hundred_reports(simulation.over_a_bass(), longest_note: each(1, 4))
+  expect times_said(is_slowed, reports) <= 5
+  expect reports.all(printed => number_after("Tempo:", printed).is_near(119.9, 0.7))
 }
 
 test "delay isn't blamed when a player holds the tempo, however few and far off their notes are" {
@@ -613,50 +629,50 @@ test "delay isn't blamed when a player holds the tempo, however few and far off 
     Ensemble { ..bass, last_player_beats: 8, notes_per_beat: 1, beats: 128 },
     Ensemble { ..bass, notes_per_beat: 1, beats: 72 },
   )
-  sections = hundred_sections(quartet, longest_note: each(1, 8))
-  expect sections.count(section => section.contains(is_slowed)) <= 5
+  reports = hundred_reports(quartet, longest_note: each(1, 8))
+  expect times_said(is_slowed, reports) <= 5
 }
 
 test "delay is still blamed, and nobody leads, when the players' own tempos vary by take" {
   set_time_limit(120s)
   quartet = Ensemble { follows: equals(0.2), beats: 128, take_count: 6, own_tempos: 0.02 }
-  sections = hundred_sections(quartet)
-  expect sections.count(section => section.contains(is_slowed)) >= 90
-  expect sections.count(section => gives_a_pair_a_leader(section)) <= 10
-  expect sections.count(section => {
-    (number_after("Delay:  adds", section) - 18.0).abs()
-      > number_after("±", section.cut_text("Delay:").1 else "")
+  reports = hundred_reports(quartet)
+  expect times_said(is_slowed, reports) >= 90
+  expect reports.count(printed => gives_a_pair_a_leader(printed)) <= 10
+  expect reports.count(printed => {
+    (number_after("Delay:  adds", printed) - 18.0).abs()
+      > number_after("±", printed.cut_text("Delay:").1 else "")
   }) <= 5
 }
 
 test "a waltz's lilt makes no leader, and hides none" {
   set_time_limit(120s)
-  sections = hundred_sections(simulation.waltz(equals(0.2)))
-  expect sections.count(section => section.contains(has_leader)) <= 5
-  expect sections.count(section => gives_a_pair_a_leader(section)) <= 10
+  reports = hundred_reports(simulation.waltz(equals(0.2)))
+  expect times_said(has_leader, reports) <= 5
+  expect reports.count(printed => gives_a_pair_a_leader(printed)) <= 10
 
   led = Ensemble { ..simulation.waltz(led_by_first()), beats: each(256, 600) }
-  expect times_said("Leader: p0,", led) >= 90
+  expect times_said("Leader: p0,", hundred_reports(led)) >= 90
 }
 
 test "delay isn't blamed when everyone plays to a metronome, nor is a tried one" {
   set_time_limit(120s)
   (click, strength) = each((0.5, 0.0), (0.4, 0.1))
   quartet = Ensemble { follows: equals(strength), click, beats: 600 }
-  expect times_said(is_slowed, quartet) <= 5
+  expect times_said(is_slowed, hundred_reports(quartet)) <= 5
 
   tried = Ensemble { ..quartet, delay_ms: each(0, 60) }.network()
-  expect times_said("The tempo would be", quartet, Extras { tried }) <= 5
+  expect times_said("The tempo would be", hundred_reports(quartet, Extras { tried })) <= 5
 }
 
 test "the report says which takes kept to a metronome, and blames no bending for it" {
   (free_takes, which) = each((0, ""), (1, " in 2 of the 3 takes"))
   quartet = Ensemble { follows: equals(0.2), click: 0.5, take_count: 3, free_takes }
-  section = passage_section(quartet.passage(seed: 1), quartet.network()).text
-  expect section.ends_with(
+  printed = report_of(quartet)
+  expect printed.ends_with(
     "\nThe beat is as steady as a metronome's{which}, and delay can't slow that.\n"
   )
-  expect section.contains(is_slowed) == (free_takes > 0)
+  expect printed.contains(is_slowed) == (free_takes > 0)
 }
 
 test "a metronome is found in a take that the marks cut into short passages" {
@@ -664,12 +680,9 @@ test "a metronome is found in a take that the marks cut into short passages" {
   (click, least, most) = each((0.4, 0, 6), (0.0, 60, 120))
   quartet = Ensemble { follows: equals(0.2), click, beats: 600 }
   marks = List.filled_by(6, at => "{100 * at + 1},passage,P{at}\n").join("")
-  marked = score.read("beat,mark,name\n{marks}")
   var blamed = 0
   for seed in 0..20 {
-    for passage in passages.gather(takes.split(quartet.play(seed)), marked, quartet.network(), 1) {
-      if passage_section(passage, quartet.network()).text.contains(is_slowed) { blamed += 1 }
-    }
+    blamed += times_said(is_slowed, passage_reports(quartet, quartet.play(seed), marks: marks))
   }
 
   expect least <= blamed <= most
@@ -678,5 +691,5 @@ test "a metronome is found in a take that the marks cut into short passages" {
 test "delay isn't blamed when the player who holds the tempo has grace notes" {
   set_time_limit(120s)
   quartet = Ensemble { follows: led_by_first(), beats: 600, grace: simulation.Grace { apart: 4 } }
-  expect times_said(is_slowed, quartet) <= 5
+  expect times_said(is_slowed, hundred_reports(quartet)) <= 5
 }

@@ -20,6 +20,8 @@ pub fn led_by_first() -> Strengths {
   [[0.0, 0.0, 0.0, 0.0], [0.4, 0.0, 0.1, 0.1], [0.4, 0.1, 0.0, 0.1], [0.4, 0.1, 0.1, 0.0]]
 }
 
+pub fn led_by_last() -> Strengths { led_by_first().reversed().map(row => row.reversed()) }
+
 // What one part has in a bar of four beats.
 pub table Bar | notes: Int {
   eighths     | 8
