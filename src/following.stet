@@ -1,7 +1,7 @@
 // How strongly each player follows each other one in a passage: the fraction of the lateness that
 // they hear by which they put off their next note.
 import ./intervals { Interval }
-import ./lilt { Lilt, Place }
+import ./lilts { Lilt, Place }
 import ./metronome
 import ./paces { Spread }
 import ./passages { Passage }
@@ -39,7 +39,7 @@ pub data Link { listener: Player, other: Player, shared_notes: Size, strength: S
 pub data Following {
   links: List<Link>,
   jitter: Jitter = :inferred,
-  bars: Lilt = Lilt {},
+  lilt: Lilt = Lilt {},
   held_takes: Set<Size> = Set(),  // those that were played to a metronome
 }
 
@@ -54,8 +54,8 @@ pub fn Following.link(self, listener: Player, other: Player) -> read Link {
 pub fn estimate(passage: Passage) -> Following {
   claim before settle(fitted, _) { fitted == passage }
 
-  bars = lilt.find(passage.stretches.map(stretch => stretch[..]))
-  unfitted = Following { links: [], bars, held_takes: metronome.held_takes(passage, bars) }
+  lilt = lilts.find(passage.stretches.map(stretch => stretch[..]))
+  unfitted = Following { links: [], lilt, held_takes: metronome.held_takes(passage, lilt) }
   found = settle(passage, unfitted)
   if found.is_bent(passage) {
     settle(passage, Following { ..unfitted, jitter: :unknown })
@@ -104,7 +104,7 @@ fn Following.trends(self, passage: Passage) -> List<Trend> {
 
 // The slips are without the players' own paces in each take, whose spread is returned too.
 fn Following.slips(self, passage: Passage, trends: [Trend]) -> (Slips, Spread) {
-  var slips = rubato.slips(passage.stretches, trends, interval => @uncorrected(interval), @bars)
+  var slips = rubato.slips(passage.stretches, trends, interval => @uncorrected(interval), @lilt)
 
   // The paces only show once the corrections are known, and those toward a click never are.
   is_unknown = passage.take_count > 1 and (@links.is_empty() or not @held_takes.is_empty())
@@ -138,7 +138,7 @@ fn Following.refitted(self, passage: Passage) -> Following {
 
   // Tracing the bend only adds noise where none was found.
   ahead = if @jitter == :unknown { slips.flat_map(stretch => rubato.ahead(stretch)) } else { none }
-  steps = steps_of(passage, trends, ahead, @bars, @held_takes)
+  steps = steps_of(passage, trends, ahead, @lilt, @held_takes)
   is_broken_up = is_mostly_short(passage.stretches)
   Following {
     links: passage.players.flat_map(listener => {
@@ -151,7 +151,7 @@ fn Following.refitted(self, passage: Passage) -> Following {
       }
     }),
     jitter: @jitter,
-    bars: @bars,
+    lilt: @lilt,
     held_takes: @held_takes,
   }
 }
@@ -190,7 +190,7 @@ fn steps_of(
   passage: Passage,
   trends: [Trend],
   ahead: List<Ahead>?,
-  bars: Lilt,
+  lilt: Lilt,
   held_takes: Set<Size>,
 ) -> List<Step> {
   claim are_steps_in(result, passage)
@@ -216,7 +216,7 @@ fn steps_of(
           ahead: if ahead is some(all) { all[steps.size] } else { [] },
           opens_stretch: interval.from.beat == stretch[0].from.beat,
           take_number: passage.take_numbers[at],
-          place: bars.place_of(interval.from.beat),
+          place: lilt.place_of(interval.from.beat),
           block,
         })
       }

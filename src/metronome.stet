@@ -7,7 +7,7 @@
 import math
 import ./intervals { Interval }
 import ./least_squares { Products }
-import ./lilt { Lilt }
+import ./lilts { Lilt }
 import ./passages { Passage }
 import ./tempo { Stretch }
 
@@ -38,27 +38,27 @@ const settling = [0.5, 0.85]
 
 // The log-likelihood of some playing for each jitter ratio, if it's free, and for each of those
 // with each of `shares_kept`, if it's to a click.
-type Fits { free: List<F64>, held: List<F64> }
+type Likelihoods { free: List<F64>, held: List<F64> }
 
-fn Fits.new() -> Fits {
-  Fits {
+fn Likelihoods.new() -> Likelihoods {
+  Likelihoods {
     free: List.filled(jitter_ratios.size, 0.0),
     held: List.filled(shares_kept.size * jitter_ratios.size, 0.0),
   }
 }
 
-fn Fits.add(edit self, other: Fits) {
+fn Likelihoods.add(edit self, other: Likelihoods) {
   for at, edit fit in @free { fit += other.free[at] }
   for at, edit fit in @held { fit += other.held[at] }
 }
 
-fn Fits.evidence(self) -> F64 { best(@held) - best(@free) }
+fn Likelihoods.evidence(self) -> F64 { best(@held) - best(@free) }
 
 // The more takes there are, the likelier one of them is to look steady by chance.
-fn Fits.is_plain(self, among: Size) -> Bool { @evidence() > beyond_chance + F64(among).ln() }
+fn Likelihoods.is_plain(self, among: Size) -> Bool { @evidence() > beyond_chance + F64(among).ln() }
 
-fn best(fits: [F64]) -> F64 {
-  fits.max_by(fit => fit) else panic("there are several ratios")
+fn best(likelihoods: [F64]) -> F64 {
+  likelihoods.max_by(fit => fit) else panic("there are several ratios")
 }
 
 // The takes that keep to one click through several passages, each of which may be too short to
@@ -75,10 +75,10 @@ pub fn steady_throughout(all: [Passage]) -> Set<Size> {
     if stretches.size == 1 { continue }
     runs = joined(stretches)
     if runs.size == stretches.size { continue }
-    var fits = Fits.new()
-    bars = lilt.find(runs.map(run => run[..]))
-    for run in runs { fits.add(fits_of(run, bars)) }
-    if fits.is_plain(among: by_take.size) { steady.add(number) }
+    var likelihoods = Likelihoods.new()
+    lilt = lilts.find(runs.map(run => run[..]))
+    for run in runs { likelihoods.add(likelihoods_of(run, lilt)) }
+    if likelihoods.is_plain(among: by_take.size) { steady.add(number) }
   }
 
   steady
@@ -100,19 +100,19 @@ fn joined(stretches: [read Stretch]) -> List<Stretch> {
 
 // Returns their numbers. Takes that are too short to tell alone are judged together, and beside one
 // that's plainly to a click, they need only not speak against it.
-pub fn held_takes(passage: Passage, bars: Lilt) -> Set<Size> {
-  var by_take = Map<Size, Fits>()
-  for outline in passage.outlines { by_take[outline.take_number] = Fits.new() }
+pub fn held_takes(passage: Passage, lilt: Lilt) -> Set<Size> {
+  var by_take = Map<Size, Likelihoods>()
+  for outline in passage.outlines { by_take[outline.take_number] = Likelihoods.new() }
   for at, stretch in passage.stretches {
-    by_take[passage.take_numbers[at]].add(fits_of(stretch, bars))
+    by_take[passage.take_numbers[at]].add(likelihoods_of(stretch, lilt))
   }
 
-  var held = Set<Size>(), others = Fits.new()
-  for number, fits in by_take {
-    if passage.steady_takes.has(number) or fits.is_plain(among: by_take.size) {
+  var held = Set<Size>(), others = Likelihoods.new()
+  for number, likelihoods in by_take {
+    if passage.steady_takes.has(number) or likelihoods.is_plain(among: by_take.size) {
       held.add(number)
     } else {
-      others.add(fits)
+      others.add(likelihoods)
     }
   }
 
@@ -142,9 +142,9 @@ const controls = 4
 type Point { number: F64, columns: [F64; controls + 1] }
 
 // There's no point where no interval starts. Any lilt is left out.
-fn path_of(stretch: Stretch, bars: Lilt) -> List<Point> {
+fn path_of(stretch: Stretch, lilt: Lilt) -> List<Point> {
   var late = offsets(stretch), path = List<Point>(), first = 0
-  lilt.even_out(edit late, stretch.map(interval => bars.place_of(interval.from.beat)))
+  lilts.even_out(edit late, stretch.map(interval => lilt.place_of(interval.from.beat)))
   for together in stretch.chunks_by(interval => point_number(interval, stretch)) {
     seconds = math.sum(late[first..first + together.size]) / F64(together.size)
     number = F64(point_number(together[0], stretch))
@@ -160,9 +160,9 @@ fn point_number(interval: Interval, stretch: Stretch) -> Int {
   (interval.from.beat - stretch[0].from.beat).to_int(:floor) / beats_per_point
 }
 
-fn fits_of(stretch: Stretch, bars: Lilt) -> Fits {
-  path = path_of(stretch, bars)
-  if path.size < min_points { return Fits.new() }
+fn likelihoods_of(stretch: Stretch, lilt: Lilt) -> Likelihoods {
+  path = path_of(stretch, lilt)
+  if path.size < min_points { return Likelihoods.new() }
   free = jitter_ratios.map(ratio => log_likelihood(path, kept: 1.0, ratio: ratio))
   held = if sways(path) {
     shares_kept.flat_map(_ => free.map(fit => fit - beyond_chance))
@@ -170,7 +170,7 @@ fn fits_of(stretch: Stretch, bars: Lilt) -> Fits {
     shares_kept.flat_map(kept => jitter_ratios.map(ratio => log_likelihood(path, kept, ratio)))
   }
 
-  Fits { free, held }
+  Likelihoods { free, held }
 }
 
 // Rubato comes back to a steady beat too, but it does so once a phrase. So two points a phrase

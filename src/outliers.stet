@@ -4,7 +4,7 @@
 // player, who seems to be early and then to wait. A few are enough to sway every strength.
 import sorted
 import ./intervals { Interval }
-import ./lilt { Place }
+import ./lilts { Place }
 import ./units { Player, Position }
 
 // The local tempo is judged from this many intervals on each side.
@@ -75,12 +75,12 @@ fn timing_errors(stretch: [Interval]) -> List<F64> {
 
 // What a player usually does at a place in the bar is meant.
 fn take_out_lilt(edit errors: List<List<F64>>, stretches: [[Interval]]) {
-  bars = lilt.find(stretches)
-  if bars.bar is none { return }
+  lilt = lilts.find(stretches)
+  if lilt.bar is none { return }
   var by_place = Map<(Player, Place), List<(Size, Size)>>()
   for number, stretch in stretches {
     for at, interval in stretch {
-      place = bars.place_of(interval.from.beat)
+      place = lilt.place_of(interval.from.beat)
       by_place.get_or_insert((interval.from.player, place), []).push((number, at))
     }
   }

@@ -11,7 +11,7 @@
 // and the strengths come out too high. Their slack reaches to the fit that allows for it.
 import math
 import ./least_squares { Products, least_error }
-import ./lilt { Place }
+import ./lilts { Place }
 import ./paces { Spread }
 import ./rubato { Ahead }
 import ./uncertainty { Block, Slack, block_count }
@@ -55,7 +55,7 @@ fn Observation.is_ornament(self) -> Bool {
 
 // The predictors' coefficients, from all the observations and without each block. `slack` is how
 // far each may be out because the jitter is unknown or hidden.
-pub data Fits { whole: List<F64>, without: List<List<F64>>, slack: List<Slack> }
+pub data Coefficients { whole: List<F64>, without: List<List<F64>>, slack: List<Slack> }
 
 // The responses may hold rubato with a variance of up to `most_rubato` a beat. Returns none if the
 // predictors' effects can't be told apart.
@@ -65,7 +65,7 @@ pub fn fit(
   jitter: Jitter = :inferred,
   most_rubato: F64 = 0.0,
   pace_spread: Spread = 0.0,
-) -> Fits? {
+) -> Coefficients? {
   require not observations.is_empty()
 
   is_plain = observations.all(row => not row.is_ornament() and row.place == observations[0].place)
@@ -78,10 +78,10 @@ pub fn fit(
   all_controls = observations[0].ahead.size + controls
   var without = List<List<F64>>()
   for block in 0..block_count {
-    without.push(average(try candidates(by_ratio, all_controls, left_out: block), jitter))
+    without.push(average(try fits_by_ratio(by_ratio, all_controls, left_out: block), jitter))
   }
 
-  all = try candidates(by_ratio, all_controls, left_out: none)
+  all = try fits_by_ratio(by_ratio, all_controls, left_out: none)
   whole = average(all, jitter)
   possible: List<List<F64>> = match jitter {
     :inferred => [average(all.map(found => found.with_rubato(most_rubato)), jitter)]
@@ -92,7 +92,7 @@ pub fn fit(
     Slack.reaching(possible.map(coefficients => coefficients[at]), from: whole[at])
   })
 
-  Fits { whole, without, slack }
+  Coefficients { whole, without, slack }
 }
 
 // A grace note is timed from its main note and not from the inner beat, so it would hide that
@@ -117,7 +117,7 @@ fn without_lilt(take observations: List<Observation>) -> List<Observation> {
   places = observations.map(row => row.place)
   for column in 0..observations[0].values.size {
     var numbers = observations.map(row => row.values[column])
-    lilt.even_out(edit numbers, places)
+    lilts.even_out(edit numbers, places)
     for at, edit row in observations { row.values[column] = numbers[at] }
   }
 
@@ -228,22 +228,23 @@ fn block_sums(observations: [Observation], ratio: F64, pace_spread: Spread) -> L
   sums
 }
 
-type Candidate {
+// The fit that supposes one of the jitter ratios.
+type RatioFit {
   coefficients: List<F64>,
   leaks: List<F64>,
   log_likelihood: F64,
   rubato_slope: F64,  // how fast the log-likelihood rises with the variance of a rubato
 }
 
-fn Candidate.with_rubato(self, variance: F64) -> Candidate {
-  Candidate { ..self, log_likelihood: @log_likelihood + variance * @rubato_slope }
+fn RatioFit.with_rubato(self, variance: F64) -> RatioFit {
+  RatioFit { ..self, log_likelihood: @log_likelihood + variance * @rubato_slope }
 }
 
-fn candidates(by_ratio: [List<Sums>], controls: Size, left_out: Block?) -> List<Candidate>? {
-  var all = List<Candidate>()
+fn fits_by_ratio(by_ratio: [List<Sums>], controls: Size, left_out: Block?) -> List<RatioFit>? {
+  var all = List<RatioFit>()
   var leaked = 0.0
   for sums in by_ratio {
-    var found = try candidate(sums, controls, left_out)
+    var found = try fit_for_ratio(sums, controls, left_out)
     if all.last() is some(previous) { leaked += leak_gain(from: previous, to: found) }
     found.log_likelihood -= leaked
     all.push(found)
@@ -254,7 +255,7 @@ fn candidates(by_ratio: [List<Sums>], controls: Size, left_out: Block?) -> List<
 
 // Leaks make stronger coefficients seem to fit better, which would favor too little jitter. This is
 // the log-likelihood that they add between two neighboring ratios.
-fn leak_gain(from: Candidate, to: Candidate) -> F64 {
+fn leak_gain(from: RatioFit, to: RatioFit) -> F64 {
   var total = 0.0
   for at, coefficient in to.coefficients {
     total += (coefficient - from.coefficients[at]) * (from.leaks[at] + to.leaks[at]) / 2.0
@@ -263,7 +264,7 @@ fn leak_gain(from: Candidate, to: Candidate) -> F64 {
   total
 }
 
-fn average(all: [Candidate], jitter: Jitter) -> List<F64> {
+fn average(all: [RatioFit], jitter: Jitter) -> List<F64> {
   best = all.max_by(found => found.log_likelihood) else panic("there are several ratios")
   weights = all.map(found => match jitter {
     :inferred => (found.log_likelihood - best.log_likelihood).exp()
@@ -275,7 +276,7 @@ fn average(all: [Candidate], jitter: Jitter) -> List<F64> {
   })
 }
 
-fn candidate(sums: [Sums], controls: Size, left_out: Block?) -> Candidate? {
+fn fit_for_ratio(sums: [Sums], controls: Size, left_out: Block?) -> RatioFit? {
   var total = Sums.new(sums[0].products.width(), sums[0].leaks.size)
   for block, part in sums {
     if block == left_out { continue }
@@ -294,7 +295,7 @@ fn candidate(sums: [Sums], controls: Size, left_out: Block?) -> Candidate? {
   // This is the error against the real responses, and not the discounted ones.
   squared_error =
     max(solution.squared_error - 2.0 * math.dot(faked, solution.coefficients), least_error)
-  Candidate {
+  RatioFit {
     coefficients: solution.coefficients,
     leaks: total.leaks,
     log_likelihood: -(F64(total.count) * squared_error.ln() + total.log_variance) / 2.0,

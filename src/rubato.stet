@@ -1,7 +1,7 @@
 // What the players' timing errors have in common, which is how they bend the tempo together.
 import math
 import ./intervals { Interval }
-import ./lilt { Lilt, Place }
+import ./lilts { Lilt, Place }
 import ./tempo { Stretch, Trend }
 import ./units { Player, Position }
 
@@ -32,7 +32,7 @@ pub fn slips(
   stretches: [Stretch],
   trends: [Trend],
   seconds: fn(Interval) -> F64,
-  bars: Lilt = Lilt {},
+  lilt: Lilt = Lilt {},
 ) -> Slips {
   var all = List.filled_by(stretches.size, at => stretches[at].map(interval => Slip {
     player: interval.from.player,
@@ -44,13 +44,13 @@ pub fn slips(
   var totals = Map<(Player, Place), Total>()
   for stretch in all {
     for slip in stretch {
-      totals.get_or_insert((slip.player, bars.place_of(slip.from)), Total {}).add(slip)
+      totals.get_or_insert((slip.player, lilt.place_of(slip.from)), Total {}).add(slip)
     }
   }
 
   for edit stretch in all {
     for edit slip in stretch {
-      own = totals[(slip.player, bars.place_of(slip.from))]
+      own = totals[(slip.player, lilt.place_of(slip.from))]
       slip.seconds -= slip.beats * own.seconds / own.beats
     }
   }
