@@ -54,7 +54,7 @@ pub fn Following.link(self, listener: Player, other: Player) -> read Link {
 pub fn estimate(passage: Passage) -> Following {
   claim before settle(fitted, _) { fitted == passage }
 
-  lilt = lilts.find(passage.stretches.map(stretch => stretch[..]))
+  lilt = lilts.find(passage.stretches().map(stretch => stretch[..]))
   unfitted = Following { links: [], lilt, held_takes: metronome.held_takes(passage, lilt) }
   found = settle(passage, unfitted)
   if found.is_bent(passage) {
@@ -67,10 +67,7 @@ pub fn estimate(passage: Passage) -> Following {
 // To a metronome, the players' shared slips are just their corrections toward it.
 fn Following.is_bent(self, passage: Passage) -> Bool {
   var slips = @slips(passage, @trends(passage)).0
-  for at, edit stretch in slips {
-    if @held_takes.has(passage.take_numbers[at]) { stretch.clear() }
-  }
-
+  slips.retain(stretch => not @held_takes.has(stretch[0].take_number))
   rubato.is_found(slips)
 }
 
@@ -99,17 +96,17 @@ fn Following.is_near(self, previous: Following) -> Bool {
 }
 
 fn Following.trends(self, passage: Passage) -> List<Trend> {
-  tempo.trends(passage.stretches, interval => @uncorrected(interval))
+  tempo.trends(passage.stretches(), interval => @uncorrected(interval))
 }
 
 // The slips are without the players' own paces in each take, whose spread is returned too.
 fn Following.slips(self, passage: Passage, trends: [Trend]) -> (Slips, Spread) {
-  var slips = rubato.slips(passage.stretches, trends, interval => @uncorrected(interval), @lilt)
+  var slips = rubato.slips(passage.takes, trends, interval => @uncorrected(interval), @lilt)
 
   // The paces only show once the corrections are known, and those toward a click never are.
-  is_unknown = passage.take_count > 1 and (@links.is_empty() or not @held_takes.is_empty())
-  spread = if is_unknown { paces.unknown } else { paces.spread(slips, passage.take_numbers) }
-  paces.take_out(edit slips, passage.take_numbers, spread)
+  is_unknown = passage.takes.size > 1 and (@links.is_empty() or not @held_takes.is_empty())
+  spread = if is_unknown { paces.unknown } else { paces.spread(slips) }
+  paces.take_out(edit slips, spread)
   (slips, spread)
 }
 
@@ -139,7 +136,7 @@ fn Following.refitted(self, passage: Passage) -> Following {
   // Tracing the bend only adds noise where none was found.
   ahead = if @jitter == :unknown { slips.flat_map(stretch => rubato.ahead(stretch)) } else { none }
   steps = steps_of(passage, trends, ahead, @lilt, @held_takes)
-  is_broken_up = is_mostly_short(passage.stretches)
+  is_broken_up = is_mostly_short(passage.stretches())
   Following {
     links: passage.players.flat_map(listener => {
       own_steps = steps.filter(step => step.interval.from.player == listener)
@@ -156,7 +153,7 @@ fn Following.refitted(self, passage: Passage) -> Following {
   }
 }
 
-fn is_mostly_short(stretches: [Stretch]) -> Bool {
+fn is_mostly_short(stretches: [read Stretch]) -> Bool {
   in_short = stretches.sum(stretch => if is_short(stretch) { stretch.size } else { 0 })
   2 * in_short > stretches.sum(stretch => stretch.size)
 }
@@ -181,7 +178,9 @@ type Step {
 
 spec fn are_steps_in(steps: [Step], passage: Passage) -> Bool {
   every step in steps {
-    any stretch in passage.stretches { stretch.has(step.interval) }
+    any _, played in passage.takes {
+      any stretch in played.stretches { stretch.has(step.interval) }
+    }
   }
 }
 
@@ -195,30 +194,30 @@ fn steps_of(
 ) -> List<Step> {
   claim are_steps_in(result, passage)
 
-  position_count = passage.stretches.sum(stretch => by_position(stretch).size)
-  var steps = List<Step>(), position = 0
-  for at, stretch in passage.stretches {
-    first = steps.size
-    offsets = if held_takes.has(passage.take_numbers[at]) {
-      metronome.offsets(stretch)
-    } else {
-      none
-    }
+  position_count = passage.stretches().sum(stretch => by_position(stretch).size)
+  var steps = List<Step>(), position = 0, stretch_count = 0
+  for take_number, played in passage.takes {
+    for stretch in played.stretches {
+      trend = trends[stretch_count]
+      stretch_count += 1
+      first = steps.size
+      offsets = if held_takes.has(take_number) { metronome.offsets(stretch) } else { none }
 
-    for together in by_position(stretch) {
-      block = uncertainty.block_of(position, position_count)
-      position += 1
-      for interval in together {
-        steps.push(Step {
-          interval,
-          change: interval.seconds() - trends[at].expected_seconds(interval),
-          after_click: if offsets is some(all) { all[steps.size - first] } else { 0.0 },
-          ahead: if ahead is some(all) { all[steps.size] } else { [] },
-          opens_stretch: interval.from.beat == stretch[0].from.beat,
-          take_number: passage.take_numbers[at],
-          place: lilt.place_of(interval.from.beat),
-          block,
-        })
+      for together in by_position(stretch) {
+        block = uncertainty.block_of(position, position_count)
+        position += 1
+        for interval in together {
+          steps.push(Step {
+            interval,
+            change: interval.seconds() - trend.expected_seconds(interval),
+            after_click: if offsets is some(all) { all[steps.size - first] } else { 0.0 },
+            ahead: if ahead is some(all) { all[steps.size] } else { [] },
+            opens_stretch: interval.from.beat == stretch[0].from.beat,
+            take_number,
+            place: lilt.place_of(interval.from.beat),
+            block,
+          })
+        }
       }
     }
   }

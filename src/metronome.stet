@@ -66,8 +66,8 @@ fn best(likelihoods: [F64]) -> F64 {
 pub fn steady_throughout(all: [Passage]) -> Set<Size> {
   var by_take = Map<Size, List<read Stretch>>(), steady = Set<Size>()
   for passage in all {
-    for at, stretch in passage.stretches {
-      by_take.get_or_insert(passage.take_numbers[at], []).push(stretch)
+    for number, played in passage.takes {
+      for stretch in played.stretches { by_take.get_or_insert(number, []).push(stretch) }
     }
   }
 
@@ -75,9 +75,8 @@ pub fn steady_throughout(all: [Passage]) -> Set<Size> {
     if stretches.size == 1 { continue }
     runs = joined(stretches)
     if runs.size == stretches.size { continue }
-    var likelihoods = Likelihoods.new()
     lilt = lilts.find(runs.map(run => run[..]))
-    for run in runs { likelihoods.add(likelihoods_of(run, lilt)) }
+    likelihoods = likelihoods_of_all(runs, lilt)
     if likelihoods.is_plain(among: by_take.size) { steady.add(number) }
   }
 
@@ -102,9 +101,10 @@ fn joined(stretches: [read Stretch]) -> List<Stretch> {
 // that's plainly to a click, they need only not speak against it.
 pub fn held_takes(passage: Passage, lilt: Lilt) -> Set<Size> {
   var by_take = Map<Size, Likelihoods>()
-  for outline in passage.outlines { by_take[outline.take_number] = Likelihoods.new() }
-  for at, stretch in passage.stretches {
-    by_take[passage.take_numbers[at]].add(likelihoods_of(stretch, lilt))
+  for number, played in passage.takes {
+    if not played.outlines.is_empty() {
+      by_take[number] = likelihoods_of_all(played.stretches, lilt)
+    }
   }
 
   var held = Set<Size>(), others = Likelihoods.new()
@@ -158,6 +158,12 @@ fn path_of(stretch: Stretch, lilt: Lilt) -> List<Point> {
 
 fn point_number(interval: Interval, stretch: Stretch) -> Int {
   (interval.from.beat - stretch[0].from.beat).to_int(:floor) / beats_per_point
+}
+
+fn likelihoods_of_all(stretches: [Stretch], lilt: Lilt) -> Likelihoods {
+  var total = Likelihoods.new()
+  for stretch in stretches { total.add(likelihoods_of(stretch, lilt)) }
+  total
 }
 
 fn likelihoods_of(stretch: Stretch, lilt: Lilt) -> Likelihoods {

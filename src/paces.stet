@@ -6,7 +6,7 @@
 // in short takes. So the paces are only as free as they're found to be.
 import math
 import ./rubato { Slips }
-import ./units { Player }
+import ./units { Player, TakeNumber }
 
 // The variance of a player's own beat from take to take, as a multiple of that of their slip in one
 // beat. It's 0 if their slips explain the differences.
@@ -23,13 +23,13 @@ type Total { seconds: F64 = 0.0, beats: F64 = 0.0, squares: F64 = 0.0, count: In
 fn Total.pace(self) -> F64 { @seconds / @beats }
 
 // By take and player.
-type Totals = Map<(Size, Player), Total>
+type Totals = Map<(TakeNumber, Player), Total>
 
-fn totals_of(all: Slips, take_numbers: [Size]) -> Totals {
+fn totals_of(all: Slips) -> Totals {
   var totals = Totals()
-  for at, stretch in all {
+  for stretch in all {
     for slip in stretch {
-      edit total = totals.get_or_insert((take_numbers[at], slip.player), Total {})
+      edit total = totals.get_or_insert((slip.take_number, slip.player), Total {})
       total.seconds += slip.seconds
       total.beats += slip.beats
       total.squares += slip.seconds * slip.seconds / slip.beats
@@ -40,16 +40,18 @@ fn totals_of(all: Slips, take_numbers: [Size]) -> Totals {
   totals
 }
 
-// A one-way analysis of variance. `take_numbers` says which take each stretch is from.
-pub fn spread(all: Slips, take_numbers: [Size]) -> Spread {
-  totals = totals_of(all, take_numbers).values()
+// A one-way analysis of variance.
+pub fn spread(all: Slips) -> Spread {
+  by_part = totals_of(all)
+  totals = by_part.values()
   between = math.sum_of(totals, total => total.pace() * total.seconds)
   within = math.sum_of(totals, total => total.squares) - between
   free_within = F64(totals.sum(total => total.count - 1))
 
   // Each take's tempo and each player's usual pace are out of the slips already.
-  players = Set.of(all.flat_map(stretch => stretch.map(slip => slip.player))).size
-  free_between = F64(totals.size - Set.of(take_numbers).size - players + 1)
+  takes = Set.of(by_part.keys().map(((number, _)) => number)).size
+  players = Set.of(by_part.keys().map(((_, player)) => player)).size
+  free_between = F64(totals.size - takes - players + 1)
   if free_between <= 0.0 or free_within == 0.0 or within <= 0.0 { return 0.0 }
 
   ratio = between / free_between / (within / free_within)
@@ -64,12 +66,12 @@ fn most_by_chance(freedom: F64) -> F64 {
 }
 
 // Takes from the slips what's likely to be their player's own pace in that take.
-pub fn take_out(edit all: Slips, take_numbers: [Size], spread: Spread) {
+pub fn take_out(edit all: Slips, spread: Spread) {
   if spread == 0.0 { return }
-  totals = totals_of(all, take_numbers)
-  for at, edit stretch in all {
+  totals = totals_of(all)
+  for edit stretch in all {
     for edit slip in stretch {
-      total = totals[(take_numbers[at], slip.player)]
+      total = totals[(slip.take_number, slip.player)]
       slip.seconds -= slip.beats * total.seconds / (total.beats + 1.0 / spread)
     }
   }

@@ -7,7 +7,7 @@ import ./outliers { Doubtful }
 import ./score { Score }
 import ./takes { Take }
 import ./tempo { Length, Stretch }
-import ./units { Beats, Player, Position }
+import ./units { Beats, Player, Position, TakeNumber }
 
 // In the replay, a player keeps their own beat through a gap of up to four bars, which may be a
 // held note or a rest. Through a longer one they keep their place among the others.
@@ -18,11 +18,18 @@ const longest_own_count: Beats = 16
 pub data Stride { player: Player, from: Position, to: Position, heard: List<Player> }
 
 // A stretch that doesn't open its take follows on from a pause or from the previous passage.
-pub data Outline { take_number: Size, opens_take: Bool, strides: List<Stride> }
+pub data Outline { opens_take: Bool, strides: List<Stride> }
 
 pub fn Outline.beats(self) -> F64 {
   end = @strides.map(stride => stride.to).max() else panic("an outline isn't empty")
   F64(end - @strides[0].from)
+}
+
+// What one take has of a passage.
+pub data PassageTake {
+  stretches: List<Stretch> = [],  // what can be measured
+  outlines: List<Outline> = [],   // what was played in each stretch, with its short gaps
+  lengths: List<Length> = [],     // what the tempo counts, whether or not it's measured
 }
 
 pub data Passage {
@@ -30,15 +37,21 @@ pub data Passage {
   first_beat: Position,
   last_beat: Position,
   players: List<Player>,  // those who have a note in it, in order
-  take_count: Size,
-  stretches: List<Stretch>,  // what can be measured
-  take_numbers: List<Size>,  // which take each stretch is from
-  outlines: List<Outline>,   // what was played in each stretch, with its short gaps
-  doubtful_count: Int,       // how many notes aren't measured, since their times may be wrong
-  whole_beats: Int,          // how many whole beats anyone starts a note in, over all takes
+  takes: Map<TakeNumber, PassageTake>,  // those that have a note in it, in order
+  doubtful_count: Int,  // how many notes aren't measured, since their times may be wrong
+  whole_beats: Int,  // how many whole beats anyone starts a note in, over all takes
   whole_beats_by_player: Map<Player, Int>,
-  lengths_by_take: Map<Size, List<Length>>,  // what the tempo counts, whether or not it's measured
   steady_takes: Set<Size>,  // those that keep to one metronome through several passages
+}
+
+// Those of every take, in order.
+pub fn Passage.stretches(self) -> List<read Stretch> {
+  var all = List<read Stretch>()
+  for _, played in @takes {
+    for stretch in played.stretches { all.push(stretch) }
+  }
+
+  all
 }
 
 // The intervals are all from the same take, and each is faithful to it.
@@ -55,6 +68,20 @@ spec fn is_from_a_take(
 
 spec fn has_no_gap(stretch: [Interval], longest_note: Beats) -> Bool {
   every interval in stretch { interval.to.beat - interval.from.beat <= longest_note }
+}
+
+spec fn has_sound_stretches(
+  passage: Passage,
+  all_takes: [Take],
+  score: Score,
+  network: Network,
+  longest_note: Beats,
+) -> Bool {
+  every _, played in passage.takes {
+    every stretch in played.stretches {
+      is_from_a_take(stretch, all_takes, score, network) and has_no_gap(stretch, longest_note)
+    }
+  }
 }
 
 // Each interval of `part` is one of `whole`'s, though it may have lost some cues.
@@ -76,28 +103,26 @@ pub fn gather(
   longest_note: Beats,
 ) -> List<Passage> {
   claim every passage in result {
-    every stretch in passage.stretches {
-      is_from_a_take(stretch, all_takes, score, network) and has_no_gap(stretch, longest_note)
-    }
+    has_sound_stretches(passage, all_takes, score, network, longest_note)
   }
 
   var by_number = unmeasured_passages(all_takes, score)
   longest_gap = max(longest_note, longest_own_count)
   for number, sections in take sections_by_passage(all_takes, score, network, longest_gap) {
     invariant every _, passage in by_number {
-      every stretch in passage.stretches {
-        is_from_a_take(stretch, all_takes, score, network) and has_no_gap(stretch, longest_note)
-      }
+      has_sound_stretches(passage, all_takes, score, network, longest_note)
     }
 
     edit passage = by_number.get(number) else panic("an interval starts on a note")
     spec given = sections
     prove every section in given { is_from_a_take(section.intervals, all_takes, score, network) }
     passage.add_sections(sections, score, longest_note)
-    prove every stretch in passage.stretches {
-      every section in given {
-        if is_part_of(stretch, section.intervals) {
-          is_from_a_take(stretch, all_takes, score, network)
+    prove every _, played in passage.takes {
+      every stretch in played.stretches {
+        every section in given {
+          if is_part_of(stretch, section.intervals) {
+            is_from_a_take(stretch, all_takes, score, network)
+          }
         }
       }
     } by {
@@ -113,13 +138,15 @@ pub fn gather(
 
 // Who played what in each passage, by its number.
 fn unmeasured_passages(all_takes: [Take], score: Score) -> Map<Size, Passage> {
-  claim every _, passage in result { passage.stretches.is_empty() }
+  claim every _, passage in result {
+    every _, played in passage.takes { played.stretches.is_empty() }
+  }
 
   var by_number = Map<Size, Passage>()
-  for played in all_takes {
+  for take_number, played in all_takes {
     for number, notes in played.notes.group_by(note => score.passage_at(note.beat)) {
       edit passage = by_number.get_or_insert(number, unplayed(score.passage_name(number), notes[0]))
-      passage.add_take(notes)
+      passage.add_take(take_number, notes)
     }
   }
 
@@ -127,7 +154,7 @@ fn unmeasured_passages(all_takes: [Take], score: Score) -> Map<Size, Passage> {
 }
 
 // A stretch that still has its doubtful notes, and the gaps that aren't measured.
-type Section { take_number: Size, opens_take: Bool, intervals: Stretch }
+type Section { take_number: TakeNumber, opens_take: Bool, intervals: Stretch }
 
 fn sections_by_passage(
   all_takes: [Take],
@@ -163,28 +190,23 @@ fn Passage.add_sections(
   score: Score,
   longest_note: Beats,
 ) {
-  claim every stretch in @stretches {
-    (old @stretches).has(stretch)
-      or (has_no_gap(stretch, longest_note)
-        and any section in old sections { is_part_of(stretch, section.intervals) })
+  claim every number, played in @takes {
+    every stretch in played.stretches {
+      ((old @takes).get(number) is some(before) and before.stretches.has(stretch))
+        or (has_no_gap(stretch, longest_note)
+          and any section in old sections { is_part_of(stretch, section.intervals) })
+    }
   }
 
   doubtful = outliers.doubtful_notes(sections.map(section => section.intervals[..]))
   for at, section in take sections {
-    strides = section.intervals.map(interval => stride_of(interval))
-    @outlines.push(Outline {
-      take_number: section.take_number,
-      opens_take: section.opens_take,
-      strides,
-    })
-
-    lengths = lengths_in(section.intervals, score, longest_note)
-    @lengths_by_take.get_or_insert(section.take_number, []).append(lengths)
     @doubtful_count += doubtful[at].size
+    edit played = @takes.get(section.take_number) else panic("an interval starts on a note")
+    strides = section.intervals.map(interval => stride_of(interval))
+    played.outlines.push(Outline { opens_take: section.opens_take, strides })
+    played.lengths.append(lengths_in(section.intervals, score, longest_note))
     stretch = measurable(section.intervals, doubtful[at], longest_note)
-    if stretch.is_empty() { continue }
-    @stretches.push(stretch)
-    @take_numbers.push(section.take_number)
+    if not stretch.is_empty() { played.stretches.push(stretch) }
   }
 }
 
@@ -241,20 +263,16 @@ fn unplayed(name: Str, note: Note) -> Passage {
     first_beat: note.beat,
     last_beat: note.beat,
     players: [],
-    take_count: 0,
-    stretches: [],
-    take_numbers: [],
-    outlines: [],
+    takes: Map(),
     doubtful_count: 0,
     whole_beats: 0,
     whole_beats_by_player: Map(),
-    lengths_by_take: Map(),
     steady_takes: Set(),
   }
 }
 
-fn Passage.add_take(edit self, notes: [Note]) {
-  @take_count += 1
+fn Passage.add_take(edit self, number: TakeNumber, notes: [Note]) {
+  @takes[number] = PassageTake {}
   for note in notes {
     @first_beat = min(@first_beat, note.beat)
     @last_beat = max(@last_beat, note.beat)

@@ -89,14 +89,14 @@ pub fn passage_section(passage: Passage, network: Network, extras: Extras = Extr
   names = network.players
   name = printf.replace_control_chars(passage.name)
   span = beat_span(passage.first_beat, passage.last_beat)
-  heading = line("{name}: beats {span}, {passage.take_count.with_noun("take", "takes")}")
+  heading = line("{name}: beats {span}, {passage.takes.size.with_noun("take", "takes")}")
     + doubtful_line(passage.doubtful_count)
-  if passage.stretches.is_empty() {
+  if passage.stretches().is_empty() {
     reason = line("Nothing to measure: every note is followed by a gap. See --longest-note.")
     return Section { text: heading + reason, name, span }
   }
 
-  speed = tempo.summarize(passage.lengths_by_take)
+  speed = tempo.summarize(passage.takes.map((_, played) => played.lengths[..]))
   if passage.players is [soloist] {
     text = heading + line("Only {names[soloist]} plays.") + tempo_line(speed)
     return Section { text, name, span, speed }
@@ -109,7 +109,7 @@ pub fn passage_section(passage: Passage, network: Network, extras: Extras = Extr
   var findings = leader_line(verdict, names)
     + tempo_line(speed)
     + delay_lines(added_ms, speed, pairs, network.longest_delay())
-    + metronome_line(found, passage.take_count)
+    + metronome_line(found, passage.takes.size)
     + bent_tempo_line(found)
   today = shown_figure(added_ms, speed, network.longest_delay())
   if extras.tried is some(tried) {
@@ -182,7 +182,7 @@ fn strength_cell(link: Link) -> Text {
 
 fn heard_cell(passage: Passage, listener: Player) -> Text {
   var lateness = List<F64>()
-  for stretch in passage.stretches {
+  for stretch in passage.stretches() {
     for interval in stretch {
       if interval.from.player == listener {
         lateness.append(interval.cues.map(cue => F64(cue.lateness)))

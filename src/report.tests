@@ -372,7 +372,7 @@ test "the tried tempo is about the one that the same players reach with those de
   )
   reached = tried.passage(seed: 1)
   foretold = number_after("would be about", report_of(quartet, Extras { tried: tried.network() }))
-  expect foretold.is_near(60.0 / tempo.beat_length(reached.stretches[0]), 0.4)
+  expect foretold.is_near(60.0 / tempo.beat_length(reached.stretches()[0]), 0.4)
 }
 
 test "there's no tried figure where the Delay line's is withheld, even for no delay" {

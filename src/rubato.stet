@@ -2,8 +2,9 @@
 import math
 import ./intervals { Interval }
 import ./lilts { Lilt, Place }
-import ./tempo { Stretch, Trend }
-import ./units { Player, Position }
+import ./passages { PassageTake }
+import ./tempo { Trend }
+import ./units { Player, Position, TakeNumber }
 
 // In standard errors.
 const beyond_chance = 3.0
@@ -21,25 +22,32 @@ const share_left = 0.25
 const fading = [0.6, 0.78, 0.88]
 
 // How many seconds longer an interval was than its player's own pace and corrections would make it.
-pub data Slip { player: Player, from: Position, beats: F64, seconds: F64 }
+pub data Slip { take_number: TakeNumber, player: Player, from: Position, beats: F64, seconds: F64 }
 
 // For each stretch, a slip for each of its intervals.
 pub type Slips = List<List<Slip>>
 
-// `seconds` is an interval's length without its player's corrections. With a lilt, a player has
-// their own pace at each place in the bar.
+// There's a trend for each stretch. `seconds` is an interval's length without its player's
+// corrections. With a lilt, a player has their own pace at each place in the bar.
 pub fn slips(
-  stretches: [Stretch],
+  takes: Map<TakeNumber, PassageTake>,
   trends: [Trend],
   seconds: fn(Interval) -> F64,
   lilt: Lilt = Lilt {},
 ) -> Slips {
-  var all = List.filled_by(stretches.size, at => stretches[at].map(interval => Slip {
-    player: interval.from.player,
-    from: interval.from.beat,
-    beats: interval.beats(),
-    seconds: seconds(interval) - trends[at].expected_seconds(interval),
-  }))
+  var all = Slips()
+  for take_number, played in takes {
+    for stretch in played.stretches {
+      trend = trends[all.size]
+      all.push(stretch.map(interval => Slip {
+        take_number,
+        player: interval.from.player,
+        from: interval.from.beat,
+        beats: interval.beats(),
+        seconds: seconds(interval) - trend.expected_seconds(interval),
+      }))
+    }
+  }
 
   var totals = Map<(Player, Place), Total>()
   for stretch in all {

@@ -6,6 +6,7 @@ fn duo_slips(depth: F64, beats: Size) -> Slips {
   var rng = random.new(1)
   [
     List.filled_by(2 * beats, at => Slip {
+      take_number: 0,
       player: at % 2,
       from: Position(units.Beats(at / 2)),
       beats: 1.0,
@@ -15,16 +16,18 @@ fn duo_slips(depth: F64, beats: Size) -> Slips {
 }
 
 test "a player's own steady pace is no slip" {
-  var stretch = List<Interval>()
+  var played = List<Interval>()
   for beat in 0..8 {
     for player, ms in [500, 510] {
       (from, to) = (note(player, beat, beat * ms), note(player, beat + 1, (beat + 1) * ms))
-      stretch.push(Interval { from, to, cues: [] })
+      played.push(Interval { from, to, cues: [] })
     }
   }
 
+  stretch: tempo.Stretch = played
   trends = tempo.trends([stretch], interval => interval.seconds())
-  found = slips([stretch], trends, interval => interval.seconds())
+  takes = Map.of_pairs([(TakeNumber(0), PassageTake { stretches: [stretch] })])
+  found = slips(takes, trends, interval => interval.seconds())
   expect found[0].size == 16 and found[0].all(slip => slip.seconds.abs() < 1e-9)
 }
 
@@ -45,10 +48,10 @@ test "a soloist shares no rubato" {
 
 test "only the other players' later slips are ahead, and the further ones count for less" {
   stretch = [
-    Slip { player: 0, from: 1, beats: 1.0, seconds: 7.0 },
-    Slip { player: 1, from: 1, beats: 1.0, seconds: 7.0 },
-    Slip { player: 0, from: 2, beats: 0.5, seconds: 0.0 },
-    Slip { player: 1, from: 3, beats: 1.0, seconds: 1.0 },
+    Slip { take_number: 0, player: 0, from: 1, beats: 1.0, seconds: 7.0 },
+    Slip { take_number: 0, player: 1, from: 1, beats: 1.0, seconds: 7.0 },
+    Slip { take_number: 0, player: 0, from: 2, beats: 0.5, seconds: 0.0 },
+    Slip { take_number: 0, player: 1, from: 3, beats: 1.0, seconds: 1.0 },
   ]
   expect ahead(stretch).map(sums => sums[0].round_to(9)) == [0.36, 0.0, 0.3, 0.0]
 }

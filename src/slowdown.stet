@@ -9,7 +9,7 @@ import ./following { Following, Link }
 import ./network { Network }
 import ./passages { Outline, Passage, Stride }
 import ./uncertainty { Estimate, Resampled, Slack, block_count }
-import ./units { Player, Position }
+import ./units { Player, Position, TakeNumber }
 
 // A take's players start level, and have settled in behind each other within this many notes.
 const settling_positions = 32
@@ -54,10 +54,10 @@ pub fn measure(passage: Passage, found: Following, network: Network) -> Slowdown
   blocks_used = try strengths.map((_, strength) => strength.blocks_used).min()
 
   // Each beat of the score counts once, however many play on it.
-  beats = math.sum_of(passage.outlines, outline => outline.beats())
+  beats = math.sum_of(outlines_of(passage), outline => outline.beats())
 
   // Delay can't slow a metronome, so it only costs those takes their settling in.
-  free = passage.outlines.filter(outline => not found.held_takes.has(outline.take_number))
+  free = outlines_of(passage, except: found.held_takes)
   lag = F64(found.held_takes.size) * most_delays_behind_a_click * F64(network.longest_delay())
   whole = ms_per_beat(free, beats, network, strengths, strength => strength.whole)
   weakest =
@@ -80,6 +80,16 @@ pub fn measure(passage: Passage, found: Following, network: Network) -> Slowdown
     ms: try figure.widened(max(whole - if_held, 0.0) + 1000.0 * lag / beats),
     replays: Replays { fitted, weakest, strongest },
   }
+}
+
+fn outlines_of(passage: Passage, except: Set<TakeNumber> = Set()) -> List<read Outline> {
+  var outlines = List<read Outline>()
+  for number, played in passage.takes {
+    if except.has(number) { continue }
+    for outline in played.outlines { outlines.push(outline) }
+  }
+
+  outlines
 }
 
 // By listener, and then by the player whom they hear.
@@ -142,7 +152,7 @@ fn following_if_held(found: Following) -> Strengths {
 
 // What delay adds in these outlines, shared among this many beats.
 fn ms_per_beat(
-  outlines: [Outline],
+  outlines: [read Outline],
   beats: F64,
   network: Network,
   strengths: Strengths,

@@ -23,7 +23,7 @@ fn Drift.slope(self) -> F64 {
 
 // Fits a line to everyone's `seconds` in each stretch. It allows for drift, which would otherwise
 // pass for noise or for following. Short stretches each have their own tempo, but share a drift.
-pub fn trends(stretches: [Stretch], seconds: fn(Interval) -> F64) -> List<Trend> {
+pub fn trends(stretches: [read Stretch], seconds: fn(Interval) -> F64) -> List<Trend> {
   var lines = stretches.map(stretch => fit_line(stretch, seconds)), shared = Drift {}
   short = List
     .filled_by(lines.size, at => at)
@@ -68,11 +68,11 @@ pub data Tempo { overall: F64, early: F64, late: F64 }
 pub data Length { seconds: Seconds, beats: Beats }
 
 // Each take's lengths are in the score's order.
-pub fn summarize(by_take: Map<Size, List<Length>>) -> Tempo {
-  require by_take.any((_, lengths) => not lengths.is_empty())
+pub fn summarize(by_take: [[Length]]) -> Tempo {
+  require by_take.any(lengths => not lengths.is_empty())
 
   var all = List<Length>(), early = List<Length>(), late = List<Length>()
-  for _, lengths in by_take {
+  for lengths in by_take {
     third = lengths.size.ceil_div(3)
     all.extend(lengths)
     early.extend(lengths.first_items(third))

@@ -20,20 +20,18 @@ test "a single interval sets its own tempo" {
 
 test "short stretches share a drift, and a long one keeps its own" {
   long = stretch_of(0, List.filled_by(16, at => 500 + at))
-  stretches = [stretch_of(0, [500, 510, 520]), long, stretch_of(0, [900, 930, 960])]
-  lines = trends(stretches, interval => interval.seconds())
+  (quick, slow) = (stretch_of(0, [500, 510, 520]), stretch_of(0, [900, 930, 960]))
+  lines = trends([quick, long, slow], interval => interval.seconds())
   expect lines.map(line => line.drift.slope().round_to(9)) == [0.02, 0.001, 0.02]
   expect lines.map(line => line.beat_length.round_to(9)) == [0.51, 0.5075, 0.93]
 }
 
 test "drift is measured within each take, and not from one to the next" {
-  var by_take = Map<Size, List<Length>>()
-  for number, first in [500, 400] {
-    by_take[number] =
-      List.filled_by(3, at => Length { seconds: Seconds.units(1000 * (first + 10 * at)), beats: 1 })
-  }
+  by_take = [500, 400].map(first => {
+    List.filled_by(3, at => Length { seconds: Seconds.units(1000 * (first + 10 * at)), beats: 1 })
+  })
 
-  summary = summarize(by_take)
+  summary = summarize(by_take.map(lengths => lengths[..]))
   expect summary.overall.is_near(0.46, 1e-9)
   expect summary.early.is_near(0.45, 1e-9)
   expect summary.late.is_near(0.47, 1e-9)

@@ -22,7 +22,7 @@ test "the worst lateness is the latest that's heard when they really play that w
 
   connections = network.read(rows)
   passage = passages.gather(takes.split(played), score.unmarked(), connections, longest_note: 1)[0]
-  heard = passage.stretches[0].flat_map(interval => interval.cues.map(cue => cue.lateness.units))
+  heard = passage.stretches()[0].flat_map(interval => interval.cues.map(cue => cue.lateness.units))
   expect 1000 * candidates(passage, connections)[keeper].worst_lateness_ms == heard.max()
 }
 

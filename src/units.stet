@@ -11,4 +11,7 @@ pub type Position = Beats where -1_000_000_000 <= it <= 1_000_000_000
 // An index into the list of players.
 pub type Player = Size
 
+// An index into the list of all the recordings' takes.
+pub type TakeNumber = Size
+
 pub fn nearest_ms(seconds: Seconds) -> Int { (seconds.units + 500).floor_div(1000) }
