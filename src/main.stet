@@ -2,6 +2,7 @@
 import cli
 import io
 import system
+import ./findings
 import ./following
 import ./network
 import ./notes
@@ -65,6 +66,13 @@ fn run(options: Options) {
       and (options.marks is none or any score.read(_) returned given { used_marks == given })
   }
 
+  // What's printed of a passage is what was found in it, with the same players.
+  claim before report.passage_text(shown, shown_delays) {
+    any findings.analyze(_, used_delays, _) returned found {
+      identical(shown, found) and shown_delays == used_delays
+    }
+  }
+
   connections = load(options.delays, text => network.read(text))
   recordings = load(options.notes, text => notes.read(text, connections))
   marked = if options.marks is some(file) {
@@ -73,31 +81,33 @@ fn run(options: Options) {
     score.unmarked()
   }
 
-  var extras = report.Extras { advice: options.advice }
+  var extras = findings.Extras { advice: options.advice }
   if options.tried is some(file) {
     extras.tried = load(file, text => connections.with_changes(text))
   }
 
-  var sections = List<Text>(), all_takes = List<takes.Take>()
+  var texts = List<Text>(), all_takes = List<takes.Take>()
   for recording in recordings {
     found = takes.split(recording.notes, marked)
     if takes.seem_to_mix_clocks(found) { fail mixed_clocks(options.notes, recording.name) }
-    sections.push(report.takes_section(recording.name, found))
+    texts.push(report.takes_text(recording.name, found))
     all_takes.append(found)
   }
 
-  var reported = List<report.Section>()
-  for passage in passages.gather(all_takes, marked, connections, options.longest_note) {
-    reported.push(report.passage_section(passage, connections, extras))
+  gathered = passages.gather(all_takes, marked, connections, options.longest_note)
+  var all_findings = List<findings.Findings>()
+  for passage in gathered {
+    found = findings.analyze(passage, connections, extras)
+    texts.push(report.passage_text(found, connections))
+    all_findings.push(found)
   }
 
-  sections.append(reported.map(section => section.text))
-  sections.push(report.legend)
+  texts.push(report.legend)
   if options.summary {
-    sections.push(report.summary_table(reported, connections.players))
+    texts.push(report.summary_table(all_findings, connections.players))
   }
 
-  io.write_stdout(sections.join("\n")) catch e {
+  io.write_stdout(texts.join("\n")) catch e {
     fail Failure { exit_code: 3, message: "the output is incomplete: {e}" }
   }
 }

@@ -44,6 +44,8 @@ pub data Passage {
   steady_takes: Set<Size>,  // those that keep to one metronome through several passages
 }
 
+pub fn Passage.is_solo(self) -> Bool { @players.size == 1 }
+
 // Those of every take, in order.
 pub fn Passage.stretches(self) -> List<read Stretch> {
   var all = List<read Stretch>()

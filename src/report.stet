@@ -1,21 +1,16 @@
 // Puts the findings into words and tables.
-import math
 import printf
 import unicode { Align }
 import ./costs { Cost }
+import ./findings { Advice, Connections, DelayEffect, Findings, Group, TriedEffect }
 import ./following { Following, Link }
 import ./leaders { Contest, GroupVerdict, Pair }
 import ./network { Network }
 import ./passages { Passage }
-import ./slowdown
 import ./takes { Take }
 import ./tempo { Tempo }
 import ./timekeepers { Candidate }
-import ./uncertainty { Estimate }
-import ./units { Delay, Player, Position, Time, nearest_ms }
-
-// Listeners begin to notice a change of tempo at about 2%.
-const noticeable_drift = 1.02
+import ./units { Player, Position, Time, nearest_ms }
 
 pub const legend = """
   "Follows" is the share of another's lateness that a player adds to their next note:
@@ -25,7 +20,7 @@ pub const legend = """
   """
 
 // Shows where restarts and stops were found, so that the reader can check them.
-pub fn takes_section(recording_name: Str, found: [Take]) -> Text {
+pub fn takes_text(recording_name: Str, found: [Take]) -> Text {
   var rows: List<List<Text>> = [["Take", "Starts at", "Beats"]]
   for at, played in found {
     (first, last) = played.span()
@@ -41,98 +36,63 @@ fn nearest_tenth(time: Time) -> Text {
   if text == "-0.0" { "0.0" } else { text }
 }
 
-// What the options add to the end of each passage that has a Delay line.
-pub data Extras { tried: Network? = none, advice: Bool = false }
-
-// A passage's part of the report, and the main findings that its text gives.
-pub data Section {
-  text: Text,
-  name: Text,
-  span: Text,
-  leader: Player? = none,
-  speed: Tempo? = none,
-  added_ms: Estimate? = none,
-}
-
-pub fn passage_section(passage: Passage, network: Network, extras: Extras = Extras {}) -> Section {
-  // The leaders that are printed are the ones that were worked out for this passage's players.
-  claim before following.estimate(analyzed) { analyzed == passage }
+pub fn passage_text(found: Findings, network: Network) -> Text {
+  // The names that are printed are the ones that were found.
   claim before leader_line(verdict, shown) {
-    shown == network.players and any following.estimate(_) returned fitted {
-      verdict == leaders.group_verdict(passage.players, fitted)
-    }
+    shown == network.players and verdict == found.group?.verdict
   }
 
   claim before pair_table(listed, _, shown) {
-    shown == network.players and any following.estimate(_) returned fitted {
-      listed == leaders.pairs(passage.players, fitted)
+    shown == network.players and found.group is some(group) and listed == group.pairs
+  }
+
+  claim before costliest_line(verdict, shown) {
+    shown == network.players
+      and found.group?.advice?.connections is some(listed)
+      and verdict == listed.costliest
+  }
+
+  // The Leader, Tempo and Delay lines are written from just what the summary's row is.
+  claim before leader_line(announced, _) {
+    if announced is :led(closest) {
+      found.leader() == closest.player
+    } else {
+      found.leader() is none
     }
   }
 
-  // The summary is given the Leader line's leader, and never anyone whose lead is in doubt.
-  claim every leader_line(announced, _) returned _ {
-    if announced is :led(closest) { result.leader == closest.player } else { result.leader is none }
-  }
+  claim before tempo_line(shown) { found.speed is some(kept) and identical(kept, shown) }
+  claim before delay_lines(effect, _) { found.added_ms() == effect?.ms }
 
-  claim if result.leader is some(named) {
-    any following.estimate(_) returned fitted {
-      leaders.is_ahead_of_all(named, passage.players, fitted)
-    }
-  }
-
-  // It's given the numbers that the Tempo and Delay lines were written from.
-  claim every tempo_line(shown) returned _ { result.speed is some(kept) and identical(kept, shown) }
-  claim every delay_lines(figure, beat, _, longest) returned _ {
-    result.added_ms == shown_figure(figure, beat, longest)
-  }
-
+  passage = found.passage
   names = network.players
-  name = printf.replace_control_chars(passage.name)
-  span = beat_span(passage.first_beat, passage.last_beat)
-  heading = line("{name}: beats {span}, {passage.takes.size.with_noun("take", "takes")}")
-    + doubtful_line(passage.doubtful_count)
-  if passage.stretches().is_empty() {
-    reason = line("Nothing to measure: every note is followed by a gap. See --longest-note.")
-    return Section { text: heading + reason, name, span }
-  }
+  heading = heading_line(passage) + doubtful_line(passage.doubtful_count)
+  some(speed) = found.speed else return heading
+    + line("Nothing to measure: every note is followed by a gap. See --longest-note.")
 
-  speed = tempo.summarize(passage.takes.map((_, played) => played.lengths[..]))
-  if passage.players is [soloist] {
-    text = heading + line("Only {names[soloist]} plays.") + tempo_line(speed)
-    return Section { text, name, span, speed }
-  }
+  some(group) = found.group
+    else return heading + line("Only {names[passage.players[0]]} plays.") + tempo_line(speed)
 
-  found = following.estimate(passage)
-  pairs = leaders.pairs(passage.players, found)
-  added_ms = slowdown.estimate(passage, found, network)
-  verdict = leaders.group_verdict(passage.players, found)
-  var findings = leader_line(verdict, names)
+  var verdicts = leader_line(group.verdict, names)
     + tempo_line(speed)
-    + delay_lines(added_ms, speed, pairs, network.longest_delay())
-    + metronome_line(found, passage.takes.size)
-    + bent_tempo_line(found)
-  today = shown_figure(added_ms, speed, network.longest_delay())
-  if extras.tried is some(tried) {
-    tried_ms = slowdown.estimate(passage, found, tried)
-    findings.add(tried_line(today, tried_ms, speed, tried.longest_delay()))
-  }
-
-  if extras.advice {
-    if today is some(ms) and ms.is_surely_positive() {
-      findings.add(connection_lines(pairs, passage, found, network))
-    }
-
-    findings.add(timekeeper_lines(passage, network))
-  }
+    + delay_lines(group.delay, group.pairs)
+    + metronome_line(group.strengths, passage.takes.size)
+    + bent_tempo_line(group.strengths)
+  if group.tried is some(effect) { verdicts.add(tried_line(effect)) }
+  if group.advice is some(advice) { verdicts.add(advice_lines(advice, network)) }
 
   parts = [
     heading,
-    following_table(passage, found, names),
-    pair_table(pairs, found, names),
-    findings,
+    following_table(passage.players, group, names),
+    pair_table(group.pairs, group.strengths, names),
+    verdicts,
   ]
-  leader: Player? = if verdict is :led(closest) { closest.player } else { none }
-  Section { text: parts.join("\n"), name, span, leader, speed, added_ms: today }
+  parts.join("\n")
+}
+
+fn heading_line(passage: Passage) -> Text {
+  span = beat_span(passage.first_beat, passage.last_beat)
+  line("{passage.name}: beats {span}, {passage.takes.size.with_noun("take", "takes")}")
 }
 
 // Names come from the input, so they mustn't reach the terminal as control codes.
@@ -149,19 +109,21 @@ fn doubtful_line(count: Int) -> Text {
   )
 }
 
-fn following_table(passage: Passage, found: Following, names: [Text]) -> Text {
+fn following_table(players: [Player], group: Group, names: [Text]) -> Text {
   var header: List<Text> = ["Player"]
-  for other in passage.players { header.push("Follows {names[other]}") }
+  for other in players { header.push("Follows {names[other]}") }
   header.push("Hears the others")
 
   var rows: List<List<Text>> = [header]
-  for listener in passage.players {
+  for listener in players {
     var row: List<Text> = [names[listener]]
-    for other in passage.players {
-      row.push(if other == listener { "-" } else { strength_cell(found.link(listener, other)) })
+    for other in players {
+      row.push(
+        if other == listener { "-" } else { strength_cell(group.strengths.link(listener, other)) }
+      )
     }
 
-    row.push(heard_cell(passage, listener))
+    row.push(heard_cell(group.heard_late_ms.get(listener)))
     rows.push(row)
   }
 
@@ -180,18 +142,8 @@ fn strength_cell(link: Link) -> Text {
   }
 }
 
-fn heard_cell(passage: Passage, listener: Player) -> Text {
-  var lateness = List<F64>()
-  for stretch in passage.stretches() {
-    for interval in stretch {
-      if interval.from.player == listener {
-        lateness.append(interval.cues.map(cue => F64(cue.lateness)))
-      }
-    }
-  }
-
-  if lateness.is_empty() { return "-" }
-  ms = (1000.0 * math.sum(lateness) / F64(lateness.size)).round()
+fn heard_cell(late_ms: F64?) -> Text {
+  ms = late_ms?.round() else return "-"
   if ms == 0.0 {
     "on time"
   } else {
@@ -293,20 +245,6 @@ fn bent_tempo_line(found: Following) -> Text {
 
 fn per_minute(beat_seconds: F64) -> Text { (60.0 / beat_seconds).to_fixed(1) }
 
-// A figure says nothing if it could be as large as the beat itself, or if it could mean that delay
-// speeds the group up by more than twice the longest delay.
-fn is_believable(ms: Estimate, beat_seconds: F64, longest_delay: Delay) -> Bool {
-  longest_microseconds = longest_delay.units
-  lowest_microseconds = 10 * (ms.value - ms.margin).units
-  F64(ms.value.abs() + ms.margin) < 1000.0 * beat_seconds
-    and lowest_microseconds >= -2 * longest_microseconds
-}
-
-fn shown_figure(added_ms: Estimate?, speed: Tempo, longest_delay: Delay) -> Estimate? {
-  ms = try added_ms
-  if is_believable(ms, speed.overall, longest_delay) { ms } else { none }
-}
-
 fn no_estimate_lines(pairs: [Pair]) -> Text {
   verdict = line("Delay:  its effect can't be estimated.")
   if pairs.any(pair => pair.difference is none) { return verdict }
@@ -314,17 +252,16 @@ fn no_estimate_lines(pairs: [Pair]) -> Text {
     + line("        If the lead or the tempo changes in this passage, mark a new passage there.")
 }
 
-fn delay_lines(added_ms: Estimate?, speed: Tempo, pairs: [Pair], longest_delay: Delay) -> Text {
-  ms = shown_figure(added_ms, speed, longest_delay) else return no_estimate_lines(pairs)
-  meaning = if ms.is_surely_positive() {
-    undelayed = speed.overall - F64(ms.value) / 1000.0
-    "That costs about {(60.0 / undelayed - 60.0 / speed.overall).to_fixed(1)} beats a minute."
+fn delay_lines(effect: DelayEffect?, pairs: [Pair]) -> Text {
+  some(DelayEffect { ms, drag }) = effect else return no_estimate_lines(pairs)
+  meaning = if drag is some(clear) {
+    "That costs about {clear.lost_beats_a_minute.to_fixed(1)} beats a minute."
   } else {
     "That's no clear slowdown."
   }
 
   var text = line("Delay:  adds {ms} ms to each beat. {meaning}")
-  if ms.is_surely_positive() and speed.late > speed.early * noticeable_drift {
+  if drag is some(clear) and clear.keeps_falling {
     text.add(
       line(
         "        The tempo also keeps falling. That isn't counted here, but it too may come from"
@@ -343,37 +280,26 @@ fn delay_lines(added_ms: Estimate?, speed: Tempo, pairs: [Pair], longest_delay: 
   text
 }
 
-const no_tried_figure_line = "Tried:  its effect can't be estimated.\n"
-
-// `today` is the Delay line's figure, and `longest_delay` is the longest of the tried delays.
-fn tried_line(today: Estimate?, tried_ms: Estimate?, speed: Tempo, longest_delay: Delay) -> Text {
-  some(real) = today else return no_tried_figure_line
-  ms = shown_figure(tried_ms, speed, longest_delay) else return no_tried_figure_line
-
-  // The tried beat may be far shorter than the measured one, or have no length at all.
-  beat_seconds = speed.overall + F64(ms.value - real.value) / 1000.0
-  if not is_believable(ms, beat_seconds, longest_delay) { return no_tried_figure_line }
-
+fn tried_line(effect: TriedEffect) -> Text {
+  :adds(ms, beat_seconds) = effect else return line("Tried:  its effect can't be estimated.")
   var text = "Tried:  delay would add {ms} ms to each beat."
-  if real.is_surely_positive() or ms.is_surely_positive() {
-    text.add(" The tempo would be about {per_minute(beat_seconds)}.")
-  }
-
+  if beat_seconds is some(seconds) { text.add(" The tempo would be about {per_minute(seconds)}.") }
   line(text)
 }
 
-fn connection_lines(pairs: [Pair], passage: Passage, found: Following, network: Network) -> Text {
-  // The verdict that's printed is the one for this passage's players and the costs in the table.
-  claim before costliest_line(verdict, shown) {
-    shown == network.players and any costs.of_pairs(_, _, _, _) returned listed {
-      verdict == costs.costliest(passage.players, listed)
-    }
-  }
+fn advice_lines(advice: Advice, network: Network) -> Text {
+  var text = ""
+  if advice.connections is some(listed) { text.add(connection_lines(listed, network)) }
+  text.add("\n{timekeeper_table(advice.candidates, network.players)}")
+  text.add("\n{keep_time_line(advice.timekeeper, network.players)}")
+  text
+}
 
-  all_costs = costs.of_pairs(pairs, passage, found, network)
-  var text = "\n{cost_table(all_costs, network)}"
-  if passage.players.size >= 3 {
-    text.add("\n{costliest_line(costs.costliest(passage.players, all_costs), network.players)}")
+// A duo has only one connection, so it gets no Costliest line.
+fn connection_lines(listed: Connections, network: Network) -> Text {
+  var text = "\n{cost_table(listed.costs, network)}"
+  if listed.costs.size > 1 {
+    text.add("\n{costliest_line(listed.costliest, network.players)}")
   }
 
   text
@@ -412,12 +338,6 @@ fn costliest_line(verdict: Contest?, names: [Text]) -> Text {
     + line("{names[closest.rival]}'s by {closest.lead} ms.")
 }
 
-fn timekeeper_lines(passage: Passage, network: Network) -> Text {
-  names = network.players
-  candidates = timekeepers.candidates(passage, network)
-  "\n{timekeeper_table(candidates, names)}\n{keep_time_line(timekeepers.choose(candidates), names)}"
-}
-
 fn timekeeper_table(candidates: [Candidate], names: [Text]) -> Text {
   var rows: List<List<Text>> = [["Timekeeper", "Plays in", "Worst lateness"]]
   for candidate in candidates {
@@ -433,23 +353,23 @@ fn keep_time_line(chosen: Candidate?, names: [Text]) -> Text {
   line("Keep time: {names[keeper.player]}, with everyone else following only them.")
 }
 
-pub fn summary_table(sections: [Section], names: [Text]) -> Text {
+pub fn summary_table(all: [Findings], names: [Text]) -> Text {
   var rows: List<List<Text>> = [["Passage", "Beats", "Leader", "Tempo", "Delay adds"]]
-  rows.append(sections.map(section => summary_row(section, names)))
+  rows.append(all.map(found => summary_row(found, names)))
   unicode.format_table(rows, [:left, :left, :left, :right, :right])
 }
 
-fn summary_row(section: Section, names: [Text]) -> List<Text> {
-  claim result.size == 5 and match section.leader {
+fn summary_row(found: Findings, names: [Text]) -> List<Text> {
+  claim result.size == 5 and match found.leader() {
     some(named) => result[2] == names.get(named)
     none => result[2] == "-"
   }
 
   [
-    section.name,
-    section.span,
-    if section.leader is some(leader) { names[leader] } else { "-" },
-    if section.speed is some(speed) { per_minute(speed.overall) } else { "-" },
-    if section.added_ms is some(ms) { "{ms} ms" } else { "-" },
+    printf.replace_control_chars(found.passage.name),
+    beat_span(found.passage.first_beat, found.passage.last_beat),
+    if found.leader() is some(leader) { names[leader] } else { "-" },
+    if found.speed is some(speed) { per_minute(speed.overall) } else { "-" },
+    if found.added_ms() is some(ms) { "{ms} ms" } else { "-" },
   ]
 }

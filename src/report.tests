@@ -1,3 +1,4 @@
+import ./findings { Extras }
 import ./helpers { duet, note, slowdown_of }
 import ./network
 import ./notes { Note }
@@ -7,12 +8,20 @@ import ./simulation {
   Ensemble, equals, led_by_first, led_by_last, uneven_equals, unsteady_led_quartet,
 }
 import ./takes
-import ./uncertainty { Figure, Margin }
+import ./uncertainty { Estimate, Figure, Margin }
 import ./units { Beats, Time }
+
+fn findings_of(passage: Passage, connections: Network, extras: Extras = Extras {}) -> Findings {
+  findings.analyze(passage, connections, extras)
+}
+
+fn text_of(passage: Passage, connections: Network, extras: Extras = Extras {}) -> Text {
+  passage_text(findings_of(passage, connections, extras), connections)
+}
 
 fn duo_report(played: [Note], name: Str = "Theme") -> Text {
   duo = Ensemble { follows: equals(0.0, size: 2) }
-  passage_section(Passage { ..duo.passage_of(played), name }, duo.network()).text
+  text_of(Passage { ..duo.passage_of(played), name }, duo.network())
 }
 
 test "a passage that's too short says so, and names nobody" {
@@ -82,8 +91,12 @@ const with_hint = no_estimate
 const steady = Tempo { overall: 0.52, early: 0.52, late: 0.52 }
 const measured = Pair { first: 0, second: 1, difference: Estimate { value: 0, margin: 1 } }
 
+fn lines_for_delay(added_ms: Estimate?, speed: Tempo, pairs: [Pair]) -> Text {
+  delay_lines(findings.delay_effect(added_ms, speed, longest_delay: 0.046), pairs)
+}
+
 fn delay_verdict(value: Figure, margin: Margin) -> Text {
-  delay_lines(Estimate { value, margin }, steady, [measured], longest_delay: 0.046)
+  lines_for_delay(Estimate { value, margin }, steady, [measured])
 }
 
 test delay_verdict {
@@ -100,8 +113,8 @@ test "whyever there's no figure, a new passage is suggested only if every pair w
   added_ms: Estimate? =
     each(none, Estimate { value: 515, margin: 5 }, Estimate { value: -99, margin: 5 })
   unmeasured = Pair { first: 0, second: 2, difference: none }
-  expect delay_lines(added_ms, steady, [measured], longest_delay: 0.046) == with_hint
-  expect delay_lines(added_ms, steady, [measured, unmeasured], longest_delay: 0.046) == no_estimate
+  expect lines_for_delay(added_ms, steady, [measured]) == with_hint
+  expect lines_for_delay(added_ms, steady, [measured, unmeasured]) == no_estimate
 }
 
 type DelayMs = Int where 15 <= it <= 60
@@ -129,7 +142,7 @@ test "a falling tempo is pointed out, since the delay's figure leaves it out" {
 
 test "a falling tempo isn't put down to a delay that causes no clear slowdown" {
   falling = Tempo { overall: 0.52, early: 0.5, late: 0.54 }
-  expect delay_lines(Estimate { value: 5, margin: 5 }, falling, [], longest_delay: 0.046)
+  expect lines_for_delay(Estimate { value: 5, margin: 5 }, falling, [])
     == "Delay:  adds 5.00 ± 5.00 ms to each beat. That's no clear slowdown.\n"
 }
 
@@ -151,7 +164,7 @@ fn passage_reports(
   marked = score.read("beat,mark,name\n{marks}") catch e { panic("{e.message}") }
   connections = ensemble.network()
   passages.gather(takes.split(played, marked), marked, connections, longest_note)
-    .map(passage => passage_section(passage, connections, extras).text)
+    .map(passage => text_of(passage, connections, extras))
 }
 
 fn report_of(ensemble: Ensemble, extras: Extras = Extras {}, seed: Int = 1) -> Text {
@@ -278,11 +291,11 @@ test "a rehearsal with any mistakes in it still gets a report" (
   connections = trio.network()
   [passage] = passages.gather(takes.split(played), score.unmarked(), connections, longest_note)
     else panic("an unmarked score is one passage")
-  printed = passage_section(passage, connections).text
+  printed = text_of(passage, connections)
   expect not printed.contains("NaN") and not printed.contains("inf")
 
   tried = connections.with_changes("from,to,delay_ms\np0,p1,300\n")
-  advised = passage_section(passage, connections, Extras { tried, advice: true }).text
+  advised = text_of(passage, connections, Extras { tried, advice: true })
   expect advised.starts_with(printed)
   expect not advised.contains("NaN") and not advised.contains("inf")
 }
@@ -308,7 +321,7 @@ test "the leader's own name is printed, when someone listed before them sits the
 test "a player's name can't move the cursor from any line" {
   duo = Ensemble { follows: [[0.0, 0.6], [0.0, 0.0]], beats: 1000 }
   connections = network.read("from,to,delay_ms\na\u{1b},b\u{1b},30\nb\u{1b},a\u{1b},30\n")
-  printed = passage_section(duo.passage(seed: 1), connections).text
+  printed = text_of(duo.passage(seed: 1), connections)
   expect printed.contains("Leader: b\u{fffd}, ahead of a\u{fffd} in")
   expect not printed.has('\u{1b}')
 }
@@ -338,14 +351,13 @@ test "how long the group stops before it restarts makes no difference to the rep
 
 // Each figure is a value and its margin. The measured beat is 520 ms.
 fn tried_verdict(today: (Figure, Margin), tried: (Figure, Margin)) -> Text {
-  tried_line(
+  effect = findings.tried_effect(
     Estimate { value: today.0, margin: today.1 },
     Estimate { value: tried.0, margin: tried.1 },
     steady,
     longest_delay: 0.046,
   )
-    .trim_prefix("Tried:  ")
-    .trim_end()
+  tried_line(effect).trim_prefix("Tried:  ").trim_end()
 }
 
 test tried_verdict {
@@ -434,7 +446,7 @@ test "advice has the players' own names, which can't move the cursor" {
   quartet = Ensemble { follows: equals(0.2), beats: 1000, delay_ms: 12, last_player_ms: 55 }
   played = quartet.play(seed: 1).filter(found => found.player != 0)
   connections = network.read(quartet.delays_csv().replace("p", "\u{1b}"))
-  printed = passage_section(quartet.passage_of(played), connections, with_advice).text
+  printed = text_of(quartet.passage_of(played), connections, with_advice)
   expect printed.contains("\n\nCostliest: \u{fffd}3's connections, ahead of \u{fffd}")
   expect printed.contains("\n\nKeep time: \u{fffd}1,")
   expect not printed.has('\u{1b}')
@@ -458,11 +470,11 @@ test "each option only adds its own lines, whether or not the other is given" (
   trio = bending(even, each(0.0, 4.0), manner)
   (passage, real) = (trio.passage(seed), trio.network())
   tried = Ensemble { ..trio, last_player_ms: Int(tried_ms) }.network()
-  plain = passage_section(passage, real).text
-  trying = passage_section(passage, real, Extras { tried }).text
+  plain = text_of(passage, real)
+  trying = text_of(passage, real, Extras { tried })
   expect trying.starts_with(plain) and trying.contains("Tried:") == plain.contains("Delay:")
-  expect passage_section(passage, real, with_advice).text.strip_prefix(plain) is some(advice)
-    and passage_section(passage, real, Extras { tried, advice: true }).text == trying + advice
+  expect text_of(passage, real, with_advice).strip_prefix(plain) is some(advice)
+    and text_of(passage, real, Extras { tried, advice: true }) == trying + advice
 }
 
 // The beat grows from 500 ms to 600, and delay adds 18. Without it, the mean tempo would be 109.1.
@@ -505,16 +517,16 @@ test "the summary's row has just what its passage prints, whoever sits it out" (
   if played.is_empty() { return }
 
   (passage, real) = (quartet.passage_of(played), quartet.network())
-  expected = copied_out(passage_section(passage, real).text)
+  expected = copied_out(text_of(passage, real))
   tried = Ensemble { ..quartet, delay_ms: 5 }.network()
   for extras in [Extras {}, Extras { tried, advice: true }] {
-    expect summary_row(passage_section(passage, real, extras), real.players) == expected
+    expect summary_row(findings_of(passage, real, extras), real.players) == expected
   }
 }
 
 fn summary_leader(ensemble: Ensemble, seed: Int) -> Text {
   connections = ensemble.network()
-  summary_row(passage_section(ensemble.passage(seed), connections), connections.players)[2]
+  summary_row(findings_of(ensemble.passage(seed), connections), connections.players)[2]
 }
 
 test "the summary seldom makes a leader of whichever equal has the most net following" {
@@ -535,9 +547,10 @@ test "the summary doesn't name the most followed player, if another leads them" 
 test "the summary has a passage's name as its heading does, and no name can move the cursor" {
   duo = Ensemble { follows: [[0.0, 0.6], [0.0, 0.0]], beats: 1000 }
   connections = network.read(duo.delays_csv().replace("p", "\u{1b}"))
-  printed = passage_section(Passage { ..duo.passage(seed: 1), name: "A\n\u{200f}B" }, connections)
-  expect printed.text.starts_with("A\u{fffd}\u{fffd}B: beats 1 to 1000,")
-  expect summary_table([printed], connections.players).lines() is [_, row]
+  passage = Passage { ..duo.passage(seed: 1), name: "A\n\u{200f}B" }
+  found = findings_of(passage, connections)
+  expect passage_text(found, connections).starts_with("A\u{fffd}\u{fffd}B: beats 1 to 1000,")
+  expect summary_table([found], connections.players).lines() is [_, row]
     and row.starts_with("A\u{fffd}\u{fffd}B     1 to 1000  \u{fffd}1  ")
 }
 
@@ -545,7 +558,7 @@ test "a take's start is given to the nearest tenth, with a sign only if that's b
   ms = each(-160..=160)
   if ms.abs() % 100 == 50 { return }
   tenths = (ms + 50).floor_div(100)
-  row = takes_section("", takes.split([note(0, 1, ms)])).lines()[1]
+  row = takes_text("", takes.split([note(0, 1, ms)])).lines()[1]
   expect row.words().get(1) == "{if tenths < 0 { "-" } else { "" }}0.{tenths.abs()}"
 }
 
