@@ -1,4 +1,4 @@
-import ./helpers { exactly, slowdown_of }
+import ./helpers { exactly, following_in, slowdown_of }
 import ./simulation { Ensemble, equals }
 
 fn costs_in(passage: Passage, found: Following, connections: Network) -> List<Cost> {
@@ -19,7 +19,7 @@ test "the costs add up to the slowdown, whoever follows, rests or goes unmeasure
   passage = quartet.passage_of(
     quartet.play(seed).filter(note => not last_leaves_early or note.player != 3 or note.beat < 10)
   )
-  found = following.estimate(passage)
+  found = following_in(passage)
   whole = slowdown.estimate(passage, found, quartet.network()) else panic("three are measured")
   parts = costs_in(passage, found, quartet.network()).filter_map(cost => cost.added?.ms.value.units)
   expect parts.size == if last_leaves_early { 3 } else { 6 }

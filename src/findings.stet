@@ -3,6 +3,7 @@ import math
 import ./costs { Cost }
 import ./following { Following }
 import ./leaders { Contest, GroupVerdict, Pair }
+import ./metronome { ClickTakes }
 import ./network { Network }
 import ./passages { Passage }
 import ./slowdown
@@ -56,12 +57,19 @@ pub fn Findings.leader(self) -> Player? {
 
 pub fn Findings.added_ms(self) -> Estimate? { @group?.delay?.ms }
 
-pub fn analyze(passage: Passage, network: Network, extras: Extras) -> Findings {
+pub fn analyze(
+  passage: Passage,
+  click_takes: ClickTakes,
+  network: Network,
+  extras: Extras,
+) -> Findings {
+  from passage
+
   // The leaders are the ones that were worked out for this passage's players.
   claim identical(result.passage, passage)
-  claim before following.estimate(analyzed) { analyzed == passage }
+  claim before following.estimate(analyzed, _) { analyzed == passage }
   claim if result.group is some(group) {
-    any following.estimate(_) returned fitted {
+    any following.estimate(_, _) returned fitted {
       group.verdict == leaders.group_verdict(passage.players, fitted)
         and group.pairs == leaders.pairs(passage.players, fitted)
     }
@@ -69,7 +77,7 @@ pub fn analyze(passage: Passage, network: Network, extras: Extras) -> Findings {
 
   // The leader is never anyone whose lead is in doubt.
   claim if result.leader() is some(named) {
-    any following.estimate(_) returned fitted {
+    any following.estimate(_, _) returned fitted {
       leaders.is_ahead_of_all(named, passage.players, fitted)
     }
   }
@@ -84,7 +92,7 @@ pub fn analyze(passage: Passage, network: Network, extras: Extras) -> Findings {
   speed = tempo.summarize(passage.takes.map((_, played) => played.lengths[..]))
   if passage.is_solo() { return Findings { passage, speed } }
 
-  strengths = following.estimate(passage)
+  strengths = following.estimate(passage, click_takes)
   pairs = leaders.pairs(passage.players, strengths)
   verdict = leaders.group_verdict(passage.players, strengths)
   added_ms = slowdown.estimate(passage, strengths, network)

@@ -1,8 +1,8 @@
 // How strongly each player follows each other one in a passage: the fraction of the lateness that
 // they hear by which they put off their next note.
 import ./intervals { Interval }
-import ./lilts { Lilt, Place }
-import ./metronome
+import ./lilts { Place }
+import ./metronome { ClickTakes }
 import ./paces { Spread }
 import ./passages { Passage }
 import ./regression { Jitter, Observation }
@@ -39,8 +39,7 @@ pub data Link { listener: Player, other: Player, shared_notes: Size, strength: S
 pub data Following {
   links: List<Link>,
   jitter: Jitter = :inferred,
-  lilt: Lilt = Lilt {},
-  held_takes: Set<Size> = Set(),  // those that were played to a metronome
+  click_takes: ClickTakes = Set(),
 }
 
 pub fn Following.link(self, listener: Player, other: Player) -> read Link {
@@ -51,11 +50,10 @@ pub fn Following.link(self, listener: Player, other: Player) -> read Link {
 // A player's jitter is inferred from how their errors alternate. Rubato hides that, so the margins
 // always allow for as much as may have gone unnoticed. A lilt that everyone shares mimics it, so
 // if any bending is found, they have to allow for any jitter.
-pub fn estimate(passage: Passage) -> Following {
+pub fn estimate(passage: Passage, click_takes: ClickTakes) -> Following {
   claim before settle(fitted, _) { fitted == passage }
 
-  lilt = lilts.find(passage.stretches().map(stretch => stretch[..]))
-  unfitted = Following { links: [], lilt, held_takes: metronome.held_takes(passage, lilt) }
+  unfitted = Following { links: [], click_takes }
   found = settle(passage, unfitted)
   if found.is_bent(passage) {
     settle(passage, Following { ..unfitted, jitter: :unknown })
@@ -67,7 +65,7 @@ pub fn estimate(passage: Passage) -> Following {
 // To a metronome, the players' shared slips are just their corrections toward it.
 fn Following.is_bent(self, passage: Passage) -> Bool {
   var slips = @slips(passage, @trends(passage)).0
-  slips.retain(stretch => not @held_takes.has(stretch[0].take_number))
+  slips.retain(stretch => not @click_takes.has(stretch[0].take_number))
   rubato.is_found(slips)
 }
 
@@ -101,10 +99,10 @@ fn Following.trends(self, passage: Passage) -> List<Trend> {
 
 // The slips are without the players' own paces in each take, whose spread is returned too.
 fn Following.slips(self, passage: Passage, trends: [Trend]) -> (Slips, Spread) {
-  var slips = rubato.slips(passage.takes, trends, interval => @uncorrected(interval), @lilt)
+  var slips = rubato.slips(passage.takes, trends, interval => @uncorrected(interval), passage.lilt)
 
   // The paces only show once the corrections are known, and those toward a click never are.
-  is_unknown = passage.takes.size > 1 and (@links.is_empty() or not @held_takes.is_empty())
+  is_unknown = passage.takes.size > 1 and (@links.is_empty() or not @click_takes.is_empty())
   spread = if is_unknown { paces.unknown } else { paces.spread(slips) }
   paces.take_out(edit slips, spread)
   (slips, spread)
@@ -135,7 +133,7 @@ fn Following.refitted(self, passage: Passage) -> Following {
 
   // Tracing the bend only adds noise where none was found.
   ahead = if @jitter == :unknown { slips.flat_map(stretch => rubato.ahead(stretch)) } else { none }
-  steps = steps_of(passage, trends, ahead, @lilt, @held_takes)
+  steps = steps_of(passage, trends, ahead, @click_takes)
   is_broken_up = is_mostly_short(passage.stretches())
   Following {
     links: passage.players.flat_map(listener => {
@@ -148,8 +146,7 @@ fn Following.refitted(self, passage: Passage) -> Following {
       }
     }),
     jitter: @jitter,
-    lilt: @lilt,
-    held_takes: @held_takes,
+    click_takes: @click_takes,
   }
 }
 
@@ -189,8 +186,7 @@ fn steps_of(
   passage: Passage,
   trends: [Trend],
   ahead: List<Ahead>?,
-  lilt: Lilt,
-  held_takes: Set<Size>,
+  click_takes: ClickTakes,
 ) -> List<Step> {
   claim are_steps_in(result, passage)
 
@@ -201,7 +197,7 @@ fn steps_of(
       trend = trends[stretch_count]
       stretch_count += 1
       first = steps.size
-      offsets = if held_takes.has(take_number) { metronome.offsets(stretch) } else { none }
+      offsets = if click_takes.has(take_number) { metronome.offsets(stretch) } else { none }
 
       for together in by_position(stretch) {
         block = uncertainty.block_of(position, position_count)
@@ -214,7 +210,7 @@ fn steps_of(
             ahead: if ahead is some(all) { all[steps.size] } else { [] },
             opens_stretch: interval.from.beat == stretch[0].from.beat,
             take_number,
-            place: lilt.place_of(interval.from.beat),
+            place: passage.lilt.place_of(interval.from.beat),
             block,
           })
         }

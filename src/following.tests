@@ -1,5 +1,5 @@
 import math
-import ./helpers { duet, note }
+import ./helpers { duet, following_in, note }
 import ./intervals
 import ./leaders
 import ./simulation { Ensemble, Expression, equals, in_bars, led_by_first, uneven_equals }
@@ -34,13 +34,13 @@ test "a quartet's twelve strengths are recovered" {
   habit = each(Habit.all)
   ensemble = with_habit(habit)
   widest: uncertainty.Margin = if habit == :one_unsteady { 0.13 } else { 0.12 }
-  links = estimate(ensemble.passage(seed: 1)).links
+  links = following_in(ensemble.passage(seed: 1)).links
   expect links.size == 12
   expect links.all(link => link.error(ensemble) < 0.1 and link.estimate().margin <= widest)
 }
 
 fn links_of_40(ensemble: Ensemble) -> List<Link> {
-  List.filled_by(40, seed => estimate(ensemble.passage(seed))).flat_map(found => found.links)
+  List.filled_by(40, seed => following_in(ensemble.passage(seed))).flat_map(found => found.links)
 }
 
 fn misses(links: [Link], ensemble: Ensemble) -> Int {
@@ -100,8 +100,8 @@ test "ordinary playing loses hardly any notes as doubtful" {
 test "the wrong delay doesn't change a strength, so a rest can't be counting as a lateness of zero" {
   ensemble = Ensemble { follows: led_by_first(), rest_chance: 0.2 }
   played = ensemble.play(seed: 1)
-  right = estimate(ensemble.passage_of(played))
-  wrong = estimate(Ensemble { ..ensemble, delay_ms: 0 }.passage_of(played))
+  right = following_in(ensemble.passage_of(played))
+  wrong = following_in(Ensemble { ..ensemble, delay_ms: 0 }.passage_of(played))
   for link in right.links {
     expect (link.estimate().value - wrong.link(link.listener, link.other).estimate().value).abs()
       <= 0.01
@@ -127,7 +127,7 @@ test "no gap in a part makes an unsteady player seem to follow more than they do
   ensemble = Ensemble { follows, jitter: [0.015, 0.004, 0.004, 0.004], beats: 6000 }.with_gaps(
     each(Gaps.all)
   )
-  found = List.filled_by(5, seed => estimate(ensemble.passage(seed)))
+  found = List.filled_by(5, seed => following_in(ensemble.passage(seed)))
   links = found.flat_map(following => following.links.filter(link => link.listener == 0))
   excess = math.sum_of(links, link => F64(link.estimate().value) - follows[0][link.other])
   expect excess / F64(found.size) < 0.03
@@ -145,7 +145,7 @@ test "a player with too few notes isn't measured, and the rest still are" {
   last_beat = each(20, 21)
   played =
     ensemble.play(seed: 1).filter(note => note.player != 3 or note.beat.to_int(:down) <= last_beat)
-  found = estimate(ensemble.passage_of(played))
+  found = following_in(ensemble.passage_of(played))
   expect found.link(listener: 3, other: 0).shared_notes == last_beat - 1
   expect (found.link(listener: 3, other: 0).strength is :too_few_notes) == (last_beat == 20)
   expect found.link(listener: 1, other: 0).strength is :measured(_)
@@ -154,7 +154,7 @@ test "a player with too few notes isn't measured, and the rest still are" {
 test "a strength counts only the blocks in which both play" {
   ensemble = Ensemble { follows: equals(0.2), beats: 161 }
   played = ensemble.play(seed: 1).filter(note => note.player != 3 or note.beat <= 24)
-  found = estimate(ensemble.passage_of(played))
+  found = following_in(ensemble.passage_of(played))
   expect found.link(listener: 0, other: 3).strength is :measured(Resampled { blocks_used: 3, .. })
   expect found.link(listener: 0, other: 1).strength is :measured(Resampled { blocks_used: 20, .. })
 }
@@ -166,7 +166,7 @@ fn measured_around_cameo(beats: Int, first: Int, length: Int) -> Int {
     note.player != 3 or first <= note.beat.to_int(:down) < first + length
   })
 
-  estimate(ensemble.passage_of(played)).links
+  following_in(ensemble.passage_of(played)).links
     .count(link => link.listener != 3 and link.other != 3 and link.strength is :measured(_))
 }
 
@@ -204,7 +204,7 @@ test "a row has the interval's length, who was heard, how late, and the timing c
 test "two who never play on the same beat aren't compared" {
   ensemble = Ensemble { follows: equals(0.2, size: 2), beats: 100, notes_per_beat: 2 }
   played = ensemble.play(seed: 1).filter(note => (note.beat % 1 == 0) == (note.player == 0))
-  links = estimate(ensemble.passage_of(played)).links
+  links = following_in(ensemble.passage_of(played)).links
   expect links.all(link => link.shared_notes == 0 and link.strength is :too_few_notes)
 }
 
@@ -212,12 +212,12 @@ test "machine-perfect timing says nothing about following" {
   passage = Ensemble { follows: equals(0.0, size: 2), delay_ms: each(0, 30) }.passage_of(
     duet(1, 50, start_ms: 0)
   )
-  expect estimate(passage).links.all(link => link.strength is :inseparable)
+  expect following_in(passage).links.all(link => link.strength is :inseparable)
 }
 
 test "fitting goes on until the strengths have settled, even for very short takes" {
   passage = Ensemble { follows: led_by_first(), beats: 8, take_count: 40 }.passage(seed: 1)
-  found = estimate(passage)
+  found = following_in(passage)
   for link in found.refitted(passage).links {
     expect link.strength is :measured(again)
       and found.link(link.listener, link.other).strength is :measured(first)
@@ -237,7 +237,7 @@ test "no machine's parts get a strength from rounding, at any tempo or distance 
   })
 
   passage = Ensemble { follows: equals(0.0, size: 3) }.passage_of(played)
-  expect estimate(passage).links.all(link => link.strength is :inseparable)
+  expect following_in(passage).links.all(link => link.strength is :inseparable)
 }
 
 test "a lateness has to vary by over 2 ms, and one that doesn't leaves the others measured" {
@@ -251,7 +251,7 @@ test "a lateness has to vary by over 2 ms, and one that doesn't leaves the other
       doubled.time + units.Seconds.units(if at * at % 13 < 4 { micros } else { 0 })
   }
 
-  found = estimate(trio.passage_of(played))
+  found = following_in(trio.passage_of(played))
   expect (found.link(listener: 1, other: 0).strength is :inseparable) == (micros == 2000)
   expect found.link(listener: 1, other: 2).strength is :measured(_)
 }
@@ -294,13 +294,13 @@ test "no lilt makes a leader, and a plain one hardly moves a strength" (
     seconds_early: F64(ms) / 1000.0,
   }
 
-  found = estimate(Ensemble { ..plain, lilt }.passage(seed: 1))
+  found = following_in(Ensemble { ..plain, lilt }.passage(seed: 1))
   expect leaders.pairs([0, 1, 2], found)
     .all(pair => pair.difference is not none and pair.leader() is none)
 
   // A slight lilt may go unnoticed, and one that everyone shares counts as bending the tempo.
   if ms.abs() < 30 or lilt.players.size == 3 { return }
-  without = estimate(plain.passage(seed: 1))
+  without = following_in(plain.passage(seed: 1))
   for link in found.links {
     moved = link.estimate().value - without.link(link.listener, link.other).estimate().value
     expect 2.0 * F64(moved.abs()) <= F64(link.estimate().margin)

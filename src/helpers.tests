@@ -1,7 +1,9 @@
 // Delays, notes and strengths for the tests of several modules.
 import ./following { Following, Link }
 import ./intervals { Interval }
+import ./metronome
 import ./notes { Note }
+import ./passages { Passage }
 import ./slowdown { Replays, Slowdown }
 import ./tempo { Stretch }
 import ./uncertainty { Resampled, Slack }
@@ -34,6 +36,11 @@ pub fn stretch_of(player: Player, lengths_ms: [Int], beats_each: Int = 1) -> Str
   }
 
   played
+}
+
+// For a rehearsal that has just this passage.
+pub fn following_in(passage: Passage) -> Following {
+  following.estimate(passage, metronome.find([passage])[0])
 }
 
 // Exact strengths, by listener. Leaving a block out moves the one from player 3 to player 0 by

@@ -1,4 +1,4 @@
-import ./helpers { exactly }
+import ./helpers { exactly, following_in }
 import ./simulation { Ensemble, Expression, Strengths, equals, led_by_first, led_by_last }
 import ./uncertainty { Figure, Margin }
 
@@ -17,7 +17,7 @@ test leader_of {
 const quartet: List<Player> = [0, 1, 2, 3]
 
 fn played(follows: Strengths) -> Following {
-  following.estimate(Ensemble { follows, beats: 1000 }.passage(seed: 1))
+  following_in(Ensemble { follows, beats: 1000 }.passage(seed: 1))
 }
 
 test "a player whom the rest follow leads each of them, and the group" {
@@ -48,7 +48,7 @@ test "someone who is most followed doesn't lead the group if they follow another
 test "the group has no verdict if a pair is unmeasured, or there's only one player" {
   ensemble = Ensemble { follows: led_by_first() }
   notes = ensemble.play(seed: 1).filter(note => note.player != 3 or note.beat < 10)
-  found = following.estimate(ensemble.passage_of(notes))
+  found = following_in(ensemble.passage_of(notes))
   expect pairs(quartet, found).map(pair => pair.leader()) == [0, 0, none, none, none, none]
   expect group_verdict(quartet, found) == :unmeasured
   expect group_verdict([0], found) == :unmeasured
@@ -63,7 +63,7 @@ test "equals are seldom given a leader, despite a longer delay, unsteadiness or 
     Ensemble { ..even, jitter: [0.015, 0.0, 0.0, 0.0] },
     Ensemble { ..even, wrong_time_chance: 0.02 },
   )
-  rehearsals = List.filled_by(50, seed => following.estimate(ensemble.passage(seed)))
+  rehearsals = List.filled_by(50, seed => following_in(ensemble.passage(seed)))
   expect rehearsals.sum(found => pairs(quartet, found).count(pair => pair.leader() is not none))
     <= 8
   expect rehearsals.count(found => group_verdict(quartet, found) is :led(_)) <= 1
@@ -99,12 +99,12 @@ test verdict_with {
 
 test "rubato doesn't make a leader of the steadier of two equals" {
   duo = Ensemble { follows: equals(0.3, size: 2), jitter: [0.015, 0.004], rubato: 0.02 }
-  expect pairs([0, 1], following.estimate(duo.passage(seed: 1)))[0].leader() is none
+  expect pairs([0, 1], following_in(duo.passage(seed: 1)))[0].leader() is none
 }
 
 test "a real leader is still found, whatever expression the players share" {
   ensemble = Ensemble { follows: led_by_first(), beats: 3000 }.with_expression(each(Expression.all))
-  found = following.estimate(ensemble.passage(seed: 1))
+  found = following_in(ensemble.passage(seed: 1))
   expect pairs(quartet, found).map(pair => pair.leader()) == [0, 0, 0, none, none, none]
   expect group_verdict(quartet, found) is :led(Contest { player: 0, .. })
 }
@@ -120,7 +120,7 @@ test "the leader is named when the takes are at 80 and at 120 beats a minute" {
   }
 
   for seed in 0..40 {
-    found = following.estimate(ensemble.passage(seed))
+    found = following_in(ensemble.passage(seed))
     expect group_verdict(quartet, found) is :led(Contest { player: 0, .. })
   }
 }

@@ -4,6 +4,7 @@ import io
 import system
 import ./findings
 import ./following
+import ./metronome
 import ./network
 import ./notes
 import ./passages
@@ -54,7 +55,7 @@ fn mixed_clocks(file: cli.File, recording_name: Str) -> Failure {
 
 fn run(options: Options) {
   // What's proved of the gathered passages holds of all that's analyzed.
-  claim before following.estimate(passage) {
+  claim before following.estimate(passage, _) {
     any passages.gather(_, _, _, longest_note) returned gathered {
       gathered.has(passage) and longest_note == options.longest_note
     }
@@ -68,7 +69,7 @@ fn run(options: Options) {
 
   // What's printed of a passage is what was found in it, with the same players.
   claim before report.passage_text(shown, shown_delays) {
-    any findings.analyze(_, used_delays, _) returned found {
+    any findings.analyze(_, _, used_delays, _) returned found {
       identical(shown, found) and shown_delays == used_delays
     }
   }
@@ -95,9 +96,10 @@ fn run(options: Options) {
   }
 
   gathered = passages.gather(all_takes, marked, connections, options.longest_note)
+  click_takes = metronome.find(gathered)
   var all_findings = List<findings.Findings>()
-  for passage in gathered {
-    found = findings.analyze(passage, connections, extras)
+  for at, passage in gathered {
+    found = findings.analyze(passage, click_takes[at], connections, extras)
     texts.push(report.passage_text(found, connections))
     all_findings.push(found)
   }

@@ -10,6 +10,7 @@ import ./least_squares { Products }
 import ./lilts { Lilt }
 import ./passages { Passage }
 import ./tempo { Stretch }
+import ./units { TakeNumber }
 
 // The share of its distance from the click that the group may still have one point later.
 const shares_kept = [0.0, 0.35, 0.6, 0.8]
@@ -38,21 +39,21 @@ const settling = [0.5, 0.85]
 
 // The log-likelihood of some playing for each jitter ratio, if it's free, and for each of those
 // with each of `shares_kept`, if it's to a click.
-type Likelihoods { free: List<F64>, held: List<F64> }
+type Likelihoods { free: List<F64>, to_click: List<F64> }
 
 fn Likelihoods.new() -> Likelihoods {
   Likelihoods {
     free: List.filled(jitter_ratios.size, 0.0),
-    held: List.filled(shares_kept.size * jitter_ratios.size, 0.0),
+    to_click: List.filled(shares_kept.size * jitter_ratios.size, 0.0),
   }
 }
 
 fn Likelihoods.add(edit self, other: Likelihoods) {
   for at, edit fit in @free { fit += other.free[at] }
-  for at, edit fit in @held { fit += other.held[at] }
+  for at, edit fit in @to_click { fit += other.to_click[at] }
 }
 
-fn Likelihoods.evidence(self) -> F64 { best(@held) - best(@free) }
+fn Likelihoods.evidence(self) -> F64 { best(@to_click) - best(@free) }
 
 // The more takes there are, the likelier one of them is to look steady by chance.
 fn Likelihoods.is_plain(self, among: Size) -> Bool { @evidence() > beyond_chance + F64(among).ln() }
@@ -61,10 +62,41 @@ fn best(likelihoods: [F64]) -> F64 {
   likelihoods.max_by(fit => fit) else panic("there are several ratios")
 }
 
+// The takes in which a passage was played to a metronome.
+pub type ClickTakes = Set<TakeNumber>
+
+// For each passage. A solo isn't judged, since nobody follows anyone in it.
+pub fn find(all: [Passage]) -> List<ClickTakes> {
+  known = across_passages(all)
+  all.map(passage => if passage.is_solo() { ClickTakes() } else { within_passage(passage, known) })
+}
+
+// Takes that are too short to tell alone are judged together, and beside one that's plainly to a
+// click, they need only not speak against it.
+fn within_passage(passage: Passage, known: ClickTakes) -> ClickTakes {
+  var by_take = Map<TakeNumber, Likelihoods>()
+  for number, played in passage.takes {
+    if played.outlines.is_empty() { continue }
+    by_take[number] = likelihoods_of_all(played.stretches, passage.lilt)
+  }
+
+  var found = ClickTakes(), others = Likelihoods.new()
+  for number, likelihoods in by_take {
+    if known.has(number) or likelihoods.is_plain(among: by_take.size) {
+      found.add(number)
+    } else {
+      others.add(likelihoods)
+    }
+  }
+
+  needed = if found.is_empty() { beyond_chance } else { -beyond_chance / 2.0 }
+  if others.evidence() > needed { Set.of(by_take.keys()) } else { found }
+}
+
 // The takes that keep to one click through several passages, each of which may be too short to
 // tell.
-pub fn steady_throughout(all: [Passage]) -> Set<Size> {
-  var by_take = Map<Size, List<read Stretch>>(), steady = Set<Size>()
+fn across_passages(all: [Passage]) -> ClickTakes {
+  var by_take = Map<TakeNumber, List<read Stretch>>(), found = ClickTakes()
   for passage in all {
     for number, played in passage.takes {
       for stretch in played.stretches { by_take.get_or_insert(number, []).push(stretch) }
@@ -77,10 +109,10 @@ pub fn steady_throughout(all: [Passage]) -> Set<Size> {
     if runs.size == stretches.size { continue }
     lilt = lilts.find(runs.map(run => run[..]))
     likelihoods = likelihoods_of_all(runs, lilt)
-    if likelihoods.is_plain(among: by_take.size) { steady.add(number) }
+    if likelihoods.is_plain(among: by_take.size) { found.add(number) }
   }
 
-  steady
+  found
 }
 
 // Joins each stretch to the one before if they meet, which they don't at a pause.
@@ -95,29 +127,6 @@ fn joined(stretches: [read Stretch]) -> List<Stretch> {
   }
 
   runs
-}
-
-// Returns their numbers. Takes that are too short to tell alone are judged together, and beside one
-// that's plainly to a click, they need only not speak against it.
-pub fn held_takes(passage: Passage, lilt: Lilt) -> Set<Size> {
-  var by_take = Map<Size, Likelihoods>()
-  for number, played in passage.takes {
-    if not played.outlines.is_empty() {
-      by_take[number] = likelihoods_of_all(played.stretches, lilt)
-    }
-  }
-
-  var held = Set<Size>(), others = Likelihoods.new()
-  for number, likelihoods in by_take {
-    if passage.steady_takes.has(number) or likelihoods.is_plain(among: by_take.size) {
-      held.add(number)
-    } else {
-      others.add(likelihoods)
-    }
-  }
-
-  needed = if held.is_empty() { beyond_chance } else { -beyond_chance / 2.0 }
-  if others.evidence() > needed { Set.of(by_take.keys()) } else { held }
 }
 
 // How many seconds after the steady beat that fits the stretch best each of its intervals starts.
@@ -170,13 +179,13 @@ fn likelihoods_of(stretch: Stretch, lilt: Lilt) -> Likelihoods {
   path = path_of(stretch, lilt)
   if path.size < min_points { return Likelihoods.new() }
   free = jitter_ratios.map(ratio => log_likelihood(path, kept: 1.0, ratio: ratio))
-  held = if sways(path) {
+  to_click = if sways(path) {
     shares_kept.flat_map(_ => free.map(fit => fit - beyond_chance))
   } else {
     shares_kept.flat_map(kept => jitter_ratios.map(ratio => log_likelihood(path, kept, ratio)))
   }
 
-  Likelihoods { free, held }
+  Likelihoods { free, to_click }
 }
 
 // Rubato comes back to a steady beat too, but it does so once a phrase. So two points a phrase

@@ -2,8 +2,8 @@ import ./simulation { Ensemble, equals, led_by_first }
 
 fn times_found(ensemble: Ensemble) -> Int {
   List
-    .filled_by(100, seed => held_takes(ensemble.passage(seed), Lilt {}))
-    .count(held => not held.is_empty())
+    .filled_by(100, seed => find([ensemble.passage(seed)])[0])
+    .count(found => not found.is_empty())
 }
 
 test "free playing is seldom put down to a metronome" {

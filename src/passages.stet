@@ -1,6 +1,6 @@
 // Gathers all that was played of each passage, from every take.
 import ./intervals { Interval, is_faithful }
-import ./metronome
+import ./lilts { Lilt }
 import ./network { Network }
 import ./notes { Note }
 import ./outliers { Doubtful }
@@ -41,7 +41,7 @@ pub data Passage {
   doubtful_count: Int,  // how many notes aren't measured, since their times may be wrong
   whole_beats: Int,  // how many whole beats anyone starts a note in, over all takes
   whole_beats_by_player: Map<Player, Int>,
-  steady_takes: Set<Size>,  // those that keep to one metronome through several passages
+  lilt: Lilt,
 }
 
 pub fn Passage.is_solo(self) -> Bool { @players.size == 1 }
@@ -132,10 +132,7 @@ pub fn gather(
     }
   }
 
-  var gathered = by_number.values().sorted_by(passage => passage.first_beat)
-  steady_takes = metronome.steady_throughout(gathered)
-  for edit passage in gathered { passage.steady_takes = steady_takes }
-  gathered
+  by_number.values().sorted_by(passage => passage.first_beat)
 }
 
 // Who played what in each passage, by its number.
@@ -210,6 +207,8 @@ fn Passage.add_sections(
     stretch = measurable(section.intervals, doubtful[at], longest_note)
     if not stretch.is_empty() { played.stretches.push(stretch) }
   }
+
+  @lilt = lilts.find(@stretches().map(stretch => stretch[..]))
 }
 
 // A gap that ends in another passage may be mostly at that one's tempo.
@@ -269,7 +268,7 @@ fn unplayed(name: Str, note: Note) -> Passage {
     doubtful_count: 0,
     whole_beats: 0,
     whole_beats_by_player: Map(),
-    steady_takes: Set(),
+    lilt: Lilt {},
   }
 }
 

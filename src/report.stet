@@ -232,9 +232,9 @@ fn tempo_line(speed: Tempo) -> Text {
 }
 
 fn metronome_line(found: Following, take_count: Size) -> Text {
-  held = found.held_takes.size
-  if held == 0 or not found.links.any(link => link.strength is :measured(_)) { return "" }
-  takes_meant = if held == take_count { "" } else { " in {held} of the {take_count} takes" }
+  count = found.click_takes.size
+  if count == 0 or not found.links.any(link => link.strength is :measured(_)) { return "" }
+  takes_meant = if count == take_count { "" } else { " in {count} of the {take_count} takes" }
   line("The beat is as steady as a metronome's{takes_meant}, and delay can't slow that.")
 }
 

@@ -1,5 +1,6 @@
 import ./findings { Extras }
 import ./helpers { duet, note, slowdown_of }
+import ./metronome
 import ./network
 import ./notes { Note }
 import ./passages
@@ -11,8 +12,9 @@ import ./takes
 import ./uncertainty { Estimate, Figure, Margin }
 import ./units { Beats, Time }
 
+// For a rehearsal that has just this passage.
 fn findings_of(passage: Passage, connections: Network, extras: Extras = Extras {}) -> Findings {
-  findings.analyze(passage, connections, extras)
+  findings.analyze(passage, metronome.find([passage])[0], connections, extras)
 }
 
 fn text_of(passage: Passage, connections: Network, extras: Extras = Extras {}) -> Text {
@@ -163,8 +165,11 @@ fn passage_reports(
 ) -> List<Text> {
   marked = score.read("beat,mark,name\n{marks}") catch e { panic("{e.message}") }
   connections = ensemble.network()
-  passages.gather(takes.split(played, marked), marked, connections, longest_note)
-    .map(passage => text_of(passage, connections, extras))
+  gathered = passages.gather(takes.split(played, marked), marked, connections, longest_note)
+  click_takes = metronome.find(gathered)
+  List.filled_by(gathered.size, at => {
+    passage_text(findings.analyze(gathered[at], click_takes[at], connections, extras), connections)
+  })
 }
 
 fn report_of(ensemble: Ensemble, extras: Extras = Extras {}, seed: Int = 1) -> Text {

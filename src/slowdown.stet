@@ -57,15 +57,17 @@ pub fn measure(passage: Passage, found: Following, network: Network) -> Slowdown
   beats = math.sum_of(outlines_of(passage), outline => outline.beats())
 
   // Delay can't slow a metronome, so it only costs those takes their settling in.
-  free = outlines_of(passage, except: found.held_takes)
-  lag = F64(found.held_takes.size) * most_delays_behind_a_click * F64(network.longest_delay())
+  free = outlines_of(passage, except: found.click_takes)
+  click_lag =
+    F64(found.click_takes.size) * most_delays_behind_a_click * F64(network.longest_delay())
   whole = ms_per_beat(free, beats, network, strengths, strength => strength.whole)
   weakest =
     ms_per_beat(free, beats, network, still_following(strengths), strength => strength.least())
   strongest = ms_per_beat(free, beats, network, strengths, strength => strength.most())
 
   // The others may follow an unmeasured player who follows nobody, and so holds them in tempo.
-  if_held = ms_per_beat(free, beats, network, following_if_held(found), strength => strength.whole)
+  if_led =
+    ms_per_beat(free, beats, network, with_unmeasured_leaders(found), strength => strength.whole)
   fitted = Resampled {
     whole,
     without: List.filled_by(block_count, block => {
@@ -77,7 +79,7 @@ pub fn measure(passage: Passage, found: Following, network: Network) -> Slowdown
   slack = Slack.reaching([min(weakest, whole), strongest], from: whole)
   figure = try Resampled { ..fitted, slack }.estimate()
   Slowdown {
-    ms: try figure.widened(max(whole - if_held, 0.0) + 1000.0 * lag / beats),
+    ms: try figure.widened(max(whole - if_led, 0.0) + 1000.0 * click_lag / beats),
     replays: Replays { fitted, weakest, strongest },
   }
 }
@@ -95,7 +97,7 @@ fn outlines_of(passage: Passage, except: Set<TakeNumber> = Set()) -> List<read O
 // By listener, and then by the player whom they hear.
 type Strengths = Map<(Player, Player), Resampled>
 
-// Half of a pair is left out too, or its unmeasured player would count as a metronome.
+// Half of a pair is left out too, or its unmeasured player would seem to follow nobody.
 fn mutual_strengths(found: Following) -> Strengths {
   var strengths = Strengths()
   for link in found.links {
@@ -128,7 +130,7 @@ fn still_following(strengths: Strengths) -> Strengths {
 
 // Adds any following of a player whose own response wasn't measured. If they have too few notes
 // even for that, they may still be followed.
-fn following_if_held(found: Following) -> Strengths {
+fn with_unmeasured_leaders(found: Following) -> Strengths {
   var strengths = mutual_strengths(found), measured = Set<Player>()
   for link in found.links {
     if link.strength is :measured(_) { measured.add(link.listener) }

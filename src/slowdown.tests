@@ -1,10 +1,10 @@
-import ./helpers { exactly, note }
+import ./helpers { exactly, following_in, note }
 import ./score
 import ./simulation { Ensemble, Expression, equals, in_bars, led_by_first, unsteady_led_quartet }
 import ./takes
 
 fn slowdown_in(passage: Passage, ensemble: Ensemble) -> Estimate? {
-  estimate(passage, following.estimate(passage), ensemble.network())
+  estimate(passage, following_in(passage), ensemble.network())
 }
 
 fn estimated(ensemble: Ensemble, seed: Int = 1) -> Estimate {
