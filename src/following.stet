@@ -6,7 +6,8 @@ import ./metronome { ClickTakes }
 import ./paces { Spread }
 import ./passages { Passage }
 import ./regression { Jitter, Observation }
-import ./rubato { Ahead, Slips }
+import ./rubato { Ahead }
+import ./slips { Slips }
 import ./tempo { Stretch, Trend, by_position }
 import ./uncertainty { Block, Resampled }
 import ./units { Player, Seconds }
@@ -64,9 +65,9 @@ pub fn estimate(passage: Passage, click_takes: ClickTakes) -> Following {
 
 // To a metronome, the players' shared slips are just their corrections toward it.
 fn Following.is_bent(self, passage: Passage) -> Bool {
-  var slips = @slips(passage, @trends(passage)).0
-  slips.retain(stretch => not @click_takes.has(stretch[0].take_number))
-  rubato.is_found(slips)
+  var all_slips = @slips(passage, @trends(passage)).0
+  all_slips.retain(stretch => not @click_takes.has(stretch[0].take_number))
+  rubato.is_found(all_slips)
 }
 
 // The tempo that the players intended is what's left when their corrections are taken out, and the
@@ -99,13 +100,14 @@ fn Following.trends(self, passage: Passage) -> List<Trend> {
 
 // The slips are without the players' own paces in each take, whose spread is returned too.
 fn Following.slips(self, passage: Passage, trends: [Trend]) -> (Slips, Spread) {
-  var slips = rubato.slips(passage.takes, trends, interval => @uncorrected(interval), passage.lilt)
+  var all_slips =
+    slips.measure(passage.takes, trends, interval => @uncorrected(interval), passage.lilt)
 
   // The paces only show once the corrections are known, and those toward a click never are.
   is_unknown = passage.takes.size > 1 and (@links.is_empty() or not @click_takes.is_empty())
-  spread = if is_unknown { paces.unknown } else { paces.spread(slips) }
-  paces.take_out(edit slips, spread)
-  (slips, spread)
+  spread = if is_unknown { paces.unknown } else { paces.spread(all_slips) }
+  paces.take_out(edit all_slips, spread)
+  (all_slips, spread)
 }
 
 fn Following.uncorrected(self, interval: Interval) -> F64 {
@@ -128,11 +130,16 @@ fn Following.correction(self, interval: Interval) -> F64 {
 
 fn Following.refitted(self, passage: Passage) -> Following {
   trends = @trends(passage)
-  (slips, pace_spread) = @slips(passage, trends)
-  most_rubato = rubato.most(slips)
+  (all_slips, pace_spread) = @slips(passage, trends)
+  most_rubato = rubato.most(all_slips)
 
   // Tracing the bend only adds noise where none was found.
-  ahead = if @jitter == :unknown { slips.flat_map(stretch => rubato.ahead(stretch)) } else { none }
+  ahead = if @jitter == :unknown {
+    all_slips.flat_map(stretch => rubato.ahead(stretch))
+  } else {
+    none
+  }
+
   steps = steps_of(passage, trends, ahead, @click_takes)
   is_broken_up = is_mostly_short(passage.stretches())
   Following {

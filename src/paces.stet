@@ -5,7 +5,7 @@
 // they follow. Giving everyone a free pace in each take would cure that, but would fake following
 // in short takes. So the paces are only as free as they're found to be.
 import math
-import ./rubato { Slips }
+import ./slips { Slips, Total }
 import ./units { Player, TakeNumber }
 
 // The variance of a player's own beat from take to take, as a multiple of that of their slip in one
@@ -18,10 +18,6 @@ pub const unknown: Spread = 100.0
 // In standard errors.
 const beyond_chance = 4.0
 
-type Total { seconds: F64 = 0.0, beats: F64 = 0.0, squares: F64 = 0.0, count: Int = 0 }
-
-fn Total.pace(self) -> F64 { @seconds / @beats }
-
 // By take and player.
 type Totals = Map<(TakeNumber, Player), Total>
 
@@ -29,11 +25,7 @@ fn totals_of(all: Slips) -> Totals {
   var totals = Totals()
   for stretch in all {
     for slip in stretch {
-      edit total = totals.get_or_insert((slip.take_number, slip.player), Total {})
-      total.seconds += slip.seconds
-      total.beats += slip.beats
-      total.squares += slip.seconds * slip.seconds / slip.beats
-      total.count += 1
+      totals.get_or_insert((slip.take_number, slip.player), Total {}).add(slip)
     }
   }
 

@@ -1,10 +1,7 @@
 // What the players' timing errors have in common, which is how they bend the tempo together.
 import math
-import ./intervals { Interval }
-import ./lilts { Lilt, Place }
-import ./passages { PassageTake }
-import ./tempo { Trend }
-import ./units { Player, Position, TakeNumber }
+import ./slips { Slip, Slips, Total }
+import ./units { Player }
 
 // In standard errors.
 const beyond_chance = 3.0
@@ -20,58 +17,6 @@ const share_left = 0.25
 // The bend to come is summed in three ways, in which a beat counts for this much of the one before.
 // A mix of them suits a phrase of any usual length.
 const fading = [0.6, 0.78, 0.88]
-
-// How many seconds longer an interval was than its player's own pace and corrections would make it.
-pub data Slip { take_number: TakeNumber, player: Player, from: Position, beats: F64, seconds: F64 }
-
-// For each stretch, a slip for each of its intervals.
-pub type Slips = List<List<Slip>>
-
-// There's a trend for each stretch. `seconds` is an interval's length without its player's
-// corrections. With a lilt, a player has their own pace at each place in the bar.
-pub fn slips(
-  takes: Map<TakeNumber, PassageTake>,
-  trends: [Trend],
-  seconds: fn(Interval) -> F64,
-  lilt: Lilt = Lilt {},
-) -> Slips {
-  var all = Slips()
-  for take_number, played in takes {
-    for stretch in played.stretches {
-      trend = trends[all.size]
-      all.push(stretch.map(interval => Slip {
-        take_number,
-        player: interval.from.player,
-        from: interval.from.beat,
-        beats: interval.beats(),
-        seconds: seconds(interval) - trend.expected_seconds(interval),
-      }))
-    }
-  }
-
-  var totals = Map<(Player, Place), Total>()
-  for stretch in all {
-    for slip in stretch {
-      totals.get_or_insert((slip.player, lilt.place_of(slip.from)), Total {}).add(slip)
-    }
-  }
-
-  for edit stretch in all {
-    for edit slip in stretch {
-      own = totals[(slip.player, lilt.place_of(slip.from))]
-      slip.seconds -= slip.beats * own.seconds / own.beats
-    }
-  }
-
-  all
-}
-
-type Total { seconds: F64 = 0.0, beats: F64 = 0.0 }
-
-fn Total.add(edit self, slip: Slip) {
-  @seconds += slip.seconds
-  @beats += slip.beats
-}
 
 fn add_by_player(edit totals: List<Total>, slips: [Slip]) {
   for slip in slips {

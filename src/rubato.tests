@@ -1,5 +1,5 @@
 import random
-import ./helpers { note }
+import ./units { Position }
 
 // Two players slip by 10 ms on each beat, and both bend it by up to `depth` seconds.
 fn duo_slips(depth: F64, beats: Size) -> Slips {
@@ -13,22 +13,6 @@ fn duo_slips(depth: F64, beats: Size) -> Slips {
       seconds: 0.01 * rng.normal() + depth * (F64(at / 2) * math.tau / 16.0).sin(),
     }),
   ]
-}
-
-test "a player's own steady pace is no slip" {
-  var played = List<Interval>()
-  for beat in 0..8 {
-    for player, ms in [500, 510] {
-      (from, to) = (note(player, beat, beat * ms), note(player, beat + 1, (beat + 1) * ms))
-      played.push(Interval { from, to, cues: [] })
-    }
-  }
-
-  stretch: tempo.Stretch = played
-  trends = tempo.trends([stretch], interval => interval.seconds())
-  takes = Map.of_pairs([(TakeNumber(0), PassageTake { stretches: [stretch] })])
-  found = slips(takes, trends, interval => interval.seconds())
-  expect found[0].size == 16 and found[0].all(slip => slip.seconds.abs() < 1e-9)
 }
 
 test "rubato that's too slight to be found is still allowed for" {
