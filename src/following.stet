@@ -5,10 +5,11 @@ import ./lilts { Place }
 import ./metronome { ClickTakes }
 import ./paces { Spread }
 import ./passages { Passage }
-import ./regression { Jitter, Observation }
-import ./rubato { Ahead }
+import ./regression { Jitter }
+import ./rows { Columns, Step, blocks_hearing }
+import ./rubato
 import ./slips { Slips }
-import ./tempo { Stretch, Trend, by_position }
+import ./tempo { Stretch, Trend }
 import ./uncertainty { Block, Resampled }
 import ./units { Player, Seconds }
 
@@ -74,9 +75,9 @@ fn Following.is_bent(self, passage: Passage) -> Bool {
 // corrections are measured against that tempo. So the two are fitted in turn.
 fn settle(passage: Passage, take found: Following) -> Following {
   // The regression is only given rows for the passage's own intervals.
-  claim before observations(steps, _) { are_steps_in(steps, passage) }
-  claim before regression.fit(rows, _) {
-    any observations(_, _) returned made { identical(rows, made) }
+  claim before rows.observations(steps, _) { rows.are_steps_in(steps, passage) }
+  claim before regression.fit(given, _) {
+    any rows.observations(_, _) returned made { identical(given, made) }
   }
 
   for _ in 0..max_rounds {
@@ -140,7 +141,7 @@ fn Following.refitted(self, passage: Passage) -> Following {
     none
   }
 
-  steps = steps_of(passage, trends, ahead, @click_takes)
+  steps = rows.steps_of(passage, trends, ahead, @click_takes)
   is_broken_up = is_mostly_short(passage.stretches())
   Following {
     links: passage.players.flat_map(listener => {
@@ -168,66 +169,6 @@ fn is_short(stretch: Stretch) -> Bool {
   counts.all((_, count) => count <= longest_short_stretch)
 }
 
-// `change` is how many seconds longer the interval was than the group's tempo would make it.
-type Step {
-  interval: Interval,
-  change: F64,
-  after_click: F64 = 0.0,  // how many seconds after a metronome's click it starts, if there's one
-  ahead: Ahead = [],
-  opens_stretch: Bool = false,
-  take_number: Size = 0,
-  place: Place = 0,
-  block: Block,
-}
-
-spec fn are_steps_in(steps: [Step], passage: Passage) -> Bool {
-  every step in steps {
-    any _, played in passage.takes {
-      any stretch in played.stretches { stretch.has(step.interval) }
-    }
-  }
-}
-
-// `ahead` has an item for each of the passage's intervals.
-fn steps_of(
-  passage: Passage,
-  trends: [Trend],
-  ahead: List<Ahead>?,
-  click_takes: ClickTakes,
-) -> List<Step> {
-  claim are_steps_in(result, passage)
-
-  position_count = passage.stretches().sum(stretch => by_position(stretch).size)
-  var steps = List<Step>(), position = 0, stretch_count = 0
-  for take_number, played in passage.takes {
-    for stretch in played.stretches {
-      trend = trends[stretch_count]
-      stretch_count += 1
-      first = steps.size
-      offsets = if click_takes.has(take_number) { metronome.offsets(stretch) } else { none }
-
-      for together in by_position(stretch) {
-        block = uncertainty.block_of(position, position_count)
-        position += 1
-        for interval in together {
-          steps.push(Step {
-            interval,
-            change: interval.seconds() - trend.expected_seconds(interval),
-            after_click: if offsets is some(all) { all[steps.size - first] } else { 0.0 },
-            ahead: if ahead is some(all) { all[steps.size] } else { [] },
-            opens_stretch: interval.from.beat == stretch[0].from.beat,
-            take_number,
-            place: passage.lilt.place_of(interval.from.beat),
-            block,
-          })
-        }
-      }
-    }
-  }
-
-  steps
-}
-
 // The others are fitted together, so that following one isn't credited to another who's in step
 // with them.
 fn links_of(
@@ -246,8 +187,8 @@ fn links_of(
     none
   } else {
     regression.fit(
-      observations(steps, partners),
-      controls: 2 + partners.size,
+      rows.observations(steps, partners),
+      controls: Columns { partners: partners.size }.controls(),
       jitter: jitter,
       most_rubato: most_rubato,
       pace_spread: pace_spread,
@@ -288,72 +229,10 @@ fn lateness_varies(other: Player, steps: [Step]) -> Bool {
   var ranges = Map<Place, (Seconds, Seconds)>()
   for step in steps {
     lateness = step.interval.cue_from(other)?.lateness else continue
-    edit range = ranges.get_or_insert(step.place, (lateness, lateness))
+    edit range = ranges.get_or_insert(step.context.place, (lateness, lateness))
     range = (min(range.0, lateness), max(range.1, lateness))
     if range.1 - range.0 > rounding { return true }
   }
 
   false
-}
-
-// The block of each step that begins with a note by `other`.
-fn blocks_hearing(other: Player, steps: [Step]) -> List<Block> {
-  steps.filter_map(step => step.interval.lateness_of(other).map(_ => step.block))
-}
-
-// The controls are the interval's length, for a player whose own pace differs from the group's, its
-// distance from any click, and whether each partner has a note. Those last absorb the zero that
-// stands for a resting partner's lateness, so it has no effect on a strength.
-fn observations(steps: [Step], partners: [Player]) -> List<Observation> {
-  claim result.size == steps.size
-  claim every at, row in result { shows_cues(row.values, steps[at].interval, partners) }
-
-  // Jitter is only carried over from one row to the next through a note that they share.
-  claim every at, row in result {
-    row.is_linked == (at > 0 and steps[at - 1].interval.to == steps[at].interval.from)
-  }
-
-  List.filled_by(steps.size, at => {
-    Step { interval, ahead, opens_stretch, take_number, place, block, .. } = steps[at]
-    is_linked = at > 0 and steps[at - 1].interval.to == interval.from
-    Observation {
-      values: values_of(steps[at], partners),
-      ahead,
-      is_heard: partners.map(partner => interval.lateness_of(partner) is not none),
-      beats: interval.beats(),
-      is_linked,
-      opens_stretch,
-      take_number,
-      place,
-      block,
-    }
-  })
-}
-
-fn values_of(step: Step, partners: [Player]) -> List<F64> {
-  claim shows_cues(result, step.interval, partners)
-
-  var values = List.filled(2 * partners.size + 3, 0.0)
-  values[0] = step.interval.beats()
-  values[1] = step.after_click
-  for column, partner in partners {
-    lateness = step.interval.lateness_of(partner) else continue
-    values[2 + column] = 1.0
-    values[2 + partners.size + column] = lateness
-  }
-
-  values[values.size - 1] = step.change
-  values
-}
-
-// A partner with a cue is marked as playing, with that cue's lateness. One with none is marked as
-// resting, and has no lateness.
-spec fn shows_cues(values: [F64], interval: Interval, partners: [Player]) -> Bool {
-  values.size == 2 * partners.size + 3 and every column, partner in partners {
-    shown = (values[2 + column], values[2 + partners.size + column])
-    match interval.cues.first_where(cue => cue.player == partner) {
-      some(cue) => identical(shown, (1.0, F64(cue.lateness)))
-      none => identical(shown, (0.0, 0.0))
-    }
-  }
 }

@@ -1,6 +1,5 @@
 import math
 import ./helpers { duet, following_in, note }
-import ./intervals
 import ./leaders
 import ./simulation { Ensemble, Expression, equals, in_bars, led_by_first, uneven_equals }
 import ./uncertainty { Estimate }
@@ -185,20 +184,6 @@ type Few = Int where 1 <= it <= 12
 // In takes of these lengths, a beat falls in the same block each time, or in one of two.
 test "no short entry stops the rest being measured" (first: Few, length: Few) {
   expect measured_around_cameo(each(81, 161), first, length) == 6
-}
-
-test "a row has the interval's length, who was heard, how late, and the timing change" {
-  cues: List<intervals.Cue> = [intervals.Cue { player: 2, lateness: -0.25 }]
-  interval = Interval { from: note(0, 1, 0), to: note(0, 3, 1000), cues }
-  expect observations([Step { interval, change: 0.125, block: 7 }], partners: [1, 2]) == [
-    Observation {
-      values: [2.0, 0.0, 0.0, 1.0, 0.0, -0.25, 0.125],
-      is_heard: [false, true],
-      beats: 2.0,
-      is_linked: false,
-      block: 7,
-    },
-  ]
 }
 
 test "two who never play on the same beat aren't compared" {

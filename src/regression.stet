@@ -15,6 +15,7 @@ import ./lilts { Place }
 import ./paces { Spread }
 import ./rubato { Ahead }
 import ./uncertainty { Block, Slack, block_count }
+import ./units { TakeNumber }
 
 // The jitter's variance, as a multiple of what the inner beat gains in one beat. It isn't given, so
 // the fits for these are averaged. The last is well above the 9 of an unsteady player with a steady
@@ -39,13 +40,18 @@ const longest_ornament = 0.125
 
 pub data Observation {
   values: List<F64>,     // the controls, then the predictors, and last the response
-  ahead: Ahead = [],     // more controls, which stand for the rubato in the filtered response
   is_heard: List<Bool>,  // for each predictor, whether it's a lateness and not a stand-in
   beats: F64,
   is_linked: Bool,  // whether it starts on the note that ended the previous one
+  context: Context,
+}
+
+// Where an interval falls in the rehearsal.
+pub data Context {
+  take_number: TakeNumber = 0,
   opens_stretch: Bool = false,
-  take_number: Size = 0,
-  place: Place = 0,  // in the bar, if there's a lilt
+  place: Place = 0,   // in the bar, if there's a lilt
+  ahead: Ahead = [],  // more controls, which stand for the rubato in the filtered response
   block: Block,
 }
 
@@ -68,14 +74,16 @@ pub fn fit(
 ) -> Coefficients? {
   require not observations.is_empty()
 
-  is_plain = observations.all(row => not row.is_ornament() and row.place == observations[0].place)
+  is_plain = observations.all(
+    row => not row.is_ornament() and row.context.place == observations[0].context.place
+  )
   by_ratio = if is_plain {
     sums_by_ratio(observations, pace_spread)
   } else {
     sums_by_ratio(without_lilt(without_ornaments(observations)), pace_spread)
   }
 
-  all_controls = observations[0].ahead.size + controls
+  all_controls = observations[0].context.ahead.size + controls
   var without = List<List<F64>>()
   for block in 0..block_count {
     without.push(average(try fits_by_ratio(by_ratio, all_controls, left_out: block), jitter))
@@ -102,7 +110,7 @@ fn without_ornaments(observations: [Observation]) -> List<Observation> {
   for row in observations {
     if row.is_ornament() and edit kept.last() is some(previous) {
       for at, edit value in previous.values { value += row.values[at] }
-      for at, edit value in previous.ahead { value += row.ahead[at] }
+      for at, edit value in previous.context.ahead { value += row.context.ahead[at] }
       previous.beats += row.beats
     } else {
       kept.push(row)
@@ -114,7 +122,7 @@ fn without_ornaments(observations: [Observation]) -> List<Observation> {
 
 // Evening out every column has the effect of a control for each place in the bar, at far less cost.
 fn without_lilt(take observations: List<Observation>) -> List<Observation> {
-  places = observations.map(row => row.place)
+  places = observations.map(row => row.context.place)
   for column in 0..observations[0].values.size {
     var numbers = observations.map(row => row.values[column])
     lilts.even_out(edit numbers, places)
@@ -168,7 +176,7 @@ fn OwnPace.take_out(edit self, edit row: [F64], beats: F64, variance: F64) -> F6
 // A Kalman filter takes from each observation the jitter that the earlier ones give away, and then
 // the player's own pace in the take, which leaves errors that are independent.
 fn block_sums(observations: [Observation], ratio: F64, pace_spread: Spread) -> List<Sums> {
-  unfiltered = observations[0].ahead.size
+  unfiltered = observations[0].context.ahead.size
   width = unfiltered + observations[0].values.size
   predictors = observations[0].is_heard.size
   var sums = List.filled(block_count, Sums.new(width, predictors))
@@ -176,11 +184,11 @@ fn block_sums(observations: [Observation], ratio: F64, pace_spread: Spread) -> L
   var entry = Entry { in_predictors: List.filled(predictors, 0.0) }
   var pace: OwnPace? = none, pace_beats = 0.0, unpaced = List.filled(width, 0.0)
   for observation in observations {
-    if pace_spread > 0.0 and pace?.take_number != observation.take_number {
+    if pace_spread > 0.0 and pace?.take_number != observation.context.take_number {
       // A slip has the jitter of two notes, as well as what the inner beat gains.
       doubt = pace_spread * (1.0 + 2.0 * ratio)
       pace = OwnPace {
-        take_number: observation.take_number,
+        take_number: observation.context.take_number,
         per_beat: List.filled(width, 0.0),
         doubt,
       }
@@ -191,16 +199,16 @@ fn block_sums(observations: [Observation], ratio: F64, pace_spread: Spread) -> L
 
       // Fitting a tempo to each stretch lowers the strengths by about as much as the jitter on its
       // first notes raises them, so nothing is taken off for those.
-      entry.in_error = if observation.opens_stretch { 0.0 } else { 1.0 }
+      entry.in_error = if observation.context.opens_stretch { 0.0 } else { 1.0 }
       entry.in_timing = 1.0
     }
 
-    for at, edit value in row[..unfiltered] { value = observation.ahead[at] }
+    for at, edit value in row[..unfiltered] { value = observation.context.ahead[at] }
     for at, edit value in row[unfiltered..] { value = observation.values[at] + gain * value }
     bend = observation.beats + gain * bend / (1.0 + rubato_turnover * observation.beats)
     pace_beats = observation.beats + gain * pace_beats
     variance = observation.beats + ratio * (2.0 - gain)
-    edit block = sums[observation.block]
+    edit block = sums[observation.context.block]
     if entry.in_error > negligible {
       for at, edit share in entry.in_predictors {
         share = (if observation.is_heard[at] { entry.in_timing } else { 0.0 }) + gain * share

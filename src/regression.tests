@@ -17,7 +17,7 @@ fn against_metronome(strength: F64, jitter: F64, seed: Int = 1) -> List<Observat
       is_heard: [true],
       beats: 1.0,
       is_linked: at > 0,
-      block: uncertainty.block_of(at, count),
+      context: Context { block: uncertainty.block_of(at, count) },
     }
   })
 }
@@ -51,7 +51,7 @@ test "a perfect fit is found, though it leaves no error" {
       is_heard: [true],
       beats: 1.0,
       is_linked: true,
-      block: at % 20,
+      context: Context { block: at % 20 },
     }
   })
 
@@ -65,7 +65,7 @@ test "a predictor that varies in only one block has no fit" {
       is_heard: [true],
       beats: 1.0,
       is_linked: true,
-      block: at % 20,
+      context: Context { block: at % 20 },
     }
   })
 
