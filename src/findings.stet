@@ -1,6 +1,7 @@
 // Analyzes a passage, and decides which figures can be given. report.stet puts them into words.
 import math
 import ./costs { Cost }
+import ./fitting
 import ./following { Following }
 import ./leaders { Contest, GroupVerdict, Pair }
 import ./metronome { ClickTakes }
@@ -67,9 +68,9 @@ pub fn analyze(
 
   // The leaders are the ones that were worked out for this passage's players.
   claim identical(result.passage, passage)
-  claim before following.estimate(analyzed, _) { analyzed == passage }
+  claim before fitting.estimate(analyzed, _) { analyzed == passage }
   claim if result.group is some(group) {
-    any following.estimate(_, _) returned fitted {
+    any fitting.estimate(_, _) returned fitted {
       group.verdict == leaders.group_verdict(passage.players, fitted)
         and group.pairs == leaders.pairs(passage.players, fitted)
     }
@@ -77,7 +78,7 @@ pub fn analyze(
 
   // The leader is never anyone whose lead is in doubt.
   claim if result.leader() is some(named) {
-    any following.estimate(_, _) returned fitted {
+    any fitting.estimate(_, _) returned fitted {
       leaders.is_ahead_of_all(named, passage.players, fitted)
     }
   }
@@ -92,7 +93,7 @@ pub fn analyze(
   speed = tempo.summarize(passage.takes.map((_, played) => played.lengths[..]))
   if passage.is_solo() { return Findings { passage, speed } }
 
-  strengths = following.estimate(passage, click_takes)
+  strengths = fitting.estimate(passage, click_takes)
   pairs = leaders.pairs(passage.players, strengths)
   verdict = leaders.group_verdict(passage.players, strengths)
   added_ms = slowdown.estimate(passage, strengths, network)

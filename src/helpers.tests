@@ -1,4 +1,5 @@
 // Delays, notes and strengths for the tests of several modules.
+import ./fitting
 import ./following { Following, Link }
 import ./intervals { Interval }
 import ./metronome
@@ -40,7 +41,7 @@ pub fn stretch_of(player: Player, lengths_ms: [Int], beats_each: Int = 1) -> Str
 
 // For a rehearsal that has just this passage.
 pub fn following_in(passage: Passage) -> Following {
-  following.estimate(passage, metronome.find([passage])[0])
+  fitting.estimate(passage, metronome.find([passage])[0])
 }
 
 // Exact strengths, by listener. Leaving a block out moves the one from player 3 to player 0 by

@@ -3,7 +3,7 @@ import cli
 import io
 import system
 import ./findings
-import ./following
+import ./fitting
 import ./metronome
 import ./network
 import ./notes
@@ -55,7 +55,7 @@ fn mixed_clocks(file: cli.File, recording_name: Str) -> Failure {
 
 fn run(options: Options) {
   // What's proved of the gathered passages holds of all that's analyzed.
-  claim before following.estimate(passage, _) {
+  claim before fitting.estimate(passage, _) {
     any passages.gather(_, _, _, longest_note) returned gathered {
       gathered.has(passage) and longest_note == options.longest_note
     }

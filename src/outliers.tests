@@ -1,5 +1,6 @@
 import ./helpers { stretch_of }
 import ./intervals
+import ./simulation { Ensemble, equals }
 import ./units
 
 // Twenty beats, of which two in three are `wobble` ms too long or too short, and then `ending`.
@@ -69,4 +70,17 @@ test is_jump_doubtful {
   100, 90, 0      => true
   100, -160, 0    => true
   -100, -160, 100 => true
+}
+
+test "following isn't taken for wrong times, however far it moves a player" {
+  // At 0.3 and 50 ms they'd fall over a beat behind the bass, which counts as a restart.
+  (strength, delay_ms) = each((0.3, 15), (0.3, 30), (0.6, 15), (0.6, 30), (0.6, 50))
+  quartet = Ensemble { ..simulation.over_a_bass(strength), delay_ms }
+  expect quartet.passage(seed: 1).doubtful_count <= 6
+}
+
+test "a wide lilt isn't taken for wrong times" {
+  lilt = simulation.Lilt { players: [0], bar: 4, places: [1.0], seconds_early: each(-0.07, 0.05) }
+  quartet = Ensemble { follows: equals(0.2), notes_per_beat: 2, lilt }
+  expect quartet.passage(seed: 1).doubtful_count <= 6
 }

@@ -5,6 +5,7 @@ import ./costs { Cost }
 import ./findings { Advice, Connections, DelayEffect, Findings, Group, TriedEffect }
 import ./following { Following, Link }
 import ./leaders { Contest, GroupVerdict, Pair }
+import ./measurability { min_shared_notes }
 import ./network { Network }
 import ./passages { Passage }
 import ./takes { Take }
@@ -167,7 +168,7 @@ fn pair_table(pairs: [Pair], found: Following, names: [Text]) -> Text {
   if found.links.any(link => link.strength is :too_few_notes) {
     text.add(
       line(
-        "A pair needs {following.min_shared_notes} shared notes. Those before a gap don't count: see --longest-note."
+        "A pair needs {min_shared_notes} shared notes. Those before a gap don't count: see --longest-note."
       )
     )
   }
@@ -239,7 +240,7 @@ fn metronome_line(found: Following, take_count: Size) -> Text {
 }
 
 fn bent_tempo_line(found: Following) -> Text {
-  if found.jitter == :inferred { return "" }
+  if not found.is_tempo_bent { return "" }
   line("The margins are wider because the players bend the tempo together.")
 }
 

@@ -1,9 +1,8 @@
 import math
-import ./helpers { duet, following_in, note }
+import ./helpers { following_in }
 import ./leaders
 import ./simulation { Ensemble, Expression, equals, in_bars, led_by_first, uneven_equals }
 import ./uncertainty { Estimate }
-import ./units
 
 fn Link.estimate(self) -> Estimate {
   :measured(strength) = @strength else panic("the simulation has enough notes")
@@ -139,17 +138,6 @@ test "the true strength is within the margin, in takes of eight beats" {
   expect misses(links_of_40(ensemble), ensemble) <= most_misses
 }
 
-test "a player with too few notes isn't measured, and the rest still are" {
-  ensemble = Ensemble { follows: equals(0.2), beats: 100 }
-  last_beat = each(20, 21)
-  played =
-    ensemble.play(seed: 1).filter(note => note.player != 3 or note.beat.to_int(:down) <= last_beat)
-  found = following_in(ensemble.passage_of(played))
-  expect found.link(listener: 3, other: 0).shared_notes == last_beat - 1
-  expect (found.link(listener: 3, other: 0).strength is :too_few_notes) == (last_beat == 20)
-  expect found.link(listener: 1, other: 0).strength is :measured(_)
-}
-
 test "a strength counts only the blocks in which both play" {
   ensemble = Ensemble { follows: equals(0.2), beats: 161 }
   played = ensemble.play(seed: 1).filter(note => note.player != 3 or note.beat <= 24)
@@ -158,94 +146,16 @@ test "a strength counts only the blocks in which both play" {
   expect found.link(listener: 0, other: 1).strength is :measured(Resampled { blocks_used: 20, .. })
 }
 
-// How many strengths are measured among players 0 to 2, when player 3 only joins for a few notes.
-fn measured_around_cameo(beats: Int, first: Int, length: Int) -> Int {
-  ensemble = Ensemble { follows: equals(0.2), beats, take_count: 4 }
-  played = ensemble.play(seed: 1).filter(note => {
-    note.player != 3 or first <= note.beat.to_int(:down) < first + length
-  })
-
-  following_in(ensemble.passage_of(played)).links
-    .count(link => link.listener != 3 and link.other != 3 and link.strength is :measured(_))
-}
-
-test "a player who joins for two bars in forty doesn't stop the rest being measured" {
-  expect measured_around_cameo(beats: 161, first: 1, length: 8) == 6
-}
-
-test "a partner needs more notes outside each block than there are strengths to fit" {
-  in_one = List.filled(20, Block(0))
-  expect not can_fit(in_one + List.filled(3, Block(1)), unknowns: 3)
-  expect can_fit(in_one + List.filled(4, Block(1)), unknowns: 3)
-}
-
-type Few = Int where 1 <= it <= 12
-
-// In takes of these lengths, a beat falls in the same block each time, or in one of two.
-test "no short entry stops the rest being measured" (first: Few, length: Few) {
-  expect measured_around_cameo(each(81, 161), first, length) == 6
-}
-
-test "two who never play on the same beat aren't compared" {
-  ensemble = Ensemble { follows: equals(0.2, size: 2), beats: 100, notes_per_beat: 2 }
-  played = ensemble.play(seed: 1).filter(note => (note.beat % 1 == 0) == (note.player == 0))
-  links = following_in(ensemble.passage_of(played)).links
-  expect links.all(link => link.shared_notes == 0 and link.strength is :too_few_notes)
-}
-
-test "machine-perfect timing says nothing about following" {
-  passage = Ensemble { follows: equals(0.0, size: 2), delay_ms: each(0, 30) }.passage_of(
-    duet(1, 50, start_ms: 0)
-  )
-  expect following_in(passage).links.all(link => link.strength is :inseparable)
-}
-
 test "fitting goes on until the strengths have settled, even for very short takes" {
   passage = Ensemble { follows: led_by_first(), beats: 8, take_count: 40 }.passage(seed: 1)
   found = following_in(passage)
-  for link in found.refitted(passage).links {
+  Following { click_takes, is_tempo_bent, .. } = found
+  fit = Fit { passage, click_takes, is_broken_up: false, is_tempo_bent }
+  for link in fit.round(previous: found.links) {
     expect link.strength is :measured(again)
       and found.link(link.listener, link.other).strength is :measured(first)
       and again.whole.is_near(first.whole, 0.001)
   }
-}
-
-type BeatMicros = Int where 200_000 <= it <= 1_500_000
-
-test "no machine's parts get a strength from rounding, at any tempo or distance apart" (
-  beat_micros: BeatMicros,
-  micros_behind: [u16; 3],
-) {
-  played = List.filled_by(3 * 60, at => {
-    (player, beat) = (at % 3, at / 3)
-    note(player, beat, ms: (beat * beat_micros + Int(micros_behind[player]) + 500) / 1000)
-  })
-
-  passage = Ensemble { follows: equals(0.0, size: 3) }.passage_of(played)
-  expect following_in(passage).links.all(link => link.strength is :inseparable)
-}
-
-test "a lateness has to vary by over 2 ms, and one that doesn't leaves the others measured" {
-  trio = Ensemble { follows: equals(0.2, size: 3), beats: 100 }
-  micros = each(2000, 2001)
-  var played = trio.play(seed: 1)
-
-  // Player 1 doubles player 0, and is sometimes a little later.
-  for at, doubled in played.filter(found => found.player == 0) {
-    played[3 * at + 1].time =
-      doubled.time + units.Seconds.units(if at * at % 13 < 4 { micros } else { 0 })
-  }
-
-  found = following_in(trio.passage_of(played))
-  expect (found.link(listener: 1, other: 0).strength is :inseparable) == (micros == 2000)
-  expect found.link(listener: 1, other: 2).strength is :measured(_)
-}
-
-test "following isn't taken for wrong times, however far it moves a player" {
-  // At 0.3 and 50 ms they'd fall over a beat behind the bass, which counts as a restart.
-  (strength, delay_ms) = each((0.3, 15), (0.3, 30), (0.6, 15), (0.6, 30), (0.6, 50))
-  quartet = Ensemble { ..simulation.over_a_bass(strength), delay_ms }
-  expect quartet.passage(seed: 1).doubtful_count <= 6
 }
 
 test "the true strength is within the margin, however the players' own tempos vary by take" {
@@ -309,10 +219,4 @@ test "the true strength is within the margin, whatever grace notes a player adds
   }
 
   expect misses(links_of_40(ensemble), ensemble) <= 14
-}
-
-test "a wide lilt isn't taken for wrong times" {
-  lilt = simulation.Lilt { players: [0], bar: 4, places: [1.0], seconds_early: each(-0.07, 0.05) }
-  quartet = Ensemble { follows: equals(0.2), notes_per_beat: 2, lilt }
-  expect quartet.passage(seed: 1).doubtful_count <= 6
 }
