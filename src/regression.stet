@@ -74,6 +74,8 @@ pub fn fit(
 ) -> Coefficients? {
   require not observations.is_empty()
 
+  // Taking out ornaments and a lilt copies every row. Most parts have neither, so they skip that to
+  // save time and memory.
   is_plain = observations.all(
     row => not row.is_ornament() and row.context.place == observations[0].context.place
   )
@@ -151,89 +153,123 @@ fn Sums.new(width: Size, predictors: Size) -> Sums {
   Sums { products: Products.new(width), leaks: List.filled(predictors, 0.0) }
 }
 
+fn Sums.add_row(edit self, row: [F64], variance: F64) {
+  @products.add_row(row, weight: 1.0 / variance)
+  @count += 1
+  @log_variance += variance.ln()
+}
+
+// Each observation loses the jitter that the earlier ones give away, and then the player's own pace
+// in the take, which leaves errors that are independent.
+fn block_sums(observations: [Observation], ratio: F64, pace_spread: Spread) -> List<Sums> {
+  width = observations[0].context.ahead.size + observations[0].values.size
+  predictors = observations[0].is_heard.size
+  var sums = List.filled(block_count, Sums.new(width, predictors))
+  var filter = JitterFilter { ratio, row: List.filled(width, 0.0) }
+  var entry = Entry { in_predictors: List.filled(predictors, 0.0) }
+  var bend = Bend {}
+  var pace = OwnPace.new(width, pace_spread, ratio)
+  for observation in observations {
+    filter.advance(observation)
+    edit block = sums[observation.context.block]
+    entry.add_leaks(edit block.leaks, observation, filter)
+    block.swing += bend.next_swing(observation, filter)
+    variance = pace.take_out(observation.context.take_number, filter)
+    block.add_row(pace.unpaced, variance)
+  }
+
+  sums
+}
+
+// A Kalman filter for jitter. All but `ratio` describe the latest observation.
+type JitterFilter {
+  ratio: F64,
+  row: List<F64>,         // its `ahead` as it is, and then its filtered values
+  beats: F64 = 0.0,       // its filtered length
+  variance: F64 = 0.0,    // of its filtered error
+  carried_in: F64 = 0.0,  // the share of the previous row that was added to it
+  carried_on: F64 = 0.0,  // the share of it that's added to the next, if they're linked
+}
+
+fn JitterFilter.advance(edit self, observation: Observation) {
+  carried = if observation.is_linked { @carried_on } else { 0.0 }
+  ahead = observation.context.ahead
+  for at, edit value in @row[..ahead.size] { value = ahead[at] }
+  for at, edit value in @row[ahead.size..] { value = observation.values[at] + carried * value }
+  @beats = observation.beats + carried * @beats
+  @variance = observation.beats + @ratio * (2.0 - carried)
+  @carried_in = carried
+  @carried_on = @ratio / @variance
+}
+
 // How much of the jitter on the first note after a gap is left: in the filtered error, in the
 // player's timing, and in each filtered predictor.
 type Entry { in_error: F64 = 1.0, in_timing: F64 = 1.0, in_predictors: List<F64> }
 
-// What the take so far says of the player's own pace in it. `per_beat` is that pace in each column,
-// and `doubt` is its variance, as a multiple of what the inner beat gains in one beat.
-type OwnPace { take_number: Size, per_beat: List<F64>, doubt: F64 }
+fn Entry.add_leaks(edit self, edit leaks: [F64], observation: Observation, filter: JitterFilter) {
+  if not observation.is_linked {
+    // Fitting a tempo to each stretch lowers the strengths by about as much as the jitter on its
+    // first notes raises them, so nothing is taken off for those.
+    @in_error = if observation.context.opens_stretch { 0.0 } else { 1.0 }
+    @in_timing = 1.0
+  }
 
-// Takes the pace out of a row that has this many beats' worth of it, and learns from what's left.
-// Returns the row's variance, which grows by what's still in doubt.
-fn OwnPace.take_out(edit self, edit row: [F64], beats: F64, variance: F64) -> F64 {
-  total = variance + beats * beats * @doubt
-  gain = beats * @doubt / total
-  for at, edit value in row {
-    value -= beats * @per_beat[at]
+  if @in_error <= negligible { return }
+  for at, edit share in @in_predictors {
+    share = (if observation.is_heard[at] { @in_timing } else { 0.0 }) + filter.carried_in * share
+    leaks[at] += filter.ratio * share * @in_error / filter.variance
+  }
+
+  @in_error *= filter.carried_on
+  @in_timing *= lingering
+}
+
+// How many beats' worth of a rubato is in the filtered error.
+type Bend { beats: F64 = 0.0 }
+
+fn Bend.next_swing(edit self, observation: Observation, filter: JitterFilter) -> F64 {
+  @beats =
+    observation.beats + filter.carried_in * @beats / (1.0 + rubato_turnover * observation.beats)
+  @beats * @beats / filter.variance
+}
+
+// What the take so far says of the player's own pace in it.
+type OwnPace {
+  take_number: TakeNumber? = none,
+  per_beat: List<F64>,  // the pace in each column
+  doubt: F64 = 0.0,     // its variance, as a multiple of what the inner beat gains in one beat
+  opening_doubt: F64,
+  unpaced: List<F64>,  // the latest row without the pace
+}
+
+fn OwnPace.new(width: Size, spread: Spread, jitter_ratio: F64) -> OwnPace {
+  // A slip has the jitter of two notes, as well as what the inner beat gains.
+  opening_doubt = spread * (1.0 + 2.0 * jitter_ratio)
+  OwnPace { per_beat: List.filled(width, 0.0), opening_doubt, unpaced: List.filled(width, 0.0) }
+}
+
+// Takes the pace out of the filter's row, and learns from what's left. Returns the row's variance,
+// which grows by what's still in doubt.
+fn OwnPace.take_out(edit self, take_number: TakeNumber, filter: JitterFilter) -> F64 {
+  for at, edit value in @unpaced { value = filter.row[at] }
+  if @opening_doubt == 0.0 { return filter.variance }
+  if @take_number != take_number { @begin_take(take_number) }
+
+  total = filter.variance + filter.beats * filter.beats * @doubt
+  gain = filter.beats * @doubt / total
+  for at, edit value in @unpaced {
+    value -= filter.beats * @per_beat[at]
     @per_beat[at] += gain * value
   }
 
-  @doubt *= variance / total
+  @doubt *= filter.variance / total
   total
 }
 
-// A Kalman filter takes from each observation the jitter that the earlier ones give away, and then
-// the player's own pace in the take, which leaves errors that are independent.
-fn block_sums(observations: [Observation], ratio: F64, pace_spread: Spread) -> List<Sums> {
-  unfiltered = observations[0].context.ahead.size
-  width = unfiltered + observations[0].values.size
-  predictors = observations[0].is_heard.size
-  var sums = List.filled(block_count, Sums.new(width, predictors))
-  var row = List.filled(width, 0.0), gain = 0.0, bend = 0.0
-  var entry = Entry { in_predictors: List.filled(predictors, 0.0) }
-  var pace: OwnPace? = none, pace_beats = 0.0, unpaced = List.filled(width, 0.0)
-  for observation in observations {
-    if pace_spread > 0.0 and pace?.take_number != observation.context.take_number {
-      // A slip has the jitter of two notes, as well as what the inner beat gains.
-      doubt = pace_spread * (1.0 + 2.0 * ratio)
-      pace = OwnPace {
-        take_number: observation.context.take_number,
-        per_beat: List.filled(width, 0.0),
-        doubt,
-      }
-    }
-
-    if not observation.is_linked {
-      gain = 0.0
-
-      // Fitting a tempo to each stretch lowers the strengths by about as much as the jitter on its
-      // first notes raises them, so nothing is taken off for those.
-      entry.in_error = if observation.context.opens_stretch { 0.0 } else { 1.0 }
-      entry.in_timing = 1.0
-    }
-
-    for at, edit value in row[..unfiltered] { value = observation.context.ahead[at] }
-    for at, edit value in row[unfiltered..] { value = observation.values[at] + gain * value }
-    bend = observation.beats + gain * bend / (1.0 + rubato_turnover * observation.beats)
-    pace_beats = observation.beats + gain * pace_beats
-    variance = observation.beats + ratio * (2.0 - gain)
-    edit block = sums[observation.context.block]
-    if entry.in_error > negligible {
-      for at, edit share in entry.in_predictors {
-        share = (if observation.is_heard[at] { entry.in_timing } else { 0.0 }) + gain * share
-        block.leaks[at] += ratio * share * entry.in_error / variance
-      }
-
-      entry.in_error *= ratio / variance
-      entry.in_timing *= lingering
-    }
-
-    gain = ratio / variance
-    for at, edit value in unpaced { value = row[at] }
-    total_variance = if edit pace is some(own) {
-      own.take_out(edit unpaced, pace_beats, variance)
-    } else {
-      variance
-    }
-
-    block.products.add_row(unpaced, weight: 1.0 / total_variance)
-    block.swing += bend * bend / variance
-    block.count += 1
-    block.log_variance += total_variance.ln()
-  }
-
-  sums
+fn OwnPace.begin_take(edit self, number: TakeNumber) {
+  @take_number = number
+  @doubt = @opening_doubt
+  for edit pace in @per_beat { pace = 0.0 }
 }
 
 // The fit that supposes one of the jitter ratios.
