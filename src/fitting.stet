@@ -145,7 +145,7 @@ fn Fit.links_of(
     none
   } else {
     regression.fit(
-      rows.observations(steps, partners),
+      rows.observations(steps, partners.map(partner => partner.player)),
       controls: Columns { partners: partners.size }.controls(),
       jitter: if @is_tempo_bent { :unknown } else { :inferred },
       most_rubato: most_rubato,
@@ -154,9 +154,9 @@ fn Fit.links_of(
   }
 
   others.map(other => {
-    (some(column), some(found)) = (partners.find(other), fitted)
+    (some(column), some(found)) = (partners.find_where(partner => partner.player == other), fitted)
       else return unfitted_link(listener, other, steps, reason: :inseparable)
-    blocks = rows.blocks_hearing(other, steps)
+    blocks = partners[column].blocks
     strength = Resampled {
       whole: found.whole[column],
       without: found.without.map(coefficients => coefficients[column]),

@@ -30,10 +30,18 @@ fn is_short(stretch: Stretch) -> Bool {
   counts.all((_, count) => count <= longest_short_stretch)
 }
 
-// Those of `others` whose effect on a listener can be fitted from that listener's steps.
-pub fn partners(others: [Player], steps: [Step]) -> List<Player> {
-  others.filter(other => {
-    can_fit(blocks_hearing(other, steps), unknowns: others.size) and lateness_varies(other, steps)
+// Someone whose effect on a listener can be fitted, and the block of each note that they share.
+pub data Partner { player: Player, blocks: List<Block> }
+
+// The steps are the listener's own.
+pub fn partners(others: [Player], steps: [Step]) -> List<Partner> {
+  others.filter_map(player => {
+    blocks = blocks_hearing(player, steps)
+    if not can_fit(blocks, unknowns: others.size) or not lateness_varies(player, steps) {
+      return none
+    }
+
+    Partner { player, blocks }
   })
 }
 

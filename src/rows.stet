@@ -10,7 +10,7 @@ import ./units { Player }
 
 // What a row needs to know of an interval, whichever partners are fitted.
 pub data Step {
-  interval: Interval,
+  interval: read Interval,
   change: F64,             // how many seconds longer it was than the group's tempo would make it
   after_click: F64 = 0.0,  // how many seconds after a metronome's click it starts, if there's one
   context: Context,
