@@ -122,6 +122,18 @@ pub fn Ensemble.with_expression(self, expression: Expression) -> Ensemble {
   }
 }
 
+pub type Manner = plain | with_rests | in_four_takes | with_no_regular_phrase
+
+pub fn bending(ensemble: Ensemble, percent: F64, manner: Manner) -> Ensemble {
+  bent = Ensemble { ..ensemble, rubato: 0.005 * percent }
+  match manner {
+    :plain => bent
+    :with_rests => Ensemble { ..bent, rest_chance: 0.3 }
+    :in_four_takes => Ensemble { ..bent, beats: 64, take_count: 4 }
+    :with_no_regular_phrase => Ensemble { ..ensemble, free_rubato: bent.rubato / 2.0.sqrt() }
+  }
+}
+
 fn Ensemble.ms_between(self, from: Int, to: Int) -> Int {
   if @last_player_ms is some(ms) and max(from, to) == @follows.size - 1 { return ms }
   extra = if from == 0 { @extra_ms_from_first } else { 0 }
