@@ -74,6 +74,13 @@ fn run(options: Options) {
     }
   }
 
+  // The summary's rows are made from findings that were printed.
+  claim before report.summary_table(listed, _) {
+    every found in listed {
+      any report.passage_text(shown, _) returned _ { identical(shown, found) }
+    }
+  }
+
   connections = load(options.delays, text => network.read(text))
   recordings = load(options.notes, text => notes.read(text, connections))
   marked = if options.marks is some(file) {
